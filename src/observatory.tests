@@ -1,0 +1,21 @@
+// Helpers for the scenes, which run the real server on a simulated network, disk and clock.
+import server/scenarios { Reply, TestClient, anonymous, as_user }
+import ./main
+
+pub fn with_server(scene: fn()) {
+  scenarios.run(main.main, settings: ["ADMIN_NAME=root", "ADMIN_PASSWORD=root password"], scene)
+}
+
+pub fn sign_up(name: Str) -> TestClient {
+  as_user(name).with_login(anonymous().post("/join", "name={name}&password={name}+password", :form))
+}
+
+pub fn log_in(name: Str) -> TestClient {
+  as_user(name)
+    .with_login(anonymous().post("/login", "name={name}&password={name}+password", :form))
+}
+
+// Defines a kind for the instrument that the scenes call "ccd".
+pub fn define(curator: TestClient, name: Str, body: Str) -> Reply {
+  curator.put("/instruments/ccd/kinds/{name}", body)
+}
