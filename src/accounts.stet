@@ -1,12 +1,17 @@
-// Signing up, logging in and leaving.
+// Signing up, logging in and leaving, and the roles that an admin gives out.
+import json { Json }
 import server/account
-import server/http { Anyone, NoLimit, Request, Response, SignedIn }
+import server/http { Anyone, NoLimit, Request, Response, SignedIn, Staff }
 import server/members
 import server/verbs { Verbs }
+import ./access { Role }
+import ./paging { Listing, Paging }
 import ./state { database }
 
 pub fn add_routes(edit router: http.Router<Text>) {
   router.write("POST /logout", log_out)
+  router.read("GET /members", list)
+  router.write("PUT /members/:id/role", set_role)
 
   // These hash a password, so they get a longer time limit.
   router.with(members.slow, group => {
@@ -33,4 +38,25 @@ fn log_out(caller: SignedIn<Text>, request: Request) -> Response {
 fn leave(caller: SignedIn<Text>, request: Request) -> Response {
   password = account.password_if_sent(request)
   members.delete_account(request, caller, password, database, password_grace: 600s)
+}
+
+fn list(_: Staff<Text>, wanted: Paging) -> Listing<MemberView> {
+  page = database.members().list(wanted.cursor, wanted.limit)
+  Listing { items: page.items.map(member => view(member)), next: page.next }
+}
+
+data MemberView is Json { id: Text, name: Text, role: Role }
+
+fn view(member: members.Member) -> MemberView {
+  role = Role.all.first_where(each => each.rank == member.role) else panic("every rank is a Role's")
+  MemberView { id: member.id, name: member.name, role }
+}
+
+data NewRole is Json { role: Role }
+
+fn set_role(by: Staff<Text>, request: Request, id: Str, new: NewRole) -> Response {
+  database.write(request, by, (_, tx) => {
+    members.set_role(edit tx, id, new.role.rank, members.as_staff(by), database)
+    http.empty(204)
+  })
 }

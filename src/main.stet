@@ -35,6 +35,7 @@ fn main() {
 
   http_config = http.Config {
     max_body: 65_536,
+    staff_role: access.admin,
     logged_params: ["id"],  // The log shows each write's :id, so it mustn't be a secret.
   }
 

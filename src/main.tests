@@ -1,8 +1,8 @@
 // Tests that find every route by themselves. Each feature's scenes are beside its routes.
 import server/access_test { Customer }
 import server/request_search
-import server/scenarios { day, wait }
-import ./observatory { define, log_in, sign_up, with_server }
+import server/scenarios
+import ./observatory { define, hire, log_in, sign_up, with_server }
 
 // Each astronomer is a customer. The archive is shared between them.
 fn set_up_customer(name: Str) -> Customer {
@@ -12,8 +12,8 @@ fn set_up_customer(name: Str) -> Customer {
   _ = define(root, "flat", `{"needs":["bias","dark"],"frames":2,"matching":{"same_filter":true}}`)
   Customer {
     people: [owner],
-    staff: [root],
-    staff_only: ["PUT /instruments/:instrument/kinds/:name"],
+    staff: [root, hire("{name}-curator", "curator"), hire("{name}-operator", "operator")],
+    staff_only: ["/members/*", "PUT /instruments/:instrument/kinds/:name"],
     leavers: [(spare, spare.new_request("POST", "/logout", ""))],
   }
 }
@@ -27,13 +27,4 @@ test "each route keeps astronomers apart, and out of the staff's work" with scen
 // a panic or gets a 500.
 test "no sequence of requests breaks a rule" (seed: request_search.Seed) with scenarios {
   request_search.run(with_server, seed, set_up_customer)
-}
-
-test "an old session needs the password to delete the account" with scenarios {
-  with_server(() => {
-    ann = sign_up("ann")
-    wait(day)
-    expect ann.delete("/me").status() == 403
-    expect ann.call("DELETE", "/me", `{"password":"ann password"}`).status() == 204
-  })
 }

@@ -1,4 +1,5 @@
 // Helpers for the scenes, which run the real server on a simulated network, disk and clock.
+import json
 import server/scenarios { Reply, TestClient, anonymous, as_user }
 import ./main
 
@@ -13,6 +14,14 @@ pub fn sign_up(name: Str) -> TestClient {
 pub fn log_in(name: Str) -> TestClient {
   as_user(name)
     .with_login(anonymous().post("/login", "name={name}&password={name}+password", :form))
+}
+
+// Signs someone up, and has the admin give them a role.
+pub fn hire(name: Str, role: Str) -> TestClient {
+  joined = anonymous().post("/join", "name={name}&password={name}+password", :form)
+  body = json.object().put("role", role).finish()
+  expect log_in("root").put("/members/{joined.text_at("id")}/role", body).status() == 204
+  as_user(name).with_login(joined)
 }
 
 // Defines a kind for the instrument that the scenes call "ccd".

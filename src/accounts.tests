@@ -1,0 +1,26 @@
+import server/scenarios { day, wait }
+import ./observatory as site { define, hire, sign_up, with_server }
+
+test "an admin gives a role, and can take it away" with scenarios {
+  with_server(() => {
+    (cy, root) = (hire("cy", "curator"), site.log_in("root"))
+    expect define(cy, "bias", `{"needs":[]}`).status() == 201
+
+    listed = root.get("/members")
+    at = if listed.text_at("items.0.name") == "cy" { 0 } else { 1 }
+    expect listed.text_at("items.{at}.role") == "curator"
+    path = "/members/{listed.text_at("items.{at}.id")}/role"
+    expect cy.put(path, `{"role":"admin"}`).status() == 403
+    expect root.put(path, `{"role":"operator"}`).status() == 204
+    expect define(cy, "bias", `{"needs":[]}`).status() == 403
+  })
+}
+
+test "an old session needs the password to delete the account" with scenarios {
+  with_server(() => {
+    ann = sign_up("ann")
+    wait(day)
+    expect ann.delete("/me").status() == 403
+    expect ann.call("DELETE", "/me", `{"password":"ann password"}`).status() == 204
+  })
+}
