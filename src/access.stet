@@ -17,4 +17,5 @@ pub table Role | rank: Int {
 
 pub Role is Json
 
+pub type Operator = HasRole<Text, operator>
 pub type Curator = HasRole<Text, curator>

@@ -1,13 +1,19 @@
 // What the observatory knows about its instruments. Every member may read all of it.
 import server/store
+import ./change { Change }
 import ./kind { Kind }
 
 pub data Archive {
   // By instrument and name. An instrument exists once it has a kind.
   kinds: store.Table<(Text, Text), Kind> = store.Table(),
+
+  // By instrument, time and id.
+  changes: store.Table<(Text, Moment, Text), Change> = store.Table(),
 }
 
 pub Archive is store.Tables
+
+pub fn Archive.has_instrument(self, instrument: Str) -> Bool { @kinds.count_under(instrument) > 0 }
 
 pub fn Archive.kinds_of(self, instrument: Str) -> Map<Text, Kind> {
   Map.of(@kinds.all().under(instrument).to_list(), (((_, name), kind)) => (name, kind))

@@ -14,12 +14,14 @@ import server/members
 import server/saved_state
 import ./access
 import ./accounts
+import ./change_routes
 import ./kind_routes
 import ./state { database }
 
 fn add_routes(edit router: http.Router<Text>) {
   accounts.add_routes(edit router)
   kind_routes.add_routes(edit router)
+  change_routes.add_routes(edit router)
   router.health("/healthz", () => true)
 }
 

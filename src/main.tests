@@ -10,17 +10,27 @@ fn set_up_customer(name: Str) -> Customer {
   _ = define(root, "bias", `{"needs":[]}`)
   _ = define(root, "dark", `{"needs":["bias"]}`)
   _ = define(root, "flat", `{"needs":["bias","dark"],"frames":2,"matching":{"same_filter":true}}`)
+  cleaned = `{"at":"2027-02-01T12:00:00Z","description":"Cleaned","invalidates":["flat","dark"]}`
+  _ = root.post("/instruments/ccd/changes", cleaned)
   Customer {
     people: [owner],
     staff: [root, hire("{name}-curator", "curator"), hire("{name}-operator", "operator")],
-    staff_only: ["/members/*", "PUT /instruments/:instrument/kinds/:name"],
+    staff_only: [
+      "/members/*",
+      "PUT /instruments/:instrument/kinds/:name",
+      "POST /instruments/:instrument/changes",
+      "DELETE /instruments/:instrument/changes/:id",
+    ],
     leavers: [(spare, spare.new_request("POST", "/logout", ""))],
   }
 }
 
 test "each route keeps astronomers apart, and out of the staff's work" with scenarios {
   set_time_limit(5m)
-  access_test.run(with_server, set_up_customer, [:shared("/kinds")])
+  access_test.run(with_server, set_up_customer, [
+    :shared("/kinds"),
+    :shared("GET /instruments/:instrument/changes"),
+  ])
 }
 
 // This sends thousands of generated requests, and fails if one breaks a rule in state.stet, causes

@@ -16,7 +16,7 @@ pub State is saved_state.Stored {
   // This runs after every change, whichever route made it. If a rule is broken, nothing is saved.
   fn rules(before: State, after: State, edit tx: Tx) {
     // A new table won't compile until it's listed here.
-    State { archive: Archive { kinds } } = after
+    State { archive: Archive { kinds, changes } } = after
     role = tx.role
 
     curated = kinds.all_changes(before.archive.kinds, (_, _, kind) => {
@@ -24,5 +24,11 @@ pub State is saved_state.Stored {
     })
 
     tx.guard_rule("only a curator defines a kind, and none is removed", curated)
+
+    logged = changes.all_changes(before.archive.changes, (_, was, now) => {
+      if was is none { role >= access.operator } else { now is none and role >= access.curator }
+    })
+
+    tx.guard_rule("an operator logs a change, a curator retracts one, and none is edited", logged)
   }
 }

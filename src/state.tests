@@ -1,10 +1,17 @@
 // These tests break each rule in `State.rules` on purpose. The routes never do, so nothing else
 // would notice if a rule were weakened or removed.
-import ./kind { Kind }
+import ./change { Change }
+import ./kind { Kind, Name }
+
+fn put_change(edit state: State, id: Str, invalidates: List<Name>?) {
+  change = Change { description: "Rewired", invalidates, logged_by: "ann" }
+  state.archive.changes.put(("ccd", Moment.epoch(), id), change)
+}
 
 fn sample_state() -> State {
   var state = State {}
   state.archive.kinds.put(("ccd", "bias"), Kind { needs: [] })
+  put_change(edit state, "c1", none)
   state
 }
 
@@ -22,4 +29,14 @@ test "only a curator defines a kind, and none is removed" {
   expect is_allowed(access.curator, state => state.archive.kinds.put(("ccd", "dark"), dark))
   expect not is_allowed(access.operator, state => state.archive.kinds.put(("ccd", "dark"), dark))
   expect not is_allowed(access.admin, state => state.archive.kinds.remove(("ccd", "bias")))
+}
+
+test "an operator logs a change, a curator retracts one, and none is edited" {
+  expect is_allowed(access.operator, state => put_change(edit state, "c2", none))
+  expect not is_allowed(access.astronomer, state => put_change(edit state, "c2", none))
+  expect not is_allowed(access.admin, state => put_change(edit state, "c1", some([])))
+
+  key = ("ccd", Moment.epoch(), "c1")
+  expect is_allowed(access.curator, state => state.archive.changes.remove(key))
+  expect not is_allowed(access.operator, state => state.archive.changes.remove(key))
 }
