@@ -1,6 +1,7 @@
 // What the observatory knows about its instruments. Every member may read all of it.
 import server/store
 import ./change { Change }
+import ./frame { Frame }
 import ./kind { Kind }
 
 pub data Archive {
@@ -9,6 +10,8 @@ pub data Archive {
 
   // By instrument, time and id.
   changes: store.Table<(Text, Moment, Text), Change> = store.Table(),
+
+  frames: store.Table<Text, Frame> = store.Table(),
 }
 
 pub Archive is store.Tables

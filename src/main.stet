@@ -3,10 +3,12 @@
 // What must never happen, and what stops it:
 // - Someone changes the archive without the role for it. Each route names the role that it needs,
 //   and `State.rules` tests it again.
+// - A frame or its file is removed or altered. `State.rules` refuses that, whichever route tries.
 
 import cores
 import settings
 import system
+import server/attachments
 import server/auth
 import server/config
 import server/http
@@ -15,6 +17,7 @@ import server/saved_state
 import ./access
 import ./accounts
 import ./change_routes
+import ./frame_routes
 import ./kind_routes
 import ./state { database }
 
@@ -22,6 +25,7 @@ fn add_routes(edit router: http.Router<Text>) {
   accounts.add_routes(edit router)
   kind_routes.add_routes(edit router)
   change_routes.add_routes(edit router)
+  frame_routes.add_routes(edit router)
   router.health("/healthz", () => true)
 }
 
@@ -41,9 +45,15 @@ fn main() {
     logged_params: ["id"],  // The log shows each write's :id, so it mustn't be a secret.
   }
 
+  // Only operators upload, and an archive's one limit is its disk.
+  files = attachments.Options {
+    max_bytes_per_owner: system.no_limit,
+    max_files_per_owner: system.no_limit,
+  }
+
   // Check the settings first, since opening the data may upgrade it, and that can't be undone.
   http_config.validate(host)
-  with saved_state.Store = database.open() {
+  with saved_state.Store = database.open(saved_state.Options { files }) {
     members.add_admin_from_env("ADMIN_NAME", "ADMIN_PASSWORD", database, role: access.admin)
 
     // Up to four cores serve requests. They share what's provided above, and each has its own

@@ -2,7 +2,7 @@
 import server/access_test { Customer }
 import server/request_search
 import server/scenarios
-import ./observatory { define, hire, log_in, sign_up, with_server }
+import ./observatory { Shot, define, hire, log_in, sign_up, with_server }
 
 // Each astronomer is a customer. The archive is shared between them.
 fn set_up_customer(name: Str) -> Customer {
@@ -12,11 +12,13 @@ fn set_up_customer(name: Str) -> Customer {
   _ = define(root, "flat", `{"needs":["bias","dark"],"frames":2,"matching":{"same_filter":true}}`)
   cleaned = `{"at":"2027-02-01T12:00:00Z","description":"Cleaned","invalidates":["flat","dark"]}`
   _ = root.post("/instruments/ccd/changes", cleaned)
+  _ = Shot { kind: "bias", day: 2, name: "{name.size}.fits" }.send(root)
   Customer {
     people: [owner],
     staff: [root, hire("{name}-curator", "curator"), hire("{name}-operator", "operator")],
     staff_only: [
       "/members/*",
+      "POST /frames",
       "PUT /instruments/:instrument/kinds/:name",
       "POST /instruments/:instrument/changes",
       "DELETE /instruments/:instrument/changes/:id",
@@ -29,6 +31,7 @@ test "each route keeps astronomers apart, and out of the staff's work" with scen
   set_time_limit(5m)
   access_test.run(with_server, set_up_customer, [
     :shared("/kinds"),
+    :shared("GET /frames/*"),
     :shared("GET /instruments/:instrument/changes"),
   ])
 }

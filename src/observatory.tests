@@ -28,3 +28,24 @@ pub fn hire(name: Str, role: Str) -> TestClient {
 pub fn define(curator: TestClient, name: Str, body: Str) -> Reply {
   curator.put("/instruments/ccd/kinds/{name}", body)
 }
+
+// A frame to upload, which was taken at 20:00 on a day of February 2027.
+pub data Shot {
+  kind: Text,
+  day: Int,
+  seconds: Text = "0",
+  filter: Text = "R",
+  temperature: Text = "-100",
+  name: Text = "frame.fits",
+}
+
+pub fn Shot.pixels(self) -> Text { "pixels of {self}" }
+
+pub fn Shot.path(self) -> Text {
+  "/frames?instrument=ccd&kind={@kind}&name={@name}&start=2027-02-{@day.zero_pad(2)}T20:00:00Z"
+    + "&exposure_seconds={@seconds}&filter={@filter}&temperature={@temperature}"
+}
+
+pub fn Shot.send(self, operator: TestClient) -> Reply {
+  operator.call_with_bytes("POST", @path(), @pixels())
+}

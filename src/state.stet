@@ -4,19 +4,27 @@ import server/saved_state { Tx }
 import server/store
 import ./access
 import ./archive { Archive }
+import ./upload { Upload, UploadIndexes }
 
-pub type State { pub archive: Archive = Archive {} }
+pub type State {
+  pub archive: Archive = Archive {},
+
+  // By the id of the frame.
+  pub uploads: store.Table<Text, Upload, store.InMemory, UploadIndexes> = store.Table(),
+}
+
 pub State is store.Tables
 
 pub const database = saved_state.Database<State>.new()
 
 pub State is saved_state.Stored {
   keeps_members = true
+  keeps_files = true
 
   // This runs after every change, whichever route made it. If a rule is broken, nothing is saved.
   fn rules(before: State, after: State, edit tx: Tx) {
     // A new table won't compile until it's listed here.
-    State { archive: Archive { kinds, changes } } = after
+    State { archive: Archive { kinds, changes, frames }, uploads } = after
     role = tx.role
 
     curated = kinds.all_changes(before.archive.kinds, (_, _, kind) => {
@@ -30,5 +38,19 @@ pub State is saved_state.Stored {
     })
 
     tx.guard_rule("an operator logs a change, a curator retracts one, and none is edited", logged)
+
+    by_operator = frames.all_changes(before.archive.frames, (_, _, _) => role >= access.operator)
+    tx.guard_rule("only an operator adds a frame", by_operator)
+
+    is_fixed = frames.all_old_rows(before.archive.frames, _ => false)
+      and uploads.all_old_rows(before.uploads, _ => false)
+    tx.guard_rule("a frame and its file are never altered or removed", is_fixed)
+
+    is_whole = frames.all_new_values(
+      before.archive.frames,
+      frame => (frame.instrument, frame.kind),
+      key => kinds.has(key),
+    ) and frames.all_changes(before.archive.frames, (id, _, _) => uploads.has(id))
+    tx.guard_rule("a frame has a file, and a kind that's defined", is_whole)
   }
 }

@@ -1,6 +1,8 @@
 // These tests break each rule in `State.rules` on purpose. The routes never do, so nothing else
 // would notice if a rule were weakened or removed.
+import server/attachments
 import ./change { Change }
+import ./frame { Frame }
 import ./kind { Kind, Name }
 
 fn put_change(edit state: State, id: Str, invalidates: List<Name>?) {
@@ -8,10 +10,32 @@ fn put_change(edit state: State, id: Str, invalidates: List<Name>?) {
   state.archive.changes.put(("ccd", Moment.epoch(), id), change)
 }
 
+fn bias() -> Frame {
+  Frame {
+    instrument: "ccd",
+    kind: "bias",
+    start: Moment.epoch(),
+    exposure_seconds: 0,
+    filter: "R",
+    temperature: -100,
+  }
+}
+
+fn put_file(edit state: State, id: Str, pixels: Str) {
+  file = attachments.fake_file(pixels)
+  state.uploads.put(id, Upload { name: "a.fits", file, by: "ann", at: Moment.epoch() })
+}
+
+fn put_frame(edit state: State, id: Str, frame: Frame) {
+  state.archive.frames.put(id, frame)
+  put_file(edit state, id, id)
+}
+
 fn sample_state() -> State {
   var state = State {}
   state.archive.kinds.put(("ccd", "bias"), Kind { needs: [] })
   put_change(edit state, "c1", none)
+  put_frame(edit state, "f1", bias())
   state
 }
 
@@ -39,4 +63,25 @@ test "an operator logs a change, a curator retracts one, and none is edited" {
   key = ("ccd", Moment.epoch(), "c1")
   expect is_allowed(access.curator, state => state.archive.changes.remove(key))
   expect not is_allowed(access.operator, state => state.archive.changes.remove(key))
+}
+
+test "only an operator adds a frame" {
+  expect is_allowed(access.operator, state => put_frame(edit state, "f2", bias()))
+  expect not is_allowed(access.astronomer, state => put_frame(edit state, "f2", bias()))
+}
+
+test "a frame and its file are never altered or removed" {
+  warmer = Frame { ..bias(), temperature: -90 }
+  expect not is_allowed(access.admin, state => state.archive.frames.put("f1", warmer))
+  expect not is_allowed(access.admin, state => state.archive.frames.remove("f1"))
+  expect not is_allowed(access.admin, state => put_file(edit state, "f1", "other pixels"))
+  expect not is_allowed(access.admin, state => state.uploads.remove("f1"))
+}
+
+test "a frame has a file, and a kind that's defined" {
+  expect not is_allowed(access.admin, state => state.archive.frames.put("f2", bias()))
+  expect not is_allowed(access.admin, state => put_frame(edit state, "f2", Frame {
+    ..bias(),
+    kind: "arc",
+  }))
 }

@@ -1,0 +1,17 @@
+// One exposure of a camera, whether it's of the sky or a reference.
+import ./kind { Degrees, ExposureLength }
+
+// Case matters, since r and R are different filters.
+pub type Filter = Text
+  where 1 <= it.size <= 64 and it == it.trim(), "must be 1 to 64 bytes, with no space around them"
+
+pub type Celsius = Degrees where -273.15 <= it <= 1_000
+
+pub data Frame {
+  instrument: Text,
+  kind: Text,
+  start: Moment,
+  exposure_seconds: ExposureLength,
+  filter: Filter,
+  temperature: Celsius,
+}

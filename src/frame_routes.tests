@@ -1,0 +1,75 @@
+import codec
+import sha256
+import tasks
+import server/scenarios { power_loss, start }
+import ./observatory { Shot, define, hire, sign_up, with_server }
+
+fn with_operator(scene: fn(scenarios.TestClient)) {
+  with_server(() => {
+    _ = define(hire("cy", "curator"), "bias", `{"needs":[]}`)
+    scene(hire("olu", "operator"))
+  })
+}
+
+test "a frame and its file outlast a power failure" with scenarios {
+  with_operator(olu => {
+    ann = sign_up("ann")
+    shot = Shot { kind: "bias", day: 3, temperature: "-100.5" }
+    expect shot.send(ann).status() == 403
+    added = shot.send(olu)
+    expect added.status() == 201 and added.json_at("temperature") == "-100.500"
+    expect added.text_at("sha256") == codec.hex(sha256.sha256(shot.pixels()))
+
+    power_loss()
+    start([])
+    expect ann.get("/frames/{added.text_at("id")}").body == added.body
+    expect ann.get(added.text_at("url")).body == shot.pixels()
+    expect ann.get("/frames/nothing").status() == 404
+    expect ann.get("/frames/nothing/file").status() == 404
+  })
+}
+
+test "an upload that makes no sense is refused" with scenarios {
+  with_operator(olu => {
+    good = Shot { kind: "bias", day: 3 }
+    for bad in [
+      Shot { ..good, day: 30 },
+      Shot { ..good, seconds: "-1" },
+      Shot { ..good, temperature: "-274" },
+      Shot { ..good, temperature: "NaN" },
+      Shot { ..good, filter: "" },
+      Shot { ..good, filter: "R%20" },
+      Shot { ..good, name: "..%2Fescape" },
+      Shot { ..good, name: "-rf" },
+    ] {
+      expect bad.send(olu).status() == 400
+    }
+
+    expect Shot { ..good, kind: "bais" }.send(olu).text_at("error") == "unknown_kind"
+    expect olu.call_with_bytes("POST", good.path(), "").text_at("error") == "empty_file"
+  })
+}
+
+test "when two operators send the same file, it's stored once" with scenarios {
+  with_operator(olu => {
+    operators = [olu, hire("pat", "operator")]
+    shot = Shot { kind: "bias", day: 3 }
+    replies = simulate(only: [], () => tasks.map_index(2, i => shot.send(operators[i])))
+      .sorted_by(reply => reply.status())
+    expect replies[0].status() == 201 and replies[1].status() == 409
+    expect replies[1].text_at("frame") == replies[0].text_at("id")
+  })
+}
+
+test "whatever fails, an accepted file is kept and a retry doesn't store it twice" with scenarios {
+  with_operator(olu => {
+    shots = [Shot { kind: "bias", day: 1 }, Shot { kind: "bias", day: 2 }]
+    replies = simulate(() => tasks.map_index(2, i => shots[i].send(olu)))
+    for i, reply in replies {
+      retry = shots[i].send(olu)
+      id = retry.text_at(if retry.status() == 201 { "id" } else { "frame" })
+      if reply.end is :status(201) { expect id == reply.text_at("id") }
+      expect olu.get("/frames/{id}/file").body == shots[i].pixels()
+    }
+  })
+}
