@@ -1,7 +1,7 @@
 // What the observatory knows about its instruments. Every member may read all of it.
 import server/store
 import ./change { Change }
-import ./frame { Frame }
+import ./frame { Frame, Withdrawal }
 import ./kind { Kind }
 
 pub data Archive {
@@ -12,6 +12,9 @@ pub data Archive {
   changes: store.Table<(Text, Moment, Text), Change> = store.Table(),
 
   frames: store.Table<Text, Frame> = store.Table(),
+
+  // By the id of the frame.
+  withdrawals: store.Table<Text, Withdrawal> = store.Table(),
 }
 
 pub Archive is store.Tables

@@ -1,4 +1,6 @@
 // One exposure of a camera, whether it's of the sky or a reference.
+import json { Json }
+import ./change { Remark }
 import ./kind { Degrees, ExposureLength }
 
 // Case matters, since r and R are different filters.
@@ -15,3 +17,6 @@ pub data Frame {
   filter: Filter,
   temperature: Celsius,
 }
+
+// Why a frame is no longer to be used.
+pub data Withdrawal is Json { reason: Remark, by: Text, at: Moment }

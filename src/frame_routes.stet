@@ -1,12 +1,13 @@
-// The routes that upload, find and download frames.
+// The routes that upload, find, download and withdraw frames.
 import error
 import json { Json }
 import server/attachments
-import server/http { Created, Reply, Request, SignedIn }
+import server/http { Created, Reply, Request, Response, SignedIn }
 import server/rules
 import server/verbs { Verbs }
 import ./access { Operator }
-import ./frame { Celsius, Filter, Frame }
+import ./change { Remark }
+import ./frame { Celsius, Filter, Frame, Withdrawal }
 import ./kind { Degrees, ExposureLength, Name, Seconds }
 import ./state { database, State }
 import ./upload { FileName, Upload }
@@ -16,6 +17,7 @@ const max_file_bytes = 4 << 30
 pub fn add_routes(edit router: http.Router<Text>) {
   router.read("GET /frames/:id", show)
   router.stream("GET /frames/:id/file", download)
+  router.write("POST /frames/:id/withdrawal", withdraw)
   router.with(http.Options { max_body: max_file_bytes, stream_body: true }, group => {
     group.write_stream("POST /frames", receive)
   })
@@ -35,6 +37,7 @@ pub data FrameView is Json {
   url: Text,
   uploaded_by: Text,
   uploaded_at: Moment,
+  withdrawn: Withdrawal?,
 }
 
 pub fn view(state: State, id: Str) -> FrameView {
@@ -54,6 +57,7 @@ pub fn view(state: State, id: Str) -> FrameView {
     url: "/frames/{id}/file",
     uploaded_by: upload.by,
     uploaded_at: upload.at,
+    withdrawn: state.archive.withdrawals.get(id),
   }
 }
 
@@ -84,10 +88,11 @@ data NewFrame is http.Query {
   exposure_seconds: ExposureLength,
   filter: Filter,
   temperature: Celsius,
+  corrects: Text?,
 }
 
 fn receive(by: Operator, edit out: http.Stream, request: Request, new: NewFrame) {
-  NewFrame { instrument, kind, name, start, exposure_seconds, filter, temperature } = new
+  NewFrame { instrument, kind, name, start, exposure_seconds, filter, temperature, corrects } = new
   attachments.receive(
     request,
     rules.caller(by.caller),
@@ -107,10 +112,7 @@ fn receive(by: Operator, edit out: http.Stream, request: Request, new: NewFrame)
         fail error.bad_request("The file is empty.", code: "empty_file")
       }
 
-      // A second copy would count as a second frame, and could make a short set look complete.
-      if state.uploads.all_with_key(it => it.sha256, file.sha256).keys() is [earlier, ..] {
-        return already_stored(earlier)
-      }
+      if refusal_of_copy(state, file.sha256, corrects) is some(refusal) { return refusal }
 
       id = tx.new_id()
       state.archive.frames.insert(id, Frame {
@@ -128,9 +130,52 @@ fn receive(by: Operator, edit out: http.Stream, request: Request, new: NewFrame)
   )
 }
 
-data Duplicate is Json { error: Text, message: Text, frame: Text }
+// A second copy of a file would count as a second frame, and could make a short set look complete.
+// Or it would bring a withdrawn frame back. So a file may only come again to correct its latest
+// frame, by name, once that's been withdrawn.
+fn refusal_of_copy(state: State, sha256: Str, corrects: Text?) -> Response? {
+  copies = state.uploads.all_with_key(it => it.sha256, sha256).keys()
+  latest = copies.last() else {
+    named = try corrects
+    return conflict("not_a_correction", "That frame doesn't have this file.", named)
+  }
 
-fn already_stored(frame: Str) -> http.Response {
-  message = "This file is already stored."
-  http.json(409, json.encode(Duplicate { error: "duplicate", message, frame }))
+  if not state.archive.withdrawals.has(latest) {
+    return conflict("duplicate", "This file is already stored.", latest)
+  }
+
+  if corrects == latest { return none }
+  conflict(
+    "withdrawn",
+    "This file was withdrawn. To correct it, name its frame in `corrects`.",
+    latest,
+  )
+}
+
+data Conflict is Json { error: Text, message: Text, frame: Text }
+
+// A 409 in the server's usual shape, which also says what frame it's about.
+pub fn conflict(code: Str, message: Str, frame: Str) -> Response {
+  http.json(409, json.encode(Conflict { error: code, message, frame }))
+}
+
+data NewWithdrawal is Json { reason: Remark }
+
+fn withdraw(by: Operator, request: Request, id: Str, new: NewWithdrawal) -> Response {
+  database.write(request, by.caller, (state, tx) => {
+    if not state.archive.frames.has(id) { fail error.not_found() }
+    if state.archive.withdrawals.has(id) {
+      return conflict("withdrawn", "This frame is already withdrawn.", id)
+    }
+
+    // A bad frame mustn't stay in use because the store is full.
+    tx.allow_when_full()
+    state.archive.withdrawals.insert(id, Withdrawal {
+      reason: new.reason,
+      by: tx.user_id,
+      at: tx.now,
+    })
+
+    http.json_of(200, view(state, id))
+  })
 }

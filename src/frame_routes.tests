@@ -2,7 +2,7 @@ import codec
 import sha256
 import tasks
 import server/scenarios { power_loss, start }
-import ./observatory { Shot, define, hire, sign_up, with_server }
+import ./observatory { Shot, define, hire, pull, sign_up, with_server }
 
 fn with_operator(scene: fn(scenarios.TestClient)) {
   with_server(() => {
@@ -71,5 +71,34 @@ test "whatever fails, an accepted file is kept and a retry doesn't store it twic
       if reply.end is :status(201) { expect id == reply.text_at("id") }
       expect olu.get("/frames/{id}/file").body == shots[i].pixels()
     }
+  })
+}
+
+test "a withdrawn frame says why, and its file can still be fetched" with scenarios {
+  with_operator(olu => {
+    (ann, id) = (sign_up("ann"), Shot { kind: "bias", day: 3 }.add(olu))
+    expect pull(ann, id).status() == 403
+    expect pull(olu, "nothing").status() == 404
+    expect pull(olu, id).status() == 200
+    expect pull(olu, id).status() == 409
+    expect ann.get("/frames/{id}").text_at("withdrawn.reason") == "Light leak"
+    expect ann.get("/frames/{id}/file").status() == 200
+  })
+}
+
+test "a withdrawn file only comes back as a correction of its latest frame" with scenarios {
+  with_operator(olu => {
+    wrong = Shot { kind: "bias", day: 3 }
+    first = wrong.add(olu)
+    path = "{Shot { ..wrong, temperature: "-90" }.path()}&corrects={first}"
+    expect olu.call_with_bytes("POST", path, wrong.pixels()).text_at("error") == "duplicate"
+
+    _ = pull(olu, first)
+    expect wrong.send(olu).text_at("error") == "withdrawn"
+    expect olu.call_with_bytes("POST", path, "other pixels").text_at("error") == "not_a_correction"
+    second = olu.call_with_bytes("POST", path, wrong.pixels()).text_at("id")
+
+    _ = pull(olu, second)
+    expect olu.call_with_bytes("POST", path, wrong.pixels()).text_at("frame") == second
   })
 }

@@ -2,7 +2,7 @@
 import server/access_test { Customer }
 import server/request_search
 import server/scenarios
-import ./observatory { Shot, define, hire, log_in, sign_up, with_server }
+import ./observatory { Shot, define, hire, log_in, pull, sign_up, with_server }
 
 // Each astronomer is a customer. The archive is shared between them.
 fn set_up_customer(name: Str) -> Customer {
@@ -13,12 +13,13 @@ fn set_up_customer(name: Str) -> Customer {
   cleaned = `{"at":"2027-02-01T12:00:00Z","description":"Cleaned","invalidates":["flat","dark"]}`
   _ = root.post("/instruments/ccd/changes", cleaned)
   _ = Shot { kind: "bias", day: 2, name: "{name.size}.fits" }.send(root)
+  _ = pull(root, Shot { kind: "bias", day: 3, name: "{name.size}.fits" }.add(root))
   Customer {
     people: [owner],
     staff: [root, hire("{name}-curator", "curator"), hire("{name}-operator", "operator")],
     staff_only: [
       "/members/*",
-      "POST /frames",
+      "POST /frames/*",
       "PUT /instruments/:instrument/kinds/:name",
       "POST /instruments/:instrument/changes",
       "DELETE /instruments/:instrument/changes/:id",

@@ -49,3 +49,10 @@ pub fn Shot.path(self) -> Text {
 pub fn Shot.send(self, operator: TestClient) -> Reply {
   operator.call_with_bytes("POST", @path(), @pixels())
 }
+
+// Uploads the frame, and returns its id.
+pub fn Shot.add(self, operator: TestClient) -> Text { @send(operator).text_at("id") }
+
+pub fn pull(operator: TestClient, id: Str) -> Reply {
+  operator.post("/frames/{id}/withdrawal", `{"reason":"Light leak"}`)
+}

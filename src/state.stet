@@ -24,7 +24,7 @@ pub State is saved_state.Stored {
   // This runs after every change, whichever route made it. If a rule is broken, nothing is saved.
   fn rules(before: State, after: State, edit tx: Tx) {
     // A new table won't compile until it's listed here.
-    State { archive: Archive { kinds, changes, frames }, uploads } = after
+    State { archive: Archive { kinds, changes, frames, withdrawals }, uploads } = after
     role = tx.role
 
     curated = kinds.all_changes(before.archive.kinds, (_, _, kind) => {
@@ -52,5 +52,11 @@ pub State is saved_state.Stored {
       key => kinds.has(key),
     ) and frames.all_changes(before.archive.frames, (id, _, _) => uploads.has(id))
     tx.guard_rule("a frame has a file, and a kind that's defined", is_whole)
+
+    is_final = withdrawals.all_changes(before.archive.withdrawals, (id, was, _) => {
+      was is none and frames.has(id) and role >= access.operator
+    })
+
+    tx.guard_rule("only an operator withdraws a frame, and that's final", is_final)
   }
 }

@@ -2,7 +2,7 @@
 // would notice if a rule were weakened or removed.
 import server/attachments
 import ./change { Change }
-import ./frame { Frame }
+import ./frame { Frame, Withdrawal }
 import ./kind { Kind, Name }
 
 fn put_change(edit state: State, id: Str, invalidates: List<Name>?) {
@@ -31,11 +31,21 @@ fn put_frame(edit state: State, id: Str, frame: Frame) {
   put_file(edit state, id, id)
 }
 
+fn withdraw(edit state: State, id: Str) {
+  state.archive.withdrawals.put(id, Withdrawal {
+    reason: "Light leak",
+    by: "ann",
+    at: Moment.epoch(),
+  })
+}
+
 fn sample_state() -> State {
   var state = State {}
   state.archive.kinds.put(("ccd", "bias"), Kind { needs: [] })
   put_change(edit state, "c1", none)
   put_frame(edit state, "f1", bias())
+  put_frame(edit state, "leaky", bias())
+  withdraw(edit state, "leaky")
   state
 }
 
@@ -84,4 +94,11 @@ test "a frame has a file, and a kind that's defined" {
     ..bias(),
     kind: "arc",
   }))
+}
+
+test "only an operator withdraws a frame, and that's final" {
+  expect is_allowed(access.operator, state => withdraw(edit state, "f1"))
+  expect not is_allowed(access.astronomer, state => withdraw(edit state, "f1"))
+  expect not is_allowed(access.admin, state => withdraw(edit state, "nothing"))
+  expect not is_allowed(access.admin, state => state.archive.withdrawals.remove("leaky"))
 }
