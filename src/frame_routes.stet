@@ -6,15 +6,18 @@ import server/http { Created, Reply, Request, Response, SignedIn }
 import server/rules
 import server/verbs { Verbs }
 import ./access { Operator }
+import ./archive { any_filter }
 import ./change { Remark }
 import ./frame { Celsius, Filter, Frame, Withdrawal }
 import ./kind { Degrees, ExposureLength, Name, Seconds }
+import ./paging { Listing, Paging, listing }
 import ./state { database, State }
 import ./upload { FileName, Upload }
 
 const max_file_bytes = 4 << 30
 
 pub fn add_routes(edit router: http.Router<Text>) {
+  router.read("GET /frames", search)
   router.read("GET /frames/:id", show)
   router.stream("GET /frames/:id/file", download)
   router.write("POST /frames/:id/withdrawal", withdraw)
@@ -59,6 +62,32 @@ pub fn view(state: State, id: Str) -> FrameView {
     uploaded_at: upload.at,
     withdrawn: state.archive.withdrawals.get(id),
   }
+}
+
+// `from` and `until` limit the frames' starts. The first is included, and the second isn't.
+data Search is http.Query {
+  instrument: Name,
+  kind: Name,
+  filter: Filter?,
+  from: Moment?,
+  until: Moment?,
+}
+
+fn search(
+  _: SignedIn<Text>,
+  request: Request,
+  wanted: Search,
+  paging: Paging,
+) -> Listing<FrameView> {
+  Search { instrument, kind, from, until, .. } = wanted
+  filter: Str = wanted.filter else any_filter
+  database.read(request, state => {
+    if not state.archive.kinds.has((instrument, kind)) { fail error.not_found() }
+    var rows = state.archive.frames.all_by(it => it.timeline).under((instrument, kind, filter))
+    if from is some(first) { rows = rows.from((instrument, kind, filter, first)) }
+    if until is some(end) { rows = rows.before((instrument, kind, filter, end)) }
+    listing(rows.page(paging.cursor, paging.limit, (id, _) => view(state, id)))
+  })
 }
 
 fn show(_: SignedIn<Text>, request: Request, id: Str) -> FrameView {

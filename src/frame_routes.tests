@@ -102,3 +102,24 @@ test "a withdrawn file only comes back as a correction of its latest frame" with
     expect olu.call_with_bytes("POST", path, wrong.pixels()).text_at("frame") == second
   })
 }
+
+test "an astronomer finds frames by filter and time, a page at a time" with scenarios {
+  with_operator(olu => {
+    for (day, filter) in [(4, "R"), (1, "R"), (3, "r"), (2, "R")] {
+      _ = Shot { kind: "bias", day, filter, name: "day{day}" }.add(olu)
+    }
+
+    (ann, path) = (sign_up("ann"), "/frames?instrument=ccd&kind=bias")
+    expect names_in(ann.get(path)) == ["day1", "day2", "day3", "day4"]
+    expect names_in(ann.get("{path}&filter=R")) == ["day1", "day2", "day4"]
+    between = "from=2027-02-02T20:00:00Z&until=2027-02-04T20:00:00Z"
+    expect names_in(ann.get("{path}&{between}")) == ["day2", "day3"]
+    cursor = ann.get("{path}&limit=3").text_at("next")
+    expect names_in(ann.get("{path}&limit=3&cursor={cursor}")) == ["day4"]
+    expect ann.get("/frames?instrument=ccd&kind=bais").status() == 404
+  })
+}
+
+fn names_in(page: scenarios.Reply) -> List<Text> {
+  List.filled_by(Size(page.int_at("items.size")), i => page.text_at("items.{i}.name"))
+}

@@ -14,6 +14,7 @@ fn set_up_customer(name: Str) -> Customer {
   _ = root.post("/instruments/ccd/changes", cleaned)
   _ = Shot { kind: "bias", day: 2, name: "{name.size}.fits" }.send(root)
   _ = pull(root, Shot { kind: "bias", day: 3, name: "{name.size}.fits" }.add(root))
+  _ = owner.get("/frames?instrument=ccd&kind=bias")
   Customer {
     people: [owner],
     staff: [root, hire("{name}-curator", "curator"), hire("{name}-operator", "operator")],
