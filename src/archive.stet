@@ -38,3 +38,57 @@ pub fn Archive.has_instrument(self, instrument: Str) -> Bool { @kinds.count_unde
 pub fn Archive.kinds_of(self, instrument: Str) -> Map<Text, Kind> {
   Map.of(@kinds.all().under(instrument).to_list(), (((_, name), kind)) => (name, kind))
 }
+
+type Walk = store.Iter<Text, Frame, store.InMemory, store.ByIndex<(Text, Text, Text, Moment)>>
+
+// A walk over frames in order of how near to `middle` they started. Of two that are as near, the
+// earlier comes first.
+pub unique type Outward {
+  middle: Moment,
+  earlier: Walk,
+  later: Walk,
+  next_earlier: (Text, Frame)?,
+  next_later: (Text, Frame)?,
+}
+
+// Walks the frames of one kind and filter that started no earlier than `first`, and no later than
+// `last`.
+pub fn Archive.outward(
+  self,
+  instrument: Str,
+  kind: Str,
+  filter: Str,
+  first: Moment,
+  middle: Moment,
+  last: Moment,
+) -> Outward {
+  var earlier = @frames
+    .all_by(it => it.timeline)
+    .from((instrument, kind, filter, first))
+    .through((instrument, kind, filter, middle))
+    .reversed()
+  var later = @frames
+    .all_by(it => it.timeline)
+    .after((instrument, kind, filter, middle))
+    .through((instrument, kind, filter, last))
+  (next_earlier, next_later) = (step(edit earlier), step(edit later))
+  Outward { middle, earlier, later, next_earlier, next_later }
+}
+
+fn step(edit walk: Walk) -> (Text, Frame)? {
+  row = try walk.next()
+  (row.key(), row.value())
+}
+
+pub fn Outward.next(edit self) -> (Text, Frame)? {
+  goes_back = match (@next_earlier?.1.start, @next_later?.1.start) {
+    (some(before), some(after)) => @middle - before <= after - @middle
+    (_, after) => after is none
+  }
+
+  if goes_back {
+    replace(edit @next_earlier, step(edit @earlier))
+  } else {
+    replace(edit @next_later, step(edit @later))
+  }
+}

@@ -20,3 +20,5 @@ pub data Frame {
 
 // Why a frame is no longer to be used.
 pub data Withdrawal is Json { reason: Remark, by: Text, at: Moment }
+
+pub fn Frame.end(self) -> Moment { @start + @exposure_seconds.units * 1us }

@@ -26,6 +26,10 @@ pub data Matching is Json {
   days_apart: DaysApart? = none,
 }
 
+pub fn Matching.time_apart(self) -> Duration? {
+  @days_apart.map(days => days.units * (24h / 1_000))
+}
+
 pub type FrameCount = Int where 1 <= it <= 1_000
 pub type Needs = List<Name> where is_short_set(it), "must list at most 20 kinds, each once"
 

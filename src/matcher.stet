@@ -1,0 +1,100 @@
+// Chooses the references of one kind for one frame.
+import json { Json }
+import ./archive { Archive, Outward, any_filter }
+import ./frame { Frame }
+import ./kind { Kind, Matching }
+
+// The time around a frame's start in which no change invalidates some kind of reference. It begins
+// at `last_change`, and ends just before `next_change`.
+pub data Period is Json { last_change: Moment?, next_change: Moment? }
+
+pub fn period_around(archive: Archive, target: Frame, kind: Str) -> Period {
+  var period = Period { last_change: none, next_change: none }
+  now = (target.instrument, target.start)
+  for row in archive.changes.all().under(target.instrument).through(now).reversed() {
+    if row.value().affects(kind) {
+      period.last_change = row.key().1
+      break
+    }
+  }
+
+  for row in archive.changes.all().under(target.instrument).after(now) {
+    if row.value().affects(kind) {
+      period.next_change = row.key().1
+      break
+    }
+  }
+
+  period
+}
+
+// A frame whose shutter was open during a change lies in no period.
+fn Period.contains(self, frame: Frame) -> Bool {
+  if @last_change is some(at) and frame.start < at { return false }
+  if @next_change is some(at) and frame.end() >= at { return false }
+  true
+}
+
+fn accepts(matching: Matching, target: Frame, reference: Frame) -> Bool {
+  if matching.same_filter and reference.filter != target.filter { return false }
+  if matching.degrees_apart is some(most)
+      and (reference.temperature - target.temperature).abs() > most {
+    return false
+  }
+
+  if matching.exposure_seconds_apart is some(most)
+      and (reference.exposure_seconds - target.exposure_seconds).abs() > most {
+    return false
+  }
+
+  if matching.time_apart() is some(most) and (reference.start - target.start).abs() > most {
+    return false
+  }
+
+  true
+}
+
+// What a frame needs of one kind of reference, and the ids of those that were chosen, nearest
+// first. It keeps the curator's rule and the period as they were, to explain a shortage later.
+pub data Need { kind: Text, required: Int, matching: Matching, period: Period, chosen: List<Text> }
+
+pub fn Need.is_met(self) -> Bool { @chosen.size >= @required }
+
+// Chooses the suitable frames that started nearest to `target`, and of two as near, the earlier.
+pub fn choose(archive: Archive, target: Frame, kind: Str, definition: Kind) -> Need {
+  Kind { frames: required, matching, .. } = definition
+  period = period_around(archive, target, kind)
+  var chosen = List<Text>()
+  if period.contains(target) {
+    var nearby = walk_outward(archive, target, kind, matching, period)
+    while chosen.size < required {
+      (id, frame) = nearby.next() else break
+      if accepts(matching, target, frame)
+          and period.contains(frame)
+          and not archive.withdrawals.has(id) {
+        chosen.push(id)
+      }
+    }
+  }
+
+  Need { kind, required, matching, period, chosen }
+}
+
+// Longer than the time between any two Moments. `forever` is only 31 years.
+const all_time = 1us * (1 << 60)
+
+// Leaves out the frames that the index can tell won't suit, so that they cost nothing.
+fn walk_outward(
+  archive: Archive,
+  target: Frame,
+  kind: Str,
+  matching: Matching,
+  period: Period,
+) -> Outward {
+  reach = matching.time_apart() else all_time
+  var first = target.start - reach, last = target.start + reach
+  if period.last_change is some(at) { first = max(first, at) }
+  if period.next_change is some(at) { last = min(last, at) }
+  filter: Str = if matching.same_filter { target.filter } else { any_filter }
+  archive.outward(target.instrument, kind, filter, first, target.start, last)
+}
