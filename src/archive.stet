@@ -35,6 +35,12 @@ pub FrameIndexes is store.Indexes<Text, Frame> {
 
 pub fn Archive.has_instrument(self, instrument: Str) -> Bool { @kinds.count_under(instrument) > 0 }
 
+// For a kind that a frame or another kind names.
+pub fn Archive.kind(self, instrument: Str, name: Str) -> Kind {
+  @kinds.get((instrument, name))
+    else panic("a kind is defined before it's used, and is never removed")
+}
+
 pub fn Archive.kinds_of(self, instrument: Str) -> Map<Text, Kind> {
   Map.of(@kinds.all().under(instrument).to_list(), (((_, name), kind)) => (name, kind))
 }

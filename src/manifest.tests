@@ -1,0 +1,64 @@
+import ./world { Sort, Taken, World }
+
+const roomy = 100_000
+
+// Selects a few of the world's frames, and perhaps one of them twice.
+fn selection(world: World, picks: [u8]) -> List<Text> {
+  positions = picks.map(pick => Int(pick) % world.frames.size)
+  positions.filter(at => not world.frames[at].is_withdrawn()).map(at => "{at}")
+}
+
+// Follows the manifest down from one frame, checking each choice against the model. Returns whether
+// every level is full.
+fn is_calibrated(world: World, manifest: Manifest, id: Str, edit reached: Set<Text>) -> Bool {
+  reached.add(id)
+  (taken, needs) = (world.taken(id), manifest.files[id])
+  sorts = world.needs(taken.sort)
+  expect needs.map(need => Text(need.kind)) == sorts.map(sort => Text(sort.name))
+
+  var is_full = true
+  for at, sort in sorts {
+    chosen = needs[at].chosen
+    expect chosen.map(each => Int(world.taken(each).start)) == world.best_starts(taken, sort)
+    if Set.of(chosen).size < world.required(sort) { is_full = false }
+    for each in chosen {
+      expect world.suits(taken, sort, world.taken(each))
+      if not is_calibrated(world, manifest, each, edit reached) { is_full = false }
+    }
+  }
+
+  is_full
+}
+
+test "a manifest has all that the model asks for, and no more" (world: World, picks: [u8; 3]) {
+  selected = selection(world, picks)
+  manifest = assemble(world.archive(), selected, roomy)
+  var reached = Set<Text>(), is_full = true
+  for id in selected {
+    if not is_calibrated(world, manifest, id, edit reached) { is_full = false }
+  }
+
+  expect Set.of(manifest.files.keys()) == reached
+  expect manifest.shortages().is_empty() == is_full
+  expect Set.of(manifest.exposures) == Set.of(selected)
+  expect manifest.exposures.size == Set.of(selected).size
+}
+
+test "a manifest may be just as large as its limit" (world: World, picks: [u8; 3]) {
+  (archive, selected) = (world.archive(), selection(world, picks))
+  size = assemble(archive, selected, roomy).size
+  expect assemble(archive, selected, size).size == size
+  if size > 0 {
+    expect assemble(archive, selected, size - 1) fails :too_large
+  }
+}
+
+test "an unknown or withdrawn exposure can't be selected" (world: World) {
+  archive = world.archive()
+  expect assemble(archive, ["nothing"], roomy) fails :unknown("nothing")
+  for at, taken in world.frames {
+    if taken.is_withdrawn() {
+      expect assemble(archive, ["{at}"], roomy) fails :withdrawn(_)
+    }
+  }
+}
