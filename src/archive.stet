@@ -35,6 +35,11 @@ pub FrameIndexes is store.Indexes<Text, Frame> {
 
 pub fn Archive.has_instrument(self, instrument: Str) -> Bool { @kinds.count_under(instrument) > 0 }
 
+// For an id that the store has given out.
+pub fn Archive.frame(self, id: Str) -> Frame {
+  @frames.get(id) else panic("frames are never removed")
+}
+
 // For a kind that a frame or another kind names.
 pub fn Archive.kind(self, instrument: Str, name: Str) -> Kind {
   @kinds.get((instrument, name))

@@ -44,7 +44,7 @@ pub data FrameView is Json {
 }
 
 pub fn view(state: State, id: Str) -> FrameView {
-  frame = state.archive.frames.get(id) else panic("frames are never removed")
+  frame = state.archive.frame(id)
   upload = state.uploads.get(id) else panic("every frame has a file")
   FrameView {
     id,

@@ -1,7 +1,8 @@
 // A set of exposures, with their references, those references' own, and so on.
+import json { Json }
 import ./archive { Archive }
 import ./frame { Frame }
-import ./matcher { Need, choose }
+import ./matcher { Need, choose, period_around }
 
 // `files` has each frame in the set by its id, with what that frame needs. The selected exposures
 // come first. `size` counts the files, the needs and the choices, as a measure of memory.
@@ -23,7 +24,7 @@ pub fn assemble(archive: Archive, selected: [Text], max_size: Size) -> Manifest 
     done += 1
     if files.has(id) { continue }
 
-    needs = needs_of(archive, archive.frames.get(id) else panic("only stored frames are queued"))
+    needs = needs_of(archive, archive.frame(id))
     size += 1 + needs.sum(need => 1 + need.chosen.size)
     if size > max_size { fail Refusal.too_large }
     for need in needs { queue.extend(need.chosen) }
@@ -45,7 +46,7 @@ fn needs_of(archive: Archive, frame: Frame) -> List<Need> {
 // A need that too few frames could meet.
 pub data Shortage { frame: Text, need: Need }
 
-pub fn Manifest.shortages(self) -> List<Shortage> {
+fn Manifest.shortages(self) -> List<Shortage> {
   var found = List<Shortage>()
   for frame, needs in @files {
     for need in needs {
@@ -55,3 +56,38 @@ pub fn Manifest.shortages(self) -> List<Shortage> {
 
   found
 }
+
+// A choice that a change, logged after the manifest was made, has come between.
+pub data BrokenMatch is Json { frame: Text, reference: Text }
+
+fn Manifest.broken_matches(self, archive: Archive) -> List<BrokenMatch> {
+  var found = List<BrokenMatch>()
+  for frame, needs in @files {
+    target = archive.frame(frame)
+    for need in needs {
+      period = period_around(archive, target, need.kind)
+      for reference in need.chosen {
+        if not (period.contains(target) and period.contains(archive.frame(reference))) {
+          found.push(BrokenMatch { frame, reference })
+        }
+      }
+    }
+  }
+
+  found
+}
+
+// All that's wrong with a manifest: what it lacked when it was made, and what has spoiled it since.
+pub data Account { lacking: List<Shortage>, withdrawn: List<Text>, invalidated: List<BrokenMatch> }
+
+pub fn Manifest.account(self, archive: Archive) -> Account {
+  Account {
+    lacking: @shortages(),
+    withdrawn: @files.keys().filter(id => archive.withdrawals.has(id)),
+    invalidated: @broken_matches(archive),
+  }
+}
+
+pub fn Account.is_outdated(self) -> Bool { not (@withdrawn.is_empty() and @invalidated.is_empty()) }
+
+pub fn Account.is_complete(self) -> Bool { @lacking.is_empty() and not @is_outdated() }

@@ -1,4 +1,4 @@
-import ./world { Sort, Taken, World }
+import ./world { Event, World, withdraw }
 
 const roomy = 100_000
 
@@ -32,14 +32,16 @@ fn is_calibrated(world: World, manifest: Manifest, id: Str, edit reached: Set<Te
 
 test "a manifest has all that the model asks for, and no more" (world: World, picks: [u8; 3]) {
   selected = selection(world, picks)
-  manifest = assemble(world.archive(), selected, roomy)
+  archive = world.archive()
+  manifest = assemble(archive, selected, roomy)
   var reached = Set<Text>(), is_full = true
   for id in selected {
     if not is_calibrated(world, manifest, id, edit reached) { is_full = false }
   }
 
   expect Set.of(manifest.files.keys()) == reached
-  expect manifest.shortages().is_empty() == is_full
+  expect manifest.account(archive).is_complete() == is_full
+  expect not manifest.account(archive).is_outdated()
   expect Set.of(manifest.exposures) == Set.of(selected)
   expect manifest.exposures.size == Set.of(selected).size
 }
@@ -60,5 +62,38 @@ test "an unknown or withdrawn exposure can't be selected" (world: World) {
     if taken.is_withdrawn() {
       expect assemble(archive, ["{at}"], roomy) fails :withdrawn(_)
     }
+  }
+}
+
+test "a change that's logged late shows in just the matches that it parts" (
+  world: World,
+  picks: [u8; 3],
+  late: Event,
+) {
+  var later = world
+  later.events[0] = late
+  manifest = assemble(world.archive(), selection(world, picks), roomy)
+
+  var parted = List<BrokenMatch>()
+  for frame, needs in manifest.files {
+    for reference in needs.flat_map(need => copy need.chosen) {
+      if later.is_parted(world.taken(frame), world.taken(reference)) {
+        parted.push(BrokenMatch { frame, reference })
+      }
+    }
+  }
+
+  account = manifest.account(later.archive())
+  expect account.invalidated == parted
+  expect account.is_complete() == (parted.is_empty() and account.lacking.is_empty())
+}
+
+test "a withdrawal at any level spoils a manifest" (world: World, picks: [u8; 3]) {
+  archive = world.archive()
+  manifest = assemble(archive, selection(world, picks), roomy)
+  for id in manifest.files.keys() {
+    var later = copy archive
+    withdraw(edit later, id)
+    expect manifest.account(later).withdrawn == [id] and not manifest.account(later).is_complete()
   }
 }

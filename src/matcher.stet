@@ -29,7 +29,7 @@ pub fn period_around(archive: Archive, target: Frame, kind: Str) -> Period {
 }
 
 // A frame whose shutter was open during a change lies in no period.
-fn Period.contains(self, frame: Frame) -> Bool {
+pub fn Period.contains(self, frame: Frame) -> Bool {
   if @last_change is some(at) and frame.start < at { return false }
   if @next_change is some(at) and frame.end() >= at { return false }
   true

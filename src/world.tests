@@ -49,7 +49,7 @@ pub fn World.needs(self, sort: Sort) -> List<Sort> {
 pub fn World.required(self, sort: Sort) -> Int { @rules[Int(sort)].frames + 1 }
 
 // Whether the instrument changed at any time from the start of the first to the end of the last.
-fn World.is_parted(self, target: Taken, reference: Taken) -> Bool {
+pub fn World.is_parted(self, target: Taken, reference: Taken) -> Bool {
   began = min(target.start, reference.start)
   ended = max(target.start + target.length, reference.start + reference.length)
   @events.any(slot => {
