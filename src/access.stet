@@ -1,6 +1,11 @@
 // Who may do what. Each role includes the ones below it.
+import error
 import json { Json }
+import server/http
+import server/private_rows { Private, Reader }
 import server/verbs { HasRole }
+import ./saved_manifest { SavedManifest }
+import ./state { State }
 
 pub const astronomer = 0
 pub const operator = 1
@@ -19,3 +24,25 @@ pub Role is Json
 
 pub type Operator = HasRole<Text, operator>
 pub type Curator = HasRole<Text, curator>
+
+// Who is asking. The field is private, so that handlers can't look inside a manifest themselves.
+pub check Viewer { reader: Reader }
+
+pub fn viewer_for(caller: http.SignedIn<Text>) -> Viewer {
+  claim result.reader.owner == caller.id
+
+  Viewer { reader: private_rows.read_as(caller.id) }
+}
+
+// Returns none if it's someone else's, whatever the viewer's role.
+pub fn read_manifest(viewer: Viewer, stored: Private<SavedManifest>) -> read SavedManifest? {
+  claim if result is not none { stored.owner == viewer.reader.owner }
+
+  stored.read(viewer.reader)
+}
+
+// Someone else's manifest gets 404, as if it didn't exist.
+pub fn manifest(state: State, viewer: Viewer, id: Str) -> SavedManifest {
+  stored = error.found(state.manifests.get((viewer.reader.owner, id)))
+  read_manifest(viewer, stored) else fail error.not_found()
+}

@@ -4,6 +4,8 @@
 // - Someone changes the archive without the role for it. Each route names the role that it needs,
 //   and `State.rules` tests it again.
 // - A frame or its file is removed or altered. `State.rules` refuses that, whichever route tries.
+// - Someone reads or changes another member's manifest. access.stet's claims and `State.rules`
+//   refuse that.
 
 import cores
 import settings
@@ -13,19 +15,26 @@ import server/auth
 import server/config
 import server/http
 import server/members
+import server/private_rows
 import server/saved_state
 import ./access
 import ./accounts
 import ./change_routes
 import ./frame_routes
 import ./kind_routes
+import ./manifest_routes
 import ./state { database }
+
+// A saved manifest can only be read for its owner. That takes this claim and the two in
+// access.stet.
+claim never uses private_rows.read_as except [access.viewer_for]
 
 fn add_routes(edit router: http.Router<Text>) {
   accounts.add_routes(edit router)
   kind_routes.add_routes(edit router)
   change_routes.add_routes(edit router)
   frame_routes.add_routes(edit router)
+  manifest_routes.add_routes(edit router)
   router.health("/healthz", () => true)
 }
 

@@ -2,7 +2,7 @@
 import server/access_test { Customer }
 import server/request_search
 import server/scenarios
-import ./observatory { Shot, define, hire, log_in, pull, sign_up, with_server }
+import ./observatory { Shot, define, hire, log_in, pull, select, sign_up, with_server }
 
 // Each astronomer is a customer. The archive is shared between them.
 fn set_up_customer(name: Str) -> Customer {
@@ -12,7 +12,9 @@ fn set_up_customer(name: Str) -> Customer {
   _ = define(root, "flat", `{"needs":["bias","dark"],"frames":2,"matching":{"same_filter":true}}`)
   cleaned = `{"at":"2027-02-01T12:00:00Z","description":"Cleaned","invalidates":["flat","dark"]}`
   _ = root.post("/instruments/ccd/changes", cleaned)
-  _ = Shot { kind: "bias", day: 2, name: "{name.size}.fits" }.send(root)
+  bias = Shot { kind: "bias", day: 2, name: "{name.size}.fits" }.add(root)
+  flat = Shot { kind: "flat", day: 2, name: "{name.size}.fits" }.add(root)
+  _ = select(owner, [flat, bias])
   _ = pull(root, Shot { kind: "bias", day: 3, name: "{name.size}.fits" }.add(root))
   _ = owner.get("/frames?instrument=ccd&kind=bias")
   Customer {
@@ -34,6 +36,7 @@ test "each route keeps astronomers apart, and out of the staff's work" with scen
   access_test.run(with_server, set_up_customer, [
     :shared("/kinds"),
     :shared("GET /frames/*"),
+    :shared("POST /manifests"),  // Anyone may select any frame.
     :shared("GET /instruments/:instrument/changes"),
   ])
 }

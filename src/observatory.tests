@@ -56,3 +56,8 @@ pub fn Shot.add(self, operator: TestClient) -> Text { @send(operator).text_at("i
 pub fn pull(operator: TestClient, id: Str) -> Reply {
   operator.post("/frames/{id}/withdrawal", `{"reason":"Light leak"}`)
 }
+
+// Asks for a manifest.
+pub fn select(astronomer: TestClient, exposures: [Text]) -> Reply {
+  astronomer.post("/manifests", json.object().put("exposures", exposures).finish())
+}

@@ -1,9 +1,11 @@
 // The stored data, and the rules that it follows. Rows are kept in memory, and each change is
 // synced to a log on disk before its response is sent.
+import server/private_rows { Private }
 import server/saved_state { Tx }
 import server/store
 import ./access
 import ./archive { Archive }
+import ./saved_manifest { ManifestIndexes, SavedManifest }
 import ./upload { Upload, UploadIndexes }
 
 pub type State {
@@ -11,9 +13,18 @@ pub type State {
 
   // By the id of the frame.
   pub uploads: store.Table<Text, Upload, store.InMemory, UploadIndexes> = store.Table(),
+
+  // By owner and id.
+  pub manifests: store.Table<(
+    Text,
+    Text,
+  ), Private<SavedManifest>, store.InMemory, ManifestIndexes> = store.Table(),
 }
 
 pub State is store.Tables
+
+// The limit on the sizes of one member's manifests, added up.
+const max_kept_size = 1_000_000
 
 pub const database = saved_state.Database<State>.new()
 
@@ -24,7 +35,7 @@ pub State is saved_state.Stored {
   // This runs after every change, whichever route made it. If a rule is broken, nothing is saved.
   fn rules(before: State, after: State, edit tx: Tx) {
     // A new table won't compile until it's listed here.
-    State { archive: Archive { kinds, changes, frames, withdrawals }, uploads } = after
+    State { archive: Archive { kinds, changes, frames, withdrawals }, uploads, manifests } = after
     role = tx.role
 
     curated = kinds.all_changes(before.archive.kinds, (_, _, kind) => {
@@ -58,5 +69,19 @@ pub State is saved_state.Stored {
     })
 
     tx.guard_rule("only an operator withdraws a frame, and that's final", is_final)
+
+    are_own = manifests.all_changes(before.manifests, ((owner, _), was, now) => {
+      owner == tx.user_id and (now is none or (was is none and now?.owner == owner))
+    })
+
+    tx.guard_rule("a member adds and removes only their own manifests, and edits none", are_own)
+
+    size = manifests.sum_by(it => it.size, tx.user_id)
+    fits = size <= max_kept_size or size <= before.manifests.sum_by(it => it.size, tx.user_id)
+    tx.guard_rule(
+      "a member's manifests fit their quota",
+      fits,
+      message: "You have too many manifests. Delete some.",
+    )
   }
 }

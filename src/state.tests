@@ -3,6 +3,7 @@
 import server/attachments
 import ./change { Change }
 import ./frame { Frame, Withdrawal }
+import ./manifest { Manifest }
 import ./kind { Kind, Name }
 
 fn put_change(edit state: State, id: Str, invalidates: List<Name>?) {
@@ -39,6 +40,14 @@ fn withdraw(edit state: State, id: Str) {
   })
 }
 
+fn put_manifest(edit state: State, owner: Str, id: Str, size: Size = 1) {
+  manifest = Manifest { exposures: [], files: Map(), size }
+  state.manifests.put((owner, id), Private(owner, SavedManifest {
+    made_at: Moment.epoch(),
+    manifest,
+  }))
+}
+
 fn sample_state() -> State {
   var state = State {}
   state.archive.kinds.put(("ccd", "bias"), Kind { needs: [] })
@@ -46,6 +55,7 @@ fn sample_state() -> State {
   put_frame(edit state, "f1", bias())
   put_frame(edit state, "leaky", bias())
   withdraw(edit state, "leaky")
+  for owner in ["ann", "bo"] { put_manifest(edit state, owner, "m1") }
   state
 }
 
@@ -101,4 +111,20 @@ test "only an operator withdraws a frame, and that's final" {
   expect not is_allowed(access.astronomer, state => withdraw(edit state, "f1"))
   expect not is_allowed(access.admin, state => withdraw(edit state, "nothing"))
   expect not is_allowed(access.admin, state => state.archive.withdrawals.remove("leaky"))
+}
+
+test "a member adds and removes only their own manifests, and edits none" {
+  expect is_allowed(access.astronomer, state => put_manifest(edit state, "ann", "m2"))
+  expect is_allowed(access.astronomer, state => state.manifests.remove(("ann", "m1")))
+  expect not is_allowed(access.admin, state => put_manifest(edit state, "ann", "m1", 2))
+  expect not is_allowed(access.admin, state => put_manifest(edit state, "bo", "m2"))
+  expect not is_allowed(access.admin, state => state.manifests.remove(("bo", "m1")))
+}
+
+test "a member's manifests fit their quota" {
+  expect is_allowed(access.astronomer, state => put_manifest(edit state, "ann", "m2", 999_999))
+  expect not is_allowed(
+    access.astronomer,
+    state => put_manifest(edit state, "ann", "m2", 1_000_000),
+  )
 }

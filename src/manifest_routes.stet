@@ -1,0 +1,115 @@
+// The routes by which an astronomer gets a download manifest.
+import error
+import format { Flat }
+import json { Json }
+import server/http { Created, Reply, Request, Response, SignedIn }
+import server/private_rows { Private }
+import server/verbs { Verbs }
+import ./access
+import ./frame_routes { FrameView }
+import ./kind { Matching }
+import ./manifest { BrokenMatch, Refusal, Shortage, assemble }
+import ./matcher { Need, Period }
+import ./saved_manifest { SavedManifest }
+import ./state { database, State }
+
+const max_manifest_size = 100_000
+
+pub fn add_routes(edit router: http.Router<Text>) {
+  router.write("POST /manifests", create)
+  router.read("GET /manifests/:id", show)
+}
+
+data ManifestView is Json {
+  id: Text,
+  made_at: Moment,
+  complete: Bool,
+  exposures: List<Text>,
+  lacking: List<ShortageView>,
+  withdrawn: List<Text>,
+  invalidated: List<BrokenMatch>,
+  total_bytes: Int,
+  files: List<FileView>,
+}
+
+// `path` is where to save the file, since two nights' files often have the same name.
+data FileView is Json { frame: Flat<FrameView>, path: Text, references: Map<Text, List<Text>> }
+
+data ShortageView is Json {
+  frame: Text,
+  kind: Text,
+  required: Int,
+  found: Int,
+  matching: Matching,
+  period: Flat<Period>,
+}
+
+fn view(state: State, id: Str, saved: SavedManifest) -> ManifestView {
+  account = saved.manifest.account(state.archive)
+  files = saved.manifest.files.map((frame, needs) => file_view(state, frame, needs))
+  ManifestView {
+    id,
+    made_at: saved.made_at,
+    complete: account.is_complete(),
+    exposures: saved.manifest.exposures,
+    lacking: account.lacking.map(shortage => shortage_view(shortage)),
+    withdrawn: account.withdrawn,
+    invalidated: account.invalidated,
+    total_bytes: files.sum(file => file.frame.value.bytes),
+    files,
+  }
+}
+
+fn file_view(state: State, id: Str, needs: [Need]) -> FileView {
+  frame = frame_routes.view(state, id)
+  path = "{frame.instrument}/{frame.kind}/{id}-{frame.name}"
+  FileView {
+    frame: Flat { value: frame },
+    path,
+    references: Map.of(needs, need => (need.kind, need.chosen)),
+  }
+}
+
+fn shortage_view(shortage: Shortage) -> ShortageView {
+  Need { kind, required, matching, period, chosen } = shortage.need
+  ShortageView {
+    frame: shortage.frame,
+    kind,
+    required,
+    found: chosen.size,
+    matching,
+    period: Flat { value: period },
+  }
+}
+
+fn show(caller: SignedIn<Text>, request: Request, id: Str) -> ManifestView {
+  database.read(
+    request,
+    state => view(state, id, access.manifest(state, access.viewer_for(caller), id)),
+  )
+}
+
+type Exposures = List<Text> where 1 <= it.size <= 1_000, "must list 1 to 1,000 frames"
+data Selection is Json { exposures: Exposures }
+
+fn create(caller: SignedIn<Text>, request: Request, selection: Selection) -> Response {
+  database.write(request, caller, (state, tx) => {
+    manifest = assemble(state.archive, selection.exposures, max_manifest_size) catch refusal {
+      return refuse(refusal)
+    }
+
+    (id, saved) = (tx.new_id(), SavedManifest { made_at: tx.now, manifest })
+    response = Created(view(state, id, saved)).respond()
+    state.manifests.insert((tx.user_id, id), Private(tx.user_id, saved))
+    response
+  })
+}
+
+fn refuse(refusal: Refusal) -> Response {
+  match refusal {
+    :unknown(id) => frame_routes.conflict("unknown_frame", "There's no such frame.", id)
+    :withdrawn(id) => frame_routes.conflict("withdrawn", "This frame has been withdrawn.", id)
+    :too_large =>
+      fail error.new(422, "This set is too large. Select fewer exposures.", code: "too_large")
+  }
+}

@@ -1,0 +1,112 @@
+import server/scenarios { TestClient, power_loss, start }
+import ./observatory { Shot, define, hire, pull, select, sign_up, with_server }
+
+// A science frame needs two flats and a dark, a flat needs a dark, and a dark needs a bias.
+fn with_night(scene: fn(TestClient, TestClient)) {
+  with_server(() => {
+    cy = hire("cy", "curator")
+    _ = define(cy, "bias", `{"needs":[]}`)
+    _ = define(cy, "dark", `{"needs":["bias"],"matching":{"exposure_seconds_apart":0}}`)
+    _ = define(cy, "flat", `{"needs":["dark"],"frames":2,"matching":{"same_filter":true}}`)
+    _ = define(cy, "science", `{"needs":["flat","dark"]}`)
+    scene(sign_up("ann"), hire("olu", "operator"))
+  })
+}
+
+data Night { science: Text, flats: [Text; 2], long_dark: Text, short_dark: Text, bias: Text }
+
+fn full_night(olu: TestClient) -> Night {
+  Night {
+    science: Shot { kind: "science", day: 10, seconds: "300" }.add(olu),
+    flats: [
+      Shot { kind: "flat", day: 9, seconds: "5" }.add(olu),
+      Shot { kind: "flat", day: 12, seconds: "5" }.add(olu),
+    ],
+    long_dark: Shot { kind: "dark", day: 10, seconds: "300" }.add(olu),
+    short_dark: Shot { kind: "dark", day: 8, seconds: "5" }.add(olu),
+    bias: Shot { kind: "bias", day: 7 }.add(olu),
+  }
+}
+
+fn ids_in(manifest: scenarios.Reply) -> List<Text> {
+  List.filled_by(Size(manifest.int_at("files.size")), i => manifest.text_at("files.{i}.id"))
+}
+
+test "a manifest has every level, lists a shared reference once, and is kept" with scenarios {
+  with_night((ann, olu) => {
+    Night { science, flats, long_dark, short_dark, bias } = full_night(olu)
+    _ = Shot { kind: "flat", day: 10, seconds: "5", filter: "V" }.add(olu)
+    _ = Shot { kind: "flat", day: 20, seconds: "5" }.add(olu)
+
+    made = select(ann, [science, science])
+    expect made.status() == 201 and made.json_at("complete") == "true"
+    expect ids_in(made) == [science, flats[0], flats[1], long_dark, short_dark, bias]
+    expect made.json_at("files.0.references.flat") == json.encode(flats)
+    expect made.text_at("files.2.references.dark.0") == short_dark
+    expect made.text_at("files.5.path") == "ccd/bias/{bias}-frame.fits"
+    sizes = List.filled_by(6, i => ann.get(made.text_at("files.{i}.url")).body.size)
+    expect made.int_at("total_bytes") == sizes.sum()
+
+    power_loss()
+    start([])
+    expect ann.get("/manifests/{made.text_at("id")}").body == made.body
+    expect olu.get("/manifests/{made.text_at("id")}").status() == 404
+  })
+}
+
+test "a shortage two levels down is reported, with the change that caused it" with scenarios {
+  with_night((ann, olu) => {
+    night = full_night(olu)
+    rewired = `{"at":"2027-02-09T00:00:00Z","description":"Rewired","invalidates":["bias"]}`
+    _ = olu.post("/instruments/ccd/changes", rewired)
+
+    made = select(ann, [night.science])
+    expect made.json_at("complete") == "false" and made.int_at("lacking.size") == 1
+    expect made.text_at("lacking.0.frame") == night.long_dark
+    expect made.text_at("lacking.0.kind") == "bias"
+    expect made.int_at("lacking.0.required") == 1 and made.int_at("lacking.0.found") == 0
+    expect made.text_at("lacking.0.last_change") == "2027-02-09T00:00:00.000Z"
+  })
+}
+
+test "a withdrawn frame stays in an old manifest, which says so, and is in no new one"
+    with scenarios {
+  with_night((ann, olu) => {
+    night = full_night(olu)
+    made = select(ann, [night.science])
+    _ = pull(olu, night.flats[0])
+
+    kept = ann.get("/manifests/{made.text_at("id")}")
+    expect ids_in(kept) == ids_in(made) and kept.json_at("complete") == "false"
+    expect kept.json_at("withdrawn") == json.encode([night.flats[0]])
+
+    fresh = select(ann, [night.science])
+    expect not fresh.contains(night.flats[0]) and fresh.json_at("complete") == "false"
+    expect fresh.int_at("lacking.0.required") == 2 and fresh.int_at("lacking.0.found") == 1
+    expect select(ann, [night.flats[0]]).text_at("error") == "withdrawn"
+  })
+}
+
+test "a change that's logged late spoils an old manifest, until it's retracted" with scenarios {
+  with_night((ann, olu) => {
+    night = full_night(olu)
+    path = "/manifests/{select(ann, [night.science]).text_at("id")}"
+    cleaned = `{"at":"2027-02-11T00:00:00Z","description":"Cleaned","invalidates":["flat"]}`
+    change = olu.post("/instruments/ccd/changes", cleaned).text_at("id")
+
+    broken = BrokenMatch { frame: night.science, reference: night.flats[1] }
+    expect ann.get(path).json_at("invalidated") == json.encode([broken])
+    expect ann.get(path).json_at("complete") == "false"
+
+    _ = hire("di", "curator").delete("/instruments/ccd/changes/{change}")
+    expect ann.get(path).json_at("complete") == "true"
+  })
+}
+
+test "a selection has to name stored frames" with scenarios {
+  with_night((ann, _) => {
+    expect select(ann, []).status() == 400
+    expect select(ann, ["nothing"]).text_at("frame") == "nothing"
+    expect select(ann, ["x".repeat(20_000)]).status() == 409
+  })
+}
