@@ -10,6 +10,7 @@ import ./frame_routes { FrameView }
 import ./kind { Matching }
 import ./manifest { BrokenMatch, Refusal, Shortage, assemble }
 import ./matcher { Need, Period }
+import ./paging { Listing, Paging, listing }
 import ./saved_manifest { SavedManifest }
 import ./state { database, State }
 
@@ -18,6 +19,8 @@ const max_manifest_size = 100_000
 pub fn add_routes(edit router: http.Router<Text>) {
   router.write("POST /manifests", create)
   router.read("GET /manifests/:id", show)
+  router.read("GET /manifests", list)
+  router.write("DELETE /manifests/:id", delete)
 }
 
 data ManifestView is Json {
@@ -87,6 +90,33 @@ fn show(caller: SignedIn<Text>, request: Request, id: Str) -> ManifestView {
     request,
     state => view(state, id, access.manifest(state, access.viewer_for(caller), id)),
   )
+}
+
+data Summary is Json { id: Text, made_at: Moment, exposure_count: Int, file_count: Int }
+
+// The newest come first.
+fn list(caller: SignedIn<Text>, request: Request, wanted: Paging) -> Listing<Summary> {
+  database.read(request, state => {
+    viewer = access.viewer_for(caller)
+    rows = state.manifests.all().under(caller.id).reversed()
+    listing(rows.page(wanted.cursor, wanted.limit, ((_, id), stored) => {
+      SavedManifest { made_at, manifest } = try access.read_manifest(viewer, stored)
+      Summary {
+        id,
+        made_at,
+        exposure_count: manifest.exposures.size,
+        file_count: manifest.files.size,
+      }
+    }))
+  })
+}
+
+fn delete(caller: SignedIn<Text>, request: Request, id: Str) -> Response {
+  database.write(request, caller, (state, tx) => {
+    if not state.manifests.has((tx.user_id, id)) { fail error.not_found() }
+    state.manifests.remove((tx.user_id, id))
+    http.empty(204)
+  })
 }
 
 type Exposures = List<Text> where 1 <= it.size <= 1_000, "must list 1 to 1,000 frames"

@@ -1,4 +1,5 @@
-import server/scenarios { TestClient, power_loss, start }
+import tasks
+import server/scenarios { TestClient, becomes_true, power_loss, start, stored_rows }
 import ./observatory { Shot, define, hire, pull, select, sign_up, with_server }
 
 // A science frame needs two flats and a dark, a flat needs a dark, and a dark needs a bias.
@@ -108,5 +109,57 @@ test "a selection has to name stored frames" with scenarios {
     expect select(ann, []).status() == 400
     expect select(ann, ["nothing"]).text_at("frame") == "nothing"
     expect select(ann, ["x".repeat(20_000)]).status() == 409
+  })
+}
+
+test "an astronomer lists and deletes their manifests, which go when they do" with scenarios {
+  with_night((ann, olu) => {
+    night = full_night(olu)
+    first = select(ann, [night.science]).text_at("id")
+    second = select(ann, [night.long_dark]).text_at("id")
+    _ = select(olu, [night.bias])
+    listed = ann.get("/manifests")
+    expect listed.int_at("items.size") == 2 and listed.text_at("items.0.id") == second
+    expect listed.int_at("items.1.file_count") == 6
+
+    expect olu.delete("/manifests/{first}").status() == 404
+    expect ann.delete("/manifests/{first}").status() == 204
+    expect ann.get("/manifests/{first}").status() == 404
+
+    expect ann.delete("/me").status() == 204
+    expect becomes_true(1m, () => stored_rows("manifests").size == 1)
+  })
+}
+
+test "whatever fails, a manifest is kept and a retry doesn't make a second" with scenarios {
+  with_night((ann, olu) => {
+    bias = Shot { kind: "bias", day: 7 }.add(olu)
+    keyed = ann.with_header("idempotency-key", "k")
+    first = simulate(() => select(keyed, [bias]))
+    retry = select(keyed, [bias])
+    expect retry.status() == 201 and ann.get("/manifests").int_at("items.size") == 1
+    if first.end is :status(201) { expect retry.body == first.body }
+
+    // The repeat is of the first answer, even though a new request would now be refused.
+    _ = pull(olu, bias)
+    expect select(keyed, [bias]).body == retry.body
+  })
+}
+
+test "a manifest that races a withdrawal and a change never starts out spoiled" with scenarios {
+  with_night((ann, olu) => {
+    night = full_night(olu)
+    cleaned = `{"at":"2027-02-11T00:00:00Z","description":"Cleaned","invalidates":["flat"]}`
+    replies = simulate(only: [], () => tasks.map_index(4, i => match i {
+      0 => pull(olu, night.bias)
+      1 => olu.post("/instruments/ccd/changes", cleaned)
+      else => select(ann, [night.science])
+    }))
+
+    for made in replies[2..] {
+      expect made.int_at("withdrawn.size") == 0 and made.int_at("invalidated.size") == 0
+      expect (made.json_at("complete") == "true") == (made.int_at("files.size") == 6)
+      expect ann.get("/manifests/{made.text_at("id")}").json_at("complete") == "false"
+    }
   })
 }

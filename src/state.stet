@@ -28,6 +28,14 @@ const max_kept_size = 1_000_000
 
 pub const database = saved_state.Database<State>.new()
 
+// Deletes a removed member's manifests. The library calls it as that member. What they added to the
+// archive is the observatory's, and stays.
+pub fn State.remove_member(edit self, edit tx: Tx, _member_id: Str) {
+  // A new table won't compile until it's listed here.
+  State { archive: _, uploads: _, manifests: _ } = self
+  _ = @manifests.remove_range(:under(tx.user_id))
+}
+
 pub State is saved_state.Stored {
   keeps_members = true
   keeps_files = true
