@@ -2,7 +2,7 @@
 import json { Json }
 import ./archive { Archive }
 import ./frame { Frame }
-import ./matcher { Need, choose, period_around }
+import ./matcher { Need, choose, is_parted }
 
 // `files` has each frame in the set by its id, with what that frame needs. The selected exposures
 // come first. `size` counts the files, the needs and the choices, as a measure of memory.
@@ -65,9 +65,8 @@ fn Manifest.broken_matches(self, archive: Archive) -> List<BrokenMatch> {
   for frame, needs in @files {
     target = archive.frame(frame)
     for need in needs {
-      period = period_around(archive, target, need.kind)
       for reference in need.chosen {
-        if not (period.contains(target) and period.contains(archive.frame(reference))) {
+        if is_parted(archive, need.kind, target, archive.frame(reference)) {
           found.push(BrokenMatch { frame, reference })
         }
       }

@@ -4,11 +4,12 @@ import format { Flat }
 import json { Json }
 import server/http { Created, Reply, Request, Response, SignedIn }
 import server/private_rows { Private }
+import server/saved_state { Tx }
 import server/verbs { Verbs }
 import ./access
 import ./frame_routes { FrameView }
 import ./kind { Matching }
-import ./manifest { BrokenMatch, Refusal, Shortage, assemble }
+import ./manifest { Account, BrokenMatch, Manifest, Refusal, Shortage, assemble }
 import ./matcher { Need, Period }
 import ./paging { Listing, Paging, listing }
 import ./saved_manifest { SavedManifest }
@@ -17,8 +18,11 @@ import ./state { database, State }
 const max_manifest_size = 100_000
 
 pub fn add_routes(edit router: http.Router<Text>) {
-  router.write("POST /manifests", create)
-  router.read("GET /manifests/:id", show)
+  router.with(http.Options { time_limit: 60s, cpu: 1s }, group => {
+    group.write("POST /manifests", create)
+    group.read("GET /manifests/:id", show)
+  })
+
   router.read("GET /manifests", list)
   router.write("DELETE /manifests/:id", delete)
 }
@@ -47,8 +51,7 @@ data ShortageView is Json {
   period: Flat<Period>,
 }
 
-fn view(state: State, id: Str, saved: SavedManifest) -> ManifestView {
-  account = saved.manifest.account(state.archive)
+fn view(state: State, id: Str, saved: SavedManifest, account: Account) -> ManifestView {
   files = saved.manifest.files.map((frame, needs) => file_view(state, frame, needs))
   ManifestView {
     id,
@@ -86,10 +89,10 @@ fn shortage_view(shortage: Shortage) -> ShortageView {
 }
 
 fn show(caller: SignedIn<Text>, request: Request, id: Str) -> ManifestView {
-  database.read(
-    request,
-    state => view(state, id, access.manifest(state, access.viewer_for(caller), id)),
-  )
+  database.read(request, state => {
+    saved = access.manifest(state, access.viewer_for(caller), id)
+    view(state, id, saved, saved.manifest.account(state.archive))
+  })
 }
 
 data Summary is Json { id: Text, made_at: Moment, exposure_count: Int, file_count: Int }
@@ -122,17 +125,56 @@ fn delete(caller: SignedIn<Text>, request: Request, id: Str) -> Response {
 type Exposures = List<Text> where 1 <= it.size <= 1_000, "must list 1 to 1,000 frames"
 data Selection is Json { exposures: Exposures }
 
-fn create(caller: SignedIn<Text>, request: Request, selection: Selection) -> Response {
-  database.write(request, caller, (state, tx) => {
-    manifest = assemble(state.archive, selection.exposures, max_manifest_size) catch refusal {
-      return refuse(refusal)
-    }
+const max_searches = 3
 
-    (id, saved) = (tx.new_id(), SavedManifest { made_at: tx.now, manifest })
-    response = Created(view(state, id, saved)).respond()
-    state.manifests.insert((tx.user_id, id), Private(tx.user_id, saved))
-    response
-  })
+// The search can be long, so it's done before the write, where it holds up nobody. If the archive
+// changes under it, it's done again.
+fn create(caller: SignedIn<Text>, request: Request, selection: Selection) -> Response {
+  var searches = 0
+  loop {
+    searches += 1
+    found = database.read(request, state => search(state, selection))
+    return database.write(
+      request,
+      caller,
+      (state, tx) => keep(edit state, edit tx, found),
+    ) catch e {
+      if e.client_code() == "archive_changed" and searches < max_searches { continue }
+      fail e
+    }
+  }
+}
+
+// A refusal waits for the write too, so that a repeated request gets its first answer.
+type Found = ready(Manifest) | refused(Refusal)
+
+fn search(state: State, selection: Selection) -> Found {
+  manifest = assemble(state.archive, selection.exposures, max_manifest_size) catch refusal {
+    return :refused(refusal)
+  }
+
+  :ready(manifest)
+}
+
+fn keep(edit state: State, edit tx: Tx, found: Found) -> Response {
+  manifest = match found {
+    :ready(ready) => ready
+    :refused(refusal) => return refuse(refusal)
+  }
+
+  account = manifest.account(state.archive)
+  if account.is_outdated() {
+    tx.rollback()
+    fail error.conflict(
+      "The archive changed during the search. Ask again.",
+      code: "archive_changed",
+    )
+  }
+
+  (id, saved) = (tx.new_id(), SavedManifest { made_at: tx.now, manifest })
+  response = Created(view(state, id, saved, account)).respond()
+  state.manifests.insert((tx.user_id, id), Private(tx.user_id, saved))
+  response
 }
 
 fn refuse(refusal: Refusal) -> Response {

@@ -1,6 +1,9 @@
 import tasks
 import server/scenarios { TestClient, becomes_true, power_loss, start, stored_rows }
+import ./frame { Frame }
+import ./kind { Kind }
 import ./observatory { Shot, define, hire, pull, select, sign_up, with_server }
+import ./world
 
 // A science frame needs two flats and a dark, a flat needs a dark, and a dark needs a bias.
 fn with_night(scene: fn(TestClient, TestClient)) {
@@ -162,4 +165,23 @@ test "a manifest that races a withdrawal and a change never starts out spoiled" 
       expect ann.get("/manifests/{made.text_at("id")}").json_at("complete") == "false"
     }
   })
+}
+
+test "a search that a withdrawal has overtaken isn't kept" {
+  var state = State {}, tx = saved_state.fake_tx("ann", Moment.epoch())
+  frame = Frame {
+    instrument: "ccd",
+    kind: "bias",
+    start: Moment.epoch(),
+    exposure_seconds: 0,
+    filter: "R",
+    temperature: 0,
+  }
+
+  state.archive.kinds.put(("ccd", "bias"), Kind { needs: [] })
+  state.archive.frames.put("f1", frame)
+  found = search(state, Selection { exposures: ["f1"] })
+  world.withdraw(edit state.archive, "f1")
+  expect keep(edit state, edit tx, found) fails e and e.client_code() == "archive_changed"
+  expect state.manifests.size() == 0
 }

@@ -4,11 +4,24 @@ import ./archive { Archive, Outward, any_filter }
 import ./frame { Frame }
 import ./kind { Kind, Matching }
 
+// Whether a change that invalidates `kind` came after the first of two frames started, and no later
+// than the last one ended.
+pub fn is_parted(archive: Archive, kind: Str, target: Frame, reference: Frame) -> Bool {
+  (began, ended) = (min(target.start, reference.start), max(target.end(), reference.end()))
+  for row in archive.changes.all()
+      .after((target.instrument, began))
+      .through((target.instrument, ended)) {
+    if row.value().affects(kind) { return true }
+  }
+
+  false
+}
+
 // The time around a frame's start in which no change invalidates some kind of reference. It begins
 // at `last_change`, and ends just before `next_change`.
 pub data Period is Json { last_change: Moment?, next_change: Moment? }
 
-pub fn period_around(archive: Archive, target: Frame, kind: Str) -> Period {
+fn period_around(archive: Archive, target: Frame, kind: Str) -> Period {
   var period = Period { last_change: none, next_change: none }
   now = (target.instrument, target.start)
   for row in archive.changes.all().under(target.instrument).through(now).reversed() {
@@ -29,7 +42,7 @@ pub fn period_around(archive: Archive, target: Frame, kind: Str) -> Period {
 }
 
 // A frame whose shutter was open during a change lies in no period.
-pub fn Period.contains(self, frame: Frame) -> Bool {
+fn Period.contains(self, frame: Frame) -> Bool {
   if @last_change is some(at) and frame.start < at { return false }
   if @next_change is some(at) and frame.end() >= at { return false }
   true

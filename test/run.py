@@ -1,13 +1,25 @@
 #!/usr/bin/env python3
-"""Tries the built server on real sockets and files. It needs PROGRAM, and a free PORT."""
+"""Tries the built server on real sockets and files, at the largest sizes that it allows.
+
+It needs PROGRAM, and a free PORT. DARKS and FILE_MIB make the archive and its largest file larger.
+"""
+import hashlib
 import http.client
 import json
 import os
 import subprocess
+import time
+from concurrent.futures import ThreadPoolExecutor
+from datetime import datetime, timedelta
+from urllib.parse import urlencode
+
+DARKS = int(os.environ.get("DARKS", 3000))
+FILE_MIB = int(os.environ.get("FILE_MIB", 64))
 
 
 class Server:
     def __enter__(self):
+        self.log = open("server.log", "w")
         self.start()
         login = {"name": "root", "password": "a long password"}
         self.token = ""
@@ -20,7 +32,7 @@ class Server:
     def start(self):
         admin = {"ADMIN_NAME": "root", "ADMIN_PASSWORD": "a long password"}
         self.process = subprocess.Popen(
-            [os.environ["PROGRAM"]], env=os.environ | admin, stdout=subprocess.PIPE
+            os.environ["PROGRAM"], env=os.environ | admin, stdout=subprocess.PIPE, stderr=self.log
         )
         assert self.process.stdout.readline(), "the server didn't start"
 
@@ -42,14 +54,83 @@ class Server:
         assert reply.status == status, (method, path, reply.status, text[:300])
         return json.loads(text)
 
+    def define(self, kind, status=201, **definition):
+        self.json("PUT", f"/instruments/ccd/kinds/{kind}", definition, status)
 
-with Server() as server:
-    server.json("PUT", "/instruments/ccd/kinds/bias", {"needs": []}, 201)
+    def upload(self, kind, minute, seconds=0, pixels=None):
+        start = (datetime(2026, 1, 1) + timedelta(minutes=minute)).isoformat() + "Z"
+        query = dict(instrument="ccd", kind=kind, name=f"{kind}.fits", start=start)
+        query |= dict(exposure_seconds=seconds, filter="R", temperature=-100)
+        reply = self.send("POST", "/frames?" + urlencode(query), pixels or f"{kind} {minute}")
+        text = reply.read()
+        assert reply.status == 201, (reply.status, text)
+        return json.loads(text)
 
-    # The kind is really on the disk.
+    def upload_many(self, kind, minutes, seconds=0):
+        with ThreadPoolExecutor(16) as pool:
+            return list(pool.map(lambda minute: self.upload(kind, minute, seconds)["id"], minutes))
+
+    def manifest(self, title, exposures, status=201):
+        began = time.monotonic()
+        made = self.json("POST", "/manifests", {"exposures": exposures}, status)
+        print(f"{title}: {len(made.get('files', []))} files in {time.monotonic() - began:.2f} s")
+        return made
+
+
+def check_large_file(server):
+    sent, received = hashlib.sha256(), hashlib.sha256()
+
+    def pixels():
+        for _ in range(FILE_MIB):
+            chunk = os.urandom(1 << 20)
+            sent.update(chunk)
+            yield chunk
+
+    frame = server.upload("science", 0, pixels=pixels())
     server.kill()
     server.start()
-    server.json("PUT", "/instruments/ccd/kinds/science", {"needs": ["bias"]}, 201)
+    reply = server.send("GET", frame["url"])
+    while chunk := reply.read(1 << 20):
+        received.update(chunk)
+    assert sent.hexdigest() == received.hexdigest() == frame["sha256"]
+
+
+def check_large_sets(server):
+    span = DARKS * 10
+    server.upload_many("bias", range(0, span, span // 1000))
+    server.upload_many("dark", range(0, span, 10), seconds=300)
+    exposures = server.upload_many("science", range(5, span, span // 1000), seconds=300)
+
+    made = server.manifest("the most exposures", exposures)
+    ids = [file["id"] for file in made["files"]]
+    assert made["complete"] and len(ids) == len(set(ids)) and ids[:1000] == exposures
+    server.kill()
+    server.start()
+    assert server.json("GET", f"/manifests/{made['id']}") == made
+
+    # Each exposure counts 100, so these just fill a manifest, less the biases themselves.
+    server.define("science", 200, needs=["bias"])
+    server.define("bias", 200, needs=[], frames=98)
+    assert server.manifest("the largest set", exposures[:990])["complete"]
+    assert server.manifest("too large a set", exposures, 422)["error"] == "too_large"
+
+    # Given enough darks, no two exposures share one.
+    server.define("science", 200, needs=["dark"])
+    server.define("dark", 200, needs=[], frames=49)
+    assert server.manifest("the most files", exposures)["complete"]
+
+    # No dark suits these, and there's no limit on age, so each one looks at every dark.
+    server.define("dark", 200, needs=[], matching={"exposure_seconds_apart": 0})
+    odd = server.upload_many("science", range(7, span, span // 1000), seconds=7)
+    assert len(server.manifest("the longest search", odd)["lacking"]) == 1000
+
+
+with Server() as server:
+    server.define("bias", needs=[], frames=10)
+    server.define("dark", needs=["bias"], frames=5, matching={"exposure_seconds_apart": 0})
+    server.define("science", needs=["bias", "dark"])
+    check_large_file(server)
+    check_large_sets(server)
 
     server.process.terminate()
     assert server.process.wait(10) == 0, "the server didn't stop cleanly"
