@@ -46,6 +46,16 @@ pub fn Archive.kind(self, instrument: Str, name: Str) -> Kind {
     else panic("a kind is defined before it's used, and is never removed")
 }
 
+// The changes that were made later than `began`, and no later than `ended`.
+pub fn Archive.changes_between(
+  self,
+  instrument: Str,
+  began: Moment,
+  ended: Moment,
+) -> List<Change> {
+  @changes.all().after((instrument, began)).through((instrument, ended)).values()
+}
+
 pub fn Archive.kinds_of(self, instrument: Str) -> Map<Text, Kind> {
   Map.of(@kinds.all().under(instrument).to_list(), (((_, name), kind)) => (name, kind))
 }

@@ -3,18 +3,15 @@ import json { Json }
 import ./archive { Archive, Outward, any_filter }
 import ./frame { Frame }
 import ./kind { Kind, Matching }
+import ./suitability { is_alike, is_unchanged, suits }
 
 // Whether a change that invalidates `kind` came after the first of two frames started, and no later
 // than the last one ended.
 pub fn is_parted(archive: Archive, kind: Str, target: Frame, reference: Frame) -> Bool {
-  (began, ended) = (min(target.start, reference.start), max(target.end(), reference.end()))
-  for row in archive.changes.all()
-      .after((target.instrument, began))
-      .through((target.instrument, ended)) {
-    if row.value().affects(kind) { return true }
-  }
+  claim result == not is_unchanged(archive, kind, target, reference)
 
-  false
+  (began, ended) = (min(target.start, reference.start), max(target.end(), reference.end()))
+  archive.changes_between(target.instrument, began, ended).any(change => change.affects(kind))
 }
 
 // The time around a frame's start in which no change invalidates some kind of reference. It begins
@@ -41,14 +38,9 @@ fn period_around(archive: Archive, target: Frame, kind: Str) -> Period {
   period
 }
 
-// A frame whose shutter was open during a change lies in no period.
-fn Period.contains(self, frame: Frame) -> Bool {
-  if @last_change is some(at) and frame.start < at { return false }
-  if @next_change is some(at) and frame.end() >= at { return false }
-  true
-}
-
 fn accepts(matching: Matching, target: Frame, reference: Frame) -> Bool {
+  claim result == is_alike(matching, target, reference)
+
   if matching.same_filter and reference.filter != target.filter { return false }
   if matching.degrees_apart is some(most)
       and (reference.temperature - target.temperature).abs() > most {
@@ -67,6 +59,18 @@ fn accepts(matching: Matching, target: Frame, reference: Frame) -> Bool {
   true
 }
 
+// This alone decides what may be chosen. The walk only proposes frames, in a good order.
+fn is_suitable(archive: Archive, target: Frame, kind: Str, matching: Matching, id: Text) -> Bool {
+  claim result == suits(archive, target, kind, matching, id)
+
+  reference = archive.frame(id)
+  reference.instrument == target.instrument
+    and reference.kind == kind
+    and not archive.withdrawals.has(id)
+    and accepts(matching, target, reference)
+    and not is_parted(archive, kind, target, reference)
+}
+
 // What a frame needs of one kind of reference, and the ids of those that were chosen, nearest
 // first. It keeps the curator's rule and the period as they were, to explain a shortage later.
 pub data Need { kind: Text, required: Int, matching: Matching, period: Period, chosen: List<Text> }
@@ -75,19 +79,27 @@ pub fn Need.is_met(self) -> Bool { @chosen.size >= @required }
 
 // Chooses the suitable frames that started nearest to `target`, and of two as near, the earlier.
 pub fn choose(archive: Archive, target: Frame, kind: Str, definition: Kind) -> Need {
+  claim result.kind == kind and result.required == definition.frames
+  claim result.chosen.size <= result.required
+  claim every id in result.chosen { suits(archive, target, kind, definition.matching, id) }
+  claim every i in 0..result.chosen.size {
+    every j in 0..i { result.chosen[i] != result.chosen[j] }
+  }
+
   Kind { frames: required, matching, .. } = definition
   period = period_around(archive, target, kind)
-  var chosen = List<Text>()
-  if period.contains(target) {
-    var nearby = walk_outward(archive, target, kind, matching, period)
-    while chosen.size < required {
-      (id, frame) = nearby.next() else break
-      if accepts(matching, target, frame)
-          and period.contains(frame)
-          and not archive.withdrawals.has(id) {
-        chosen.push(id)
-      }
+  var chosen = List<Text>(), nearby = walk_outward(archive, target, kind, matching, period)
+  while chosen.size < required {
+    invariant every id in chosen { suits(archive, target, kind, matching, id) }
+    invariant every i in 0..chosen.size {
+      every j in 0..i { chosen[i] != chosen[j] }
     }
+
+    (id, frame) = nearby.next() else break
+
+    // A long search is mostly of frames that fail this, which takes no further lookup.
+    if not accepts(matching, target, frame) { continue }
+    if is_suitable(archive, target, kind, matching, id) { chosen.push_unique(id) }
   }
 
   Need { kind, required, matching, period, chosen }

@@ -10,7 +10,7 @@ pub type Few = Int where 0 <= it <= 2
 
 pub const tick = 3h
 
-pub fn moment(ticks: Int) -> Moment { Moment.epoch() + tick * ticks }
+pub fn moment(ticks: Int) -> Moment { Moment.epoch() + tick * (ticks - 4) }
 
 // A kind may only need those that come before it.
 pub type Sort = bias | dark | flat | science

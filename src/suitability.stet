@@ -1,0 +1,57 @@
+// What it means for a reference to suit a frame. These definitions are only for claims. They follow
+// the spec's words, so don't merge them with the code that they judge.
+import ./archive { Archive }
+import ./change { Change }
+import ./frame { Frame }
+import ./kind { Matching }
+
+spec fn invalidates(change: Change, kind: Str) -> Bool {
+  if change.invalidates is some(names) {
+    any name in names { name == kind }
+  } else {
+    true
+  }
+}
+
+spec fn end_of(frame: Frame) -> Moment { frame.start + 1us * frame.exposure_seconds.units }
+
+// Nothing invalidated `kind` from the time that either frame started until both had ended. The
+// prover doesn't know the order of a table's times, so this has to share `changes_between` with the
+// code. archive.tests checks that.
+pub spec fn is_unchanged(archive: Archive, kind: Str, target: Frame, reference: Frame) -> Bool {
+  began = min(target.start, reference.start)
+  ended = max(end_of(target), end_of(reference))
+  every change in archive.changes_between(target.instrument, began, ended) {
+    not invalidates(change, kind)
+  }
+}
+
+spec fn is_within(a: Int, b: Int, most: Int) -> Bool { a - most <= b <= a + most }
+
+pub spec fn is_alike(matching: Matching, target: Frame, reference: Frame) -> Bool {
+  (target.filter == reference.filter or not matching.same_filter)
+    and (if matching.degrees_apart is some(most) {
+      is_within(target.temperature.units, reference.temperature.units, most.units)
+    })
+    and (if matching.exposure_seconds_apart is some(most) {
+      is_within(target.exposure_seconds.units, reference.exposure_seconds.units, most.units)
+    })
+    and (if matching.days_apart is some(most) {
+      is_within(target.start.micros(), reference.start.micros(), most.units * 86_400_000)
+    })
+}
+
+pub spec fn suits(
+  archive: Archive,
+  target: Frame,
+  kind: Str,
+  matching: Matching,
+  id: Text,
+) -> Bool {
+  archive.frames.row(id) is some(reference)
+    and archive.withdrawals.row(id) is none
+    and reference.instrument == target.instrument
+    and reference.kind == kind
+    and is_alike(matching, target, reference)
+    and is_unchanged(archive, kind, target, reference)
+}
