@@ -1,6 +1,13 @@
 // An observatory's store, which delivers each exposure with the calibration frames that it needs.
 //
 // What must never happen, and what stops it:
+// - A reference is matched across a change that invalidates it, or is chosen once it's withdrawn.
+//   The claims on `matcher.choose` and `manifest.assemble` rule that out, and
+//   `manifest_routes.keep` checks again in the change that saves a manifest.
+// - A set is called complete when some level is short. The claims on `manifest.assemble` and
+//   `Manifest.account` rule that out.
+// - A reference is listed twice. A manifest's files are a Map by id, and a second upload of a file
+//   is refused.
 // - Someone changes the archive without the role for it. Each route names the role that it needs,
 //   and `State.rules` tests it again.
 // - A frame or its file is removed or altered. `State.rules` refuses that, whichever route tries.

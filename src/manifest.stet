@@ -3,6 +3,7 @@ import json { Json }
 import ./archive { Archive }
 import ./frame { Frame }
 import ./matcher { Need, choose, is_parted }
+import ./suitability { covers_needs, follows_rule, is_unchanged }
 
 // `files` has each frame in the set by its id, with what that frame needs. The selected exposures
 // come first. `size` counts the files, the needs and the choices, as a measure of memory.
@@ -11,8 +12,35 @@ pub data Manifest { exposures: List<Text>, files: Map<Text, List<Need>>, size: S
 pub type Refusal = unknown(Text) | withdrawn(Text) | too_large
 
 pub fn assemble(archive: Archive, selected: [Text], max_size: Size) -> Manifest {
+  claim if succeeds {
+    every id in selected { result.files.has(id) }
+  }
+
+  // No level is left out, since each reference is a file with needs of its own.
+  claim if succeeds {
+    every _, needs in result.files {
+      every need in needs {
+        every id in need.chosen { result.files.has(id) }
+      }
+    }
+  }
+
+  claim if succeeds {
+    every id, needs in result.files {
+      archive.frames.row(id) is some(frame) and covers_needs(archive, frame, needs)
+    }
+  }
+
+  // The harm: an astronomer is sent a withdrawn frame, as an exposure or at any level below one.
+  claim if succeeds {
+    every id, _ in result.files { archive.withdrawals.row(id) is none }
+  }
+
   var exposures = List<Text>()
-  for id in selected {
+  for at, id in selected {
+    invariant every each in selected[..at] { exposures.has(each) }
+    invariant every each in exposures { archive.withdrawals.row(each) is none }
+
     if not archive.frames.has(id) { fail Refusal.unknown(id) }
     if archive.withdrawals.has(id) { fail Refusal.withdrawn(id) }
     exposures.push_unique(id)
@@ -20,6 +48,21 @@ pub fn assemble(archive: Archive, selected: [Text], max_size: Size) -> Manifest 
 
   var files = Map<Text, List<Need>>(), queue = copy exposures, done = 0, size = 0
   while done < queue.size {
+    invariant 0 <= done <= queue.size
+    invariant every id in selected { queue.has(id) }
+    invariant every i in 0..done { files.has(queue[i]) }
+    invariant every id in queue { archive.withdrawals.row(id) is none }
+    invariant every id, _ in files { archive.withdrawals.row(id) is none }
+    invariant every id, needs in files {
+      archive.frames.row(id) is some(frame) and covers_needs(archive, frame, needs)
+    }
+
+    invariant every _, needs in files {
+      every need in needs {
+        every id in need.chosen { queue.has(id) }
+      }
+    }
+
     id = copy queue[done]
     done += 1
     if files.has(id) { continue }
@@ -27,7 +70,7 @@ pub fn assemble(archive: Archive, selected: [Text], max_size: Size) -> Manifest 
     needs = needs_of(archive, archive.frame(id))
     size += 1 + needs.sum(need => 1 + need.chosen.size)
     if size > max_size { fail Refusal.too_large }
-    for need in needs { queue.extend(need.chosen) }
+    queue.extend(needs.flat_map(need => copy need.chosen))
     files[id] = needs
   }
 
@@ -35,8 +78,14 @@ pub fn assemble(archive: Archive, selected: [Text], max_size: Size) -> Manifest 
 }
 
 fn needs_of(archive: Archive, frame: Frame) -> List<Need> {
+  claim covers_needs(archive, frame, result)
+
+  names = archive.kind(frame.instrument, frame.kind).needs
   var needs = List<Need>()
-  for name in archive.kind(frame.instrument, frame.kind).needs {
+  for at, name in names {
+    invariant needs.size == at
+      and every i in 0..at { follows_rule(archive, frame, names[i], needs[i]) }
+
     needs.push(choose(archive, frame, name, archive.kind(frame.instrument, name)))
   }
 
@@ -47,6 +96,10 @@ fn needs_of(archive: Archive, frame: Frame) -> List<Need> {
 pub data Shortage { frame: Text, need: Need }
 
 fn Manifest.shortages(self) -> List<Shortage> {
+  claim result.is_empty() == every _, needs in @files {
+    every need in needs { need.chosen.size >= need.required }
+  }
+
   var found = List<Shortage>()
   for frame, needs in @files {
     for need in needs {
@@ -57,10 +110,28 @@ fn Manifest.shortages(self) -> List<Shortage> {
   found
 }
 
+spec fn Manifest.crosses_no_change(self, archive: Archive) -> Bool {
+  every frame, needs in @files {
+    every need in needs {
+      every id in need.chosen {
+        archive.frames.row(frame) is some(target)
+          and archive.frames.row(id) is some(reference)
+          and is_unchanged(archive, need.kind, target, reference)
+      }
+    }
+  }
+}
+
+spec fn Manifest.is_unspoiled(self, archive: Archive) -> Bool {
+  @crosses_no_change(archive) and every id, _ in @files { archive.withdrawals.row(id) is none }
+}
+
 // A choice that a change, logged after the manifest was made, has come between.
 pub data BrokenMatch is Json { frame: Text, reference: Text }
 
 fn Manifest.broken_matches(self, archive: Archive) -> List<BrokenMatch> {
+  claim if result.is_empty() { @crosses_no_change(archive) }
+
   var found = List<BrokenMatch>()
   for frame, needs in @files {
     target = archive.frame(frame)
@@ -80,6 +151,16 @@ fn Manifest.broken_matches(self, archive: Archive) -> List<BrokenMatch> {
 pub data Account { lacking: List<Shortage>, withdrawn: List<Text>, invalidated: List<BrokenMatch> }
 
 pub fn Manifest.account(self, archive: Archive) -> Account {
+  claim if result.is_complete() {
+    every _, needs in @files {
+      every need in needs { need.chosen.size >= need.required }
+    }
+  }
+
+  // The harm: an astronomer trusts an old manifest that the archive now knows to be bad.
+  claim if result.is_complete() { @is_unspoiled(archive) }
+  claim if not result.is_outdated() { @is_unspoiled(archive) }
+
   Account {
     lacking: @shortages(),
     withdrawn: @files.keys().filter(id => archive.withdrawals.has(id)),

@@ -4,6 +4,7 @@ import ./archive { Archive }
 import ./change { Change }
 import ./frame { Frame }
 import ./kind { Matching }
+import ./matcher { Need }
 
 spec fn invalidates(change: Change, kind: Str) -> Bool {
   if change.invalidates is some(names) {
@@ -54,4 +55,22 @@ pub spec fn suits(
     and reference.kind == kind
     and is_alike(matching, target, reference)
     and is_unchanged(archive, kind, target, reference)
+}
+
+// The need asks for the curator's number of frames, and lists only suitable ones, each once.
+pub spec fn follows_rule(archive: Archive, target: Frame, kind: Str, need: Need) -> Bool {
+  archive.kinds.row((target.instrument, kind)) is some(rule)
+    and need.kind == kind
+    and need.required == rule.frames
+    and (every id in need.chosen { suits(archive, target, kind, rule.matching, id) })
+    and (every i in 0..need.chosen.size {
+      every j in 0..i { need.chosen[i] != need.chosen[j] }
+    })
+}
+
+// There's a need for each kind that the curators ask for.
+pub spec fn covers_needs(archive: Archive, target: Frame, needs: [Need]) -> Bool {
+  archive.kinds.row((target.instrument, target.kind)) is some(own)
+    and needs.size == own.needs.size
+    and every i in 0..needs.size { follows_rule(archive, target, own.needs[i], needs[i]) }
 }
