@@ -12,6 +12,7 @@ pub fn add_routes(edit router: http.Router<Text>) {
   router.write("POST /logout", log_out)
   router.read("GET /members", list)
   router.write("PUT /members/:id/role", set_role)
+  router.write("DELETE /members/:id", remove)
 
   // These hash a password, so they get a longer time limit.
   router.with(members.slow, group => {
@@ -59,6 +60,13 @@ data NewRole is Json { role: Role }
 fn set_role(by: Staff<Text>, request: Request, id: Str, new: NewRole) -> Response {
   database.write(request, by, (_, tx) => {
     members.set_role(edit tx, id, new.role.rank, members.as_staff(by), database)
+    http.empty(204)
+  })
+}
+
+fn remove(by: Staff<Text>, request: Request, id: Str) -> Response {
+  database.write(request, by, (_, tx) => {
+    members.remove_account(edit tx, id, members.as_staff(by), database)
     http.empty(204)
   })
 }

@@ -1,5 +1,5 @@
 import server/scenarios { day, wait }
-import ./observatory as site { define, hire, sign_up, with_server }
+import ./observatory as site { Shot, define, hire, sign_up, with_server }
 
 test "an admin gives a role, and can take it away" with scenarios {
   with_server(() => {
@@ -22,5 +22,18 @@ test "an old session needs the password to delete the account" with scenarios {
     wait(day)
     expect ann.delete("/me").status() == 403
     expect ann.call("DELETE", "/me", `{"password":"ann password"}`).status() == 204
+  })
+}
+
+test "an admin removes a member, and the frames that they uploaded stay" with scenarios {
+  with_server(() => {
+    (cy, root) = (hire("cy", "curator"), site.log_in("root"))
+    _ = define(cy, "bias", `{"needs":[]}`)
+    frame = Shot { kind: "bias", day: 1 }.send(cy)
+    path = "/members/{frame.text_at("uploaded_by")}"
+    expect sign_up("ann").delete(path).status() == 403
+    expect root.delete(path).status() == 204
+    wait(1m)
+    expect cy.get("/kinds").status() == 401 and root.get(frame.text_at("url")).status() == 200
   })
 }
