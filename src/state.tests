@@ -122,9 +122,7 @@ test "a member adds and removes only their own manifests, and edits none" {
 }
 
 test "a member's manifests fit their quota" {
-  expect is_allowed(access.astronomer, state => put_manifest(edit state, "ann", "m2", 999_999))
-  expect not is_allowed(
-    access.astronomer,
-    state => put_manifest(edit state, "ann", "m2", 1_000_000),
-  )
+  // Ann's first has size 1, and each counts 100 more than its size.
+  expect is_allowed(access.astronomer, state => put_manifest(edit state, "ann", "m2", 999_799))
+  expect not is_allowed(access.astronomer, state => put_manifest(edit state, "ann", "m2", 999_800))
 }
