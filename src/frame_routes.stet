@@ -130,13 +130,11 @@ fn receive(by: Operator, edit out: http.Stream, request: Request, new: NewFrame)
     edit out,
     database,
     (state, tx) => {
-      if not state.archive.kinds.has((instrument, kind)) {
-        fail error.conflict("This instrument has no such kind.", code: "unknown_kind")
-      }
-
+      check_kind(state, instrument, kind)  // so that a misspelling is refused before a long upload
       tx.user_id
     },
     (state, tx, file) => {
+      check_kind(state, instrument, kind)
       if file.blob.size == 0 {
         fail error.bad_request("The file is empty.", code: "empty_file")
       }
@@ -157,6 +155,12 @@ fn receive(by: Operator, edit out: http.Stream, request: Request, new: NewFrame)
       Created(view(state, id)).respond()
     },
   )
+}
+
+fn check_kind(state: State, instrument: Str, kind: Str) {
+  if not state.archive.kinds.has((instrument, kind)) {
+    fail error.conflict("This instrument has no such kind.", code: "unknown_kind")
+  }
 }
 
 // A second copy of a file would count as a second frame, and could make a short set look complete.

@@ -63,14 +63,16 @@ pub State is saved_state.Stored {
 
     is_fixed = frames.all_old_rows(before.archive.frames, _ => false)
       and uploads.all_old_rows(before.uploads, _ => false)
-    tx.guard_rule("a frame and its file are never altered or removed", is_fixed)
+    kept_is_fixed = tx.keeps_rule("a frame and its file are never altered or removed", is_fixed)
+    proved require kept_is_fixed
 
     is_whole = frames.all_new_values(
       before.archive.frames,
       frame => (frame.instrument, frame.kind),
       key => kinds.has(key),
     ) and frames.all_changes(before.archive.frames, (id, _, _) => uploads.has(id))
-    tx.guard_rule("a frame has a file, and a kind that's defined", is_whole)
+    kept_is_whole = tx.keeps_rule("a frame has a file, and a kind that's defined", is_whole)
+    proved require kept_is_whole
 
     is_final = withdrawals.all_changes(before.archive.withdrawals, (id, was, _) => {
       was is none and frames.has(id) and role >= access.operator
