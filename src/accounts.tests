@@ -9,6 +9,9 @@ test "an admin gives a role, and can take it away" with scenarios {
     listed = root.get("/members")
     at = if listed.text_at("items.0.name") == "cy" { 0 } else { 1 }
     expect listed.text_at("items.{at}.role") == "curator"
+    second = root.get("/members?cursor={root.get("/members?limit=1").text_at("next")}")
+    expect second.json_at("items") == "[{listed.json_at("items.1")}]"
+
     path = "/members/{listed.text_at("items.{at}.id")}/role"
     expect cy.put(path, `{"role":"admin"}`).status() == 403
     expect root.put(path, `{"role":"operator"}`).status() == 204
