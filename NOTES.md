@@ -20,3 +20,22 @@
 5. I get the nearest references that meet the curators' rules, and I'm told of each one that's lacking.
 6. A file that the store accepted is never lost or altered, and nor is what was recorded about it.
 7. Only operators add frames and log changes, only curators set the rules, and my manifests are mine alone.
+
+## Other rules
+
+- Nearness is the time between two frames' starts. Of two that are as near, the earlier is chosen.
+- A reference is matched to the frame that it calibrates, so a flat's dark suits the flat, and not the
+  science frame above it. References never come from another instrument.
+- A limit in `matching` includes its end.
+- A frame that starts at the moment of a change comes after it. One that's being exposed during a change,
+  or ends at that moment, is matched with nothing by the kinds that the change invalidates.
+- A change whose `invalidates` is an empty list is only a log entry.
+- A need that's short still gets the frames that were found, and their own references.
+- A frame of any kind may be selected, but selecting a withdrawn or unknown one refuses the request.
+- A kept manifest is judged by the curators' rules as they were when it was made. Later uploads don't join it.
+- A withdrawn frame is still listed, and its file can still be downloaded.
+- A file with the same bytes as a stored one is refused, unless it corrects that withdrawn frame. So is an empty one.
+- A kind has to be defined before anything names it, can't need itself even through others, and is never removed.
+- Instruments and kinds are named in lower case. Filters are compared exactly, so r isn't R.
+- Temperatures and days have up to three decimal places, and seconds up to six. More are refused, not rounded.
+- When a member leaves, their manifests are deleted, and what they added to the archive stays.
