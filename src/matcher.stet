@@ -11,7 +11,8 @@ pub fn is_parted(archive: Archive, kind: Str, target: Frame, reference: Frame) -
   claim result == not is_unchanged(archive, kind, target, reference)
 
   (began, ended) = (min(target.start, reference.start), max(target.end(), reference.end()))
-  archive.changes_between(target.instrument, began, ended).any(change => change.affects(kind))
+  changes = archive.changes_between(target.instrument, began, ended)
+  changes.any(((_, change)) => change.affects(kind))
 }
 
 // The time around a frame's start in which no change invalidates some kind of reference. It begins

@@ -1,6 +1,6 @@
 // What it means for a reference to suit a frame. These definitions are only for claims. They follow
 // the spec's words, so don't merge them with the code that they judge.
-import ./archive { Archive }
+import ./archive { Archive, ChangeKey }
 import ./change { Change }
 import ./frame { Frame }
 import ./kind { Matching }
@@ -16,14 +16,17 @@ spec fn invalidates(change: Change, kind: Str) -> Bool {
 
 spec fn end_of(frame: Frame) -> Moment { frame.start + 1us * frame.exposure_seconds.units }
 
-// Nothing invalidated `kind` from the time that either frame started until both had ended. The
-// prover doesn't know the order of a table's times, so this has to share `changes_between` with the
-// code. archive.tests checks that.
+// The log has a change under this key, which invalidates that instrument's references of that kind.
+pub spec fn is_break(archive: Archive, instrument: Str, kind: Str, key: ChangeKey) -> Bool {
+  key.0 == instrument and archive.changes.row(key) is some(change) and invalidates(change, kind)
+}
+
+// Nothing invalidated `kind` from the time that either frame started until both had ended.
 pub spec fn is_unchanged(archive: Archive, kind: Str, target: Frame, reference: Frame) -> Bool {
   began = min(target.start, reference.start)
   ended = max(end_of(target), end_of(reference))
-  every change in archive.changes_between(target.instrument, began, ended) {
-    not invalidates(change, kind)
+  every key: ChangeKey {
+    if is_break(archive, target.instrument, kind, key) { not (began < key.1 <= ended) }
   }
 }
 
