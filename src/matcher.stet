@@ -1,9 +1,9 @@
 // Chooses the references of one kind for one frame.
 import json { Json }
-import ./archive { Archive, Outward, any_filter }
+import ./archive { Archive, Outward, any_filter, log_at }
 import ./frame { Frame }
 import ./kind { Kind, Matching }
-import ./suitability { is_alike, is_unchanged, suits }
+import ./suitability { is_alike, is_last_change, is_next_change, is_period, is_unchanged, suits }
 
 // Whether a change that invalidates `kind` came after the first of two frames started, and no later
 // than the last one ended.
@@ -20,23 +20,34 @@ pub fn is_parted(archive: Archive, kind: Str, target: Frame, reference: Frame) -
 pub data Period is Json { last_change: Moment?, next_change: Moment? }
 
 fn period_around(archive: Archive, target: Frame, kind: Str) -> Period {
-  var period = Period { last_change: none, next_change: none }
-  now = (target.instrument, target.start)
+  claim is_period(archive, target, kind, result)
+
+  Period {
+    last_change: last_change(archive, target, kind),
+    next_change: next_change(archive, target, kind),
+  }
+}
+
+fn last_change(archive: Archive, target: Frame, kind: Str) -> Moment? {
+  claim is_last_change(archive, target, kind, result)
+
+  now = log_at(target.instrument, target.start)
   for row in archive.changes.all().under(target.instrument).through(now).reversed() {
-    if row.value().affects(kind) {
-      period.last_change = row.key().1
-      break
-    }
+    if row.value().affects(kind) { return row.key().1 }
   }
 
+  none
+}
+
+fn next_change(archive: Archive, target: Frame, kind: Str) -> Moment? {
+  claim is_next_change(archive, target, kind, result)
+
+  now = log_at(target.instrument, target.start)
   for row in archive.changes.all().under(target.instrument).after(now) {
-    if row.value().affects(kind) {
-      period.next_change = row.key().1
-      break
-    }
+    if row.value().affects(kind) { return row.key().1 }
   }
 
-  period
+  none
 }
 
 fn accepts(matching: Matching, target: Frame, reference: Frame) -> Bool {
@@ -81,6 +92,7 @@ pub fn Need.is_met(self) -> Bool { @chosen.size >= @required }
 // Chooses the suitable frames that started nearest to `target`, and of two as near, the earlier.
 pub fn choose(archive: Archive, target: Frame, kind: Str, definition: Kind) -> Need {
   claim result.kind == kind and result.required == definition.frames
+  claim result.matching == definition.matching and is_period(archive, target, kind, result.period)
   claim result.chosen.size <= result.required
   claim every id in result.chosen { suits(archive, target, kind, definition.matching, id) }
   claim every i in 0..result.chosen.size {

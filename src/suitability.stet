@@ -4,7 +4,7 @@ import ./archive { Archive, ChangeKey }
 import ./change { Change }
 import ./frame { Frame }
 import ./kind { Matching }
-import ./matcher { Need }
+import ./matcher { Need, Period }
 
 spec fn invalidates(change: Change, kind: Str) -> Bool {
   if change.invalidates is some(names) {
@@ -28,6 +28,41 @@ pub spec fn is_unchanged(archive: Archive, kind: Str, target: Frame, reference: 
   every key: ChangeKey {
     if is_break(archive, target.instrument, kind, key) { not (began < key.1 <= ended) }
   }
+}
+
+// `found` is the time of the latest break up to the frame's start, or none if there's been none.
+pub spec fn is_last_change(archive: Archive, target: Frame, kind: Str, found: Moment?) -> Bool {
+  (if found is some(at) {
+    at <= target.start and has_break_at(archive, target, kind, at)
+  })
+    and every key: ChangeKey {
+      if is_break(archive, target.instrument, kind, key) and key.1 <= target.start {
+        found is some(at) and key.1 <= at
+      }
+    }
+}
+
+// `found` is the time of the earliest break after the frame's start, or none if there's been none.
+pub spec fn is_next_change(archive: Archive, target: Frame, kind: Str, found: Moment?) -> Bool {
+  (if found is some(at) {
+    target.start < at and has_break_at(archive, target, kind, at)
+  })
+    and every key: ChangeKey {
+      if is_break(archive, target.instrument, kind, key) and target.start < key.1 {
+        found is some(at) and at <= key.1
+      }
+    }
+}
+
+spec fn has_break_at(archive: Archive, target: Frame, kind: Str, at: Moment) -> Bool {
+  any key: ChangeKey {
+    is_break(archive, target.instrument, kind, key) and key.1 == at
+  }
+}
+
+pub spec fn is_period(archive: Archive, target: Frame, kind: Str, period: Period) -> Bool {
+  is_last_change(archive, target, kind, period.last_change)
+    and is_next_change(archive, target, kind, period.next_change)
 }
 
 spec fn is_within(a: Int, b: Int, most: Int) -> Bool { a - most <= b <= a + most }
