@@ -98,56 +98,57 @@ pub fn Archive.kinds_of(self, instrument: Str) -> Map<Text, Kind> {
   Map.of(@kinds.all().under(instrument).to_list(), (((_, name), kind)) => (name, kind))
 }
 
-type Walk = store.Iter<Text, Frame, store.InMemory, store.ByIndex<(Text, Text, Text, Moment)>>
+// The frames of one instrument, kind and filter, in order of their starts.
+pub data Timeline { instrument: Str, kind: Str, filter: Str }
 
-// A walk over frames in order of how near to `middle` they started. Of two that are as near, the
-// earlier comes first.
-pub unique type Outward {
-  middle: Moment,
-  earlier: Walk,
-  later: Walk,
-  next_earlier: (Text, Frame)?,
-  next_later: (Text, Frame)?,
+type TimelineKey = (Text, Text, Text, Moment)
+pub type Walk = store.Iter<Text, Frame, store.InMemory, store.ByIndex<TimelineKey>>
+
+pub spec fn Timeline.has(self, frame: Frame) -> Bool {
+  frame.instrument == @instrument
+    and frame.kind == @kind
+    and (frame.filter == @filter or @filter == any_filter)
 }
 
-// Walks the frames of one kind and filter that started no earlier than `first`, and no later than
-// `last`.
-pub fn Archive.outward(
-  self,
-  instrument: Str,
-  kind: Str,
-  filter: Str,
-  first: Moment,
-  middle: Moment,
-  last: Moment,
-) -> Outward {
-  var earlier = @frames
-    .all_by(it => it.timeline)
-    .from((instrument, kind, filter, first))
-    .through((instrument, kind, filter, middle))
-    .reversed()
-  var later = @frames
-    .all_by(it => it.timeline)
-    .after((instrument, kind, filter, middle))
-    .through((instrument, kind, filter, last))
-  (next_earlier, next_later) = (step(edit earlier), step(edit later))
-  Outward { middle, earlier, later, next_earlier, next_later }
-}
-
-fn step(edit walk: Walk) -> (Text, Frame)? {
-  row = try walk.next()
-  (row.key(), row.value())
-}
-
-pub fn Outward.next(edit self) -> (Text, Frame)? {
-  goes_back = match (@next_earlier?.1.start, @next_later?.1.start) {
-    (some(before), some(after)) => @middle - before <= after - @middle
-    (_, after) => after is none
+// Walks the frames that started no earlier than `first`, and no later than `last`.
+pub fn Archive.walk(self, timeline: Timeline, first: Moment, last: Moment) -> Walk {
+  claim not result.has_started
+  claim every id: Text {
+    if result.plan.rows.get(id) is some(frame) { @frames.row(id) == frame }
   }
 
-  if goes_back {
-    replace(edit @next_earlier, step(edit @earlier))
-  } else {
-    replace(edit @next_later, step(edit @later))
+  claim every id: Text {
+    if @frames.row(id) is some(frame) and timeline.has(frame) and first <= frame.start <= last {
+      result.rows_left().get(id) == frame
+    }
   }
+
+  @frames.all_by(it => it.timeline).from(timeline.at(first)).through(timeline.at(last))
+}
+
+// A place in the timeline, for a walk to begin or end at.
+fn Timeline.at(self, start: Moment) -> store.Prefix<TimelineKey> {
+  claim every key: TimelineKey {
+    if @has_key(key) { result.follows(key) == (key.3 < start) }
+  } by {
+    @is_in_order(start, key)
+  }
+
+  claim every key: TimelineKey {
+    if @has_key(key) { result.covers(key) == (key.3 == start) }
+  }
+
+  @prefix(start)
+}
+
+fn Timeline.prefix(self, start: Moment) -> store.Prefix<TimelineKey> {
+  (@instrument, @kind, @filter, start)
+}
+
+spec fn Timeline.has_key(self, key: TimelineKey) -> Bool {
+  key.0 == @instrument and key.1 == @kind and key.2 == @filter
+}
+
+proof fn Timeline.is_in_order(self, start: Moment, key: TimelineKey) {
+  claim if @has_key(key) { @prefix(start).follows(key) == (key.3 < start) }
 }

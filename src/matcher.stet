@@ -1,9 +1,13 @@
 // Chooses the references of one kind for one frame.
 import json { Json }
-import ./archive { Archive, Outward, any_filter, log_at }
+import ./archive { Archive, log_at }
 import ./frame { Frame }
 import ./kind { Kind, Matching }
-import ./suitability { is_alike, is_last_change, is_next_change, is_period, is_unchanged, suits }
+import ./nearby { Search }
+import ./suitability {
+  is_alike, is_last_change, is_next_change, is_period, is_nearest_first, is_unchanged,
+  leaves_out_none_better, suits,
+}
 
 // Whether a change that invalidates `kind` came after the first of two frames started, and no later
 // than the last one ended.
@@ -18,6 +22,13 @@ pub fn is_parted(archive: Archive, kind: Str, target: Frame, reference: Frame) -
 // The time around a frame's start in which no change invalidates some kind of reference. It begins
 // at `last_change`, and ends just before `next_change`.
 pub data Period is Json { last_change: Moment?, next_change: Moment? }
+
+// Whether the whole of the frame's exposure lies in the period.
+pub fn Period.holds(self, frame: Frame) -> Bool {
+  if @last_change is some(at) and frame.start < at { return false }
+  if @next_change is some(at) and frame.end() >= at { return false }
+  true
+}
 
 fn period_around(archive: Archive, target: Frame, kind: Str) -> Period {
   claim is_period(archive, target, kind, result)
@@ -50,7 +61,7 @@ fn next_change(archive: Archive, target: Frame, kind: Str) -> Moment? {
   none
 }
 
-fn accepts(matching: Matching, target: Frame, reference: Frame) -> Bool {
+pub fn accepts(matching: Matching, target: Frame, reference: Frame) -> Bool {
   claim result == is_alike(matching, target, reference)
 
   if matching.same_filter and reference.filter != target.filter { return false }
@@ -71,18 +82,6 @@ fn accepts(matching: Matching, target: Frame, reference: Frame) -> Bool {
   true
 }
 
-// This alone decides what may be chosen. The walk only proposes frames, in a good order.
-fn is_suitable(archive: Archive, target: Frame, kind: Str, matching: Matching, id: Text) -> Bool {
-  claim result == suits(archive, target, kind, matching, id)
-
-  reference = archive.frame(id)
-  reference.instrument == target.instrument
-    and reference.kind == kind
-    and not archive.withdrawals.has(id)
-    and accepts(matching, target, reference)
-    and not is_parted(archive, kind, target, reference)
-}
-
 // What a frame needs of one kind of reference, and the ids of those that were chosen, nearest
 // first. It keeps the curator's rule and the period as they were, to explain a shortage later.
 pub data Need { kind: Text, required: Int, matching: Matching, period: Period, chosen: List<Text> }
@@ -99,40 +98,15 @@ pub fn choose(archive: Archive, target: Frame, kind: Str, definition: Kind) -> N
     every j in 0..i { result.chosen[i] != result.chosen[j] }
   }
 
+  claim leaves_out_none_better(archive, target, result)
+  claim is_nearest_first(archive, target, result.chosen)
+
   Kind { frames: required, matching, .. } = definition
   period = period_around(archive, target, kind)
-  var chosen = List<Text>(), nearby = walk_outward(archive, target, kind, matching, period)
-  while chosen.size < required {
-    invariant every id in chosen { suits(archive, target, kind, matching, id) }
-    invariant every i in 0..chosen.size {
-      every j in 0..i { chosen[i] != chosen[j] }
-    }
-
-    (id, frame) = nearby.next() else break
-
-    // A long search is mostly of frames that fail this, which takes no further lookup.
-    if not accepts(matching, target, frame) { continue }
-    if is_suitable(archive, target, kind, matching, id) { chosen.push_unique(id) }
+  search = Search { target, kind, matching, period }
+  prove every id: Text {
+    search.may_choose(archive, id) == suits(archive, target, kind, matching, id)
   }
 
-  Need { kind, required, matching, period, chosen }
-}
-
-// Longer than the time between any two Moments. `forever` is only 31 years.
-const all_time = 1us * (1 << 60)
-
-// Leaves out the frames that the index can tell won't suit, so that they cost nothing.
-fn walk_outward(
-  archive: Archive,
-  target: Frame,
-  kind: Str,
-  matching: Matching,
-  period: Period,
-) -> Outward {
-  reach = matching.time_apart() else all_time
-  var first = target.start - reach, last = target.start + reach
-  if period.last_change is some(at) { first = max(first, at) }
-  if period.next_change is some(at) { last = min(last, at) }
-  filter: Str = if matching.same_filter { target.filter } else { any_filter }
-  archive.outward(target.instrument, kind, filter, first, target.start, last)
+  Need { kind, required, matching, period, chosen: search.nearest(archive, required) }
 }

@@ -71,3 +71,30 @@ test "with no limit on age, thousands of years don't matter" {
   archive = darks_at([-5_000_000, 23_000_000])
   expect three_darks(archive, shot("science", moment(0))) == ["-5000000", "23000000"]
 }
+
+test "the search goes on past any number of frames that don't suit" {
+  var archive = darks_at(List.filled_by(400, i => i - 200))
+  for at in -150..150 {
+    if at % 2 == 0 {
+      withdraw(edit archive, "{at}")
+    } else {
+      archive.frames.put("{at}", shot("dark", moment(at), 60))
+    }
+  }
+
+  same_length = Matching { exposure_seconds_apart: 0 }
+  expect three_darks(archive, shot("science", moment(0)), same_length) == ["150", "-151", "151"]
+}
+
+test "frames that started together each count once" {
+  var archive = darks_at([4])
+  for id in ["a", "b", "c", "d"] { archive.frames.put(id, shot("dark", moment(5))) }
+  for at in [5, 6] {
+    chosen = three_darks(archive, shot("science", moment(at)))
+    expect Set.of(chosen).size == 3 and not chosen.has("4")
+  }
+
+  for id in ["a", "c"] { withdraw(edit archive, id) }
+  chosen = three_darks(archive, shot("science", moment(5)))
+  expect chosen[..2].sorted() == ["b", "d"] and chosen[2] == "4"
+}

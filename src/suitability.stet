@@ -95,6 +95,36 @@ pub spec fn suits(
     and is_unchanged(archive, kind, target, reference)
 }
 
+// The time between two frames' starts, in microseconds.
+pub spec fn distance(target: Frame, frame: Frame) -> Int {
+  (frame.start.micros() - target.start.micros()).abs()
+}
+
+// The first frame started nearer to the target than the second did, or as near and earlier.
+pub spec fn is_nearer(archive: Archive, target: Frame, first_id: Text, second_id: Text) -> Bool {
+  archive.frames.row(first_id) is some(first)
+    and archive.frames.row(second_id) is some(second)
+    and (distance(target, first) < distance(target, second)
+      or (distance(target, first) == distance(target, second) and first.start < second.start))
+}
+
+// A frame that suits is only left out if the need is full without it, of frames that are no
+// farther. So a need that's short has every frame that suits it.
+pub spec fn leaves_out_none_better(archive: Archive, target: Frame, need: Need) -> Bool {
+  every id: Text {
+    if suits(archive, target, need.kind, need.matching, id) and not need.chosen.has(id) {
+      need.chosen.size == need.required
+        and every each in need.chosen { not is_nearer(archive, target, id, each) }
+    }
+  }
+}
+
+pub spec fn is_nearest_first(archive: Archive, target: Frame, ids: [Text]) -> Bool {
+  every i in 0..ids.size {
+    every j in 0..i { not is_nearer(archive, target, ids[i], ids[j]) }
+  }
+}
+
 // The need asks for the curator's number of frames, and lists only suitable ones, each once.
 pub spec fn follows_rule(archive: Archive, target: Frame, kind: Str, need: Need) -> Bool {
   archive.kinds.row((target.instrument, kind)) is some(rule)
