@@ -1,6 +1,7 @@
 // A set of exposures, with their references, those references' own, and so on.
 import json { Json }
 import ./archive { Archive }
+import ./completeness { are_broken, are_shortages, is_account, is_full, is_unspoiled }
 import ./frame { Frame }
 import ./matcher { Need, choose, is_parted }
 import ./suitability { covers_needs, follows_rule, is_unchanged }
@@ -96,41 +97,21 @@ fn needs_of(archive: Archive, frame: Frame) -> List<Need> {
 pub data Shortage { frame: Text, need: Need }
 
 fn Manifest.shortages(self) -> List<Shortage> {
-  claim result.is_empty() == every _, needs in @files {
-    every need in needs { need.chosen.size >= need.required }
-  }
+  claim are_shortages(self, result)
 
   var found = List<Shortage>()
   for frame, needs in @files {
-    for need in needs {
-      if not need.is_met() { found.push(Shortage { frame, need }) }
-    }
+    found.append(needs.filter(need => not need.is_met()).map(need => Shortage { frame, need }))
   }
 
   found
-}
-
-spec fn Manifest.crosses_no_change(self, archive: Archive) -> Bool {
-  every frame, needs in @files {
-    every need in needs {
-      every id in need.chosen {
-        archive.frames.row(frame) is some(target)
-          and archive.frames.row(id) is some(reference)
-          and is_unchanged(archive, need.kind, target, reference)
-      }
-    }
-  }
-}
-
-spec fn Manifest.is_unspoiled(self, archive: Archive) -> Bool {
-  @crosses_no_change(archive) and every id, _ in @files { archive.withdrawals.row(id) is none }
 }
 
 // A choice that a change, logged after the manifest was made, has come between.
 pub data BrokenMatch is Json { frame: Text, reference: Text }
 
 fn Manifest.broken_matches(self, archive: Archive) -> List<BrokenMatch> {
-  claim if result.is_empty() { @crosses_no_change(archive) }
+  claim are_broken(archive, self, result)
 
   var found = List<BrokenMatch>()
   for frame, needs in @files {
@@ -151,15 +132,12 @@ fn Manifest.broken_matches(self, archive: Archive) -> List<BrokenMatch> {
 pub data Account { lacking: List<Shortage>, withdrawn: List<Text>, invalidated: List<BrokenMatch> }
 
 pub fn Manifest.account(self, archive: Archive) -> Account {
-  claim if result.is_complete() {
-    every _, needs in @files {
-      every need in needs { need.chosen.size >= need.required }
-    }
-  }
+  claim is_account(archive, self, result)
 
-  // The harm: an astronomer trusts an old manifest that the archive now knows to be bad.
-  claim if result.is_complete() { @is_unspoiled(archive) }
-  claim if not result.is_outdated() { @is_unspoiled(archive) }
+  // The harms: an astronomer trusts a set that's short, or that the archive now knows to be bad. Or
+  // they give up on a good one.
+  claim result.is_complete() == (is_full(self) and is_unspoiled(archive, self))
+  claim result.is_outdated() == not is_unspoiled(archive, self)
 
   Account {
     lacking: @shortages(),
