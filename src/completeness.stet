@@ -1,9 +1,67 @@
-// What it means for a manifest to be complete, and for an account of it to be true. Like
+// What a manifest should hold, when it's complete, and what a true account of it says. Like
 // suitability.stet's, these definitions are only for claims.
 import ./archive { Archive }
-import ./manifest { Account, BrokenMatch, Manifest, Shortage }
+import ./manifest { Account, BrokenMatch, Manifest, Refusal, Shortage }
 import ./matcher { Need }
-import ./suitability { is_unchanged }
+import ./suitability { covers_needs, has_no_repeats, is_unchanged }
+
+pub type Files = Map<Text, List<Need>>
+
+pub spec fn chooses(needs: [Need], id: Text) -> Bool {
+  any need in needs { need.chosen.has(id) }
+}
+
+// Each file was selected, or was chosen for a file that's listed before it. So however far down it
+// is, a chain of choices leads to it from the selection.
+pub spec fn are_all_needed(selected: [Text], files: Files) -> Bool {
+  listed = files.entry_list()
+  every i in 0..listed.size {
+    selected.has(listed[i].key) or any j in 0..i { chooses(listed[j].value, listed[i].key) }
+  }
+}
+
+// Each file has the needs and the references that the curators' rules give it.
+pub spec fn are_matched(archive: Archive, files: Files) -> Bool {
+  every id, needs in files {
+    archive.frames.row(id) is some(frame) and covers_needs(archive, frame, needs)
+  }
+}
+
+// No level is left out, since each reference is a file with needs of its own.
+pub spec fn has_every_level(files: Files) -> Bool {
+  every _, needs in files {
+    every need in needs {
+      every id in need.chosen { files.has(id) }
+    }
+  }
+}
+
+pub spec fn size_of(files: Files) -> Int {
+  files.values().sum(needs => 1 + needs.sum(need => 1 + need.chosen.size))
+}
+
+// The manifest has all that this selection calls for, and nothing else.
+pub spec fn is_manifest_for(archive: Archive, selected: [Text], manifest: Manifest) -> Bool {
+  Manifest { exposures, files, size } = manifest
+  (every id in selected { exposures.has(id) and files.has(id) })
+    and (every id in exposures { selected.has(id) })
+    and has_no_repeats(exposures)
+    and are_matched(archive, files)
+    and has_every_level(files)
+    and are_all_needed(selected, files)
+    and size == size_of(files)
+}
+
+// What the refusal says is so.
+pub spec fn is_fair(archive: Archive, selected: [Text], max_size: Int, refusal: Refusal) -> Bool {
+  match refusal {
+    :unknown(id) => selected.has(id) and archive.frames.row(id) is none
+    :withdrawn(id) => selected.has(id) and archive.withdrawals.row(id) is not none
+    :too_large => any part: Files {
+      are_all_needed(selected, part) and are_matched(archive, part) and size_of(part) > max_size
+    }
+  }
+}
 
 pub spec fn is_short(need: Need) -> Bool { need.chosen.size < need.required }
 

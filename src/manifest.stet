@@ -1,10 +1,13 @@
 // A set of exposures, with their references, those references' own, and so on.
 import json { Json }
 import ./archive { Archive }
-import ./completeness { are_broken, are_shortages, is_account, is_full, is_unspoiled }
+import ./completeness {
+  are_all_needed, are_matched, chooses, is_fair, is_manifest_for, size_of, are_broken,
+  are_shortages, is_account, is_full, is_unspoiled,
+}
 import ./frame { Frame }
 import ./matcher { Need, choose, is_parted }
-import ./suitability { covers_needs, follows_rule, is_unchanged }
+import ./suitability { covers_needs, follows_rule, has_no_repeats, is_unchanged }
 
 // `files` has each frame in the set by its id, with what that frame needs. The selected exposures
 // come first. `size` counts the files, the needs and the choices, as a measure of memory.
@@ -14,23 +17,10 @@ pub type Refusal = unknown(Text) | withdrawn(Text) | too_large
 
 pub fn assemble(archive: Archive, selected: [Text], max_size: Size) -> Manifest {
   claim if succeeds {
-    every id in selected { result.files.has(id) }
+    is_manifest_for(archive, selected, result) and result.size <= max_size
   }
 
-  // No level is left out, since each reference is a file with needs of its own.
-  claim if succeeds {
-    every _, needs in result.files {
-      every need in needs {
-        every id in need.chosen { result.files.has(id) }
-      }
-    }
-  }
-
-  claim if succeeds {
-    every id, needs in result.files {
-      archive.frames.row(id) is some(frame) and covers_needs(archive, frame, needs)
-    }
-  }
+  claim if fails refusal { is_fair(archive, selected, max_size, refusal) }
 
   // The harm: an astronomer is sent a withdrawn frame, as an exposure or at any level below one.
   claim if succeeds {
@@ -40,7 +30,11 @@ pub fn assemble(archive: Archive, selected: [Text], max_size: Size) -> Manifest 
   var exposures = List<Text>()
   for at, id in selected {
     invariant every each in selected[..at] { exposures.has(each) }
-    invariant every each in exposures { archive.withdrawals.row(each) is none }
+    invariant every each in exposures {
+      selected.has(each) and archive.withdrawals.row(each) is none
+    }
+
+    invariant has_no_repeats(exposures)
 
     if not archive.frames.has(id) { fail Refusal.unknown(id) }
     if archive.withdrawals.has(id) { fail Refusal.withdrawn(id) }
@@ -54,8 +48,10 @@ pub fn assemble(archive: Archive, selected: [Text], max_size: Size) -> Manifest 
     invariant every i in 0..done { files.has(queue[i]) }
     invariant every id in queue { archive.withdrawals.row(id) is none }
     invariant every id, _ in files { archive.withdrawals.row(id) is none }
-    invariant every id, needs in files {
-      archive.frames.row(id) is some(frame) and covers_needs(archive, frame, needs)
+    invariant are_matched(archive, files) and are_all_needed(selected, files)
+    invariant size == size_of(files) and size <= max_size
+    invariant every id in queue {
+      selected.has(id) or any entry in files.entry_list() { chooses(entry.value, id) }
     }
 
     invariant every _, needs in files {
@@ -70,9 +66,9 @@ pub fn assemble(archive: Archive, selected: [Text], max_size: Size) -> Manifest 
 
     needs = needs_of(archive, archive.frame(id))
     size += 1 + needs.sum(need => 1 + need.chosen.size)
-    if size > max_size { fail Refusal.too_large }
     queue.extend(needs.flat_map(need => copy need.chosen))
     files[id] = needs
+    if size > max_size { fail Refusal.too_large }
   }
 
   Manifest { exposures, files, size }

@@ -5,8 +5,8 @@ import ./frame { Frame }
 import ./kind { Kind, Matching }
 import ./nearby { Search }
 import ./suitability {
-  is_alike, is_last_change, is_next_change, is_period, is_nearest_first, is_unchanged,
-  leaves_out_none_better, suits,
+  has_no_repeats, is_alike, is_last_change, is_next_change, is_period, is_nearest_first,
+  is_unchanged, leaves_out_none_better, suits,
 }
 
 // Whether a change that invalidates `kind` came after the first of two frames started, and no later
@@ -94,10 +94,7 @@ pub fn choose(archive: Archive, target: Frame, kind: Str, definition: Kind) -> N
   claim result.matching == definition.matching and is_period(archive, target, kind, result.period)
   claim result.chosen.size <= result.required
   claim every id in result.chosen { suits(archive, target, kind, definition.matching, id) }
-  claim every i in 0..result.chosen.size {
-    every j in 0..i { result.chosen[i] != result.chosen[j] }
-  }
-
+  claim has_no_repeats(result.chosen)
   claim leaves_out_none_better(archive, target, result)
   claim is_nearest_first(archive, target, result.chosen)
 

@@ -125,15 +125,24 @@ pub spec fn is_nearest_first(archive: Archive, target: Frame, ids: [Text]) -> Bo
   }
 }
 
-// The need asks for the curator's number of frames, and lists only suitable ones, each once.
+// The need asks for what the curator does, and lists the nearest frames that suit it, each once.
 pub spec fn follows_rule(archive: Archive, target: Frame, kind: Str, need: Need) -> Bool {
   archive.kinds.row((target.instrument, kind)) is some(rule)
     and need.kind == kind
     and need.required == rule.frames
+    and need.matching == rule.matching
+    and is_period(archive, target, kind, need.period)
+    and need.chosen.size <= need.required
     and (every id in need.chosen { suits(archive, target, kind, rule.matching, id) })
-    and (every i in 0..need.chosen.size {
-      every j in 0..i { need.chosen[i] != need.chosen[j] }
-    })
+    and has_no_repeats(need.chosen)
+    and leaves_out_none_better(archive, target, need)
+    and is_nearest_first(archive, target, need.chosen)
+}
+
+pub spec fn has_no_repeats(ids: [Text]) -> Bool {
+  every i in 0..ids.size {
+    every j in 0..i { ids[i] != ids[j] }
+  }
 }
 
 // There's a need for each kind that the curators ask for.
