@@ -43,7 +43,22 @@ pub data FrameView is Json {
   withdrawn: Withdrawal?,
 }
 
+// The view describes the frame with this id, and its file, as they're stored.
+pub spec fn is_view_of(state: State, id: Text, shown: FrameView) -> Bool {
+  state.archive.frames.row(id) is some(frame)
+    and state.uploads.row(id) is some(upload)
+    and shown.id == id
+    and (shown.instrument, shown.kind, shown.filter) == (frame.instrument, frame.kind, frame.filter)
+    and (shown.start, shown.exposure_seconds) == (frame.start, frame.exposure_seconds)
+    and shown.temperature == frame.temperature
+    and shown.name == upload.name
+    and (shown.bytes, shown.sha256) == (upload.file.blob.size, upload.file.sha256)
+    and shown.withdrawn == state.archive.withdrawals.row(id)
+}
+
 pub fn view(state: State, id: Str) -> FrameView {
+  claim is_view_of(state, id, result) and result.url == "/frames/{id}/file"
+
   frame = state.archive.frame(id)
   upload = state.uploads.get(id) else panic("every frame has a file")
   FrameView {

@@ -1,16 +1,15 @@
 // The routes by which an astronomer gets a download manifest.
 import error
-import format { Flat }
 import json { Json }
 import server/http { Created, Reply, Request, Response, SignedIn }
 import server/private_rows { Private }
 import server/saved_state { Tx }
 import server/verbs { Verbs }
 import ./access
-import ./frame_routes { FrameView }
+import ./frame_routes
 import ./kind { Matching }
 import ./manifest { Account, BrokenMatch, Manifest, Refusal, Shortage, assemble }
-import ./matcher { Need, Period }
+import ./manifest_view { ManifestView, view }
 import ./paging { Listing, Paging, listing }
 import ./saved_manifest { SavedManifest }
 import ./state { database, State }
@@ -25,67 +24,6 @@ pub fn add_routes(edit router: http.Router<Text>) {
 
   router.read("GET /manifests", list)
   router.write("DELETE /manifests/:id", delete)
-}
-
-data ManifestView is Json {
-  id: Text,
-  made_at: Moment,
-  complete: Bool,
-  exposures: List<Text>,
-  lacking: List<ShortageView>,
-  withdrawn: List<Text>,
-  invalidated: List<BrokenMatch>,
-  total_bytes: Int,
-  files: List<FileView>,
-}
-
-// `path` is where to save the file, since two nights' files often have the same name.
-data FileView is Json { frame: Flat<FrameView>, path: Text, references: Map<Text, List<Text>> }
-
-data ShortageView is Json {
-  frame: Text,
-  kind: Text,
-  required: Int,
-  found: Int,
-  matching: Matching,
-  period: Flat<Period>,
-}
-
-fn view(state: State, id: Str, saved: SavedManifest, account: Account) -> ManifestView {
-  files = saved.manifest.files.map((frame, needs) => file_view(state, frame, needs))
-  ManifestView {
-    id,
-    made_at: saved.made_at,
-    complete: account.is_complete(),
-    exposures: saved.manifest.exposures,
-    lacking: account.lacking.map(shortage => shortage_view(shortage)),
-    withdrawn: account.withdrawn,
-    invalidated: account.invalidated,
-    total_bytes: files.sum(file => file.frame.value.bytes),
-    files,
-  }
-}
-
-fn file_view(state: State, id: Str, needs: [Need]) -> FileView {
-  frame = frame_routes.view(state, id)
-  path = "{frame.instrument}/{frame.kind}/{id}-{frame.name}"
-  FileView {
-    frame: Flat { value: frame },
-    path,
-    references: Map.of(needs, need => (need.kind, need.chosen)),
-  }
-}
-
-fn shortage_view(shortage: Shortage) -> ShortageView {
-  Need { kind, required, matching, period, chosen } = shortage.need
-  ShortageView {
-    frame: shortage.frame,
-    kind,
-    required,
-    found: chosen.size,
-    matching,
-    period: Flat { value: period },
-  }
 }
 
 fn show(caller: SignedIn<Text>, request: Request, id: Str) -> ManifestView {

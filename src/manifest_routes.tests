@@ -73,6 +73,26 @@ test "a shortage two levels down is reported, with the change that caused it" wi
   })
 }
 
+test "a shortage gives the rule, and the changes on both sides of its frame" with scenarios {
+  with_night((ann, olu) => {
+    night = full_night(olu)
+    for day in ["01", "02", "11", "20"] {
+      cleaned = `{"at":"2027-02-DAYT00:00:00Z","description":"Cleaned","invalidates":["flat"]}`
+      _ = olu.post("/instruments/ccd/changes", cleaned.replace("DAY", day))
+    }
+
+    made = select(ann, [night.science])
+    expect made.json_at("lacking")
+      == `[{"frame":"ID","kind":"flat","required":2,"found":1,`.replace("ID", night.science)
+        + `"matching":{"same_filter":true},`
+        + `"last_change":"2027-02-02T00:00:00.000Z","next_change":"2027-02-11T00:00:00.000Z"}]`
+    expect made.json_at("files.0.references")
+      == `{"flat":["FLAT"],"dark":["DARK"]}`
+        .replace("FLAT", night.flats[0])
+        .replace("DARK", night.long_dark)
+  })
+}
+
 test "a withdrawn frame stays in an old manifest, which says so, and is in no new one"
     with scenarios {
   with_night((ann, olu) => {

@@ -1,0 +1,122 @@
+// A manifest as it's sent to an astronomer.
+import format { Flat }
+import json { Json }
+import ./completeness { are_broken, are_withdrawn, is_account, is_full, is_short, is_unspoiled }
+import ./frame_routes { FrameView, is_view_of }
+import ./kind { Matching }
+import ./manifest { Account, BrokenMatch, Manifest, Shortage }
+import ./matcher { Need, Period }
+import ./saved_manifest { SavedManifest }
+import ./state { State }
+
+pub data ManifestView is Json {
+  id: Text,
+  made_at: Moment,
+  complete: Bool,
+  exposures: List<Text>,
+  lacking: List<ShortageView>,
+  withdrawn: List<Text>,
+  invalidated: List<BrokenMatch>,
+  total_bytes: Int,
+  files: List<FileView>,
+}
+
+// `path` is where to save the file, since two nights' files often have the same name.
+pub data FileView is Json { frame: Flat<FrameView>, path: Text, references: Map<Text, List<Text>> }
+
+pub data ShortageView is Json {
+  frame: Text,
+  kind: Text,
+  required: Int,
+  found: Int,
+  matching: Matching,
+  period: Flat<Period>,
+}
+
+// The reply lists the manifest's files, each once, and tells the truth about them as of now.
+pub spec fn ManifestView.shows(self, state: State, manifest: Manifest) -> Bool {
+  listed = manifest.files.entry_list()
+  @complete == (is_full(manifest) and is_unspoiled(state.archive, manifest))
+    and @exposures == manifest.exposures
+    and @shows_shortages(manifest)
+    and are_withdrawn(state.archive, manifest, @withdrawn)
+    and are_broken(state.archive, manifest, @invalidated)
+    and @total_bytes == @files.sum(file => file.frame.value.bytes)
+    and @files.size == listed.size
+    and every i in 0..listed.size { @files[i].shows(state, listed[i].key, listed[i].value) }
+}
+
+// `lacking` has each need that's short, and no other.
+spec fn ManifestView.shows_shortages(self, manifest: Manifest) -> Bool {
+  (every each in @lacking {
+    manifest.files.get(each.frame) is some(needs)
+      and any need in needs { is_short(need) and each.shows(need) }
+  })
+    and every frame, needs in manifest.files {
+      every need in needs {
+        if is_short(need) {
+          any each in @lacking { each.frame == frame and each.shows(need) }
+        }
+      }
+    }
+}
+
+spec fn ShortageView.shows(self, need: Need) -> Bool {
+  @kind == need.kind
+    and @required == need.required
+    and @found == need.chosen.size
+    and @matching == need.matching
+    and @period.value == need.period
+}
+
+// `references` has the kinds that the frame needs, each with the frames that were chosen for it.
+spec fn FileView.shows(self, state: State, id: Text, needs: [Need]) -> Bool {
+  is_view_of(state, id, @frame.value)
+    and (every need in needs { @references.has(need.kind) })
+    and every kind, ids in @references {
+      any need in needs { need.kind == kind and need.chosen == ids }
+    }
+}
+
+// It takes the account, which is slow to work out, since one caller has it already.
+pub fn view(state: State, id: Str, saved: SavedManifest, account: Account) -> ManifestView {
+  proved require is_account(state.archive, saved.manifest, account)
+  claim result.id == id and result.made_at == saved.made_at and result.shows(state, saved.manifest)
+
+  files = saved.manifest.files.map((frame, needs) => file_view(state, frame, needs))
+  ManifestView {
+    id,
+    made_at: saved.made_at,
+    complete: account.is_complete(),
+    exposures: saved.manifest.exposures,
+    lacking: account.lacking.map(shortage => shortage_view(shortage)),
+    withdrawn: account.withdrawn,
+    invalidated: account.invalidated,
+    total_bytes: files.sum(file => file.frame.value.bytes),
+    files,
+  }
+}
+
+fn file_view(state: State, id: Str, needs: [Need]) -> FileView {
+  claim result.shows(state, id, needs)
+
+  frame = frame_routes.view(state, id)
+  path = "{frame.instrument}/{frame.kind}/{id}-{frame.name}"
+  FileView {
+    frame: Flat { value: frame },
+    path,
+    references: Map.of(needs, need => (need.kind, need.chosen)),
+  }
+}
+
+fn shortage_view(shortage: Shortage) -> ShortageView {
+  Need { kind, required, matching, period, chosen } = shortage.need
+  ShortageView {
+    frame: shortage.frame,
+    kind,
+    required,
+    found: chosen.size,
+    matching,
+    period: Flat { value: period },
+  }
+}
