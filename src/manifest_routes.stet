@@ -5,7 +5,8 @@ import server/http { Created, Reply, Request, Response, SignedIn }
 import server/private_rows { Private }
 import server/saved_state { Tx }
 import server/verbs { Verbs }
-import ./access
+import ./access { Viewer }
+import ./completeness { is_fair, is_manifest_for, is_unspoiled }
 import ./frame_routes
 import ./kind { Matching }
 import ./manifest { Account, BrokenMatch, Manifest, Refusal, Shortage, assemble }
@@ -27,10 +28,18 @@ pub fn add_routes(edit router: http.Router<Text>) {
 }
 
 fn show(caller: SignedIn<Text>, request: Request, id: Str) -> ManifestView {
-  database.read(request, state => {
-    saved = access.manifest(state, access.viewer_for(caller), id)
-    view(state, id, saved, saved.manifest.account(state.archive))
-  })
+  database.read(request, state => open(state, access.viewer_for(caller), id))
+}
+
+fn open(state: State, viewer: Viewer, id: Str) -> ManifestView {
+  claim if access.manifest(state, viewer, id) returns saved {
+    succeeds and result.id == id and result.shows(state, saved.manifest)
+  } else {
+    fails
+  }
+
+  saved = access.manifest(state, viewer, id)
+  view(state, id, saved, saved.manifest.account(state.archive))
 }
 
 data Summary is Json { id: Text, made_at: Moment, exposure_count: Int, file_count: Int }
@@ -68,6 +77,11 @@ const max_searches = 3
 // The search can be long, so it's done before the write, where it holds up nobody. If the archive
 // changes under it, it's done again.
 fn create(caller: SignedIn<Text>, request: Request, selection: Selection) -> Response {
+  // What's kept was found for this request's selection.
+  claim before keep(_, _, kept) {
+    any search(_, asked) returned answer { asked == selection and identical(kept, answer) }
+  }
+
   var searches = 0
   loop {
     searches += 1
@@ -87,6 +101,12 @@ fn create(caller: SignedIn<Text>, request: Request, selection: Selection) -> Res
 type Found = ready(Manifest) | refused(Refusal)
 
 fn search(state: State, selection: Selection) -> Found {
+  claim match result {
+    :ready(ready) => is_manifest_for(state.archive, selection.exposures, ready)
+      and is_unspoiled(state.archive, ready)
+    :refused(refusal) => is_fair(state.archive, selection.exposures, max_manifest_size, refusal)
+  }
+
   manifest = assemble(state.archive, selection.exposures, max_manifest_size) catch refusal {
     return :refused(refusal)
   }
@@ -95,9 +115,20 @@ fn search(state: State, selection: Selection) -> Found {
 }
 
 fn keep(edit state: State, edit tx: Tx, found: Found) -> Response {
-  manifest = match found {
-    :ready(ready) => ready
-    :refused(refusal) => return refuse(refusal)
+  match found {
+    :ready(manifest) => Created(save(edit state, edit tx, manifest)).respond()
+    :refused(refusal) => refuse(refusal)
+  }
+}
+
+fn save(edit state: State, edit tx: Tx, manifest: Manifest) -> ManifestView {
+  claim succeeds == is_unspoiled(old state.archive, manifest)
+  claim if succeeds { result.shows(old state, manifest) }
+
+  // What's kept is what the astronomer was shown.
+  claim if succeeds {
+    saved = SavedManifest { made_at: result.made_at, manifest }
+    identical(state.manifests.row((tx.user_id, result.id)), some(Private(tx.user_id, saved)))
   }
 
   account = manifest.account(state.archive)
@@ -110,9 +141,9 @@ fn keep(edit state: State, edit tx: Tx, found: Found) -> Response {
   }
 
   (id, saved) = (tx.new_id(), SavedManifest { made_at: tx.now, manifest })
-  response = Created(view(state, id, saved, account)).respond()
+  shown = view(state, id, saved, account)
   state.manifests.insert((tx.user_id, id), Private(tx.user_id, saved))
-  response
+  shown
 }
 
 fn refuse(refusal: Refusal) -> Response {

@@ -1,7 +1,12 @@
 // A manifest as it's sent to an astronomer.
 import format { Flat }
 import json { Json }
-import ./completeness { are_broken, are_withdrawn, is_account, is_full, is_short, is_unspoiled }
+import ./archive { Archive }
+import ./suitability { has_no_repeats, suits }
+import ./completeness {
+  is_manifest_for, still_matches, are_broken, are_withdrawn, is_account, is_full, is_short,
+  is_unspoiled,
+}
 import ./frame_routes { FrameView, is_view_of }
 import ./kind { Matching }
 import ./manifest { Account, BrokenMatch, Manifest, Shortage }
@@ -119,4 +124,48 @@ fn shortage_view(shortage: Shortage) -> ShortageView {
     matching,
     period: Flat { value: period },
   }
+}
+
+// The harms, from the side of an astronomer who sees only the reply: a file is missing or comes
+// twice, or they're told that a set is complete and then can't calibrate it. `searched` is the
+// archive as it was when the manifest was made.
+pub proof fn reply_can_be_trusted(
+  searched: Archive,
+  selected: [Text],
+  manifest: Manifest,
+  state: State,
+  reply: ManifestView,
+) {
+  require is_manifest_for(searched, selected, manifest), reply.shows(state, manifest)
+  claim every id in selected { reply.lists(id) }
+  claim has_no_repeats(reply.files.map(file => file.frame.value.id))
+  claim if reply.complete {
+    reply.lacking.is_empty()
+      and every file in reply.files { reply.can_calibrate(searched, state.archive, file) }
+  }
+
+  prove every id, _ in manifest.files { reply.lists(id) }
+}
+
+spec fn ManifestView.lists(self, id: Text) -> Bool {
+  any file in @files { file.frame.value.id == id }
+}
+
+// The file has as many references of each kind as the curators asked for, and all can be used.
+spec fn ManifestView.can_calibrate(self, searched: Archive, now: Archive, file: FileView) -> Bool {
+  id = file.frame.value.id
+  file.frame.value.withdrawn is none
+    and searched.frames.row(id) is some(frame)
+    and searched.kinds.row((frame.instrument, frame.kind)) is some(own)
+    and every kind in own.needs {
+      searched.kinds.row((frame.instrument, kind)) is some(rule)
+        and file.references.get(kind) is some(ids)
+        and ids.size == rule.frames
+        and has_no_repeats(ids)
+        and every each in ids {
+          @lists(each)
+            and suits(searched, frame, kind, rule.matching, each)
+            and still_matches(now, kind, id, each)
+        }
+    }
 }
