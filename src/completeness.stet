@@ -40,16 +40,22 @@ pub spec fn size_of(files: Files) -> Int {
   files.values().sum(needs => 1 + needs.sum(need => 1 + need.chosen.size))
 }
 
+// It has its exposures and each reference that was chosen, at every level, and nothing else.
+pub spec fn is_whole(manifest: Manifest) -> Bool {
+  Manifest { exposures, files, size } = manifest
+  (every id in exposures { files.has(id) })
+    and has_no_repeats(exposures)
+    and has_every_level(files)
+    and are_all_needed(exposures, files)
+    and size == size_of(files)
+}
+
 // The manifest has all that this selection calls for, and nothing else.
 pub spec fn is_manifest_for(archive: Archive, selected: [Text], manifest: Manifest) -> Bool {
-  Manifest { exposures, files, size } = manifest
-  (every id in selected { exposures.has(id) and files.has(id) })
-    and (every id in exposures { selected.has(id) })
-    and has_no_repeats(exposures)
-    and are_matched(archive, files)
-    and has_every_level(files)
-    and are_all_needed(selected, files)
-    and size == size_of(files)
+  (every id in selected { manifest.exposures.has(id) })
+    and (every id in manifest.exposures { selected.has(id) })
+    and are_matched(archive, manifest.files)
+    and is_whole(manifest)
 }
 
 // What the refusal says is so.

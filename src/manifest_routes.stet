@@ -6,7 +6,7 @@ import server/private_rows { Private }
 import server/saved_state { Tx }
 import server/verbs { Verbs }
 import ./access { Viewer }
-import ./completeness { is_fair, is_manifest_for, is_unspoiled }
+import ./completeness { is_fair, is_manifest_for, is_unspoiled, is_whole }
 import ./frame_routes
 import ./kind { Matching }
 import ./manifest { Account, BrokenMatch, Manifest, Refusal, Shortage, assemble }
@@ -97,13 +97,17 @@ fn create(caller: SignedIn<Text>, request: Request, selection: Selection) -> Res
   }
 }
 
+// A manifest on its way to the write, whose proof knows only what this type claims.
+type Assembled { manifest: Manifest }
+  claim is_whole(@manifest)
+
 // A refusal waits for the write too, so that a repeated request gets its first answer.
-type Found = ready(Manifest) | refused(Refusal)
+type Found = ready(Assembled) | refused(Refusal)
 
 fn search(state: State, selection: Selection) -> Found {
   claim match result {
-    :ready(ready) => is_manifest_for(state.archive, selection.exposures, ready)
-      and is_unspoiled(state.archive, ready)
+    :ready(ready) => is_manifest_for(state.archive, selection.exposures, ready.manifest)
+      and is_unspoiled(state.archive, ready.manifest)
     :refused(refusal) => is_fair(state.archive, selection.exposures, max_manifest_size, refusal)
   }
 
@@ -111,17 +115,18 @@ fn search(state: State, selection: Selection) -> Found {
     return :refused(refusal)
   }
 
-  :ready(manifest)
+  :ready(Assembled { manifest })
 }
 
 fn keep(edit state: State, edit tx: Tx, found: Found) -> Response {
   match found {
-    :ready(manifest) => Created(save(edit state, edit tx, manifest)).respond()
+    :ready(ready) => Created(save(edit state, edit tx, ready.manifest)).respond()
     :refused(refusal) => refuse(refusal)
   }
 }
 
 fn save(edit state: State, edit tx: Tx, manifest: Manifest) -> ManifestView {
+  proved require is_whole(manifest)
   claim succeeds == is_unspoiled(old state.archive, manifest)
   claim if succeeds { result.shows(old state, manifest) }
 

@@ -5,6 +5,7 @@ import server/saved_state { Tx }
 import server/store
 import ./access
 import ./archive { Archive }
+import ./completeness { is_unspoiled, is_whole }
 import ./saved_manifest { ManifestIndexes, SavedManifest }
 import ./upload { Upload, UploadIndexes }
 
@@ -66,13 +67,13 @@ pub State is saved_state.Stored {
     kept_is_fixed = tx.keeps_rule("a frame and its file are never altered or removed", is_fixed)
     proved require kept_is_fixed
 
-    is_whole = frames.all_new_values(
+    is_backed = frames.all_new_values(
       before.archive.frames,
       frame => (frame.instrument, frame.kind),
       key => kinds.has(key),
     ) and frames.all_changes(before.archive.frames, (id, _, _) => uploads.has(id))
-    kept_is_whole = tx.keeps_rule("a frame has a file, and a kind that's defined", is_whole)
-    proved require kept_is_whole
+    kept_is_backed = tx.keeps_rule("a frame has a file, and a kind that's defined", is_backed)
+    proved require kept_is_backed
 
     is_final = withdrawals.all_changes(before.archive.withdrawals, (id, was, _) => {
       was is none and frames.has(id) and role >= access.operator
@@ -93,5 +94,21 @@ pub State is saved_state.Stored {
       fits,
       message: "You have too many manifests. Delete some.",
     )
+
+    // This one is only proved, since testing it would slow the write of a large manifest.
+    if not tx.skips_proof {
+      proved require every key: (Text, Text) {
+        if manifests.row(key) is some(stored) and before.manifests.row(key) is none {
+          starts_sound(after.archive, stored)
+        }
+      }
+    }
   }
+}
+
+// It has every level and no more, and nothing in the archive has spoiled it.
+spec fn starts_sound(archive: Archive, stored: Private<SavedManifest>) -> Bool {
+  stored.read(private_rows.read_as(stored.owner)) is some(saved)
+    and is_whole(saved.manifest)
+    and is_unspoiled(archive, saved.manifest)
 }
