@@ -188,8 +188,8 @@ fn refusal_of_copy(state: State, sha256: Str, corrects: Text?) -> Response? {
     return conflict("not_a_correction", "That frame doesn't have this file.", named)
   }
 
-  if not state.archive.withdrawals.has(latest) {
-    return conflict("duplicate", "This file is already stored.", latest)
+  if copies.last_where(id => not state.archive.withdrawals.has(id)) is some(in_use) {
+    return conflict("duplicate", "This file is already stored.", in_use)
   }
 
   if corrects == latest { return none }

@@ -81,6 +81,16 @@ pub State is saved_state.Stored {
 
     tx.guard_rule("only an operator withdraws a frame, and that's final", is_final)
 
+    is_single = uploads.all_changes(before.uploads, (id, _, now) => {
+      upload = now else return true
+      copies = uploads.all_with_key(it => it.sha256, upload.file.sha256).keys()
+      copies.all(other => other == id or withdrawals.has(other))
+    })
+
+    kept_is_single =
+      tx.keeps_rule("a file only comes again once its copies are withdrawn", is_single)
+    proved require kept_is_single
+
     are_own = manifests.all_changes(before.manifests, ((owner, _), was, now) => {
       owner == tx.user_id and (now is none or (was is none and now?.owner == owner))
     })
@@ -95,8 +105,9 @@ pub State is saved_state.Stored {
       message: "You have too many manifests. Delete some.",
     )
 
-    // This one is only proved, since testing it would slow the write of a large manifest.
+    // These are only proved, since testing them would slow the write.
     if not tx.skips_proof {
+      proved require if before.has_no_twins() { after.has_no_twins() }
       proved require every key: (Text, Text) {
         if manifests.row(key) is some(stored) and before.manifests.row(key) is none {
           starts_sound(after.archive, stored)
@@ -112,3 +123,21 @@ spec fn starts_sound(archive: Archive, stored: Private<SavedManifest>) -> Bool {
     and is_whole(saved.manifest)
     and is_unspoiled(archive, saved.manifest)
 }
+
+// The harm: two frames in use have the same bytes, and so count twice toward a need.
+spec fn State.has_no_twins(self) -> Bool {
+  every first: Text {
+    every second: Text {
+      if first != second and @bytes_in_use(first) is some(sha256) {
+        @bytes_in_use(second) != sha256
+      }
+    }
+  }
+}
+
+// The hash of the frame's file, unless it's been withdrawn.
+spec fn State.bytes_in_use(self, id: Text) -> Text? {
+  if @archive.withdrawals.row(id) is none { @uploads.row(id)?.file.sha256 } else { none }
+}
+
+pub proof fn new_state_is_valid() { claim State {}.has_no_twins() }

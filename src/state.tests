@@ -113,6 +113,22 @@ test "only an operator withdraws a frame, and that's final" {
   expect not is_allowed(access.admin, state => state.archive.withdrawals.remove("leaky"))
 }
 
+fn put_copy(edit state: State, id: Str, of: Str) {
+  state.archive.frames.put(id, bias())
+  put_file(edit state, id, of)
+}
+
+test "a file only comes again once its copies are withdrawn" {
+  expect is_allowed(access.operator, state => put_copy(edit state, "f2", of: "leaky"))
+  expect not is_allowed(access.admin, state => put_copy(edit state, "f2", of: "f1"))
+
+  // It makes no difference which id comes first, or that both are new.
+  expect not is_allowed(access.admin, state => put_copy(edit state, "a", of: "f1"))
+  expect not is_allowed(access.admin, state => {
+    for id in ["f2", "f3"] { put_copy(edit state, id, of: "leaky") }
+  })
+}
+
 test "a member adds and removes only their own manifests, and edits none" {
   expect is_allowed(access.astronomer, state => put_manifest(edit state, "ann", "m2"))
   expect is_allowed(access.astronomer, state => state.manifests.remove(("ann", "m1")))
