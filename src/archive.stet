@@ -94,10 +94,6 @@ pub fn Archive.changes_between(
     .to_list()
 }
 
-pub fn Archive.kinds_of(self, instrument: Str) -> Map<Text, Kind> {
-  Map.of(@kinds.all().under(instrument).to_list(), (((_, name), kind)) => (name, kind))
-}
-
 // The frames of one instrument, kind and filter, in order of their starts.
 pub data Timeline { instrument: Str, kind: Str, filter: Str }
 

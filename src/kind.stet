@@ -40,19 +40,3 @@ fn is_short_set(names: [Name]) -> Bool {
 // `needs` lists the kinds that calibrate a frame of this kind. `frames` and `matching` apply when
 // this kind is the one that's needed.
 pub data Kind is Json { needs: Needs, frames: FrameCount = 1, matching: Matching = Matching {} }
-
-pub type PlanError = unknown_kind | circular
-
-// Says why `name` can't be given these needs, if the instrument has `kinds` so far.
-pub fn refusal_of_needs(kinds: Map<Text, Kind>, name: Str, needs: [Name]) -> PlanError? {
-  var waiting: List<Text> = needs.map(need => Text(need)), seen = Set<Text>()
-  while waiting.pop() is some(next) {
-    if next == name { return :circular }
-    if seen.has(next) { continue }
-    kind = kinds.get(next) else return :unknown_kind
-    for need in kind.needs { waiting.push(need) }
-    seen.add(next)
-  }
-
-  none
-}

@@ -4,7 +4,8 @@ import json { Json }
 import server/http { Request, Response, SignedIn }
 import server/verbs { Verbs }
 import ./access { Curator }
-import ./kind { Kind, Matching, Name, refusal_of_needs }
+import ./kind { Kind, Matching, Name }
+import ./plan
 import ./paging { Listing, Paging, listing }
 import ./state { database }
 
@@ -50,13 +51,12 @@ fn save(by: Curator, request: Request, instrument: Str, name: Str, kind: Kind) -
   check_name("instrument", instrument)
   check_name("name", name)
   database.write(request, by.caller, (state, _) => {
-    kinds = state.archive.kinds_of(instrument)
-    is_new = not kinds.has(name)
-    if is_new and kinds.size >= max_kinds_per_instrument {
+    is_new = not state.archive.kinds.has((instrument, name))
+    if is_new and state.archive.kinds.count_under(instrument) >= max_kinds_per_instrument {
       fail error.conflict("This instrument has too many kinds.", code: "too_many_kinds")
     }
 
-    match refusal_of_needs(kinds, name, kind.needs) {
+    match plan.define(edit state.archive, instrument, name, kind) {
       some(:unknown_kind) =>
         fail error.conflict("Define each kind before one that needs it.", code: "unknown_kind")
       some(:circular) =>
@@ -64,7 +64,6 @@ fn save(by: Curator, request: Request, instrument: Str, name: Str, kind: Kind) -
       none => {}
     }
 
-    state.archive.kinds.put((instrument, name), kind)
     http.json_of(if is_new { 201 } else { 200 }, view(instrument, name, kind))
   })
 }

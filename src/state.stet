@@ -6,6 +6,7 @@ import server/store
 import ./access
 import ./archive { Archive }
 import ./completeness { is_unspoiled, is_whole }
+import ./plan { is_well_planned }
 import ./saved_manifest { ManifestIndexes, SavedManifest }
 import ./upload { Upload, UploadIndexes }
 
@@ -52,6 +53,20 @@ pub State is saved_state.Stored {
     })
 
     tx.guard_rule("only a curator defines a kind, and none is removed", curated)
+
+    needs_exist = kinds.all_changes(before.archive.kinds, ((instrument, _), _, now) => {
+      kind = now else return true
+      kind.needs.all(need => kinds.has((instrument, need)))
+    })
+
+    kept_needs_exist = tx.keeps_rule("a kind only needs those that are defined", needs_exist)
+    proved require kept_needs_exist
+
+    has_no_circle = kinds.all_changes(before.archive.kinds, ((instrument, name), _, _) => {
+      not needs_itself(after.archive, instrument, name)
+    })
+
+    tx.guard_rule("no kind needs itself, even through others", has_no_circle)
 
     logged = changes.all_changes(before.archive.changes, (_, was, now) => {
       if was is none { role >= access.operator } else { now is none and role >= access.curator }
@@ -108,6 +123,7 @@ pub State is saved_state.Stored {
     // These are only proved, since testing them would slow the write.
     if not tx.skips_proof {
       proved require if before.has_no_twins() { after.has_no_twins() }
+      proved require if is_well_planned(before.archive) { is_well_planned(after.archive) }
       proved require every key: (Text, Text) {
         if manifests.row(key) is some(stored) and before.manifests.row(key) is none {
           starts_sound(after.archive, stored)
@@ -115,6 +131,22 @@ pub State is saved_state.Stored {
       }
     }
   }
+}
+
+// This doesn't call plan.stet, or a mistake there would be in the rule too.
+fn needs_itself(archive: Archive, instrument: Str, name: Str) -> Bool {
+  var reached = Set<Text>(), level: List<Text> = [Text(name)]
+  while not level.is_empty() {
+    for each in replace(edit level, []) {
+      kind = archive.kinds.get((instrument, each)) else continue
+      for need in kind.needs {
+        if not reached.has(need) { level.push(need) }
+        reached.add(need)
+      }
+    }
+  }
+
+  reached.has(name)
 }
 
 // It has every level and no more, and nothing in the archive has spoiled it.
@@ -140,4 +172,6 @@ spec fn State.bytes_in_use(self, id: Text) -> Text? {
   if @archive.withdrawals.row(id) is none { @uploads.row(id)?.file.sha256 } else { none }
 }
 
-pub proof fn new_state_is_valid() { claim State {}.has_no_twins() }
+pub proof fn new_state_is_valid() {
+  claim State {}.has_no_twins() and is_well_planned(State {}.archive)
+}

@@ -4,7 +4,8 @@ import server/attachments
 import ./change { Change }
 import ./frame { Frame, Withdrawal }
 import ./manifest { Manifest }
-import ./kind { Kind, Name }
+import ./kind { Kind, Name, Needs }
+import ./world { Sort }
 
 fn put_change(edit state: State, id: Str, invalidates: List<Name>?) {
   change = Change { description: "Rewired", invalidates, logged_by: "ann" }
@@ -73,6 +74,41 @@ test "only a curator defines a kind, and none is removed" {
   expect is_allowed(access.curator, state => state.archive.kinds.put(("ccd", "dark"), dark))
   expect not is_allowed(access.operator, state => state.archive.kinds.put(("ccd", "dark"), dark))
   expect not is_allowed(access.admin, state => state.archive.kinds.remove(("ccd", "bias")))
+}
+
+fn put_kind(edit state: State, name: Str, needs: Needs) {
+  state.archive.kinds.put(("ccd", name), Kind { needs })
+}
+
+test "a kind only needs those that are defined" {
+  expect not is_allowed(access.admin, state => put_kind(edit state, "flat", ["bias", "dark"]))
+  expect not is_allowed(access.admin, state => put_kind(edit state, "bias", ["dark"]))
+  dark = Kind { needs: ["bias"] }
+  expect not is_allowed(access.admin, state => state.archive.kinds.put(("ccd2", "dark"), dark))
+}
+
+test "no kind needs itself, even through others" {
+  expect not is_allowed(access.admin, state => put_kind(edit state, "bias", ["bias"]))
+  is_closed = each(false, true)
+  expect is_closed != is_allowed(access.curator, state => {
+    put_kind(edit state, "dark", ["bias"])
+    put_kind(edit state, "flat", ["dark", "bias"])
+    put_kind(edit state, "science", ["flat"])
+    if is_closed { put_kind(edit state, "bias", ["science"]) }
+  })
+}
+
+// The route's check and the rule are written apart, so each is a model for the other.
+test "the rules allow just the definitions that the route does" (steps: [(Sort, [Sort?; 2]); 8]) {
+  var state = State {}
+  for (sort, picks) in steps {
+    needs = Set.of(picks.filter_map(pick => pick)).keys().map(need => Name(need.name))
+    var after = copy state, tx = saved_state.fake_tx("ann", Moment.epoch(), access.curator)
+    put_kind(edit after, sort.name, Needs(needs))
+    saved_state.run_rules(state, after, edit tx)
+    refusal = plan.define(edit state.archive, "ccd", sort.name, Kind { needs: Needs(needs) })
+    expect (refusal is none) == (tx.broken_rule is none)
+  }
 }
 
 test "an operator logs a change, a curator retracts one, and none is edited" {
