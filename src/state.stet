@@ -48,11 +48,12 @@ pub State is saved_state.Stored {
     State { archive: Archive { kinds, changes, frames, withdrawals }, uploads, manifests } = after
     role = tx.role
 
-    curated = kinds.all_changes(before.archive.kinds, (_, _, kind) => {
-      kind is not none and role >= access.curator
-    })
+    curated = kinds.all_changes(before.archive.kinds, (_, _, _) => role >= access.curator)
+    tx.guard_rule("only a curator defines a kind", curated)
 
-    tx.guard_rule("only a curator defines a kind, and none is removed", curated)
+    kinds_stay = kinds.all_changes(before.archive.kinds, (_, _, now) => now is not none)
+    kept_kinds_stay = tx.keeps_rule("no kind is removed", kinds_stay)
+    proved require kept_kinds_stay
 
     needs_exist = kinds.all_changes(before.archive.kinds, ((instrument, _), _, now) => {
       kind = now else return true
@@ -90,11 +91,16 @@ pub State is saved_state.Stored {
     kept_is_backed = tx.keeps_rule("a frame has a file, and a kind that's defined", is_backed)
     proved require kept_is_backed
 
+    pulled =
+      withdrawals.all_changes(before.archive.withdrawals, (_, _, _) => role >= access.operator)
+    tx.guard_rule("only an operator withdraws a frame", pulled)
+
     is_final = withdrawals.all_changes(before.archive.withdrawals, (id, was, _) => {
-      was is none and frames.has(id) and role >= access.operator
+      was is none and frames.has(id)
     })
 
-    tx.guard_rule("only an operator withdraws a frame, and that's final", is_final)
+    kept_is_final = tx.keeps_rule("a withdrawal is of a stored frame, and is final", is_final)
+    proved require kept_is_final
 
     is_single = uploads.all_changes(before.uploads, (id, _, now) => {
       upload = now else return true
@@ -110,7 +116,9 @@ pub State is saved_state.Stored {
       owner == tx.user_id and (now is none or (was is none and now?.owner == owner))
     })
 
-    tx.guard_rule("a member adds and removes only their own manifests, and edits none", are_own)
+    kept_are_own =
+      tx.keeps_rule("a member adds and removes only their own manifests, and edits none", are_own)
+    proved require kept_are_own
 
     size = manifests.sum_by(it => it.size, tx.user_id)
     fits = size <= max_kept_size or size <= before.manifests.sum_by(it => it.size, tx.user_id)
