@@ -43,6 +43,13 @@ pub fn read_manifest(viewer: Viewer, stored: Private<SavedManifest>) -> read Sav
 
 // Someone else's manifest gets 404, as if it didn't exist.
 pub fn manifest(state: State, viewer: Viewer, id: Str) -> SavedManifest {
+  claim if state.manifests.row((viewer.reader.owner, id)) is some(stored)
+      and stored.read(viewer.reader) is some(own) {
+    succeeds and identical(result, own)
+  } else {
+    fails
+  }
+
   stored = error.found(state.manifests.get((viewer.reader.owner, id)))
   read_manifest(viewer, stored) else fail error.not_found()
 }

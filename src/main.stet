@@ -30,6 +30,7 @@ import ./change_routes
 import ./frame_routes
 import ./kind_routes
 import ./manifest_routes
+import ./privacy
 import ./state { database }
 
 // A saved manifest can only be read for its owner. That takes this claim and the two in

@@ -31,7 +31,7 @@ fn show(caller: SignedIn<Text>, request: Request, id: Str) -> ManifestView {
   database.read(request, state => open(state, access.viewer_for(caller), id))
 }
 
-fn open(state: State, viewer: Viewer, id: Str) -> ManifestView {
+pub fn open(state: State, viewer: Viewer, id: Str) -> ManifestView {
   claim if access.manifest(state, viewer, id) returns saved {
     succeeds and result.id == id and result.shows(state, saved.manifest)
   } else {

@@ -1,8 +1,9 @@
 import tasks
-import server/scenarios { TestClient, becomes_true, power_loss, start, stored_rows }
+import server/scenarios { TestClient, anonymous, becomes_true, power_loss, start, stored_rows }
+import server/two_worlds
 import ./frame { Frame }
 import ./kind { Kind }
-import ./observatory { Shot, define, hire, pull, select, sign_up, with_server }
+import ./observatory { Shot, define, hire, log_in, pull, select, sign_up, with_server }
 import ./world
 
 // A science frame needs two flats and a dark, a flat needs a dark, and a dark needs a bias.
@@ -151,6 +152,29 @@ test "an astronomer lists and deletes their manifests, which go when they do" wi
 
     expect ann.delete("/me").status() == 204
     expect becomes_true(1m, () => stored_rows("manifests").size == 1)
+  })
+}
+
+test "nobody else can tell that an astronomer has a manifest, whatever their role" with scenarios {
+  two_worlds.run(with_server, worlds => {
+    (ann, bo, root) = (sign_up("ann"), sign_up("bo"), log_in("root"))
+    _ = define(root, "bias", `{"needs":[]}`)
+    _ = define(root, "dark", `{"needs":["bias"]}`)
+    (bias, dark) =
+      (Shot { kind: "bias", day: 7 }.add(root), Shot { kind: "dark", day: 8 }.add(root))
+    _ = select(bo, [bias])
+    _ = worlds.secretly(owner: ann, outsiders: [bo, root, anonymous()], () => select(ann, [dark]))
+
+    // These touch the frames that she chose.
+    _ = select(bo, [dark])
+    _ = pull(root, bias)
+    members = root.get("/members")
+    at = [0, 1, 2].first_where(i => members.text_at("items.{i}.name") == "ann")
+      else panic("she joined")
+    anns_path = "/members/{members.text_at("items.{at}.id")}"
+    expect root.put("{anns_path}/role", `{"role":"operator"}`).status() == 204
+    expect bo.delete(anns_path).status() == 403
+    worlds.also_get(["/manifests?limit=1", "/frames?instrument=ccd&kind=dark"])
   })
 }
 
