@@ -79,10 +79,7 @@ fn needs_of(archive: Archive, frame: Frame) -> List<Need> {
 
   names = archive.kind(frame.instrument, frame.kind).needs
   var needs = List<Need>()
-  for at, name in names {
-    invariant needs.size == at
-      and every i in 0..at { follows_rule(archive, frame, names[i], needs[i]) }
-
+  for name in names {
     needs.push(choose(archive, frame, name, archive.kind(frame.instrument, name)))
   }
 

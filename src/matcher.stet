@@ -101,6 +101,8 @@ pub fn choose(archive: Archive, target: Frame, kind: Str, definition: Kind) -> N
   Kind { frames: required, matching, .. } = definition
   period = period_around(archive, target, kind)
   search = Search { target, kind, matching, period }
+
+  // The search never looks at the log, since two frames in one period have no change between them.
   prove every id: Text {
     search.may_choose(archive, id) == suits(archive, target, kind, matching, id)
   }

@@ -102,7 +102,6 @@ proof fn makes_no_circle(
     }
   } by {
     prove every group: [Text] { not is_circle(after, instrument, group) } by {
-      prove not is_circle(before, instrument, group)
       prove not is_circle(before, instrument, group.filter(each => reached.has(each)))
     }
   }
