@@ -15,11 +15,12 @@
 
 1. No reference is matched across an instrument change that invalidates it.
 2. A set is called complete only when every level has its required number of frames.
-3. A reference that several frames share is listed once.
+3. A reference that several frames share is listed once, and no two frames that are in use have the same bytes.
 4. A withdrawn frame is never newly chosen.
 5. I get the nearest references that meet the curators' rules, and I'm told of each one that's lacking.
 6. A file that the store accepted is never lost or altered, and nor is what was recorded about it.
 7. Only operators add frames and log changes, only curators set the rules, and my manifests are mine alone.
+8. Each kind that's needed is defined, and none needs itself, even through others.
 
 ## Other rules
 
@@ -35,7 +36,7 @@
 - A kept manifest is judged by the curators' rules as they were when it was made. Later uploads don't join it.
 - A withdrawn frame is still listed, and its file can still be downloaded.
 - A file with the same bytes as a stored one is refused, unless it corrects that withdrawn frame. So is an empty one.
-- A kind has to be defined before anything names it, can't need itself even through others, and is never removed.
+- A kind has to be defined before anything names it, and is never removed.
 - Instruments and kinds are named in lower case. Filters are compared exactly, so r isn't R.
 - Temperatures and days have up to three decimal places, and seconds up to six. More are refused, not rounded.
 - When a member leaves, their manifests are deleted, and what they added to the archive stays.

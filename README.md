@@ -98,23 +98,54 @@ that has many frames.
 
 ## What's proved, and what's tested
 
-Proved, of every manifest that the matcher assembles:
+**Proved, of each manifest when it's made:**
 
-- It has each selected exposure, and each reference that was chosen at any level. Every one of those has
-  an entry for each kind that the curators say it needs.
+- It has each selected exposure, and each reference that was chosen at any level, once each. It has no
+  other file. Every file has an entry for each kind that the curators say it needs.
 - Each reference is of the right instrument and kind, meets the curators' rule, and counts once toward a need.
-- No file in it was withdrawn.
-- None of the changes that are found between a frame and its reference invalidates that reference. Looking
-  up the changes between two times is only tested.
-- It's judged complete only if every need has its required number of frames, and nothing has since been
-  withdrawn or invalidated.
+- No file in it was withdrawn, and no logged change invalidates any of its matches.
+- The references are the nearest that suit, nearest first, and the earlier of two that are as near. A
+  need is only short if it has every frame that suits it. Its `last_change` and `next_change` are the
+  nearest changes that invalidate its kind.
+- The search only refuses a selection for a frame that's unknown or withdrawn, or a set that's over the
+  limit. What it finds is only turned away as outdated if a withdrawal or a change has spoiled it since.
 
-It's also proved that no route alters or removes a frame's record or its file, and that a kept manifest
-can only be opened for its owner. A manifest holds its files by id, so it can't list one twice.
+**Proved, of the reply when a manifest is made or opened:**
 
-Checked as it runs: roles and ownership are checked again at every write, and a manifest is checked for
-new withdrawals and changes as it's saved.
+- `files` and their `references` are the manifest's, and each file's kind, start, exposure, filter,
+  temperature, size and hash are the stored ones.
+- `lacking`, `withdrawn` and `invalidated` have all that they should, and nothing else.
+- `complete` is true exactly when every need is full, no file has been withdrawn, and no match is invalidated.
+- The manifest that's kept is the one that was shown. Its owner can open it and nobody else can, and the
+  reply doesn't depend on anyone else's manifests.
 
-Only tested: that the references are the nearest, and that none is missed (against a slow model, on
-generated archives); the JSON that's sent; the refusal of duplicate files and circular needs; and races,
-crashes and disk faults. test/run.py tries the built server with the largest manifests.
+**Proved, of every route, including any that's added later:**
+
+- A frame's record and the record of its file are never altered or removed. Nor is a withdrawal.
+- No two frames that haven't been withdrawn have files with the same SHA-256.
+- Each kind that a frame has, or that another kind needs, is defined and is never removed. No kind needs
+  itself, even through others. A definition's needs are only refused for one of those two reasons.
+- A manifest is only stored if it has every level that it chose, and no withdrawn file or invalidated match.
+- Members add and remove only their own manifests, and none is edited.
+
+**Where the proofs stop.** They're about calls that return, so they don't rule out a panic or a search
+that runs out of time. They take the library's word for its tables and indexes, for hashing, and for who
+is signed in. They end at the record that's handed to the JSON writer, and trust the few lines that
+pass it on. The rules for every route are about what a change does, so they don't vouch for rows that
+were put in the data folder by other means.
+
+**Checked at each write, and not proved:** the caller's role, the quota of manifests, and that a logged
+change isn't edited. The rules for every route are checked then too, apart from the one on what a stored
+manifest holds. That one relies on a check for new withdrawals and changes as each manifest is saved.
+
+**Only tested:**
+
+- That a request is read rightly, that a valid upload, change or withdrawal is accepted and stored as it
+  was sent, and that a withdrawn file only comes back as a correction.
+- The JSON that's sent, each file's `url` and `path`, the lists and their pages, and that a download has
+  the bytes that were uploaded.
+- That no other route gives away someone's manifests. The same scene is played with and without one.
+- Races, crashes and disk faults.
+
+Matching is also tested against a slow model, on generated archives. test/run.py tries the built server
+with the largest manifests.

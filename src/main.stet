@@ -2,17 +2,20 @@
 //
 // What must never happen, and what stops it:
 // - A reference is matched across a change that invalidates it, or is chosen once it's withdrawn.
-//   The claims on `matcher.choose` and `manifest.assemble` rule that out, and
-//   `manifest_routes.keep` checks again in the change that saves a manifest.
-// - A set is called complete when some level is short. The claims on `manifest.assemble` and
-//   `Manifest.account` rule that out.
-// - A reference is listed twice. A manifest's files are a Map by id, and a second upload of a file
-//   is refused.
+//   The claims on `matcher.choose` and `manifest.assemble` rule that out, and `State.rules` proves
+//   that it's still so in the change that saves a manifest.
+// - A nearer reference is passed over, or a need is called short when enough frames suit it. The
+//   same claims rule that out.
+// - A set is called complete when some level is short. The claims on `Manifest.account` and in
+//   manifest_view.stet rule that out.
+// - A reference is listed twice, or counts twice. A manifest's files are a Map by id, and
+//   `State.rules` refuses a second frame with the same bytes as one that's in use.
+// - A kind needs itself, or one that isn't defined. `State.rules` refuses that.
 // - Someone changes the archive without the role for it. Each route names the role that it needs,
 //   and `State.rules` tests it again.
 // - A frame or its file is removed or altered. `State.rules` refuses that, whichever route tries.
 // - Someone reads or changes another member's manifest. access.stet's claims and `State.rules`
-//   refuse that.
+//   refuse that, and privacy.stet proves that a refusal doesn't give one away.
 
 import cores
 import settings
@@ -33,7 +36,7 @@ import ./manifest_routes
 import ./privacy
 import ./state { database }
 
-// A saved manifest can only be read for its owner. That takes this claim and the two in
+// A saved manifest can only be read for its owner. That takes this claim and those in
 // access.stet.
 claim never uses private_rows.read_as except [access.viewer_for]
 
