@@ -2,12 +2,12 @@
 import json { Json }
 import ./archive { Archive }
 import ./completeness {
-  are_all_needed, are_matched, chooses, is_fair, is_manifest_for, size_of, are_broken,
-  are_shortages, is_account, is_full, is_unspoiled,
+  are_all_needed, are_broken, are_matched, are_shortages, chooses, is_account, is_fair, is_full,
+  is_manifest_for, is_unspoiled, size_of,
 }
 import ./frame { Frame }
 import ./matcher { Need, choose, is_parted }
-import ./suitability { covers_needs, follows_rule, has_no_repeats, is_unchanged }
+import ./suitability { covers_needs, has_no_repeats }
 
 // `files` has each frame in the set by its id, with what that frame needs. The selected exposures
 // come first. `size` counts the files, the needs and the choices, as a measure of memory.

@@ -8,8 +8,7 @@ import server/verbs { Verbs }
 import ./access { Viewer }
 import ./completeness { is_fair, is_manifest_for, is_unspoiled, is_whole }
 import ./frame_routes
-import ./kind { Matching }
-import ./manifest { Account, BrokenMatch, Manifest, Refusal, Shortage, assemble }
+import ./manifest { Manifest, Refusal, assemble }
 import ./manifest_view { ManifestView, view }
 import ./paging { Listing, Paging, listing }
 import ./saved_manifest { SavedManifest }

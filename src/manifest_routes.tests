@@ -3,6 +3,7 @@ import server/scenarios { TestClient, anonymous, becomes_true, power_loss, start
 import server/two_worlds
 import ./frame { Frame }
 import ./kind { Kind }
+import ./manifest { BrokenMatch }
 import ./observatory { Shot, define, hire, log_in, pull, select, sign_up, with_server }
 import ./world
 

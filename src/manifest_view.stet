@@ -2,10 +2,9 @@
 import format { Flat }
 import json { Json }
 import ./archive { Archive }
-import ./suitability { has_no_repeats, suits }
 import ./completeness {
-  is_manifest_for, still_matches, are_broken, are_withdrawn, is_account, is_full, is_short,
-  is_unspoiled,
+  are_broken, are_withdrawn, is_account, is_full, is_manifest_for, is_short, is_unspoiled,
+  still_matches,
 }
 import ./frame_routes { FrameView, is_view_of }
 import ./kind { Matching }
@@ -13,6 +12,7 @@ import ./manifest { Account, BrokenMatch, Manifest, Shortage }
 import ./matcher { Need, Period }
 import ./saved_manifest { SavedManifest }
 import ./state { State }
+import ./suitability { has_no_repeats, suits }
 
 pub data ManifestView is Json {
   id: Text,

@@ -5,7 +5,7 @@ import ./frame { Frame }
 import ./kind { Kind, Matching }
 import ./nearby { Search }
 import ./suitability {
-  has_no_repeats, is_alike, is_last_change, is_next_change, is_period, is_nearest_first,
+  has_no_repeats, is_alike, is_last_change, is_nearest_first, is_next_change, is_period,
   is_unchanged, leaves_out_none_better, suits,
 }
 
