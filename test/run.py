@@ -17,6 +17,10 @@ DARKS = int(os.environ.get("DARKS", 3000))
 FILE_MIB = int(os.environ.get("FILE_MIB", 64))
 
 
+def moment(minute):
+    return (datetime(2026, 1, 1) + timedelta(minutes=minute)).isoformat() + "Z"
+
+
 class Server:
     def __enter__(self):
         self.log = open("server.log", "w")
@@ -58,8 +62,7 @@ class Server:
         self.json("PUT", f"/instruments/ccd/kinds/{kind}", definition, status)
 
     def upload(self, kind, minute, seconds=0, pixels=None):
-        start = (datetime(2026, 1, 1) + timedelta(minutes=minute)).isoformat() + "Z"
-        query = dict(instrument="ccd", kind=kind, name=f"{kind}.fits", start=start)
+        query = dict(instrument="ccd", kind=kind, name=f"{kind}.fits", start=moment(minute))
         query |= dict(exposure_seconds=seconds, filter="R", temperature=-100)
         reply = self.send("POST", "/frames?" + urlencode(query), pixels or f"{kind} {minute}")
         text = reply.read()
@@ -125,12 +128,37 @@ def check_large_sets(server):
     assert len(server.manifest("the longest search", odd)["lacking"]) == 1000
 
 
+def check_long_log(server):
+    """Years of entries that don't concern a manifest's references mustn't hold it up."""
+    server.define("flat", needs=[], frames=30)
+    server.define("science", 200, needs=["flat"])
+    server.upload_many("flat", range(30))
+    exposures = server.upload_many("science", range(1_000_000, 1_001_000))
+
+    def seconds_for(title):
+        began = time.monotonic()
+        made = server.manifest(title, exposures)
+        assert made["complete"] and server.json("GET", f"/manifests/{made['id']}") == made
+        return time.monotonic() - began
+
+    def log(entry):
+        change = {"at": moment(100 + 300 * entry), "description": "Refilled the dewar"}
+        change["invalidates"] = ["dark"] if entry % 2 else []
+        server.json("POST", "/instruments/ccd/changes", change, 201)
+
+    usual = seconds_for("an empty log")
+    with ThreadPoolExecutor(16) as pool:
+        list(pool.map(log, range(3000)))
+    assert seconds_for("a long log") < 5 * usual + 2
+
+
 with Server() as server:
     server.define("bias", needs=[], frames=10)
     server.define("dark", needs=["bias"], frames=5, matching={"exposure_seconds_apart": 0})
     server.define("science", needs=["bias", "dark"])
     check_large_file(server)
     check_large_sets(server)
+    check_long_log(server)
 
     server.process.terminate()
     assert server.process.wait(10) == 0, "the server didn't stop cleanly"
