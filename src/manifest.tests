@@ -1,4 +1,7 @@
-import ./world { Event, World, withdraw }
+import tasks
+import ./change { Change }
+import ./kind { Name }
+import ./world { Camera, Event, World, moment, withdraw }
 
 const roomy = 100_000
 
@@ -96,4 +99,53 @@ test "a withdrawal at any level spoils a manifest" (world: World, picks: [u8; 3]
     withdraw(edit later, id)
     expect manifest.account(later).withdrawn == [id] and not manifest.account(later).is_complete()
   }
+}
+
+// Rows that an archive gathers over the years, and that have no bearing on a world's manifests.
+type Clutter =
+  | log_entries
+  | changes_to_another_kind
+  | changes_to_another_instrument
+  | frames_of_another_kind
+  | frames_of_another_instrument
+
+fn add_clutter(edit archive: Archive, clutter: Clutter, id: Str, camera: Camera, at: Moment) {
+  change = Change { description: "Refilled the dewar", invalidates: some([]), logged_by: "olu" }
+  frame = Frame { ..archive.frame("0"), instrument: camera.name, start: at }
+  arcs: List<Name> = ["arc"]
+  match clutter {
+    :log_entries => archive.changes.put((camera.name, at, id), change)
+    :changes_to_another_kind =>
+      archive.changes.put((camera.name, at, id), Change { ..change, invalidates: arcs })
+    :changes_to_another_instrument =>
+      archive.changes.put(("ccd1", at, id), Change { ..change, invalidates: none })
+    :frames_of_another_kind => archive.frames.put(id, Frame { ..frame, kind: "arc" })
+    :frames_of_another_instrument => archive.frames.put(id, Frame { ..frame, instrument: "ccd1" })
+  }
+}
+
+// A test's CPU time is a count of steps, so this doesn't depend on the machine. The limit allows a
+// few looks at each row for the whole manifest, and not one for each of its files.
+test "rows that don't concern a manifest neither change it nor slow each file" (
+  world: World,
+  clutter: Clutter,
+) {
+  var archive = world.archive()
+  selected = List.filled_by(400, n => "exposure {n}")
+  for n, id in selected {
+    archive.frames.put(id, Frame { ..archive.frame("{n % world.frames.size}"), kind: "science" })
+  }
+
+  plain = assemble(archive, selected, roomy)
+  plain_account = plain.account(archive)
+  for n in 0..4_000 {
+    add_clutter(edit archive, clutter, "clutter {n}", Camera.all[n % 2], moment(0) + 40s * n)
+  }
+
+  (manifest, account) = tasks.isolated(limits: tasks.Limits { cpu: :total(200ms) }, () => {
+    found = assemble(archive, selected, roomy)
+    (found, found.account(archive))
+  })
+
+  expect manifest == plain and account == plain_account
 }
