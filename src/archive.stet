@@ -48,52 +48,6 @@ pub fn Archive.kind(self, instrument: Str, name: Str) -> Kind {
     else panic("a kind is defined before it's used, and is never removed")
 }
 
-// A place in an instrument's log of changes, for a walk to begin or end at.
-pub fn log_at(instrument: Str, at: Moment) -> store.Prefix<ChangeKey> {
-  claim every key: ChangeKey {
-    if key.0 == instrument { result.follows(key) == (key.1 < at) }
-  } by {
-    log_is_in_order(instrument, at, key)
-  }
-
-  claim every key: ChangeKey {
-    if key.0 == instrument { result.covers(key) == (key.1 == at) }
-  }
-
-  log_prefix(instrument, at)
-}
-
-fn log_prefix(instrument: Str, at: Moment) -> store.Prefix<ChangeKey> { (instrument, at) }
-
-// The prover finds this for one key at a time, but not under an `every`.
-proof fn log_is_in_order(instrument: Str, at: Moment, key: ChangeKey) {
-  claim if key.0 == instrument { log_prefix(instrument, at).follows(key) == (key.1 < at) }
-}
-
-// The changes that were made later than `began`, and no later than `ended`.
-pub fn Archive.changes_between(
-  self,
-  instrument: Str,
-  began: Moment,
-  ended: Moment,
-) -> List<(ChangeKey, Change)> {
-  claim every (key, change) in result {
-    @changes.row(key) == change and key.0 == instrument and began < key.1 <= ended
-  }
-
-  claim every key: ChangeKey {
-    if @changes.row(key) is some(change) and key.0 == instrument and began < key.1 <= ended {
-      result.has((key, change))
-    }
-  }
-
-  @changes.all()
-    .under(instrument)
-    .after(log_at(instrument, began))
-    .through(log_at(instrument, ended))
-    .to_list()
-}
-
 // The frames of one instrument, kind and filter, in order of their starts.
 pub data Timeline { instrument: Str, kind: Str, filter: Str }
 

@@ -6,6 +6,7 @@ import ./completeness {
   is_manifest_for, is_unspoiled, size_of,
 }
 import ./frame { Frame }
+import ./logbook { Logbook }
 import ./matcher { Need, choose, is_parted }
 import ./suitability { covers_needs, has_no_repeats }
 
@@ -42,7 +43,9 @@ pub fn assemble(archive: Archive, selected: [Text], max_size: Size) -> Manifest 
   }
 
   var files = Map<Text, List<Need>>(), queue = copy exposures, done = 0, size = 0
+  var logbook = Logbook.new()
   while done < queue.size {
+    invariant logbook.is_true_of(archive)
     invariant 0 <= done <= queue.size
     invariant every id in selected { queue.has(id) }
     invariant every i in 0..done { files.has(queue[i]) }
@@ -64,7 +67,7 @@ pub fn assemble(archive: Archive, selected: [Text], max_size: Size) -> Manifest 
     done += 1
     if files.has(id) { continue }
 
-    needs = needs_of(archive, archive.frame(id))
+    needs = needs_of(archive, edit logbook, archive.frame(id))
     size += 1 + needs.sum(need => 1 + need.chosen.size)
     queue.extend(needs.flat_map(need => copy need.chosen))
     files[id] = needs
@@ -74,13 +77,14 @@ pub fn assemble(archive: Archive, selected: [Text], max_size: Size) -> Manifest 
   Manifest { exposures, files, size }
 }
 
-fn needs_of(archive: Archive, frame: Frame) -> List<Need> {
-  claim covers_needs(archive, frame, result)
+fn needs_of(archive: Archive, edit logbook: Logbook, frame: Frame) -> List<Need> {
+  proved require logbook.is_true_of(archive)
+  claim logbook.is_true_of(archive) and covers_needs(archive, frame, result)
 
   names = archive.kind(frame.instrument, frame.kind).needs
   var needs = List<Need>()
   for name in names {
-    needs.push(choose(archive, frame, name, archive.kind(frame.instrument, name)))
+    needs.push(choose(archive, edit logbook, frame, name, archive.kind(frame.instrument, name)))
   }
 
   needs
@@ -106,12 +110,12 @@ pub data BrokenMatch is Json { frame: Text, reference: Text }
 fn Manifest.broken_matches(self, archive: Archive) -> List<BrokenMatch> {
   claim are_broken(archive, self, result)
 
-  var found = List<BrokenMatch>()
+  var found = List<BrokenMatch>(), logbook = Logbook.new()
   for frame, needs in @files {
     target = archive.frame(frame)
     for need in needs {
       for reference in need.chosen {
-        if is_parted(archive, need.kind, target, archive.frame(reference)) {
+        if is_parted(archive, edit logbook, need.kind, target, archive.frame(reference)) {
           found.push(BrokenMatch { frame, reference })
         }
       }

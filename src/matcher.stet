@@ -1,22 +1,13 @@
 // Chooses the references of one kind for one frame.
 import json { Json }
-import ./archive { Archive, log_at }
+import ./archive { Archive }
 import ./frame { Frame }
 import ./kind { Kind, Matching }
+import ./logbook { Logbook }
 import ./nearby { Search }
 import ./suitability {
-  has_no_repeats, is_alike, is_last_change, is_nearest_first, is_next_change, is_period,
-  is_unchanged, leaves_out_none_better, suits,
-}
-
-// Whether a change that invalidates `kind` came after the first of two frames started, and no later
-// than the last one ended.
-pub fn is_parted(archive: Archive, kind: Str, target: Frame, reference: Frame) -> Bool {
-  claim result == not is_unchanged(archive, kind, target, reference)
-
-  (began, ended) = (min(target.start, reference.start), max(target.end(), reference.end()))
-  changes = archive.changes_between(target.instrument, began, ended)
-  changes.any(((_, change)) => change.affects(kind))
+  has_no_repeats, is_alike, is_nearest_first, is_period, is_unchanged, leaves_out_none_better,
+  suits,
 }
 
 // The time around a frame's start in which no change invalidates some kind of reference. It begins
@@ -30,35 +21,20 @@ pub fn Period.holds(self, frame: Frame) -> Bool {
   true
 }
 
-fn period_around(archive: Archive, target: Frame, kind: Str) -> Period {
-  claim is_period(archive, target, kind, result)
+// Whether a change that invalidates `kind` came after the first of two frames started, and no later
+// than the last one ended.
+pub fn is_parted(
+  archive: Archive,
+  edit logbook: Logbook,
+  kind: Str,
+  target: Frame,
+  reference: Frame,
+) -> Bool {
+  proved require logbook.is_true_of(archive)
+  claim logbook.is_true_of(archive) and result == not is_unchanged(archive, kind, target, reference)
 
-  Period {
-    last_change: last_change(archive, target, kind),
-    next_change: next_change(archive, target, kind),
-  }
-}
-
-fn last_change(archive: Archive, target: Frame, kind: Str) -> Moment? {
-  claim is_last_change(archive, target, kind, result)
-
-  now = log_at(target.instrument, target.start)
-  for row in archive.changes.all().under(target.instrument).through(now).reversed() {
-    if row.value().affects(kind) { return row.key().1 }
-  }
-
-  none
-}
-
-fn next_change(archive: Archive, target: Frame, kind: Str) -> Moment? {
-  claim is_next_change(archive, target, kind, result)
-
-  now = log_at(target.instrument, target.start)
-  for row in archive.changes.all().under(target.instrument).after(now) {
-    if row.value().affects(kind) { return row.key().1 }
-  }
-
-  none
+  period = logbook.period_around(archive, target, kind)
+  not (period.holds(target) and period.holds(reference))
 }
 
 pub fn accepts(matching: Matching, target: Frame, reference: Frame) -> Bool {
@@ -89,7 +65,15 @@ pub data Need { kind: Text, required: Int, matching: Matching, period: Period, c
 pub fn Need.is_met(self) -> Bool { @chosen.size >= @required }
 
 // Chooses the suitable frames that started nearest to `target`, and of two as near, the earlier.
-pub fn choose(archive: Archive, target: Frame, kind: Str, definition: Kind) -> Need {
+pub fn choose(
+  archive: Archive,
+  edit logbook: Logbook,
+  target: Frame,
+  kind: Str,
+  definition: Kind,
+) -> Need {
+  proved require logbook.is_true_of(archive)
+  claim logbook.is_true_of(archive)
   claim result.kind == kind and result.required == definition.frames
   claim result.matching == definition.matching and is_period(archive, target, kind, result.period)
   claim result.chosen.size <= result.required
@@ -99,7 +83,7 @@ pub fn choose(archive: Archive, target: Frame, kind: Str, definition: Kind) -> N
   claim is_nearest_first(archive, target, result.chosen)
 
   Kind { frames: required, matching, .. } = definition
-  period = period_around(archive, target, kind)
+  period = logbook.period_around(archive, target, kind)
   search = Search { target, kind, matching, period }
 
   // The search never looks at the log, since two frames in one period have no change between them.
