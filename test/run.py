@@ -3,8 +3,10 @@
 
 It needs PROGRAM, and a free PORT. DARKS and FILE_MIB make the archive and its largest file larger.
 """
+import copy
 import hashlib
 import http.client
+import itertools
 import json
 import os
 import subprocess
@@ -21,7 +23,22 @@ def moment(minute):
     return (datetime(2026, 1, 1) + timedelta(minutes=minute)).isoformat() + "Z"
 
 
+class StoreIsFull(Exception):
+    pass
+
+
+def answer_in(reply, status):
+    text = reply.read()
+    if reply.status == 507:
+        raise StoreIsFull(text)
+    assert reply.status == status, (reply.status, text[:300])
+    return json.loads(text) if text else None
+
+
 class Server:
+    def __init__(self, **settings):
+        self.settings = {"ADMIN_NAME": "root", "ADMIN_PASSWORD": "a long password"} | settings
+
     def __enter__(self):
         self.log = open("server.log", "w")
         self.start()
@@ -34,9 +51,9 @@ class Server:
         self.kill()
 
     def start(self):
-        admin = {"ADMIN_NAME": "root", "ADMIN_PASSWORD": "a long password"}
+        env = os.environ | self.settings
         self.process = subprocess.Popen(
-            os.environ["PROGRAM"], env=os.environ | admin, stdout=subprocess.PIPE, stderr=self.log
+            os.environ["PROGRAM"], env=env, stdout=subprocess.PIPE, stderr=self.log
         )
         assert self.process.stdout.readline(), "the server didn't start"
 
@@ -54,9 +71,16 @@ class Server:
     def json(self, method, path, body=None, status=200):
         body = None if body is None else json.dumps(body)
         reply = self.send(method, path, body, {"Content-Type": "application/json"})
-        text = reply.read()
-        assert reply.status == status, (method, path, reply.status, text[:300])
-        return json.loads(text)
+        return answer_in(reply, status)
+
+    def as_new_member(self, name, role=None):
+        member = copy.copy(self)
+        member.token = ""
+        joined = member.json("POST", "/join", {"name": name, "password": "a long password"})
+        member.token = joined["token"]
+        if role:
+            self.json("PUT", f"/members/{joined['id']}/role", {"role": role}, 204)
+        return member
 
     def define(self, kind, status=201, **definition):
         self.json("PUT", f"/instruments/ccd/kinds/{kind}", definition, status)
@@ -65,9 +89,7 @@ class Server:
         query = dict(instrument="ccd", kind=kind, name=f"{kind}.fits", start=moment(minute))
         query |= dict(exposure_seconds=seconds, filter="R", temperature=-100)
         reply = self.send("POST", "/frames?" + urlencode(query), pixels or f"{kind} {minute}")
-        text = reply.read()
-        assert reply.status == 201, (reply.status, text)
-        return json.loads(text)
+        return answer_in(reply, 201)
 
     def upload_many(self, kind, minutes, seconds=0):
         with ThreadPoolExecutor(16) as pool:
@@ -152,6 +174,44 @@ def check_long_log(server):
     assert seconds_for("a long log") < 5 * usual + 2
 
 
+def count_until_full(add):
+    for count in itertools.count():
+        try:
+            add(count)
+        except StoreIsFull:
+            return count
+
+
+def check_full_store(server):
+    server.define("bias", needs=[], frames=98)
+    server.define("science", needs=["bias"])
+    biases = server.upload_many("bias", range(98))
+    exposures = server.upload_many("science", range(1000, 1200))
+    operator = server.as_new_member("olu", "operator")
+    path = "/manifests/" + server.json("POST", "/manifests", {"exposures": exposures}, 201)["id"]
+
+    # Anyone may join, so each of these stays well inside their own quota.
+    strangers = [server.as_new_member(f"stranger{n}") for n in range(10)]
+
+    def fill_with(selected):
+        body = {"exposures": selected}
+        return count_until_full(lambda n: strangers[n % 10].json("POST", "/manifests", body, 201))
+
+    def upload_hundred(n):
+        operator.upload_many("science", range(2000 + 100 * n, 2100 + 100 * n))
+
+    manifests = fill_with(exposures)
+    frames = 100 * count_until_full(upload_hundred)
+    print(f"a full store: {manifests} manifests, and then {frames} frames")
+
+    # However full it is, astronomers have to learn that a reference is no longer good.
+    operator.json("POST", f"/frames/{biases[0]}/withdrawal", {"reason": "Light leak"})
+    change = {"at": moment(500), "description": "New detector"}
+    operator.json("POST", "/instruments/ccd/changes", change, 201)
+    kept = server.json("GET", path)
+    assert kept["withdrawn"] == biases[:1] and len(kept["invalidated"]) == 200 * 98
+
+
 with Server() as server:
     server.define("bias", needs=[], frames=10)
     server.define("dark", needs=["bias"], frames=5, matching={"exposure_seconds_apart": 0})
@@ -162,3 +222,6 @@ with Server() as server:
 
     server.process.terminate()
     assert server.process.wait(10) == 0, "the server didn't stop cleanly"
+
+with Server(DATA="small", STET_MEMORY="200M") as server:
+    check_full_store(server)
