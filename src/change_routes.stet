@@ -52,6 +52,8 @@ fn log(by: Operator, request: Request, instrument: Str, new: NewChange) -> Respo
       fail error.conflict("This instrument has no such kind.", code: "unknown_kind")
     }
 
+    // A manifest mustn't stay complete across a change because the store is full.
+    tx.allow_when_full()
     id = tx.new_id()
     change = Change {
       description: new.description,
