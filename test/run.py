@@ -203,9 +203,11 @@ def check_full_store(server):
     def upload_hundred(n):
         operator.upload_many("science", range(2000 + 100 * n, 2100 + 100 * n))
 
-    manifests = fill_with(exposures)
+    # Smaller manifests take up what room the larger ones leave.
+    manifests = sum(fill_with(exposures[:count]) for count in [200, 20, 1])
     frames = 100 * count_until_full(upload_hundred)
     print(f"a full store: {manifests} manifests, and then {frames} frames")
+    assert frames >= 1000, "manifests have left no room for a night's frames"
 
     # However full it is, astronomers have to learn that a reference is no longer good.
     operator.json("POST", f"/frames/{biases[-1]}/withdrawal", {"reason": "Light leak"})
