@@ -14,6 +14,9 @@
 // - Someone changes the archive without the role for it. Each route names the role that it needs,
 //   and `State.rules` tests it again.
 // - A frame or its file is removed or altered. `State.rules` refuses that, whichever route tries.
+// - Members' manifests fill the store and stop the uploads, or a full store keeps a spoiled set
+//   looking complete. `manifest_routes.create` stops short of the store's limit, a withdrawal and a
+//   change may go past it, and test/run.py tries both.
 // - Someone reads or changes another member's manifest. access.stet's claims and `State.rules`
 //   refuse that, and privacy.stet proves that a refusal doesn't give one away.
 

@@ -1,6 +1,7 @@
 // The routes by which an astronomer gets a download manifest.
 import error
 import json { Json }
+import server/config
 import server/http { Created, Reply, Request, Response, SignedIn }
 import server/private_rows { Private }
 import server/saved_state { Tx }
@@ -85,11 +86,16 @@ fn create(caller: SignedIn<Text>, request: Request, selection: Selection) -> Res
   loop {
     searches += 1
     found = database.read(request, state => search(state, selection))
-    return database.write(
-      request,
-      caller,
-      (state, tx) => keep(edit state, edit tx, found),
-    ) catch e {
+
+    // Manifests stop at 70% of memory and the store at 75%, which leaves the rest for the archive.
+    has_room = config.has_memory_for_growth()
+    return database.write(request, caller, (state, tx) => {
+      if not has_room {
+        fail error.new(507, "Memory is too full for manifests.", code: "memory")
+      }
+
+      keep(edit state, edit tx, found)
+    }) catch e {
       if e.client_code() == "archive_changed" and searches < max_searches { continue }
       fail e
     }
