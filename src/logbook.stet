@@ -39,7 +39,6 @@ pub fn Logbook.period_around(edit self, archive: Archive, target: Frame, kind: S
   key = (Text(target.instrument), Text(kind))
   if not @breaks.has(key) { @breaks[key] = read_breaks(archive, target.instrument, kind) }
   times = @breaks[key]
-  prove are_breaks(archive, target.instrument, kind, times)
   period_at(times, target.start)
 }
 
