@@ -11,7 +11,7 @@ Build it with `stet build`, and start it with a first admin:
     ADMIN_NAME=root ADMIN_PASSWORD='a long password' tmp/main
 
 It listens on `HOST` (127.0.0.1) and `PORT` (8080), and keeps everything in `DATA` (data/). To serve
-it under a name, list that in `HOSTS`.
+it under a name, list that in `HOSTS`. If no admin is left, start it with a new `ADMIN_NAME`.
 
 This defines three kinds for an instrument, uploads a frame of each, and asks for a manifest:
 
@@ -64,8 +64,11 @@ astronomer, operator, curator and admin, and each includes the ones before it.
 | `POST /logout`, `DELETE /me` | astronomer | Ends your session, or your account |
 
 Times are RFC 3339. A list has `items` and `next`, and takes `limit` and `cursor`, which is the `next`
-of the page before. A refusal has an `error` code and a `message`. A write that repeats an
-`Idempotency-Key` header isn't done twice.
+of the page before. A refusal has an `error` code and a `message`. In a query, write `+` as `%2B`, or
+the filter `H+K` is stored as `H K`.
+
+A write that repeats an `Idempotency-Key` header isn't done twice. It gets the first reply, or 409
+`already_done` if that was large. So to learn whether a manifest is still complete, `GET` it.
 
 **A kind** has `needs`, the kinds that calibrate it. The rest applies when this kind is the one that's
 needed: `frames` is how many are required (1 by default), and `matching` is what each must share with
@@ -91,14 +94,18 @@ requires up to 1,000 frames. A manifest may select 1,000 exposures. Its size, wh
 needs and their references added up, may be 100,000. A member may keep manifests of 1,000,000 in all,
 where each counts 100 more than its size.
 
+Everything but the files is held in memory, up to `STET_MEMORY` or all that the machine has. New
+manifests get 507 once 70% of that is in use, and uploads at 75%. Withdrawals and changes are still
+taken then, though a large reply may get 503. Deleting manifests, or the members who keep them, makes room.
+
 With 150,000 frames stored, a manifest of 1,000 exposures took 0.2 s, and one of 50,000 files 0.6 s. A
 need that can't be met looks at every frame that its filter, its `days_apart` and the changes allow,
-at about two million a second, and a request gets 503 after a minute. So give `days_apart` to a kind
+at one or two million a second, and a request gets 503 after a minute. So give `days_apart` to a kind
 that has many frames.
 
 ## What's proved, and what's tested
 
-**Proved, of each manifest when it's made:**
+**Proved, of each manifest,** by the frames, rules and changes that were stored when its search began:
 
 - It has each selected exposure, and each reference that was chosen at any level, once each. It has no
   other file. Every file has an entry for each kind that the curators say it needs.
@@ -110,12 +117,14 @@ that has many frames.
 - The search only refuses a selection for a frame that's unknown or withdrawn, or a set that's over the
   limit. What it finds is only turned away as outdated if a withdrawal or a change has spoiled it since.
 
-**Proved, of the reply when a manifest is made or opened:**
+**Proved, of the reply when a manifest is made or opened** (a repeat under an `Idempotency-Key` is
+only a copy of the first reply):
 
 - `files` and their `references` are the manifest's, and each file's kind, start, exposure, filter,
   temperature, size and hash are the stored ones.
 - `lacking`, `withdrawn` and `invalidated` have all that they should, and nothing else.
 - `complete` is true exactly when every need is full, no file has been withdrawn, and no match is invalidated.
+  The needs are those that it was made with, even if a curator has since asked for more.
 - The manifest that's kept is the one that was shown. Its owner can open it and nobody else can, and the
   reply doesn't depend on anyone else's manifests.
 
@@ -145,7 +154,7 @@ manifest holds. That one relies on a check for new withdrawals and changes as ea
 - The JSON that's sent, each file's `url` and `path`, the lists and their pages, and that a download has
   the bytes that were uploaded.
 - That no other route gives away someone's manifests. The same scene is played with and without one.
-- Races, crashes and disk faults.
+- Races, crashes, disk faults, a full store, and that a long log of changes doesn't slow a manifest.
 
 Matching is also tested against a slow model, on generated archives. test/run.py tries the built server
-with the largest manifests.
+with the largest manifests, a long log and a full store.
