@@ -1,10 +1,11 @@
 import codec
+import json
 import sha256
 import tasks
-import server/scenarios { power_loss, start }
-import ./observatory { Shot, define, hire, pull, sign_up, with_server }
+import server/scenarios { TestClient, power_loss, start }
+import ./observatory { Shot, define, hire, pull, select, sign_up, with_server }
 
-fn with_operator(scene: fn(scenarios.TestClient)) {
+fn with_operator(scene: fn(TestClient)) {
   with_server(() => {
     _ = define(hire("cy", "curator"), "bias", `{"needs":[]}`)
     scene(hire("olu", "operator"))
@@ -122,4 +123,110 @@ test "an astronomer finds frames by filter and time, a page at a time" with scen
 
 fn names_in(page: scenarios.Reply) -> List<Text> {
   List.filled_by(Size(page.int_at("items.size")), i => page.text_at("items.{i}.name"))
+}
+
+fn bias_at(time: Str, name: Str = "bias.fits") -> Shot {
+  Shot { kind: "bias", start: "2027-01-03T{time}", name }
+}
+
+// A science frame needs two biases. The scene gets an operator, and the ids of a science frame and
+// of a bias that was taken at 17:00.
+fn with_one_bias(scene: fn(TestClient, Text, Text)) {
+  with_server(() => {
+    (cy, olu) = (hire("cy", "curator"), hire("olu", "operator"))
+    _ = define(cy, "bias", `{"needs":[],"frames":2}`)
+    _ = define(cy, "science", `{"needs":["bias"]}`)
+    _ = cy.put("/instruments/ccd2/kinds/bias", `{"needs":[]}`)
+    science = Shot { kind: "science", start: "2027-01-03T23:00:00Z" }.add(olu)
+    scene(olu, science, bias_at("17:00:00Z").add(olu))
+  })
+}
+
+// Uploads `shot` as a correction of the frame `id`, with its own bytes or those of `file`.
+fn correct(operator: TestClient, id: Str, shot: Shot, file: Shot? = none) -> scenarios.Reply {
+  operator.call_with_bytes("POST", "{shot.path()}&corrects={id}", (file else shot).pixels())
+}
+
+fn expect_conflict(reply: scenarios.Reply, code: Str, id: Str) {
+  expect reply.status() == 409
+  expect reply.text_at("error") == code and reply.text_at("frame") == id
+}
+
+test "an exposure that comes again with other bytes isn't counted twice" with scenarios {
+  with_one_bias((olu, science, bias) => {
+    edited = Shot { ..bias_at("18:00:00+01:00", "edited.fits"), filter: "V", temperature: "-90" }
+    expect_conflict(edited.send(olu), "duplicate", bias)
+    expect_conflict(Shot { ..edited, seconds: "1" }.send(olu), "duplicate", bias)
+    expect_conflict(bias_at("17:00:00.0000009Z").send(olu), "duplicate", bias)
+    expect_conflict(correct(olu, bias, bias_at("17:00:00Z", "edited.fits")), "duplicate", bias)
+    expect names_in(olu.get("/frames?instrument=ccd&kind=bias")) == ["bias.fits"]
+
+    made = select(olu, [science])
+    expect made.int_at("files.size") == 2 and made.text_at("files.1.id") == bias
+    expect made.json_at("complete") == "false" and made.text_at("lacking.0.kind") == "bias"
+    expect made.int_at("lacking.0.required") == 2 and made.int_at("lacking.0.found") == 1
+  })
+}
+
+test "an exposure of another kind, instrument or microsecond is a new one" with scenarios {
+  with_one_bias((olu, science, bias) => {
+    (first, next) = (bias_at("17:00:00Z"), bias_at("17:00:00.000001Z"))
+    expect Shot { ..first, kind: "science" }.send(olu).status() == 201
+    expect Shot { ..first, instrument: "ccd2" }.send(olu).status() == 201
+    later = next.add(olu)
+
+    made = select(olu, [science])
+    expect made.json_at("complete") == "true"
+    expect made.json_at("files.0.references.bias") == json.encode([later, bias])
+    expect_conflict(olu.call_with_bytes("POST", next.path(), first.pixels()), "duplicate", bias)
+  })
+}
+
+test "a withdrawn exposure only comes back as a correction of its latest frame" with scenarios {
+  with_one_bias((olu, science, first) => {
+    _ = pull(olu, first)
+    edited = bias_at("17:00:00Z", "edited.fits")
+    expect_conflict(edited.send(olu), "withdrawn", first)
+    expect_conflict(correct(olu, first, bias_at("17:05:00Z")), "not_a_correction", first)
+    second = correct(olu, first, edited).text_at("id")
+    expect select(olu, [science]).json_at("files.0.references.bias") == json.encode([second])
+
+    _ = pull(olu, second)
+    again = bias_at("17:00:00Z", "again.fits")
+    expect_conflict(correct(olu, first, again), "withdrawn", second)
+    expect correct(olu, second, again).status() == 201
+  })
+}
+
+test "two exposures whose starts were swapped can be put right" with scenarios {
+  with_one_bias((olu, science, first) => {
+    (early, late) = (bias_at("17:00:00Z"), bias_at("17:01:00Z"))
+    second = late.add(olu)
+    _ = pull(olu, first)
+    expect_conflict(correct(olu, first, late, file: early), "duplicate", second)
+
+    _ = pull(olu, second)
+    mended = [correct(olu, first, late, file: early), correct(olu, second, early, file: late)].map(
+      reply => reply.text_at("id")
+    )
+    made = select(olu, [science])
+    expect made.json_at("complete") == "true"
+    expect made.json_at("files.0.references.bias") == json.encode(mended)
+  })
+}
+
+test "when eight files of one exposure are sent at once, one is stored" with scenarios {
+  with_operator(olu => {
+    operators = [olu, hire("pat", "operator")]
+    replies = simulate(only: [], () => tasks.map_index(8, i => {
+      bias_at("17:30:00Z", "copy{i}.fits").send(operators[i % 2])
+    })).sorted_by(reply => reply.status())
+
+    expect replies[0].status() == 201
+    for reply in replies[1..] {
+      expect_conflict(reply, "duplicate", replies[0].text_at("id"))
+    }
+
+    expect olu.get("/frames?instrument=ccd&kind=bias").int_at("items.size") == 1
+  })
 }

@@ -29,10 +29,12 @@ pub fn define(curator: TestClient, name: Str, body: Str) -> Reply {
   curator.put("/instruments/ccd/kinds/{name}", body)
 }
 
-// A frame to upload, which was taken at 20:00 on a day of February 2027.
+// A frame to upload. Unless it has a `start`, it was taken at 20:00 on a day of February 2027.
 pub data Shot {
+  instrument: Text = "ccd",
   kind: Text,
-  day: Int,
+  day: Int = 1,
+  start: Text? = none,
   seconds: Text = "0",
   filter: Text = "R",
   temperature: Text = "-100",
@@ -42,7 +44,8 @@ pub data Shot {
 pub fn Shot.pixels(self) -> Text { "pixels of {self}" }
 
 pub fn Shot.path(self) -> Text {
-  "/frames?instrument=ccd&kind={@kind}&name={@name}&start=2027-02-{@day.zero_pad(2)}T20:00:00Z"
+  start = @start else "2027-02-{@day.zero_pad(2)}T20:00:00Z"
+  "/frames?instrument={@instrument}&kind={@kind}&name={@name}&start={start.replace("+", "%2B")}"
     + "&exposure_seconds={@seconds}&filter={@filter}&temperature={@temperature}"
 }
 
