@@ -48,6 +48,16 @@ pub fn Archive.kind(self, instrument: Str, name: Str) -> Kind {
     else panic("a kind is defined before it's used, and is never removed")
 }
 
+// The ids of the stored frames that are of the same exposure as this one, oldest first.
+pub fn Archive.frames_of_exposure(self, frame: Frame) -> List<Text> {
+  claim every id: Text {
+    result.has(id) == (@frames.row(id) is some(other) and other.is_same_exposure(frame))
+  }
+
+  key = (frame.instrument, frame.kind, Text(any_filter), frame.start)
+  @frames.all_with_key(it => it.timeline, key).keys()
+}
+
 // The frames of one instrument, kind and filter, in order of their starts.
 pub data Timeline { instrument: Str, kind: Str, filter: Str }
 

@@ -22,3 +22,8 @@ pub data Frame {
 pub data Withdrawal is Json { reason: Remark, by: Text, at: Moment }
 
 pub fn Frame.end(self) -> Moment { @start + @exposure_seconds.units * 1us }
+
+// Their files, filters, temperatures and lengths make no difference.
+pub spec fn Frame.is_same_exposure(self, other: Frame) -> Bool {
+  @instrument == other.instrument and @kind == other.kind and @start == other.start
+}

@@ -4,6 +4,7 @@ import sha256
 import tasks
 import server/scenarios { TestClient, power_loss, start }
 import ./observatory { Shot, define, hire, pull, select, sign_up, with_server }
+import ./world { Few }
 
 fn with_operator(scene: fn(TestClient)) {
   with_server(() => {
@@ -228,5 +229,59 @@ test "when eight files of one exposure are sent at once, one is stored" with sce
     }
 
     expect olu.get("/frames?instrument=ccd&kind=bias").int_at("items.size") == 1
+  })
+}
+
+// There are few exposures and files, so that they often come again. A frame is named by how many
+// were stored after it.
+data Attempt { exposure: Few, file: (Few, Bool), is_red: Bool, corrects: Few?, then_pulls: Few? }
+data Kept { id: Text, exposure: Few, file: (Few, Bool), is_in_use: Bool = true }
+
+// The error and the frame that an upload should be refused with. This calls none of the real code.
+fn model_refusal(kept: [Kept], attempt: Attempt, corrects: Text?) -> (Text, Text)? {
+  same_file = kept.last_where(frame => frame.file == attempt.file)
+  if same_file is some(frame) {
+    if frame.is_in_use { return ("duplicate", frame.id) }
+    if corrects != frame.id { return ("withdrawn", frame.id) }
+  }
+
+  same_exposure = kept.filter(frame => frame.exposure == attempt.exposure)
+  for frame in same_exposure {
+    if frame.is_in_use { return ("duplicate", frame.id) }
+  }
+
+  if same_file is not none or corrects == same_exposure.last()?.id { return none }
+  if same_exposure.last() is some(frame) { return ("withdrawn", frame.id) }
+  ("not_a_correction", try corrects)
+}
+
+test "uploads agree with a plain list of exposures and files" (attempts: [Attempt; 24])
+    with scenarios {
+  with_operator(olu => {
+    var kept = List<Kept>()
+    for attempt in attempts {
+      Attempt { exposure, file, is_red, .. } = attempt
+      shot = Shot { kind: "bias", day: exposure + 1, filter: if is_red { "R" } else { "V" } }
+      corrects: Text? = if attempt.corrects is some(age) {
+        kept.get(kept.size - 1 - age)?.id
+      } else {
+        none
+      }
+
+      reply = olu.call_with_bytes("POST", "{shot.path()}&corrects={corrects else ""}", "{file}")
+      if model_refusal(kept, attempt, corrects) is some((code, id)) {
+        expect_conflict(reply, code, id)
+      } else {
+        kept.push(Kept { id: reply.text_at("id"), exposure, file })
+      }
+
+      if attempt.then_pulls is some(age) and age < kept.size {
+        edit frame = kept[kept.size - 1 - age]
+        _ = pull(olu, frame.id)
+        frame.is_in_use = false
+      }
+    }
+
+    expect olu.get("/frames?instrument=ccd&kind=bias").int_at("items.size") == kept.size
   })
 }

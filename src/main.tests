@@ -12,10 +12,11 @@ fn set_up_customer(name: Str) -> Customer {
   _ = define(root, "flat", `{"needs":["bias","dark"],"frames":2,"matching":{"same_filter":true}}`)
   cleaned = `{"at":"2027-02-01T12:00:00Z","description":"Cleaned","invalidates":["flat","dark"]}`
   _ = root.post("/instruments/ccd/changes", cleaned)
-  bias = Shot { kind: "bias", day: 2, name: "{name.size}.fits" }.add(root)
-  flat = Shot { kind: "flat", day: 2, name: "{name.size}.fits" }.add(root)
+  time = "20:{name.size.zero_pad(2)}:00Z"  // Each customer has exposures of their own.
+  bias = Shot { kind: "bias", start: "2027-02-02T{time}" }.add(root)
+  flat = Shot { kind: "flat", start: "2027-02-02T{time}" }.add(root)
   _ = select(owner, [flat, bias])
-  _ = pull(root, Shot { kind: "bias", day: 3, name: "{name.size}.fits" }.add(root))
+  _ = pull(root, Shot { kind: "bias", start: "2027-02-03T{time}" }.add(root))
   _ = owner.get("/frames?instrument=ccd&kind=bias")
   Customer {
     people: [owner],

@@ -112,6 +112,15 @@ pub State is saved_state.Stored {
       tx.keeps_rule("a file only comes again once its copies are withdrawn", is_single)
     proved require kept_is_single
 
+    counts_once = frames.all_changes(before.archive.frames, (id, _, now) => {
+      frame = now else return true
+      after.archive.frames_of_exposure(frame).all(other => other == id or withdrawals.has(other))
+    })
+
+    kept_counts_once =
+      tx.keeps_rule("an exposure only comes again once its frames are withdrawn", counts_once)
+    proved require kept_counts_once
+
     are_own = manifests.all_changes(before.manifests, ((owner, _), was, now) => {
       owner == tx.user_id and (now is none or (was is none and now?.owner == owner))
     })
@@ -131,6 +140,7 @@ pub State is saved_state.Stored {
     // These are only proved, since testing them would slow the write.
     if not tx.skips_proof {
       proved require if before.has_no_twins() { after.has_no_twins() }
+      proved require doubles_no_exposure(before.archive, after.archive)
       proved require if is_well_planned(before.archive) { is_well_planned(after.archive) }
       proved require every key: (Text, Text) {
         if manifests.row(key) is some(stored) and before.manifests.row(key) is none {
@@ -178,6 +188,25 @@ spec fn State.has_no_twins(self) -> Bool {
 // The hash of the frame's file, unless it's been withdrawn.
 spec fn State.bytes_in_use(self, id: Text) -> Text? {
   if @archive.withdrawals.row(id) is none { @uploads.row(id)?.file.sha256 } else { none }
+}
+
+// The harm: two frames of one exposure come into use, and so it counts twice toward a need. An
+// older store may already have such pairs, and they stay.
+spec fn doubles_no_exposure(before: Archive, after: Archive) -> Bool {
+  every first: Text {
+    every second: Text {
+      if counts_twice(after, first, second) { counts_twice(before, first, second) }
+    }
+  }
+}
+
+spec fn counts_twice(archive: Archive, first: Text, second: Text) -> Bool {
+  first != second
+    and archive.frames.row(first) is some(one)
+    and archive.frames.row(second) is some(other)
+    and one.is_same_exposure(other)
+    and archive.withdrawals.row(first) is none
+    and archive.withdrawals.row(second) is none
 }
 
 pub proof fn new_state_is_valid() {

@@ -12,11 +12,11 @@ fn put_change(edit state: State, id: Str, invalidates: List<Name>?) {
   state.archive.changes.put(("ccd", Moment.epoch(), id), change)
 }
 
-fn bias() -> Frame {
+fn bias(hour: Int = 0) -> Frame {
   Frame {
     instrument: "ccd",
     kind: "bias",
-    start: Moment.epoch(),
+    start: Moment.epoch() + 1h * hour,
     exposure_seconds: 0,
     filter: "R",
     temperature: -100,
@@ -53,8 +53,8 @@ fn sample_state() -> State {
   var state = State {}
   state.archive.kinds.put(("ccd", "bias"), Kind { needs: [] })
   put_change(edit state, "c1", none)
-  put_frame(edit state, "f1", bias())
-  put_frame(edit state, "leaky", bias())
+  put_frame(edit state, "f1", bias(hour: 1))
+  put_frame(edit state, "leaky", bias(hour: 2))
   withdraw(edit state, "leaky")
   for owner in ["ann", "bo"] { put_manifest(edit state, owner, "m1") }
   state
@@ -127,7 +127,7 @@ test "only an operator adds a frame" {
 }
 
 test "a frame and its file are never altered or removed" {
-  warmer = Frame { ..bias(), temperature: -90 }
+  warmer = Frame { ..bias(hour: 1), temperature: -90 }
   expect not is_allowed(access.admin, state => state.archive.frames.put("f1", warmer))
   expect not is_allowed(access.admin, state => state.archive.frames.remove("f1"))
   expect not is_allowed(access.admin, state => put_file(edit state, "f1", "other pixels"))
@@ -149,8 +149,8 @@ test "only an operator withdraws a frame, and that's final" {
   expect not is_allowed(access.admin, state => state.archive.withdrawals.remove("leaky"))
 }
 
-fn put_copy(edit state: State, id: Str, of: Str) {
-  state.archive.frames.put(id, bias())
+fn put_copy(edit state: State, id: Str, of: Str, hour: Int = 0) {
+  state.archive.frames.put(id, bias(hour))
   put_file(edit state, id, of)
 }
 
@@ -161,7 +161,18 @@ test "a file only comes again once its copies are withdrawn" {
   // It makes no difference which id comes first, or that both are new.
   expect not is_allowed(access.admin, state => put_copy(edit state, "a", of: "f1"))
   expect not is_allowed(access.admin, state => {
-    for id in ["f2", "f3"] { put_copy(edit state, id, of: "leaky") }
+    for hour in [3, 4] { put_copy(edit state, "f{hour}", of: "leaky", hour) }
+  })
+}
+
+test "an exposure only comes again once its frames are withdrawn" {
+  expect is_allowed(access.operator, state => put_frame(edit state, "f2", bias(hour: 2)))
+
+  edited = Frame { ..bias(hour: 1), filter: "V", temperature: -90, exposure_seconds: 1 }
+  id = each("a", "f2")
+  expect not is_allowed(access.admin, state => put_frame(edit state, id, edited))
+  expect not is_allowed(access.admin, state => {
+    for new in ["f2", "f3"] { put_frame(edit state, new, bias()) }
   })
 }
 
