@@ -15,6 +15,9 @@ None.
 7. Only operators add frames and log changes, only curators set the rules, and my manifests are mine alone.
 8. Each kind that's needed is defined, and none needs itself, even through others.
 9. While `JOIN_CODE` is set, nobody joins without it. The code is in no reply or log.
+10. No upload puts a second frame of one exposure in use, even when two operators send it at once.
+    Frames with the same instrument, kind and start are one exposure.
+11. A withdrawn exposure comes back only by an upload that says it's a correction.
 
 ## Other rules
 
@@ -33,7 +36,7 @@ None.
   Later uploads don't join it.
 - There's no proprietary period, so every member may download every frame.
 - A withdrawn frame is still listed, and its file can still be downloaded.
-- A file with the same bytes as a stored one is refused, unless it corrects that withdrawn frame. So is an empty one.
+- An empty file is refused.
 - A kind has to be defined before anything names it, and is never removed.
 - Instruments and kinds are named in lower case. Filters are compared exactly, so r isn't R.
 - Temperatures and days have up to three decimal places, and exposure lengths up to six. More are refused, not rounded.

@@ -85,7 +85,25 @@ the frame that it calibrates. That may have `same_filter`, and the largest allow
   that a change has since been logged across.
 - `complete`: true if those three lists are empty.
 
-**To correct a frame's record,** withdraw it, and upload its file again with `corrects=ID` in the query.
+**An exposure counts once.** Frames with the same instrument, kind and start, to the microsecond, are one
+exposure, whatever their bytes, name, filter, temperature or length. To correct a frame's record or its
+header, withdraw it, and upload it again with `corrects=ID` in the query. The first row that fits an
+upload decides it, and one that's refused stores nothing.
+
+| The upload | Gets | Whose `frame` is |
+|-|-|-|
+| Has the bytes of a frame in use | 409 `duplicate` | That frame |
+| Has the bytes of withdrawn frames, and `corrects` isn't the last uploaded | 409 `withdrawn` | That last one |
+| Is of an exposure that has a frame in use | 409 `duplicate` | The last uploaded of those in use |
+| Has new bytes for a withdrawn exposure, and `corrects` isn't its last uploaded frame | 409 `withdrawn` | That last one |
+| Has new bytes for a new exposure, and gives `corrects` | 409 `not_a_correction` | The one that it gave |
+| Is any other | 201 | |
+
+- A copy whose bytes and start both differ can't be recognized.
+- A fast camera needs starts that are fine enough to differ.
+- A mosaic goes in as one file, or as one instrument for each chip.
+- **Operators: an older store may have several frames of one exposure.** They stay in use, and each
+  counts until you withdraw it. `GET /frames` lists them next to each other.
 
 ## Limits
 
@@ -132,10 +150,15 @@ only a copy of the first reply):
 
 - A frame's record and the record of its file are never altered or removed. Nor is a withdrawal.
 - No two frames that haven't been withdrawn have files with the same SHA-256.
+- No change puts a second frame of one exposure in use. Pairs that an older store already has are left alone.
 - Each kind that a frame has, or that another kind needs, is defined and is never removed. No kind needs
   itself, even through others. A definition's needs are only refused for one of those two reasons.
 - A manifest is only stored if it has every level that it chose, and no withdrawn file or invalidated match.
 - Members add and remove only their own manifests, and none is edited.
+
+**Proved, of the check for copies that an upload goes through:** a file or an exposure that's already
+stored only passes if `corrects` names a withdrawn frame with those bytes or of that exposure. A new file
+of a new exposure passes exactly when it has no `corrects`.
 
 **Where the proofs stop.** They're about calls that return, so they don't rule out a panic or a search
 that runs out of time. They take the library's word for its tables and indexes, for hashing, and for who
@@ -150,7 +173,9 @@ manifest holds. That one relies on a check for new withdrawals and changes as ea
 **Only tested:**
 
 - That a request is read rightly, that a valid upload, change or withdrawal is accepted and stored as it
-  was sent, and that a withdrawn file only comes back as a correction.
+  was sent.
+- That the route for uploads obeys that check's refusal of a withdrawn file or exposure, that `corrects`
+  has to be the last uploaded frame, and which error and frame a refusal names.
 - The JSON that's sent, each file's `url` and `path`, the lists and their pages, and that a download has
   the bytes that were uploaded.
 - That no other route gives away someone's manifests. The same scene is played with and without one.

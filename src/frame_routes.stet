@@ -137,6 +137,7 @@ data NewFrame is http.Query {
 
 fn receive(by: Operator, edit out: http.Stream, request: Request, new: NewFrame) {
   NewFrame { instrument, kind, name, start, exposure_seconds, filter, temperature, corrects } = new
+  frame = Frame { instrument, kind, start, exposure_seconds, filter, temperature }
   attachments.receive(
     request,
     rules.caller(by.caller),
@@ -154,18 +155,10 @@ fn receive(by: Operator, edit out: http.Stream, request: Request, new: NewFrame)
         fail error.bad_request("The file is empty.", code: "empty_file")
       }
 
-      if refusal_of_copy(state, file.sha256, corrects) is some(refusal) { return refusal }
+      if refusal_of_copy(state, frame, file.sha256, corrects) is some(refusal) { return refusal }
 
       id = tx.new_id()
-      state.archive.frames.insert(id, Frame {
-        instrument,
-        kind,
-        start,
-        exposure_seconds,
-        filter,
-        temperature,
-      })
-
+      state.archive.frames.insert(id, frame)
       state.uploads.insert(id, Upload { name, file, by: tx.user_id, at: tx.now })
       Created(view(state, id)).respond()
     },
@@ -178,26 +171,66 @@ fn check_kind(state: State, instrument: Str, kind: Str) {
   }
 }
 
-// A second copy of a file would count as a second frame, and could make a short set look complete.
-// Or it would bring a withdrawn frame back. So a file may only come again to correct its latest
-// frame, by name, once that's been withdrawn.
-fn refusal_of_copy(state: State, sha256: Str, corrects: Text?) -> Response? {
-  copies = state.uploads.all_with_key(it => it.sha256, sha256).keys()
-  latest = copies.last() else {
+// A second copy of a file or an exposure would count as a second frame, and could make a short set
+// look complete. Or it would bring a withdrawn frame back. So either may only come again to correct
+// its latest frame, by name, once that's been withdrawn.
+fn refusal_of_copy(state: State, frame: Frame, sha256: Str, corrects: Text?) -> Response? {
+  claim if result is none {
+    every id: Text {
+      if repeats(state, frame, sha256, id) { state.archive.withdrawals.row(id) is not none }
+    }
+  }
+
+  claim if is_new(state, frame, sha256) {
+    (result is none) == (corrects is none)
+  } else if result is none {
+    corrects is some(named)
+      and state.archive.withdrawals.row(named) is not none
+      and repeats(state, frame, sha256, named)
+  }
+
+  same_file = state.uploads.all_with_key(it => it.sha256, sha256).keys()
+  if last_in_use(state, same_file) is some(in_use) {
+    return conflict("duplicate", "This file is already stored.", in_use)
+  }
+
+  if same_file.last() is some(latest) and corrects != latest {
+    message = "This file was withdrawn. To correct it, name its frame in `corrects`."
+    return conflict("withdrawn", message, latest)
+  }
+
+  same_exposure = state.archive.frames_of_exposure(frame)
+  if last_in_use(state, same_exposure) is some(in_use) {
+    return conflict("duplicate", "This exposure is already stored.", in_use)
+  }
+
+  // A corrected file may take another withdrawn frame's start, as when two starts were swapped.
+  if not same_file.is_empty() { return none }
+
+  latest = same_exposure.last() else {
     named = try corrects
     return conflict("not_a_correction", "That frame doesn't have this file.", named)
   }
 
-  if copies.last_where(id => not state.archive.withdrawals.has(id)) is some(in_use) {
-    return conflict("duplicate", "This file is already stored.", in_use)
-  }
-
   if corrects == latest { return none }
-  conflict(
-    "withdrawn",
-    "This file was withdrawn. To correct it, name its frame in `corrects`.",
-    latest,
-  )
+  message = "This exposure was withdrawn. To correct it, name its frame in `corrects`."
+  conflict("withdrawn", message, latest)
+}
+
+fn last_in_use(state: State, ids: [Text]) -> Text? {
+  claim (result is none) == every id in ids { state.archive.withdrawals.row(id) is not none }
+
+  ids.last_where(id => not state.archive.withdrawals.has(id))
+}
+
+// The upload has the same bytes as the stored frame `id`, or is of the same exposure.
+spec fn repeats(state: State, frame: Frame, sha256: Text, id: Text) -> Bool {
+  state.uploads.row(id)?.file.sha256 == sha256
+    or (state.archive.frames.row(id) is some(stored) and stored.is_same_exposure(frame))
+}
+
+spec fn is_new(state: State, frame: Frame, sha256: Text) -> Bool {
+  every id: Text { not repeats(state, frame, sha256, id) }
 }
 
 data Conflict is Json { error: Text, message: Text, frame: Text }

@@ -97,7 +97,7 @@ test "a withdrawn file only comes back as a correction of its latest frame" with
 
     _ = pull(olu, first)
     expect wrong.send(olu).text_at("error") == "withdrawn"
-    expect olu.call_with_bytes("POST", path, "other pixels").text_at("error") == "not_a_correction"
+    expect correct(olu, first, Shot { ..wrong, day: 4 }).text_at("error") == "not_a_correction"
     second = olu.call_with_bytes("POST", path, wrong.pixels()).text_at("id")
 
     _ = pull(olu, second)

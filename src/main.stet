@@ -9,7 +9,9 @@
 // - A set is called complete when some level is short. The claims on `Manifest.account` and in
 //   manifest_view.stet rule that out.
 // - A reference is listed twice, or counts twice. A manifest's files are a Map by id, and
-//   `State.rules` refuses a second frame with the same bytes as one that's in use.
+//   `State.rules` refuses a new frame with the same bytes or exposure as one that's in use.
+// - A withdrawn file or exposure comes back unnoticed. The claim on `frame_routes.refusal_of_copy`
+//   only lets it through as a correction.
 // - A kind needs itself, or one that isn't defined. `State.rules` refuses that.
 // - Someone changes the archive without the role for it. Each route names the role that it needs,
 //   and `State.rules` tests it again.
