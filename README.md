@@ -181,5 +181,5 @@ manifest holds. That one relies on a check for new withdrawals and changes as ea
 - That no other route gives away someone's manifests. The same scene is played with and without one.
 - Races, crashes, disk faults, a full store, and that a long log of changes doesn't slow a manifest.
 
-Matching is also tested against a slow model, on generated archives. test/run.py tries the built server
-with the largest manifests, a long log and a full store.
+Matching and uploads are also tested against slow models, on generated cases. test/run.py tries the built
+server with the largest manifests, a long log, a full store, and a store that an older build wrote.

@@ -1,5 +1,5 @@
 #!/usr/bin/env python3
-"""Tries the built server on real sockets and files, at the largest sizes that it allows.
+"""Tries the built server on real sockets and files, at its largest sizes and on older data.
 
 It needs PROGRAM, and a free PORT. DARKS and FILE_MIB make the archive and its largest file larger.
 """
@@ -10,6 +10,7 @@ import itertools
 import json
 import os
 import subprocess
+import tarfile
 import time
 from concurrent.futures import ThreadPoolExecutor
 from datetime import datetime, timedelta
@@ -17,10 +18,11 @@ from urllib.parse import urlencode
 
 DARKS = int(os.environ.get("DARKS", 3000))
 FILE_MIB = int(os.environ.get("FILE_MIB", 64))
+FIRST_MINUTE = datetime(2026, 1, 1)
 
 
 def moment(minute):
-    return (datetime(2026, 1, 1) + timedelta(minutes=minute)).isoformat() + "Z"
+    return (FIRST_MINUTE + timedelta(minutes=minute)).isoformat() + "Z"
 
 
 class StoreIsFull(Exception):
@@ -218,6 +220,46 @@ def check_full_store(server):
     assert kept["invalidated"] == [{"frame": exposures[0], "reference": biases[-1]}]
 
 
+def unpack_old_store():
+    """Unpacks old/, a data folder that commit a6978f8 wrote, and returns that build's replies.
+
+    It has the science frame S, two biases A and A2 with one start, a complete manifest for S, a
+    frame with the filter R%00, and a frame and a change in the year 10000.
+    """
+    with tarfile.open(os.path.join(os.path.dirname(__file__), "old_store.tar.gz")) as packed:
+        packed.extractall()
+    with open("old_replies.json") as replies:
+        return json.load(replies)
+
+
+def check_old_store(server, old_replies):
+    for path, reply in old_replies.items():
+        assert server.json("GET", path) == reply, path
+
+    def listed(query):
+        frames = server.json("GET", f"/frames?instrument=ccd&{query}")["items"]
+        return {frame["name"]: frame["id"] for frame in frames}
+
+    ids = listed("kind=bias") | listed("kind=science")
+    for name, id in ids.items():
+        assert server.send("GET", f"/frames/{id}/file").read().decode() == f"pixels of {name}"
+    assert list(listed("kind=science&filter=R%00")) == ["odd-filter"]
+    assert server.manifest("an old store", [ids["S"]])["complete"]
+
+    def refusal_of_third(more=""):
+        path = "/frames?instrument=ccd&kind=bias&name=A3&start=2027-01-03T17:00:00Z"
+        path += "&exposure_seconds=0&filter=R&temperature=-100" + more
+        refusal = answer_in(server.send("POST", path, "pixels of A3"), 409)
+        return refusal["error"], refusal["frame"]
+
+    assert refusal_of_third() == ("duplicate", ids["A2"])
+    for name in ["A2", "odd-filter", "odd-start"]:
+        server.json("POST", f"/frames/{ids[name]}/withdrawal", {"reason": "A mistake"})
+    assert refusal_of_third() == ("duplicate", ids["A"])
+    assert refusal_of_third(f"&corrects={ids['A2']}") == ("duplicate", ids["A"])
+    server.upload("bias", (datetime(2027, 1, 3, 17, 10) - FIRST_MINUTE) // timedelta(minutes=1))
+
+
 with Server() as server:
     server.define("bias", needs=[], frames=10)
     server.define("dark", needs=["bias"], frames=5, matching={"exposure_seconds_apart": 0})
@@ -231,3 +273,7 @@ with Server() as server:
 
 with Server(DATA="small", STET_MEMORY="200M") as server:
     check_full_store(server)
+
+old_replies = unpack_old_store()
+with Server(DATA="old") as server:
+    check_old_store(server, old_replies)
