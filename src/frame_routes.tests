@@ -3,7 +3,7 @@ import json
 import sha256
 import tasks
 import server/scenarios { TestClient, power_loss, start }
-import ./observatory { Shot, define, hire, pull, select, sign_up, with_server }
+import ./observatory { Shot, define, expect_bad_field, hire, pull, select, sign_up, with_server }
 import ./world { Few }
 
 fn with_operator(scene: fn(TestClient)) {
@@ -49,6 +49,23 @@ test "an upload that makes no sense is refused" with scenarios {
 
     expect Shot { ..good, kind: "bais" }.send(olu).text_at("error") == "unknown_kind"
     expect olu.call_with_bytes("POST", good.path(), "").text_at("error") == "empty_file"
+  })
+}
+
+test "a filter that hides a character is refused" with scenarios {
+  with_operator(olu => {
+    controls = ["R%00", "R%0AV", "R%7F"]
+    blanks = ["R%C2%A0", "H%C2%A0alpha", "R%E2%80%83", "R%E2%80%8B", "%EF%BB%BFR"]
+    for i, filter in controls[..] + blanks {
+      expect_bad_field(Shot { kind: "bias", day: 1 + i, filter }.send(olu), "filter")
+    }
+
+    for i, filter in ["H alpha", "Hα", "r′"] {
+      added = Shot { kind: "bias", day: 20 + i, filter: filter.percent_encode() }.send(olu)
+      expect added.status() == 201 and added.text_at("filter") == filter
+    }
+
+    expect olu.get("/frames?instrument=ccd&kind=bias").int_at("items.size") == 3
   })
 }
 

@@ -64,3 +64,8 @@ pub fn pull(operator: TestClient, id: Str) -> Reply {
 pub fn select(astronomer: TestClient, exposures: [Text]) -> Reply {
   astronomer.post("/manifests", json.object().put("exposures", exposures).finish())
 }
+
+pub fn expect_bad_field(reply: Reply, field: Str) {
+  expect reply.status() == 400
+  expect reply.text_at("error") == "bad_request" and reply.text_at("field") == field
+}
