@@ -7,6 +7,12 @@ import ./kind { Degrees, ExposureLength }
 pub type Filter = Text
   where 1 <= it.size <= 64 and it == it.trim(), "must be 1 to 64 bytes, with no space around them"
 
+// A filter with such a character looks like another, and doesn't match it.
+pub fn hides_a_character(filter: Str) -> Bool {
+  filter.has_controls()
+    or filter.chars.any(c => (c.is_space() and c != ' ') or Int(c) is 0x200b..=0x200d | 0xfeff)
+}
+
 pub type Celsius = Degrees where -273.15 <= it <= 1_000
 
 pub data Frame {

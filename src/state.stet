@@ -6,6 +6,7 @@ import server/store
 import ./access
 import ./archive { Archive }
 import ./completeness { is_unspoiled, is_whole }
+import ./frame { hides_a_character }
 import ./plan { is_well_planned }
 import ./saved_manifest { ManifestIndexes, SavedManifest }
 import ./upload { Upload, UploadIndexes }
@@ -90,6 +91,15 @@ pub State is saved_state.Stored {
     ) and frames.all_changes(before.archive.frames, (id, _, _) => uploads.has(id))
     kept_is_backed = tx.keeps_rule("a frame has a file, and a kind that's defined", is_backed)
     proved require kept_is_backed
+
+    is_plain = frames.all_new_values(
+      before.archive.frames,
+      frame => frame.filter,
+      filter => not hides_a_character(filter),
+    )
+
+    kept_is_plain = tx.keeps_rule("a new frame's filter hides no character", is_plain)
+    proved require kept_is_plain
 
     pulled =
       withdrawals.all_changes(before.archive.withdrawals, (_, _, _) => role >= access.operator)

@@ -142,6 +142,12 @@ test "a frame has a file, and a kind that's defined" {
   }))
 }
 
+test "a new frame's filter hides no character" {
+  (spaced, tabbed) = (Frame { ..bias(), filter: "H alpha" }, Frame { ..bias(), filter: "H\talpha" })
+  expect is_allowed(access.operator, state => put_frame(edit state, "f2", spaced))
+  expect not is_allowed(access.admin, state => put_frame(edit state, "f2", tabbed))
+}
+
 test "only an operator withdraws a frame, and that's final" {
   expect is_allowed(access.operator, state => withdraw(edit state, "f1"))
   expect not is_allowed(access.astronomer, state => withdraw(edit state, "f1"))
