@@ -7,6 +7,11 @@ import ./kind { Degrees, ExposureLength }
 pub type Filter = Text
   where 1 <= it.size <= 64 and it == it.trim(), "must be 1 to 64 bytes, with no space around them"
 
+// What a new frame may have. An older one may have any Filter, and is still listed by it.
+pub type PlainFilter = Filter
+  where not hides_a_character(it),
+    "must have no control or zero-width character, and no space but the plain one"
+
 // A filter with such a character looks like another, and doesn't match it.
 pub fn hides_a_character(filter: Str) -> Bool {
   filter.has_controls()

@@ -8,7 +8,7 @@ import server/verbs { Verbs }
 import ./access { Operator }
 import ./archive { any_filter }
 import ./change { Remark }
-import ./frame { Celsius, Filter, Frame, Withdrawal }
+import ./frame { Celsius, Filter, Frame, PlainFilter, Withdrawal }
 import ./kind { Degrees, ExposureLength, Name, Seconds }
 import ./paging { Listing, Paging, listing }
 import ./state { database, State }
@@ -130,14 +130,13 @@ data NewFrame is http.Query {
   name: FileName,
   start: Moment,
   exposure_seconds: ExposureLength,
-  filter: Filter,
+  filter: PlainFilter,
   temperature: Celsius,
   corrects: Text?,
 }
 
 fn receive(by: Operator, edit out: http.Stream, request: Request, new: NewFrame) {
   NewFrame { instrument, kind, name, start, exposure_seconds, filter, temperature, corrects } = new
-  frame = Frame { instrument, kind, start, exposure_seconds, filter, temperature }
   attachments.receive(
     request,
     rules.caller(by.caller),
@@ -155,6 +154,7 @@ fn receive(by: Operator, edit out: http.Stream, request: Request, new: NewFrame)
         fail error.bad_request("The file is empty.", code: "empty_file")
       }
 
+      frame = Frame { instrument, kind, start, exposure_seconds, filter, temperature }
       if refusal_of_copy(state, frame, file.sha256, corrects) is some(refusal) { return refusal }
 
       id = tx.new_id()

@@ -12,6 +12,8 @@
 //   `State.rules` refuses a new frame with the same bytes or exposure as one that's in use.
 // - A withdrawn file or exposure comes back unnoticed. The claim on `frame_routes.refusal_of_copy`
 //   only lets it through as a correction.
+// - A reference is missed because its filter hides a character. An upload has a `PlainFilter`, and
+//   `State.rules` refuses any other in a new frame.
 // - A kind needs itself, or one that isn't defined. `State.rules` refuses that.
 // - Someone changes the archive without the role for it. Each route names the role that it needs,
 //   and `State.rules` tests it again.
