@@ -1,5 +1,5 @@
 import server/scenarios
-import ./observatory { define, hire, sign_up, with_server }
+import ./observatory { define, expect_bad_field, extreme_times, hire, sign_up, with_server }
 
 const path = "/instruments/ccd/changes"
 
@@ -27,6 +27,19 @@ test "a change to a misspelled instrument or kind is refused" with scenarios {
     cleaned = `{"at":"2027-02-01T12:00:00Z","description":"Cleaned","invalidates":["flats"]}`
     expect cy.post(path, cleaned).text_at("error") == "unknown_kind"
     expect cy.get(path).int_at("items.size") == 0
+  })
+}
+
+test "a change is in the years 0000 to 9999" with scenarios {
+  with_server(() => {
+    cy = hire("cy", "curator")
+    _ = define(cy, "flat", `{"needs":[]}`)
+    for (time, is_inside) in extreme_times {
+      reply = cy.post(path, `{"at":"TIME","description":"Rewired"}`.replace("TIME", time))
+      if is_inside { expect reply.status() == 201 } else { expect_bad_field(reply, "at") }
+    }
+
+    expect cy.get(path).int_at("items.size") == 2
   })
 }
 

@@ -3,7 +3,9 @@ import json
 import sha256
 import tasks
 import server/scenarios { TestClient, power_loss, start }
-import ./observatory { Shot, define, expect_bad_field, hire, pull, select, sign_up, with_server }
+import ./observatory {
+  Shot, define, expect_bad_field, extreme_times, hire, pull, select, sign_up, with_server,
+}
 import ./world { Few }
 
 fn with_operator(scene: fn(TestClient)) {
@@ -66,6 +68,17 @@ test "a filter that hides a character is refused" with scenarios {
     }
 
     expect olu.get("/frames?instrument=ccd&kind=bias").int_at("items.size") == 3
+  })
+}
+
+test "a frame starts in the years 0000 to 9999" with scenarios {
+  with_operator(olu => {
+    for (time, is_inside) in extreme_times {
+      reply = Shot { kind: "bias", start: time }.send(olu)
+      if is_inside { expect reply.status() == 201 } else { expect_bad_field(reply, "start") }
+    }
+
+    expect olu.get("/frames?instrument=ccd&kind=bias").int_at("items.size") == 2
   })
 }
 

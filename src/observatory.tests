@@ -69,3 +69,13 @@ pub fn expect_bad_field(reply: Reply, field: Str) {
   expect reply.status() == 400
   expect reply.text_at("error") == "bad_request" and reply.text_at("field") == field
 }
+
+// Times at the ends of the years 0000 to 9999, and whether each is inside them in UTC.
+pub const extreme_times: List<(Text, Bool)> = [
+  ("9999-12-31T23:59:59-23:00", false),
+  ("9999-12-31T23:59:60Z", false),
+  ("0000-01-01T00:00:00+01:00", false),
+  ("0000-01-01T00:59:59.9999999+01:00", false),
+  ("9999-12-31T23:59:59.999999Z", true),
+  ("0000-01-01T00:00:00Z", true),
+]
