@@ -5,6 +5,7 @@ import server/saved_state { Tx }
 import server/store
 import ./access
 import ./archive { Archive }
+import ./calendar { is_on_calendar }
 import ./completeness { is_unspoiled, is_whole }
 import ./frame { hides_a_character }
 import ./plan { is_well_planned }
@@ -100,6 +101,14 @@ pub State is saved_state.Stored {
 
     kept_is_plain = tx.keeps_rule("a new frame's filter hides no character", is_plain)
     proved require kept_is_plain
+
+    is_dated = frames.all_new_values(before.archive.frames, frame => frame.start, is_on_calendar)
+      and changes.all_changes(before.archive.changes, ((_, at, _), _, now) => {
+        now is none or is_on_calendar(at)
+      })
+
+    kept_is_dated = tx.keeps_rule("a new frame or change is in the years 0000 to 9999", is_dated)
+    proved require kept_is_dated
 
     pulled =
       withdrawals.all_changes(before.archive.withdrawals, (_, _, _) => role >= access.operator)

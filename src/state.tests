@@ -7,9 +7,11 @@ import ./manifest { Manifest }
 import ./kind { Kind, Name, Needs }
 import ./world { Sort }
 
-fn put_change(edit state: State, id: Str, invalidates: List<Name>?) {
+const year_10000 = Moment.from_seconds(253_402_300_800)
+
+fn put_change(edit state: State, id: Str, invalidates: List<Name>?, at: Moment = Moment.epoch()) {
   change = Change { description: "Rewired", invalidates, logged_by: "ann" }
-  state.archive.changes.put(("ccd", Moment.epoch(), id), change)
+  state.archive.changes.put(("ccd", at, id), change)
 }
 
 fn bias(hour: Int = 0) -> Frame {
@@ -53,6 +55,7 @@ fn sample_state() -> State {
   var state = State {}
   state.archive.kinds.put(("ccd", "bias"), Kind { needs: [] })
   put_change(edit state, "c1", none)
+  put_change(edit state, "old", none, at: year_10000)
   put_frame(edit state, "f1", bias(hour: 1))
   put_frame(edit state, "leaky", bias(hour: 2))
   withdraw(edit state, "leaky")
@@ -146,6 +149,15 @@ test "a new frame's filter hides no character" {
   (spaced, tabbed) = (Frame { ..bias(), filter: "H alpha" }, Frame { ..bias(), filter: "H\talpha" })
   expect is_allowed(access.operator, state => put_frame(edit state, "f2", spaced))
   expect not is_allowed(access.admin, state => put_frame(edit state, "f2", tabbed))
+}
+
+test "a new frame or change is in the years 0000 to 9999, and an old change can be retracted" {
+  late = Frame { ..bias(), start: year_10000 }
+  expect not is_allowed(access.admin, state => put_frame(edit state, "f2", late))
+  expect not is_allowed(access.admin, state => put_change(edit state, "c2", none, at: year_10000))
+
+  key = ("ccd", year_10000, "old")
+  expect is_allowed(access.curator, state => state.archive.changes.remove(key))
 }
 
 test "only an operator withdraws a frame, and that's final" {
