@@ -69,7 +69,8 @@ the filter `H+K` is stored as `H K`.
 
 An upload gets 400 `bad_request`, with a `field` of `filter`, if its filter has a control character, any
 white space but the plain space, U+200B to U+200D, or U+FEFF. An older frame that has such a filter can
-still be listed by it.
+still be listed by it. A frame's `start` or a change's `at` gets the same error, with that `field`, if
+it's outside the years 0000 to 9999 in UTC. An older one still reads as it did, as in `+010000-01-01T…`.
 
 A write that repeats an `Idempotency-Key` header isn't done twice. It gets the first reply, or 409
 `already_done` if that was large. So to learn whether a manifest is still complete, `GET` it.
@@ -156,6 +157,7 @@ only a copy of the first reply):
 - No two frames that haven't been withdrawn have files with the same SHA-256.
 - No change puts a second frame of one exposure in use. Pairs that an older store already has are left alone.
 - No new frame has a filter that fails the check for hidden characters. Which those are is tested, on all of Unicode.
+- Each new frame's start, and each new change's time, is in the years 0000 to 9999.
 - Each kind that a frame has, or that another kind needs, is defined and is never removed. No kind needs
   itself, even through others. A definition's needs are only refused for one of those two reasons.
 - A manifest is only stored if it has every level that it chose, and no withdrawn file or invalidated match.

@@ -4,6 +4,7 @@ import json { Json }
 import server/http { Created, Reply, Request, Response, SignedIn }
 import server/verbs { Verbs }
 import ./access { Curator, Operator }
+import ./calendar { CalendarTime }
 import ./change { Change, Remark }
 import ./kind { Name }
 import ./paging { Listing, Paging, listing }
@@ -41,7 +42,7 @@ fn list(
   })
 }
 
-data NewChange is Json { at: Moment, description: Remark, invalidates: List<Name>? }
+data NewChange is Json { at: CalendarTime, description: Remark, invalidates: List<Name>? }
 
 // A misspelled instrument or kind is refused, since that change would invalidate nothing.
 fn log(by: Operator, request: Request, instrument: Str, new: NewChange) -> Response {

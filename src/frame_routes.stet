@@ -7,6 +7,7 @@ import server/rules
 import server/verbs { Verbs }
 import ./access { Operator }
 import ./archive { any_filter }
+import ./calendar { CalendarTime }
 import ./change { Remark }
 import ./frame { Celsius, Filter, Frame, PlainFilter, Withdrawal }
 import ./kind { Degrees, ExposureLength, Name, Seconds }
@@ -128,7 +129,7 @@ data NewFrame is http.Query {
   instrument: Name,
   kind: Name,
   name: FileName,
-  start: Moment,
+  start: CalendarTime,
   exposure_seconds: ExposureLength,
   filter: PlainFilter,
   temperature: Celsius,

@@ -14,6 +14,8 @@
 //   only lets it through as a correction.
 // - A reference is missed because its filter hides a character. An upload has a `PlainFilter`, and
 //   `State.rules` refuses any other in a new frame.
+// - A time is stored that can't be sent back as RFC 3339. A request has a `CalendarTime`, and
+//   `State.rules` refuses any other in a new frame or change.
 // - A kind needs itself, or one that isn't defined. `State.rules` refuses that.
 // - Someone changes the archive without the role for it. Each route names the role that it needs,
 //   and `State.rules` tests it again.
