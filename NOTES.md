@@ -2,7 +2,8 @@
 
 ## Open questions about the spec
 
-None.
+1. **Should wrong guesses at the join code be limited?** Each one is to get 403, so they aren't, and a
+   short code could be guessed. README.md asks for a long one.
 
 ## Rules that must always hold
 

@@ -13,6 +13,12 @@ Build it with `stet build`, and start it with a first admin:
 It listens on `HOST` (127.0.0.1) and `PORT` (8080), and keeps everything in `DATA` (data/). To serve
 it under a name, list that in `HOSTS`. If no admin is left, start it with a new `ADMIN_NAME`.
 
+**To keep strangers out,** set `JOIN_CODE`. `POST /join` then needs exactly that value in a `Join-Code`
+header. Otherwise it gets 403 `join_code`, even for a name that's taken. Logging in never needs the code,
+so change it when you remove a member who knows it. Wrong guesses aren't limited, so make it long and
+random. The server won't start if it's empty, or can't go in a header, as with a space at either end.
+Without the setting, anyone may join, and so could use up the room for manifests.
+
 This defines three kinds for an instrument, uploads a frame of each, and asks for a manifest:
 
 ```sh
@@ -43,7 +49,7 @@ The manifest lists all three files. It isn't complete, since the flat has one bi
 
 ## The API
 
-Anyone may `POST /join` or `POST /login` with a `name` and a `password`. The rest, apart from
+`POST /join` and `POST /login` take a `name` and a `password`. The rest, apart from
 `GET /healthz`, need the token that comes back. A new member is an astronomer. The roles are
 astronomer, operator, curator and admin, and each includes the ones before it.
 
@@ -186,6 +192,8 @@ manifest holds. That one relies on a check for new withdrawals and changes as ea
 - The JSON that's sent, each file's `url` and `path`, the lists and their pages, and that a download has
   the bytes that were uploaded.
 - That no other route gives away someone's manifests. The same scene is played with and without one.
+- That only the right `Join-Code` passes, and that the code is in no reply or log. It's proved that
+  `POST /join` signs nobody up until that check has passed.
 - Races, crashes, disk faults, a full store, and that a long log of changes doesn't slow a manifest.
 
 Matching and uploads are also tested against slow models, on generated cases. test/run.py tries the built

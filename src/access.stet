@@ -1,6 +1,8 @@
 // Who may do what. Each role includes the ones below it.
 import error
 import json { Json }
+import sha256
+import server/config
 import server/http
 import server/private_rows { Private, Reader }
 import server/verbs { HasRole }
@@ -24,6 +26,23 @@ pub Role is Json
 
 pub type Operator = HasRole<Text, operator>
 pub type Curator = HasRole<Text, curator>
+
+// Only the code's hash is kept, so no handler can send or log the code.
+pub type JoinPolicy = anyone | by_code([u8; 32])
+
+// Fails if JOIN_CODE is set to something that no client could send, such as nothing at all.
+pub fn JoinPolicy.from_settings() -> JoinPolicy {
+  // `settings.has` would take an empty value for none, and so let anyone join.
+  if Env.names().has("JOIN_CODE") { :by_code(config.secret_hash("JOIN_CODE")) } else { :anyone }
+}
+
+pub fn JoinPolicy.admits(self, request: http.Request) -> Bool {
+  :by_code(hash) = self else return true
+
+  // The 400 is for a header that's sent twice.
+  sent = request.header_bytes("join-code") catch error.Error { status: 400, .. } { return false }
+  sent is some(code) and sha256.constant_time_eq(sha256.sha256(code), hash)
+}
 
 // Who is asking. The field is private, so that handlers can't look inside a manifest themselves.
 pub check Viewer { reader: Reader }

@@ -1,10 +1,12 @@
 // Signing up, logging in and leaving, and the roles that an admin gives out.
+import error
 import json { Json }
+import settings
 import server/account
 import server/http { Anyone, NoLimit, Request, Response, SignedIn, Staff }
 import server/members
 import server/verbs { Verbs }
-import ./access { Role }
+import ./access { JoinPolicy, Role }
 import ./paging { Listing, Paging }
 import ./state { database, State }
 
@@ -26,6 +28,13 @@ pub fn add_routes(edit router: http.Router<Text>) {
 
 // server/members limits the rate of these two itself.
 fn join(_: Anyone<NoLimit>, request: Request) -> Response {
+  claim before members.sign_up_by_name(_, _) { JoinPolicy.admits returned true }
+
+  // This comes first, so that a stranger doesn't learn which names are taken.
+  if not settings.Given<JoinPolicy>.get().admits(request) {
+    fail error.forbidden("Joining needs the right Join-Code header.", code: "join_code")
+  }
+
   members.sign_up_by_name(request, database)
 }
 

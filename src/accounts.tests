@@ -1,4 +1,5 @@
-import server/scenarios { day, wait }
+import server/scenarios { anonymous, checkpoint, day, run_command, start, wait }
+import ./main
 import ./observatory as site { Shot, define, hire, sign_up, with_server }
 
 test "an admin gives a role, and can take it away" with scenarios {
@@ -38,5 +39,47 @@ test "an admin removes a member, and the frames that they uploaded stay" with sc
     expect root.delete(path).status() == 204
     wait(1m)
     expect cy.get("/kinds").status() == 401 and root.get(frame.text_at("url")).status() == 200
+  })
+}
+
+// Joins or logs in, with `code` in the Join-Code header.
+fn enter(path: Str, name: Str, code: Str?) -> scenarios.Reply {
+  var client = anonymous()
+  if code is some(sent) { client = client.with_header("Join-Code", sent) }
+  client.post(path, "name={name}&password={name}+password", :form)
+}
+
+fn expect_no_entry(name: Str, code: Str?) {
+  refused = enter("/join", name, code)
+  expect refused.status() == 403 and refused.text_at("error") == "join_code"
+  expect not refused.contains("clear-skies")
+}
+
+test "with a join code, joining needs exactly that and logging in doesn't" with scenarios {
+  with_server(() => {
+    since = checkpoint()
+    start(["JOIN_CODE=clear-skies"])
+    for name in ["ann", "root", ""] { expect_no_entry(name, none) }
+    for wrong in ["", "Clear-Skies", "clear", "clear-skies2"] { expect_no_entry("ann", wrong) }
+    expect enter("/login", "ann", none).status() == 401
+
+    joined = enter("/join", "ann", "clear-skies")
+    expect joined.status() == 200 and not joined.contains("clear-skies")
+    expect enter("/join", "root", "clear-skies").status() == 409
+
+    start(["JOIN_CODE=new-moon"])
+    expect enter("/login", "ann", none).status() == 200
+    expect_no_entry("bo", "clear-skies")
+    expect enter("/join", "bo", "new-moon").status() == 200
+    expect since.places_reached("clear-skies").is_empty()
+    expect not since.output().contains("clear-skies")
+  })
+}
+
+test "a join code that nobody could send stops the server from starting" with scenarios {
+  scenarios.run(main.main, autostart: false, () => {
+    ended = run_command("JOIN_CODE='{each("", "clear-skies ")}'")
+    expect ended.exit_code == 2 and ended.stderr.contains("JOIN_CODE")
+    expect not ended.stderr.contains("clear-skies")
   })
 }

@@ -23,6 +23,8 @@
 // - Members' manifests fill the store and stop the uploads, or a full store keeps a spoiled set
 //   looking complete. `manifest_routes.create` stops short of the store's limit, a withdrawal and a
 //   change may go past it, and test/run.py tries both.
+// - A stranger joins without the JOIN_CODE. The claim on `accounts.join` has it ask the
+//   `JoinPolicy` first.
 // - Someone reads or changes another member's manifest. access.stet's claims and `State.rules`
 //   refuse that, and privacy.stet proves that a refusal doesn't give one away.
 
@@ -62,7 +64,8 @@ fn sign_in(request: http.SignInRequest) -> auth.SignIn<Text> {
   members.identify_caller(request, database.members())
 }
 
-// HOSTS lists the names that the server answers to, and DATA is the folder for its data.
+// HOSTS lists the names that the server answers to, and DATA is the folder for its data. If
+// JOIN_CODE is set, joining needs it.
 fn main() {
   system.private_file_modes()  // so that this machine's other users can't read what it saves
   host = settings.host("HOST") else "127.0.0.1"
@@ -82,7 +85,9 @@ fn main() {
 
   // Check the settings first, since opening the data may upgrade it, and that can't be undone.
   http_config.validate(host)
-  with saved_state.Store = database.open(saved_state.Options { files }) {
+  join_policy = access.JoinPolicy.from_settings()
+  with settings.Given = settings.give(join_policy),
+      saved_state.Store = database.open(saved_state.Options { files }) {
     members.add_admin_from_env("ADMIN_NAME", "ADMIN_PASSWORD", database, role: access.admin)
 
     // Up to four cores serve requests. They share what's provided above, and each has its own

@@ -220,6 +220,24 @@ def check_full_store(server):
     assert kept["invalidated"] == [{"frame": exposures[0], "reference": biases[-1]}]
 
 
+def check_join_code(server):
+    def status_of_join(name, headers):
+        body = json.dumps({"name": name, "password": "a long password"})
+        return server.send("POST", "/join", body, {"Content-Type": "application/json"} | headers).status
+
+    server.token, code = "", server.settings["JOIN_CODE"].encode()
+    assert status_of_join("ann", {}) == 403
+    assert status_of_join("ann", {"Join-Code": b"\xff"}) == 403
+    assert status_of_join("ann", {"Join-Code": "a guess", "join-code": code}) == 403
+    assert status_of_join("ann", {"Join-Code": code}) == 200
+
+    # A scene can't unset a setting.
+    server.kill()
+    del server.settings["JOIN_CODE"]
+    server.start()
+    assert status_of_join("bo", {}) == status_of_join("cy", {"Join-Code": "a guess"}) == 200
+
+
 def unpack_old_store():
     """Unpacks old/, a data folder that commit a6978f8 wrote, and returns that build's replies.
 
@@ -273,6 +291,9 @@ with Server() as server:
 
 with Server(DATA="small", STET_MEMORY="200M") as server:
     check_full_store(server)
+
+with Server(DATA="guarded", JOIN_CODE="ciel étoilé") as server:
+    check_join_code(server)
 
 old_replies = unpack_old_store()
 with Server(DATA="old") as server:
