@@ -161,7 +161,7 @@ only a copy of the first reply):
 
 - A frame's record and the record of its file are never altered or removed. Nor is a withdrawal.
 - No two frames that haven't been withdrawn have files with the same SHA-256.
-- No change puts a second frame of one exposure in use. Pairs that an older store already has are left alone.
+- No write puts a second frame of one exposure in use. Pairs that an older store already has are left alone.
 - No new frame has a filter that fails the check for hidden characters. Which those are is tested, on all of Unicode.
 - Each new frame's start, and each new change's time, is in the years 0000 to 9999.
 - Each kind that a frame has, or that another kind needs, is defined and is never removed. No kind needs

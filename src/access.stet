@@ -1,6 +1,7 @@
 // Who may do what. Each role includes the ones below it.
 import error
 import json { Json }
+import settings
 import sha256
 import server/config
 import server/http
@@ -32,8 +33,16 @@ pub type JoinPolicy = anyone | by_code([u8; 32])
 
 // Fails if JOIN_CODE is set to something that no client could send, such as nothing at all.
 pub fn JoinPolicy.from_settings() -> JoinPolicy {
-  // `settings.has` would take an empty value for none, and so let anyone join.
-  if Env.names().has("JOIN_CODE") { :by_code(config.secret_hash("JOIN_CODE")) } else { :anyone }
+  // `settings` takes an empty value for none, which would let anyone join.
+  if not Env.names().has("JOIN_CODE") { return :anyone }
+  if not settings.has("JOIN_CODE") {
+    fail settings.invalid(
+      "JOIN_CODE",
+      "it's empty. Give it a value, or unset it to let anyone join",
+    )
+  }
+
+  :by_code(config.secret_hash("JOIN_CODE"))
 }
 
 pub fn JoinPolicy.admits(self, request: http.Request) -> Bool {

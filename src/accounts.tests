@@ -78,8 +78,10 @@ test "with a join code, joining needs exactly that and logging in doesn't" with 
 
 test "a join code that nobody could send stops the server from starting" with scenarios {
   scenarios.run(main.main, autostart: false, () => {
-    ended = run_command("JOIN_CODE='{each("", "clear-skies ")}'")
+    code = each("", "clear-skies ")
+    ended = run_command("JOIN_CODE='{code}'")
     expect ended.exit_code == 2 and ended.stderr.contains("JOIN_CODE")
+    expect ended.stderr.contains("it's empty") == code.is_empty()
     expect not ended.stderr.contains("clear-skies")
   })
 }
