@@ -2,8 +2,7 @@
 
 ## Open questions about the spec
 
-1. **Should wrong guesses at the join code be limited?** Each one is to get 403, so they aren't, and a
-   short code could be guessed. README.md asks for a long one.
+None.
 
 ## Rules that must always hold
 
@@ -11,7 +10,8 @@
 2. A set is called complete only when every level has its required number of frames.
 3. A reference that several frames share is listed once, and no two frames that are in use have the same bytes.
 4. A withdrawn frame is never newly chosen.
-5. I get the nearest references that meet the curators' rules, and I'm told of each one that's lacking.
+5. I get the nearest references that meet the curators' rules, of those that I haven't excluded. Ready ones
+   come first if I prefer a complete set. I'm told of each one that's lacking.
 6. A file that the store accepted is never lost or altered, and nor is what was recorded about it.
 7. Only operators add frames and log changes, only curators set the rules, and my manifests are mine alone.
 8. Each kind that's needed is defined, and none needs itself, even through others.
@@ -19,6 +19,9 @@
 10. No upload puts a second frame of one exposure in use, even when two operators send it at once.
     Frames with the same instrument, kind and start are one exposure.
 11. A withdrawn exposure comes back only by an upload that says it's a correction.
+12. If I prefer a complete set, and any choice of suitable references would make mine complete, I get a complete one.
+13. No preference bends a curator's rule, matches across a change that invalidates, or chooses a withdrawn frame.
+14. A frame that I excluded is nowhere in that manifest's files, and my excluding it affects no other manifest.
 
 ## Other rules
 
@@ -26,7 +29,10 @@
   Of two with the same start, either may be.
 - A reference is matched to the frame that it calibrates, so a flat's dark suits the flat, and not the
   science frame above it. References never come from another instrument.
-- The nearest suitable reference is chosen, even if it's short itself and a farther one isn't.
+- Unless a complete set is preferred, the nearest suitable reference is chosen, even if it's short itself
+  and a farther one isn't.
+- Of two frames with the same start, neither is nearer, so neither is passed over for the other.
+- An excluded frame doesn't help another to be ready.
 - A limit in `matching` includes its end.
 - A frame that starts at the moment of a change comes after it. One that's being exposed during a change,
   or ends at that moment, is matched with nothing by the kinds that the change invalidates.
