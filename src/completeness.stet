@@ -3,6 +3,7 @@
 import ./archive { Archive }
 import ./manifest { Account, BrokenMatch, Manifest, Refusal, Shortage }
 import ./matcher { Need }
+import ./steering { Steering }
 import ./suitability { covers_needs, has_no_repeats, is_unchanged }
 
 pub type Files = Map<Text, List<Need>>
@@ -21,9 +22,9 @@ pub spec fn are_all_needed(selected: [Text], files: Files) -> Bool {
 }
 
 // Each file has the needs and the references that the curators' rules give it.
-pub spec fn are_matched(archive: Archive, files: Files) -> Bool {
+pub spec fn are_matched(archive: Archive, steering: Steering, files: Files) -> Bool {
   every id, needs in files {
-    archive.frames.row(id) is some(frame) and covers_needs(archive, frame, needs)
+    archive.frames.row(id) is some(frame) and covers_needs(archive, steering, frame, needs)
   }
 }
 
@@ -40,31 +41,49 @@ pub spec fn size_of(files: Files) -> Int {
   files.values().sum(needs => 1 + needs.sum(need => 1 + need.chosen.size))
 }
 
-// It has its exposures and each reference that was chosen, at every level, and nothing else.
+// It has its exposures and each reference that was chosen, at every level, and nothing else. None
+// of them was excluded.
 pub spec fn is_whole(manifest: Manifest) -> Bool {
-  Manifest { exposures, files, size } = manifest
+  Manifest { exposures, files, size, exclude } = manifest
   (every id in exposures { files.has(id) })
     and has_no_repeats(exposures)
     and has_every_level(files)
     and are_all_needed(exposures, files)
-    and size == size_of(files)
+    and (every id in exclude { not files.has(id) })
+    and size == exclude.size + size_of(files)
 }
 
 // The manifest has all that this selection calls for, and nothing else.
-pub spec fn is_manifest_for(archive: Archive, selected: [Text], manifest: Manifest) -> Bool {
+pub spec fn is_manifest_for(
+  archive: Archive,
+  steering: Steering,
+  selected: [Text],
+  manifest: Manifest,
+) -> Bool {
   (every id in selected { manifest.exposures.has(id) })
     and (every id in manifest.exposures { selected.has(id) })
-    and are_matched(archive, manifest.files)
+    and manifest.exclude == steering.exclude.keys()
+    and are_matched(archive, steering, manifest.files)
     and is_whole(manifest)
 }
 
 // What the refusal says is so.
-pub spec fn is_fair(archive: Archive, selected: [Text], max_size: Int, refusal: Refusal) -> Bool {
+pub spec fn is_fair(
+  archive: Archive,
+  steering: Steering,
+  selected: [Text],
+  max_size: Int,
+  refusal: Refusal,
+) -> Bool {
   match refusal {
-    :unknown(id) => selected.has(id) and archive.frames.row(id) is none
+    :selected_and_excluded(id) => selected.has(id) and steering.exclude.has(id)
+    :unknown(id) =>
+      (selected.has(id) or steering.exclude.has(id)) and archive.frames.row(id) is none
     :withdrawn(id) => selected.has(id) and archive.withdrawals.row(id) is not none
     :too_large => any part: Files {
-      are_all_needed(selected, part) and are_matched(archive, part) and size_of(part) > max_size
+      are_all_needed(selected, part)
+        and are_matched(archive, steering, part)
+        and steering.exclude.size + size_of(part) > max_size
     }
   }
 }

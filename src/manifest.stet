@@ -8,24 +8,43 @@ import ./completeness {
 import ./frame { Frame }
 import ./logbook { Logbook }
 import ./matcher { Need, choose, is_parted }
+import ./steering { Steering }
 import ./suitability { covers_needs, has_no_repeats }
 
 // `files` has each frame in the set by its id, with what that frame needs. The selected exposures
-// come first. `size` counts the files, the needs and the choices, as a measure of memory.
-pub data Manifest { exposures: List<Text>, files: Map<Text, List<Need>>, size: Size }
+// come first. `size` counts the files, the needs, the choices and the excluded frames, as a measure
+// of memory.
+pub data Manifest {
+  exposures: List<Text>,
+  files: Map<Text, List<Need>>,
+  size: Size,
+  exclude: List<Text> = [],
+}
 
-pub type Refusal = unknown(Text) | withdrawn(Text) | too_large
+pub type Refusal = selected_and_excluded(Text) | unknown(Text) | withdrawn(Text) | too_large
 
-pub fn assemble(archive: Archive, selected: [Text], max_size: Size) -> Manifest {
+pub fn assemble(
+  archive: Archive,
+  steering: Steering,
+  selected: [Text],
+  max_size: Size,
+) -> Manifest {
   claim if succeeds {
-    is_manifest_for(archive, selected, result) and result.size <= max_size
+    is_manifest_for(archive, steering, selected, result) and result.size <= max_size
   }
 
-  claim if fails refusal { is_fair(archive, selected, max_size, refusal) }
+  claim if fails refusal { is_fair(archive, steering, selected, max_size, refusal) }
 
-  // The harm: an astronomer is sent a withdrawn frame, as an exposure or at any level below one.
+  // The harm: an astronomer is sent a withdrawn frame, or one that they excluded, as an exposure or
+  // at any level below one.
   claim if succeeds {
-    every id, _ in result.files { archive.withdrawals.row(id) is none }
+    every id, _ in result.files {
+      archive.withdrawals.row(id) is none and not steering.exclude.has(id)
+    }
+  }
+
+  for id in selected {
+    if steering.exclude.has(id) { fail Refusal.selected_and_excluded(id) }
   }
 
   var exposures = List<Text>()
@@ -42,17 +61,28 @@ pub fn assemble(archive: Archive, selected: [Text], max_size: Size) -> Manifest 
     exposures.push_unique(id)
   }
 
-  var files = Map<Text, List<Need>>(), queue = copy exposures, done = 0, size = 0
+  exclude = steering.exclude.keys()
+  for id in exclude {
+    if not archive.frames.has(id) { fail Refusal.unknown(id) }
+  }
+
+  var files = Map<Text, List<Need>>(), queue = copy exposures, done = 0, size: Int = exclude.size
   var logbook = Logbook.new()
-  while done < queue.size {
+  while done < queue.size and size <= max_size {
     invariant logbook.is_true_of(archive)
     invariant 0 <= done <= queue.size
     invariant every id in selected { queue.has(id) }
     invariant every i in 0..done { files.has(queue[i]) }
-    invariant every id in queue { archive.withdrawals.row(id) is none }
-    invariant every id, _ in files { archive.withdrawals.row(id) is none }
-    invariant are_matched(archive, files) and are_all_needed(selected, files)
-    invariant size == size_of(files) and size <= max_size
+    invariant every id in queue {
+      archive.withdrawals.row(id) is none and not steering.exclude.has(id)
+    }
+
+    invariant every id, _ in files {
+      archive.withdrawals.row(id) is none and not steering.exclude.has(id)
+    }
+
+    invariant are_matched(archive, steering, files) and are_all_needed(selected, files)
+    invariant size == exclude.size + size_of(files)
     invariant every id in queue {
       selected.has(id) or any entry in files.entry_list() { chooses(entry.value, id) }
     }
@@ -67,24 +97,31 @@ pub fn assemble(archive: Archive, selected: [Text], max_size: Size) -> Manifest 
     done += 1
     if files.has(id) { continue }
 
-    needs = needs_of(archive, edit logbook, archive.frame(id))
+    needs = needs_of(archive, steering, edit logbook, archive.frame(id))
     size += 1 + needs.sum(need => 1 + need.chosen.size)
     queue.extend(needs.flat_map(need => copy need.chosen))
     files[id] = needs
-    if size > max_size { fail Refusal.too_large }
   }
 
-  Manifest { exposures, files, size }
+  if size > max_size { fail Refusal.too_large }
+  Manifest { exposures, files, size, exclude }
 }
 
-fn needs_of(archive: Archive, edit logbook: Logbook, frame: Frame) -> List<Need> {
+fn needs_of(
+  archive: Archive,
+  steering: Steering,
+  edit logbook: Logbook,
+  frame: Frame,
+) -> List<Need> {
   proved require logbook.is_true_of(archive)
-  claim logbook.is_true_of(archive) and covers_needs(archive, frame, result)
+  claim logbook.is_true_of(archive) and covers_needs(archive, steering, frame, result)
 
   names = archive.kind(frame.instrument, frame.kind).needs
   var needs = List<Need>()
   for name in names {
-    needs.push(choose(archive, edit logbook, frame, name, archive.kind(frame.instrument, name)))
+    needs.push(
+      choose(archive, steering, edit logbook, frame, name, archive.kind(frame.instrument, name))
+    )
   }
 
   needs

@@ -8,7 +8,7 @@ const roomy = 100_000
 // Selects a few of the world's frames, and perhaps one of them twice.
 fn selection(world: World, picks: [u8]) -> List<Text> {
   positions = picks.map(pick => Int(pick) % world.frames.size)
-  positions.filter(at => not world.frames[at].is_withdrawn()).map(at => "{at}")
+  positions.filter(at => world.frames[at].is_usable()).map(at => "{at}")
 }
 
 // Follows the manifest down from one frame, checking each choice against the model. Returns whether
@@ -36,7 +36,7 @@ fn is_calibrated(world: World, manifest: Manifest, id: Str, edit reached: Set<Te
 test "a manifest has all that the model asks for, and no more" (world: World, picks: [u8; 3]) {
   selected = selection(world, picks)
   archive = world.archive()
-  manifest = assemble(archive, selected, roomy)
+  manifest = assemble(archive, world.steering(), selected, roomy)
   var reached = Set<Text>(), is_full = true
   for id in selected {
     if not is_calibrated(world, manifest, id, edit reached) { is_full = false }
@@ -51,19 +51,27 @@ test "a manifest has all that the model asks for, and no more" (world: World, pi
 
 test "a manifest may be just as large as its limit" (world: World, picks: [u8; 3]) {
   (archive, selected) = (world.archive(), selection(world, picks))
-  size = assemble(archive, selected, roomy).size
-  expect assemble(archive, selected, size).size == size
+  steering = world.steering()
+  size = assemble(archive, steering, selected, roomy).size
+  expect assemble(archive, steering, selected, size).size == size
   if size > 0 {
-    expect assemble(archive, selected, size - 1) fails :too_large
+    expect assemble(archive, steering, selected, size - 1) fails :too_large
   }
+}
+
+test "each excluded frame adds 1 to the size, and has to be known first" (world: World) {
+  (archive, steering) = (world.archive(), world.steering())
+  expect assemble(archive, steering, [], roomy).size
+    == world.frames.count(each => each.is_excluded())
+  expect assemble(archive, Steering { exclude: Set.of(["x"]) }, [], 0) fails :unknown("x")
 }
 
 test "an unknown or withdrawn exposure can't be selected" (world: World) {
   archive = world.archive()
-  expect assemble(archive, ["nothing"], roomy) fails :unknown("nothing")
+  expect assemble(archive, Steering {}, ["nothing"], roomy) fails :unknown("nothing")
   for at, taken in world.frames {
     if taken.is_withdrawn() {
-      expect assemble(archive, ["{at}"], roomy) fails :withdrawn(_)
+      expect assemble(archive, Steering {}, ["{at}"], roomy) fails :withdrawn(_)
     }
   }
 }
@@ -75,7 +83,7 @@ test "a change that's logged late shows in just the matches that it parts" (
 ) {
   var later = world
   later.events[0] = late
-  manifest = assemble(world.archive(), selection(world, picks), roomy)
+  manifest = assemble(world.archive(), Steering {}, selection(world, picks), roomy)
 
   var parted = List<BrokenMatch>()
   for frame, needs in manifest.files {
@@ -93,7 +101,7 @@ test "a change that's logged late shows in just the matches that it parts" (
 
 test "a withdrawal at any level spoils a manifest" (world: World, picks: [u8; 3]) {
   archive = world.archive()
-  manifest = assemble(archive, selection(world, picks), roomy)
+  manifest = assemble(archive, Steering {}, selection(world, picks), roomy)
   for id in manifest.files.keys() {
     var later = copy archive
     withdraw(edit later, id)
@@ -136,14 +144,14 @@ test "rows that don't concern a manifest neither change it nor slow each file" (
     archive.frames.put(id, Frame { ..archive.frame("{n % world.frames.size}"), kind: "science" })
   }
 
-  plain = assemble(archive, selected, roomy)
+  plain = assemble(archive, Steering {}, selected, roomy)
   plain_account = plain.account(archive)
   for n in 0..4_000 {
     add_clutter(edit archive, clutter, "clutter {n}", Camera.all[n % 2], moment(0) + 40s * n)
   }
 
   (manifest, account) = tasks.isolated(limits: tasks.Limits { cpu: :total(200ms) }, () => {
-    found = assemble(archive, selected, roomy)
+    found = assemble(archive, Steering {}, selected, roomy)
     (found, found.account(archive))
   })
 

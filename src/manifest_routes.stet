@@ -14,6 +14,7 @@ import ./manifest_view { ManifestView, view }
 import ./paging { Listing, Paging, listing }
 import ./saved_manifest { SavedManifest }
 import ./state { database, State }
+import ./steering { Steering }
 
 const max_manifest_size = 100_000
 
@@ -70,7 +71,14 @@ fn delete(caller: SignedIn<Text>, request: Request, id: Str) -> Response {
 }
 
 type Exposures = List<Text> where 1 <= it.size <= 1_000, "must list 1 to 1,000 frames"
-data Selection is Json { exposures: Exposures }
+type Exclusions = List<Text> where it.size <= 500, "must list at most 500 frames"
+data Selection is Json { exposures: Exposures, exclude: Exclusions = [] }
+
+fn Selection.steering(self) -> Steering {
+  claim every id: Text { result.exclude.has(id) == @exclude.has(id) }
+
+  Steering { exclude: Set.of(@exclude) }
+}
 
 const max_searches = 3
 
@@ -111,12 +119,20 @@ type Found = ready(Assembled) | refused(Refusal)
 
 fn search(state: State, selection: Selection) -> Found {
   claim match result {
-    :ready(ready) => is_manifest_for(state.archive, selection.exposures, ready.manifest)
-      and is_unspoiled(state.archive, ready.manifest)
-    :refused(refusal) => is_fair(state.archive, selection.exposures, max_manifest_size, refusal)
+    :ready(ready) => is_manifest_for(
+      state.archive,
+      selection.steering(),
+      selection.exposures,
+      ready.manifest,
+    ) and is_unspoiled(state.archive, ready.manifest)
+    :refused(refusal) =>
+      is_fair(state.archive, selection.steering(), selection.exposures, max_manifest_size, refusal)
   }
 
-  manifest = assemble(state.archive, selection.exposures, max_manifest_size) catch refusal {
+  steering = selection.steering()
+  manifest = assemble(
+    state.archive, steering, selection.exposures, max_manifest_size,
+  ) catch refusal {
     return :refused(refusal)
   }
 
@@ -158,6 +174,8 @@ fn save(edit state: State, edit tx: Tx, manifest: Manifest) -> ManifestView {
 
 fn refuse(refusal: Refusal) -> Response {
   match refusal {
+    :selected_and_excluded(_) =>
+      fail error.with_field(error.bad_request("A selected frame can't be excluded."), "exclude")
     :unknown(id) => frame_routes.conflict("unknown_frame", "There's no such frame.", id)
     :withdrawn(id) => frame_routes.conflict("withdrawn", "This frame has been withdrawn.", id)
     :too_large =>

@@ -12,6 +12,7 @@ import ./manifest { Account, BrokenMatch, Manifest, Shortage }
 import ./matcher { Need, Period }
 import ./saved_manifest { SavedManifest }
 import ./state { State }
+import ./steering { Steering }
 import ./suitability { has_no_repeats, suits }
 
 pub data ManifestView is Json {
@@ -19,6 +20,7 @@ pub data ManifestView is Json {
   made_at: Moment,
   complete: Bool,
   exposures: List<Text>,
+  exclude: List<Text>,
   lacking: List<ShortageView>,
   withdrawn: List<Text>,
   invalidated: List<BrokenMatch>,
@@ -43,6 +45,7 @@ pub spec fn ManifestView.shows(self, state: State, manifest: Manifest) -> Bool {
   listed = manifest.files.entry_list()
   @complete == (is_full(manifest) and is_unspoiled(state.archive, manifest))
     and @exposures == manifest.exposures
+    and @exclude == manifest.exclude
     and @shows_shortages(manifest)
     and are_withdrawn(state.archive, manifest, @withdrawn)
     and are_broken(state.archive, manifest, @invalidated)
@@ -94,6 +97,7 @@ pub fn view(state: State, id: Str, saved: SavedManifest, account: Account) -> Ma
     made_at: saved.made_at,
     complete: account.is_complete(),
     exposures: saved.manifest.exposures,
+    exclude: saved.manifest.exclude,
     lacking: account.lacking.map(shortage => shortage_view(shortage)),
     withdrawn: account.withdrawn,
     invalidated: account.invalidated,
@@ -126,22 +130,24 @@ fn shortage_view(shortage: Shortage) -> ShortageView {
   }
 }
 
-// The harms, from the side of an astronomer who sees only the reply: a file is missing or comes
-// twice, or they're told that a set is complete and then can't calibrate it. `searched` is the
-// archive as it was when the manifest was made.
+// The harms, from the side of an astronomer who sees only the reply: a file is missing, comes twice
+// or is one that they excluded, or they're told that a set is complete and then can't calibrate it.
+// `searched` is the archive as it was when the manifest was made.
 pub proof fn reply_can_be_trusted(
   searched: Archive,
+  steering: Steering,
   selected: [Text],
   manifest: Manifest,
   state: State,
   reply: ManifestView,
 ) {
-  require is_manifest_for(searched, selected, manifest), reply.shows(state, manifest)
+  require is_manifest_for(searched, steering, selected, manifest), reply.shows(state, manifest)
   claim every id in selected { reply.lists(id) }
+  claim every id in steering.exclude { not reply.lists(id) }
   claim has_no_repeats(reply.files.map(file => file.frame.value.id))
   claim if reply.complete {
     reply.lacking.is_empty()
-      and every file in reply.files { reply.can_calibrate(searched, state.archive, file) }
+      and every file in reply.files { reply.can_calibrate(searched, steering, state.archive, file) }
   }
 
   prove every id, _ in manifest.files { reply.lists(id) }
@@ -152,7 +158,13 @@ spec fn ManifestView.lists(self, id: Text) -> Bool {
 }
 
 // The file has as many references of each kind as the curators asked for, and all can be used.
-spec fn ManifestView.can_calibrate(self, searched: Archive, now: Archive, file: FileView) -> Bool {
+spec fn ManifestView.can_calibrate(
+  self,
+  searched: Archive,
+  steering: Steering,
+  now: Archive,
+  file: FileView,
+) -> Bool {
   id = file.frame.value.id
   file.frame.value.withdrawn is none
     and searched.frames.row(id) is some(frame)
@@ -164,7 +176,7 @@ spec fn ManifestView.can_calibrate(self, searched: Archive, now: Archive, file: 
         and has_no_repeats(ids)
         and every each in ids {
           @lists(each)
-            and suits(searched, frame, kind, rule.matching, each)
+            and suits(searched, steering, frame, kind, rule.matching, each)
             and still_matches(now, kind, id, each)
         }
     }

@@ -5,6 +5,7 @@ import ./frame { Frame }
 import ./kind { Kind, Matching }
 import ./logbook { Logbook }
 import ./nearby { Search }
+import ./steering { Steering }
 import ./suitability {
   has_no_repeats, is_alike, is_nearest_first, is_period, is_unchanged, leaves_out_none_better,
   suits,
@@ -67,6 +68,7 @@ pub fn Need.is_met(self) -> Bool { @chosen.size >= @required }
 // Chooses the suitable frames that started nearest to `target`, and of two as near, the earlier.
 pub fn choose(
   archive: Archive,
+  steering: Steering,
   edit logbook: Logbook,
   target: Frame,
   kind: Str,
@@ -77,18 +79,21 @@ pub fn choose(
   claim result.kind == kind and result.required == definition.frames
   claim result.matching == definition.matching and is_period(archive, target, kind, result.period)
   claim result.chosen.size <= result.required
-  claim every id in result.chosen { suits(archive, target, kind, definition.matching, id) }
+  claim every id in result.chosen {
+    suits(archive, steering, target, kind, definition.matching, id)
+  }
+
   claim has_no_repeats(result.chosen)
-  claim leaves_out_none_better(archive, target, result)
+  claim leaves_out_none_better(archive, steering, target, result)
   claim is_nearest_first(archive, target, result.chosen)
 
   Kind { frames: required, matching, .. } = definition
   period = logbook.period_around(archive, target, kind)
-  search = Search { target, kind, matching, period }
+  search = Search { target, kind, matching, period, exclude: steering.exclude }
 
   // The search never looks at the log, since two frames in one period have no change between them.
   prove every id: Text {
-    search.may_choose(archive, id) == suits(archive, target, kind, matching, id)
+    search.may_choose(archive, id) == suits(archive, steering, target, kind, matching, id)
   }
 
   Need { kind, required, matching, period, chosen: search.nearest(archive, required) }

@@ -8,7 +8,7 @@ test "every choice agrees with the model" (world: World) {
     target = archive.frames.get("{at}") else panic("it was added")
     for sort in world.needs(taken.sort) {
       definition = archive.kinds.get((target.instrument, sort.name)) else panic("it was added")
-      chosen = choose(archive, edit logbook, target, sort.name, definition).chosen
+      chosen = choose(archive, world.steering(), edit logbook, target, sort.name, definition).chosen
       expect chosen.all(id => world.suits(taken, sort, world.taken(id)))
       expect chosen.map(id => Int(world.taken(id).start)) == world.best_starts(taken, sort)
       expect Set.of(chosen).size == chosen.size
@@ -29,7 +29,11 @@ fn darks_at(ticks: [Int]) -> Archive {
 
 fn three_darks(archive: Archive, target: Frame, matching: Matching = Matching {}) -> List<Text> {
   var logbook = Logbook.new()
-  choose(archive, edit logbook, target, "dark", Kind { needs: [], frames: 3, matching }).chosen
+  choose(archive, Steering {}, edit logbook, target, "dark", Kind {
+    needs: [],
+    frames: 3,
+    matching,
+  }).chosen
 }
 
 test "the nearest come first, and the earlier wins a tie" {

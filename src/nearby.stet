@@ -11,9 +11,15 @@ import ./suitability { distance, is_alike }
 const all_time = 1us * (1 << 60)
 
 // A search for the references of one kind that could calibrate `target`.
-pub data Search { target: read Frame, kind: Str, matching: Matching, period: Period }
+pub data Search {
+  target: read Frame,
+  kind: Str,
+  matching: Matching,
+  period: Period,
+  exclude: read Set<Text>,
+}
 
-// Whether the frame would suit, if it hasn't been withdrawn.
+// Whether the frame would suit, if it hasn't been withdrawn or excluded.
 fn Search.admits(self, frame: Frame) -> Bool {
   claim result
     == (is_alike(@matching, @target, frame)
@@ -159,9 +165,12 @@ fn Search.sift(self, archive: Archive, window: Window, ring: Ring) -> List<Candi
   found
 }
 
-// The search admits the frame with this id, and it hasn't been withdrawn.
+// The search admits the frame with this id, and it hasn't been withdrawn or excluded.
 pub spec fn Search.may_choose(self, archive: Archive, id: Text) -> Bool {
-  archive.frames.row(id) is some(frame) and @admits(frame) and archive.withdrawals.row(id) is none
+  archive.frames.row(id) is some(frame)
+    and @admits(frame)
+    and archive.withdrawals.row(id) is none
+    and not @exclude.has(id)
 }
 
 // Each of these may be chosen and comes once, in order of rank.
@@ -215,7 +224,9 @@ pub fn Search.nearest(self, archive: Archive, most: FrameCount) -> List<Text> {
       }
 
       if chosen.size == most { break }
-      if not archive.withdrawals.has(candidate.id) { chosen.push_unique(candidate.id) }
+      if not (archive.withdrawals.has(candidate.id) or @exclude.has(candidate.id)) {
+        chosen.push_unique(candidate.id)
+      }
     }
 
     if ring.far == all_time { break }

@@ -5,6 +5,7 @@ import ./change { Change }
 import ./frame { Frame }
 import ./kind { Matching }
 import ./matcher { Need, Period }
+import ./steering { Steering }
 
 spec fn invalidates(change: Change, kind: Str) -> Bool {
   if change.invalidates is some(names) {
@@ -82,6 +83,7 @@ pub spec fn is_alike(matching: Matching, target: Frame, reference: Frame) -> Boo
 
 pub spec fn suits(
   archive: Archive,
+  steering: Steering,
   target: Frame,
   kind: Str,
   matching: Matching,
@@ -89,6 +91,7 @@ pub spec fn suits(
 ) -> Bool {
   archive.frames.row(id) is some(reference)
     and archive.withdrawals.row(id) is none
+    and not steering.exclude.has(id)
     and reference.instrument == target.instrument
     and reference.kind == kind
     and is_alike(matching, target, reference)
@@ -110,9 +113,14 @@ pub spec fn is_nearer(archive: Archive, target: Frame, first_id: Text, second_id
 
 // A frame that suits is only left out if the need is full without it, of frames that are no
 // farther. So a need that's short has every frame that suits it.
-pub spec fn leaves_out_none_better(archive: Archive, target: Frame, need: Need) -> Bool {
+pub spec fn leaves_out_none_better(
+  archive: Archive,
+  steering: Steering,
+  target: Frame,
+  need: Need,
+) -> Bool {
   every id: Text {
-    if suits(archive, target, need.kind, need.matching, id) and not need.chosen.has(id) {
+    if suits(archive, steering, target, need.kind, need.matching, id) and not need.chosen.has(id) {
       need.chosen.size == need.required
         and every each in need.chosen { not is_nearer(archive, target, id, each) }
     }
@@ -126,16 +134,22 @@ pub spec fn is_nearest_first(archive: Archive, target: Frame, ids: [Text]) -> Bo
 }
 
 // The need asks for what the curator does, and lists the nearest frames that suit it, each once.
-pub spec fn follows_rule(archive: Archive, target: Frame, kind: Str, need: Need) -> Bool {
+pub spec fn follows_rule(
+  archive: Archive,
+  steering: Steering,
+  target: Frame,
+  kind: Str,
+  need: Need,
+) -> Bool {
   archive.kinds.row((target.instrument, kind)) is some(rule)
     and need.kind == kind
     and need.required == rule.frames
     and need.matching == rule.matching
     and is_period(archive, target, kind, need.period)
     and need.chosen.size <= need.required
-    and (every id in need.chosen { suits(archive, target, kind, rule.matching, id) })
+    and (every id in need.chosen { suits(archive, steering, target, kind, rule.matching, id) })
     and has_no_repeats(need.chosen)
-    and leaves_out_none_better(archive, target, need)
+    and leaves_out_none_better(archive, steering, target, need)
     and is_nearest_first(archive, target, need.chosen)
 }
 
@@ -146,8 +160,15 @@ pub spec fn has_no_repeats(ids: [Text]) -> Bool {
 }
 
 // There's a need for each kind that the curators ask for.
-pub spec fn covers_needs(archive: Archive, target: Frame, needs: [Need]) -> Bool {
+pub spec fn covers_needs(
+  archive: Archive,
+  steering: Steering,
+  target: Frame,
+  needs: [Need],
+) -> Bool {
   archive.kinds.row((target.instrument, target.kind)) is some(own)
     and needs.size == own.needs.size
-    and every i in 0..needs.size { follows_rule(archive, target, own.needs[i], needs[i]) }
+    and every i in 0..needs.size {
+      follows_rule(archive, steering, target, own.needs[i], needs[i])
+    }
 }

@@ -3,6 +3,7 @@ import ./archive { Archive }
 import ./change { Change }
 import ./frame { Celsius, Frame, Withdrawal }
 import ./kind { DaysApart, DegreesApart, ExposureLength, Kind, Matching, Name }
+import ./steering { Steering }
 
 // Time goes in steps of three hours. There are few values of everything, so that ties are common.
 pub type Tick = Int where 0 <= it <= 12
@@ -33,6 +34,7 @@ pub data Taken {
   is_red: Bool,
   degrees: Few,
   fate: Few,
+  trust: Tick,
 }
 
 pub data Event { camera: Camera, at: Tick, only: Sort? }
@@ -41,6 +43,19 @@ pub data Event { camera: Camera, at: Tick, only: Sort? }
 pub data World { rules: [Rule; 4], frames: [Taken; 40], events: [Event?; 3] }
 
 pub fn Taken.is_withdrawn(self) -> Bool { @fate == 1 }
+
+pub fn Taken.is_excluded(self) -> Bool { @trust % 6 == 5 }
+
+pub fn Taken.is_usable(self) -> Bool { not (@is_withdrawn() or @is_excluded()) }
+
+pub fn World.steering(self) -> Steering {
+  var exclude = Set<Text>()
+  for at, taken in @frames {
+    if taken.is_excluded() { exclude.add("{at}") }
+  }
+
+  Steering { exclude }
+}
 
 pub fn World.needs(self, sort: Sort) -> List<Sort> {
   Sort.all.filter(other => Int(other) < Int(sort) and @rules[Int(sort)].skips != other)
@@ -64,7 +79,7 @@ pub fn World.suits(self, target: Taken, sort: Sort, reference: Taken) -> Bool {
   rule = @rules[Int(sort)]
   reference.camera == target.camera
     and reference.sort == sort
-    and not reference.is_withdrawn()
+    and reference.is_usable()
     and not @is_parted(target, reference)
     and (reference.is_red == target.is_red or not rule.same_filter)
     and is_within(reference.degrees - target.degrees, rule.degrees)

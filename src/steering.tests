@@ -1,0 +1,115 @@
+// Scenes in which an astronomer steers round references that they can't use.
+import json
+import server/scenarios { Reply, TestClient }
+import ./observatory { Shot, define, expect_bad_field, log_in, pull, with_server }
+
+// An archive whose frames the scenes know by short names. A name that it lacks stands for itself.
+data January { root: TestClient, ids: Map<Text, Text> = Map() }
+
+fn January.add(edit self, name: Str, day: Int, shot: Shot) {
+  @ids[name] = Shot { ..shot, start: "2027-01-{day.zero_pad(2)}T00:00:00Z", name }.add(@root)
+}
+
+fn January.id(self, name: Str) -> Text { @ids.get(name) else name }
+
+fn January.withdraw(self, names: [Str]) {
+  for name in names { expect pull(@root, @id(name)).status() == 200 }
+}
+
+// Asks for a manifest. In `body`, each frame goes by its name.
+fn January.ask(self, body: Str) -> Reply {
+  var sent = Text(body)
+  for name, id in @ids { sent = sent.replace(json.quote(name), json.quote(id)) }
+  @root.post("/manifests", sent)
+}
+
+// A part of the reply, with names in place of ids, and no quotes.
+fn January.part(self, reply: Reply, path: Str) -> Text {
+  var text = Text(reply.json_at(path))
+  for name, id in @ids { text = text.replace(id, name) }
+  text.replace(`"`, "")
+}
+
+fn January.flats(self, reply: Reply) -> Text { @part(reply, "files.0.references.flat") }
+
+fn files_in(reply: Reply) -> Text {
+  List.filled_by(Size(reply.int_at("files.size")), i => reply.text_at("files.{i}.name")).join(" ")
+}
+
+// Each shortage, as in "F9 dark 0/1", where 0 were found and 1 is required.
+fn January.lacking(self, reply: Reply) -> List<Text> {
+  List.filled_by(Size(reply.int_at("lacking.size")), i => {
+    (frame, kind) = (@part(reply, "lacking.{i}.frame"), reply.text_at("lacking.{i}.kind"))
+    "{frame} {kind} {reply.int_at("lacking.{i}.found")}/{reply.int_at("lacking.{i}.required")}"
+  })
+}
+
+// A flat is named for its day. The two that are nearest to S have no dark.
+fn with_january(scene: fn(edit January)) {
+  with_server(() => {
+    root = log_in("root")
+    _ = define(root, "bias", `{"needs":[],"matching":{"degrees_apart":1}}`)
+    _ = define(root, "dark", `{"needs":["bias"],"matching":{"exposure_seconds_apart":0}}`)
+    flat = `{"needs":["dark"],"frames":2,"matching":{"same_filter":true,"days_apart":7}}`
+    _ = define(root, "flat", flat)
+    _ = define(root, "science", `{"needs":["flat"]}`)
+
+    var january = January { root }
+    january.add("B", 1, Shot { kind: "bias" })
+    january.add("D", 2, Shot { kind: "dark", seconds: "5" })
+    january.add("S", 10, Shot { kind: "science", seconds: "300" })
+    for day in [8, 12, 14] {
+      january.add("F{day}", day, Shot { kind: "flat", seconds: "5" })
+    }
+
+    for day in [9, 11] {
+      january.add("F{day}", day, Shot { kind: "flat", seconds: "7" })
+    }
+
+    scene(edit january)
+  })
+}
+
+test "an excluded frame suits nothing, for that manifest alone" with scenarios {
+  with_january(january => {
+    made = january.ask(`{"exposures":["S"],"exclude":["F9","F9"]}`)
+    expect january.flats(made) == "[F11,F8]" and january.part(made, "exclude") == "[F9]"
+
+    short = january.ask(`{"exposures":["S"],"exclude":["F12","F8","F9","F8","F11"]}`)
+    expect january.flats(short) == "[F14]" and january.lacking(short) == ["S flat 1/2"]
+    expect january.part(short, "exclude") == "[F12,F8,F9,F11]"
+
+    deep = january.ask(`{"exposures":["F8"],"exclude":["B"]}`)
+    expect files_in(deep) == "F8 D" and january.lacking(deep) == ["D bias 0/1"]
+
+    plain = january.ask(`{"exposures":["S"]}`)
+    expect january.flats(plain) == "[F9,F11]" and plain.json_at("exclude") == "[]"
+    expect january.lacking(plain) == ["F9 dark 0/1", "F11 dark 0/1"]
+  })
+}
+
+fn January.conflict(self, body: Str) -> Text {
+  refused = @ask(body)
+  expect refused.status() == 409
+  "{refused.text_at("error")} {@part(refused, "frame")}"
+}
+
+fn excluding_f9(times: Size) -> Text {
+  json.object().put("exposures", ["S"]).put("exclude", List.filled(times, Text("F9"))).finish()
+}
+
+test "refusals come in order, and keep no manifest" with scenarios {
+  with_january(january => {
+    expect_bad_field(january.ask(`{"exposures":["S"],"exclude":["S"]}`), "exclude")
+    expect_bad_field(january.ask(`{"exposures":["x","y"],"exclude":["y"]}`), "exclude")
+    expect_bad_field(january.ask(excluding_f9(501)), "exclude")
+    expect january.conflict(`{"exposures":["S"],"exclude":["F9","x","y"]}`) == "unknown_frame x"
+    expect january.conflict(`{"exposures":["S","y"],"exclude":["x"]}`) == "unknown_frame y"
+
+    january.withdraw(["F9"])
+    expect january.conflict(`{"exposures":["F9"],"exclude":["x"]}`) == "withdrawn F9"
+    expect january.root.get("/manifests").int_at("items.size") == 0
+    expect january.ask(excluding_f9(1)).status() == 201
+    expect january.ask(excluding_f9(500)).status() == 201
+  })
+}
