@@ -44,7 +44,7 @@ pub spec fn size_of(files: Files) -> Int {
 // It has its exposures and each reference that was chosen, at every level, and nothing else. None
 // of them was excluded.
 pub spec fn is_whole(manifest: Manifest) -> Bool {
-  Manifest { exposures, files, size, exclude } = manifest
+  Manifest { exposures, files, size, exclude, .. } = manifest
   (every id in exposures { files.has(id) })
     and has_no_repeats(exposures)
     and has_every_level(files)
@@ -62,6 +62,7 @@ pub spec fn is_manifest_for(
 ) -> Bool {
   (every id in selected { manifest.exposures.has(id) })
     and (every id in manifest.exposures { selected.has(id) })
+    and manifest.prefer == steering.prefer
     and manifest.exclude == steering.exclude.keys()
     and are_matched(archive, steering, manifest.files)
     and is_whole(manifest)

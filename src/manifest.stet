@@ -8,8 +8,9 @@ import ./completeness {
 import ./frame { Frame }
 import ./logbook { Logbook }
 import ./matcher { Need, choose, is_parted }
-import ./steering { Steering }
+import ./steering { Preference, Steering }
 import ./suitability { covers_needs, has_no_repeats }
+import ./survey { Survey }
 
 // `files` has each frame in the set by its id, with what that frame needs. The selected exposures
 // come first. `size` counts the files, the needs, the choices and the excluded frames, as a measure
@@ -18,6 +19,7 @@ pub data Manifest {
   exposures: List<Text>,
   files: Map<Text, List<Need>>,
   size: Size,
+  prefer: Preference = :nearest,
   exclude: List<Text> = [],
 }
 
@@ -67,7 +69,7 @@ pub fn assemble(
   }
 
   var files = Map<Text, List<Need>>(), queue = copy exposures, done = 0, size: Int = exclude.size
-  var logbook = Logbook.new()
+  var logbook = Logbook.new(), survey = Survey.new()
   while done < queue.size and size <= max_size {
     invariant logbook.is_true_of(archive)
     invariant 0 <= done <= queue.size
@@ -97,20 +99,21 @@ pub fn assemble(
     done += 1
     if files.has(id) { continue }
 
-    needs = needs_of(archive, steering, edit logbook, archive.frame(id))
+    needs = needs_of(archive, steering, edit logbook, edit survey, archive.frame(id))
     size += 1 + needs.sum(need => 1 + need.chosen.size)
     queue.extend(needs.flat_map(need => copy need.chosen))
     files[id] = needs
   }
 
   if size > max_size { fail Refusal.too_large }
-  Manifest { exposures, files, size, exclude }
+  Manifest { exposures, files, size, prefer: steering.prefer, exclude }
 }
 
 fn needs_of(
   archive: Archive,
   steering: Steering,
   edit logbook: Logbook,
+  edit survey: Survey,
   frame: Frame,
 ) -> List<Need> {
   proved require logbook.is_true_of(archive)
@@ -120,7 +123,15 @@ fn needs_of(
   var needs = List<Need>()
   for name in names {
     needs.push(
-      choose(archive, steering, edit logbook, frame, name, archive.kind(frame.instrument, name))
+      choose(
+        archive,
+        steering,
+        edit logbook,
+        edit survey,
+        frame,
+        name,
+        archive.kind(frame.instrument, name),
+      )
     )
   }
 

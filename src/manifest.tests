@@ -1,6 +1,6 @@
 import tasks
 import ./change { Change }
-import ./kind { Name }
+import ./kind { Kind, Name, Needs }
 import ./world { Camera, Event, World, moment, withdraw }
 
 const roomy = 100_000
@@ -47,6 +47,46 @@ test "a manifest has all that the model asks for, and no more" (world: World, pi
   expect not manifest.account(archive).is_outdated()
   expect Set.of(manifest.exposures) == Set.of(selected)
   expect manifest.exposures.size == Set.of(selected).size
+}
+
+test "preferring a complete set gets one just when some choice would" (drawn: World) {
+  // On one camera, frames have more to choose from.
+  var world = World { ..drawn, prefer: :complete }
+  for edit taken in world.frames { taken.camera = :ccd }
+
+  archive = world.archive()
+  for at, taken in world.frames {
+    if not taken.is_usable() { continue }
+    manifest = assemble(archive, world.steering(), ["{at}"], roomy)
+    var reached = Set<Text>()
+    expect is_calibrated(world, manifest, "{at}", edit reached) == world.is_ready(taken)
+    expect manifest.account(archive).is_complete() == world.is_ready(taken)
+  }
+}
+
+test "readiness is followed down a chain of 1,000 kinds" {
+  var archive = Archive {}
+  for n in 0..1_000 {
+    needs: Needs = if n == 0 { [] } else { [Name("k{n - 1}")] }
+    archive.kinds.put(("ccd", "k{n}"), Kind { needs })
+    if n > 0 {
+      for day in 1..=3 { archive.frames.put("k{n} day {day}", frame_of("k{n}", day)) }
+    }
+  }
+
+  steering = Steering { prefer: :complete }
+  short = assemble(archive, steering, ["k999 day 2"], roomy)
+  expect short.files.keys() == List.filled_by(999, n => "k{999 - n} day 2")
+  expect short.account(archive).lacking.map(each => copy each.frame) == ["k1 day 2"]
+
+  archive.frames.put("k0 day 1", frame_of("k0", 1))
+  full = assemble(archive, steering, ["k999 day 2"], roomy)
+  expect full.files.size == 1_000 and full.account(archive).is_complete()
+}
+
+fn frame_of(kind: Str, day: Int) -> Frame {
+  start = Moment.epoch() + 24h * day
+  Frame { instrument: "ccd", kind, start, exposure_seconds: 0, filter: "R", temperature: -100 }
 }
 
 test "a manifest may be just as large as its limit" (world: World, picks: [u8; 3]) {

@@ -14,9 +14,10 @@ import ./manifest_view { ManifestView, view }
 import ./paging { Listing, Paging, listing }
 import ./saved_manifest { SavedManifest }
 import ./state { database, State }
-import ./steering { Steering }
+import ./steering { Preference, Steering }
 
 const max_manifest_size = 100_000
+const max_excluded = 500
 
 pub fn add_routes(edit router: http.Router<Text>) {
   router.with(http.Options { time_limit: 60s, cpu: 1s }, group => {
@@ -71,13 +72,18 @@ fn delete(caller: SignedIn<Text>, request: Request, id: Str) -> Response {
 }
 
 type Exposures = List<Text> where 1 <= it.size <= 1_000, "must list 1 to 1,000 frames"
-type Exclusions = List<Text> where it.size <= 500, "must list at most 500 frames"
-data Selection is Json { exposures: Exposures, exclude: Exclusions = [] }
+
+data Selection is Json {
+  exposures: Exposures,
+  prefer: Preference = :nearest,
+  exclude: List<Text> = [],
+}
 
 fn Selection.steering(self) -> Steering {
+  claim result.prefer == @prefer
   claim every id: Text { result.exclude.has(id) == @exclude.has(id) }
 
-  Steering { exclude: Set.of(@exclude) }
+  Steering { prefer: @prefer, exclude: Set.of(@exclude) }
 }
 
 const max_searches = 3
@@ -88,6 +94,11 @@ fn create(caller: SignedIn<Text>, request: Request, selection: Selection) -> Res
   // What's kept was found for this request's selection.
   claim before keep(_, _, kept) {
     any search(_, asked) returned answer { asked == selection and identical(kept, answer) }
+  }
+
+  // As a limit on the field's type, this would come before a bad `prefer` that's later in the body.
+  if selection.exclude.size > max_excluded {
+    fail error.with_field(error.bad_request("At most 500 frames can be excluded."), "exclude")
   }
 
   var searches = 0

@@ -12,7 +12,7 @@ import ./manifest { Account, BrokenMatch, Manifest, Shortage }
 import ./matcher { Need, Period }
 import ./saved_manifest { SavedManifest }
 import ./state { State }
-import ./steering { Steering }
+import ./steering { Preference, Steering }
 import ./suitability { has_no_repeats, suits }
 
 pub data ManifestView is Json {
@@ -20,6 +20,7 @@ pub data ManifestView is Json {
   made_at: Moment,
   complete: Bool,
   exposures: List<Text>,
+  prefer: Preference,
   exclude: List<Text>,
   lacking: List<ShortageView>,
   withdrawn: List<Text>,
@@ -45,6 +46,7 @@ pub spec fn ManifestView.shows(self, state: State, manifest: Manifest) -> Bool {
   listed = manifest.files.entry_list()
   @complete == (is_full(manifest) and is_unspoiled(state.archive, manifest))
     and @exposures == manifest.exposures
+    and @prefer == manifest.prefer
     and @exclude == manifest.exclude
     and @shows_shortages(manifest)
     and are_withdrawn(state.archive, manifest, @withdrawn)
@@ -97,6 +99,7 @@ pub fn view(state: State, id: Str, saved: SavedManifest, account: Account) -> Ma
     made_at: saved.made_at,
     complete: account.is_complete(),
     exposures: saved.manifest.exposures,
+    prefer: saved.manifest.prefer,
     exclude: saved.manifest.exclude,
     lacking: account.lacking.map(shortage => shortage_view(shortage)),
     withdrawn: account.withdrawn,

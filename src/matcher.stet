@@ -10,6 +10,7 @@ import ./suitability {
   has_no_repeats, is_alike, is_nearest_first, is_period, is_unchanged, leaves_out_none_better,
   suits,
 }
+import ./survey { Survey }
 
 // The time around a frame's start in which no change invalidates some kind of reference. It begins
 // at `last_change`, and ends just before `next_change`.
@@ -65,11 +66,13 @@ pub data Need { kind: Text, required: Int, matching: Matching, period: Period, c
 
 pub fn Need.is_met(self) -> Bool { @chosen.size >= @required }
 
-// Chooses the suitable frames that started nearest to `target`, and of two as near, the earlier.
+// Chooses the suitable frames that started nearest to `target`, and of two as near, the earlier. If
+// a complete set is preferred, it takes those that are ready before any others.
 pub fn choose(
   archive: Archive,
   steering: Steering,
   edit logbook: Logbook,
+  edit survey: Survey,
   target: Frame,
   kind: Str,
   definition: Kind,
@@ -96,5 +99,13 @@ pub fn choose(
     search.may_choose(archive, id) == suits(archive, steering, target, kind, matching, id)
   }
 
-  Need { kind, required, matching, period, chosen: search.nearest(archive, required) }
+  chosen = match steering.prefer {
+    :nearest => search.nearest(archive, required)
+    :complete => {
+      survey.cover(archive, steering, edit logbook, search)
+      survey.shelf(search).pick(search, required)
+    }
+  }
+
+  Need { kind, required, matching, period, chosen }
 }

@@ -3,12 +3,20 @@ import ./world { Event, Sort, World, log, moment, withdraw }
 
 test "every choice agrees with the model" (world: World) {
   archive = world.archive()
-  var logbook = Logbook.new()
+  var logbook = Logbook.new(), survey = Survey.new()
   for at, taken in world.frames {
     target = archive.frames.get("{at}") else panic("it was added")
     for sort in world.needs(taken.sort) {
       definition = archive.kinds.get((target.instrument, sort.name)) else panic("it was added")
-      chosen = choose(archive, world.steering(), edit logbook, target, sort.name, definition).chosen
+      chosen = choose(
+        archive,
+        world.steering(),
+        edit logbook,
+        edit survey,
+        target,
+        sort.name,
+        definition,
+      ).chosen
       expect chosen.all(id => world.suits(taken, sort, world.taken(id)))
       expect chosen.map(id => Int(world.taken(id).start)) == world.best_starts(taken, sort)
       expect Set.of(chosen).size == chosen.size
@@ -28,8 +36,8 @@ fn darks_at(ticks: [Int]) -> Archive {
 }
 
 fn three_darks(archive: Archive, target: Frame, matching: Matching = Matching {}) -> List<Text> {
-  var logbook = Logbook.new()
-  choose(archive, Steering {}, edit logbook, target, "dark", Kind {
+  var logbook = Logbook.new(), survey = Survey.new()
+  choose(archive, Steering {}, edit logbook, edit survey, target, "dark", Kind {
     needs: [],
     frames: 3,
     matching,

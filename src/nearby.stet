@@ -20,7 +20,7 @@ pub data Search {
 }
 
 // Whether the frame would suit, if it hasn't been withdrawn or excluded.
-fn Search.admits(self, frame: Frame) -> Bool {
+pub fn Search.admits(self, frame: Frame) -> Bool {
   claim result
     == (is_alike(@matching, @target, frame)
       and frame.instrument == @target.instrument
@@ -37,7 +37,7 @@ fn Search.admits(self, frame: Frame) -> Bool {
 }
 
 // The frames that started no earlier than `first`, and no later than `last`.
-data Window { timeline: Timeline, first: Moment, last: Moment }
+pub data Window { timeline: Timeline, first: Moment, last: Moment }
 
 spec fn Window.has_id(self, archive: Archive, id: Text) -> Bool {
   archive.frames.row(id) is some(frame) and @has(frame)
@@ -48,7 +48,7 @@ spec fn Window.has(self, frame: Frame) -> Bool {
 }
 
 // Leaves out the frames that the index can tell won't suit, so that they cost nothing.
-fn Search.window(self) -> Window {
+pub fn Search.window(self) -> Window {
   claim every frame: Frame {
     if @admits(frame) { result.has(frame) }
   }
@@ -94,7 +94,7 @@ fn nth_start(archive: Archive, take walk: Walk, n: Int) -> Moment? {
 }
 
 // A nearer frame has a lower rank, and so has the earlier of two that are as near.
-fn rank(target: Frame, frame: Frame) -> Int {
+pub fn rank(target: Frame, frame: Frame) -> Int {
   gap = frame.start.micros() - target.start.micros()
   if gap > 0 { 2 * gap + 1 } else { -2 * gap }
 }

@@ -100,6 +100,12 @@ fn excluding_f9(times: Size) -> Text {
 
 test "refusals come in order, and keep no manifest" with scenarios {
   with_january(january => {
+    for prefer in [`"best"`, `"Complete"`, `""`, "null", "1", `{"complete":[]}`] {
+      expect_bad_field(january.ask(`{"exposures":["S"],"prefer":X}`.replace("X", prefer)), "prefer")
+    }
+
+    expect_bad_field(january.ask(`{"exposures":["S"],"exclude":["S"],"prefer":"best"}`), "prefer")
+    expect_bad_field(january.ask(excluding_f9(501).replace("}", `,"prefer":"best"}`)), "prefer")
     expect_bad_field(january.ask(`{"exposures":["S"],"exclude":["S"]}`), "exclude")
     expect_bad_field(january.ask(`{"exposures":["x","y"],"exclude":["y"]}`), "exclude")
     expect_bad_field(january.ask(excluding_f9(501)), "exclude")
@@ -111,5 +117,93 @@ test "refusals come in order, and keep no manifest" with scenarios {
     expect january.root.get("/manifests").int_at("items.size") == 0
     expect january.ask(excluding_f9(1)).status() == 201
     expect january.ask(excluding_f9(500)).status() == 201
+  })
+}
+
+const complete = `{"exposures":["S"],"prefer":"complete"}`
+
+fn is_complete(reply: Reply) -> Bool { reply.json_at("complete") == "true" }
+
+test "a complete set is chosen over nearer flats, if it's preferred" with scenarios {
+  with_january(january => {
+    plain = january.ask(`{"exposures":["S"]}`)
+    expect january.flats(plain) == "[F9,F11]" and plain.text_at("prefer") == "nearest"
+
+    made = january.ask(complete)
+    expect january.flats(made) == "[F8,F12]" and made.text_at("prefer") == "complete"
+    expect files_in(made) == "S F8 F12 D B" and is_complete(made)
+  })
+}
+
+test "a frame is only ready if its references are" with scenarios {
+  with_january(january => {
+    january.add("D7", 3, Shot { kind: "dark", seconds: "7", temperature: "-90" })
+    made = january.ask(complete)
+    expect files_in(made) == "S F8 F12 D B" and is_complete(made)
+
+    january.add("W", 9, Shot { kind: "dark", seconds: "5", temperature: "-90" })
+    warm = january.ask(complete)
+    expect files_in(warm) == "S F8 F12 D B" and is_complete(warm)
+
+    january.add("B2", 4, Shot { kind: "bias", temperature: "-90" })
+    for body in [complete, `{"exposures":["S"],"prefer":"nearest"}`] {
+      mended = january.ask(body)
+      expect files_in(mended) == "S F9 F11 D7 B2" and is_complete(mended)
+    }
+  })
+}
+
+test "a need with too few ready frames fills up with the nearest others" with scenarios {
+  with_january(january => {
+    january.withdraw(["F8", "F12"])
+    made = january.ask(complete)
+    expect january.flats(made) == "[F9,F14]" and january.lacking(made) == ["F9 dark 0/1"]
+
+    january.withdraw(["F14"])
+    unready = january.ask(complete)
+    expect january.flats(unready) == "[F9,F11]"
+  })
+}
+
+fn January.log(self, at: Str, kind: Text) {
+  change = json.object().put("at", at).put("description", "Rewired").put("invalidates", [kind])
+  expect @root.post("/instruments/ccd/changes", change.finish()).status() == 201
+}
+
+test "no preference bends a rule or matches across a change" with scenarios {
+  with_january(january => {
+    january.log("2027-01-11T12:00:00Z", "dark")
+    made = january.ask(complete)
+    expect january.flats(made) == "[F9,F8]" and not is_complete(made)
+
+    january.add("F2", 2, Shot { kind: "flat", seconds: "5" })
+    january.add("V7", 7, Shot { kind: "flat", seconds: "5", filter: "V" })
+    expect january.ask(complete).json_at("files") == made.json_at("files")
+
+    january.add("F3", 3, Shot { kind: "flat", seconds: "5" })
+    mended = january.ask(complete)
+    expect january.flats(mended) == "[F8,F3]" and is_complete(mended)
+
+    january.log("2027-01-05T00:00:00Z", "flat")
+    expect january.flats(january.ask(complete)) == "[F9,F8]"
+  })
+}
+
+test "an excluded frame makes no other ready" with scenarios {
+  with_january(january => {
+    made = january.ask(`{"exposures":["S"],"prefer":"complete","exclude":["F8"]}`)
+    expect january.flats(made) == "[F12,F14]" and is_complete(made)
+
+    unready = january.ask(`{"exposures":["S"],"prefer":"complete","exclude":["B"]}`)
+    expect january.flats(unready) == "[F9,F11]"
+    expect files_in(january.ask(complete)) == "S F8 F12 D B"
+  })
+}
+
+test "a selected frame is delivered, ready or not" with scenarios {
+  with_january(january => {
+    made = january.ask(`{"exposures":["S","F9"],"prefer":"complete"}`)
+    expect january.flats(made) == "[F8,F12]" and files_in(made) == "S F9 F8 F12 D B"
+    expect january.lacking(made) == ["F9 dark 0/1"] and not is_complete(made)
   })
 }

@@ -5,6 +5,7 @@ import ./change { Change }
 import ./frame { Frame }
 import ./kind { Matching }
 import ./matcher { Need, Period }
+import ./readiness { is_ready }
 import ./steering { Steering }
 
 spec fn invalidates(change: Change, kind: Str) -> Bool {
@@ -111,8 +112,24 @@ pub spec fn is_nearer(archive: Archive, target: Frame, first_id: Text, second_id
       or (distance(target, first) == distance(target, second) and first.start < second.start))
 }
 
+// The nearer of two frames is the better, unless a complete set is preferred and just one is ready.
+spec fn is_better(
+  archive: Archive,
+  steering: Steering,
+  target: Frame,
+  first: Text,
+  second: Text,
+) -> Bool {
+  if steering.prefer is :complete
+      and is_ready(archive, steering, first) != is_ready(archive, steering, second) {
+    is_ready(archive, steering, first)
+  } else {
+    is_nearer(archive, target, first, second)
+  }
+}
+
 // A frame that suits is only left out if the need is full without it, of frames that are no
-// farther. So a need that's short has every frame that suits it.
+// worse. So a need that's short has every frame that suits it.
 pub spec fn leaves_out_none_better(
   archive: Archive,
   steering: Steering,
@@ -122,7 +139,7 @@ pub spec fn leaves_out_none_better(
   every id: Text {
     if suits(archive, steering, target, need.kind, need.matching, id) and not need.chosen.has(id) {
       need.chosen.size == need.required
-        and every each in need.chosen { not is_nearer(archive, target, id, each) }
+        and every each in need.chosen { not is_better(archive, steering, target, id, each) }
     }
   }
 }
@@ -133,7 +150,7 @@ pub spec fn is_nearest_first(archive: Archive, target: Frame, ids: [Text]) -> Bo
   }
 }
 
-// The need asks for what the curator does, and lists the nearest frames that suit it, each once.
+// The need asks for what the curator does, and lists the best frames that suit it, each once.
 pub spec fn follows_rule(
   archive: Archive,
   steering: Steering,

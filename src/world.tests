@@ -3,7 +3,7 @@ import ./archive { Archive }
 import ./change { Change }
 import ./frame { Celsius, Frame, Withdrawal }
 import ./kind { DaysApart, DegreesApart, ExposureLength, Kind, Matching, Name }
-import ./steering { Steering }
+import ./steering { Preference, Steering }
 
 // Time goes in steps of three hours. There are few values of everything, so that ties are common.
 pub type Tick = Int where 0 <= it <= 12
@@ -40,7 +40,7 @@ pub data Taken {
 pub data Event { camera: Camera, at: Tick, only: Sort? }
 
 // `rules` has one for each Sort. A frame's id is its position in `frames`.
-pub data World { rules: [Rule; 4], frames: [Taken; 40], events: [Event?; 3] }
+pub data World { rules: [Rule; 4], frames: [Taken; 40], events: [Event?; 3], prefer: Preference }
 
 pub fn Taken.is_withdrawn(self) -> Bool { @fate == 1 }
 
@@ -54,7 +54,7 @@ pub fn World.steering(self) -> Steering {
     if taken.is_excluded() { exclude.add("{at}") }
   }
 
-  Steering { exclude }
+  Steering { prefer: @prefer, exclude }
 }
 
 pub fn World.needs(self, sort: Sort) -> List<Sort> {
@@ -92,12 +92,30 @@ fn is_within(difference: Int, limit: Int?) -> Bool {
   -most <= difference <= most
 }
 
-// The starts of the references that `target` should get, nearest first.
-pub fn World.best_starts(self, target: Taken, sort: Sort) -> List<Int> {
-  starts = @frames.filter(each => @suits(target, sort, each)).map(each => Int(each.start))
-  starts
-    .sorted_by(start => ((start - target.start).abs(), start))
+// The sorts of which too few ready frames suit `target`.
+pub fn World.lacks(self, target: Taken) -> List<Sort> {
+  @needs(target.sort).filter(sort => {
+    @frames.count(each => @suits(target, sort, each) and @is_ready(each)) < @required(sort)
+  })
+}
+
+pub fn World.is_ready(self, taken: Taken) -> Bool { @lacks(taken).is_empty() }
+
+pub fn nearness(target: Taken, reference: Taken) -> (Int, Int) {
+  ((reference.start - target.start).abs(), reference.start)
+}
+
+// The references that `target` should get, nearest first.
+pub fn World.best(self, target: Taken, sort: Sort) -> List<Taken> {
+  @frames
+    .filter(each => @suits(target, sort, each))
+    .sorted_by(each => (@prefer is :complete and not @is_ready(each), nearness(target, each)))
     .first_items(Size(@required(sort)))
+    .sorted_by(each => nearness(target, each))
+}
+
+pub fn World.best_starts(self, target: Taken, sort: Sort) -> List<Int> {
+  @best(target, sort).map(each => Int(each.start))
 }
 
 pub fn World.taken(self, id: Str) -> Taken { @frames[id.to_int() else panic("ids are positions")] }

@@ -1,0 +1,47 @@
+// A stretch of one kind's frames, each rated as ready or not. Rating a frame can mean a look at all
+// that are near it, and that's far quicker in a list than in the store's index.
+import ./frame { Frame }
+import ./kind { FrameCount }
+import ./nearby { Search, rank }
+
+// `lacks` lists the kinds of which too few ready frames suit the frame.
+pub data Rated { id: Text, frame: Frame, lacks: List<Text> }
+
+// The frames that started no earlier than `first` and no later than `last`, in order of their
+// starts. It leaves out those that are withdrawn or excluded.
+pub data Shelf { first: Moment, last: Moment, frames: List<Rated> }
+
+// The positions of the nearest frames that suit, and are ready or not as asked, nearest first.
+fn Shelf.nearest(self, search: Search, are_ready: Bool, most: Size) -> List<Size> {
+  (frames, target, window) = (@frames[..], search.target, search.window())
+  low = frames.partition_point(each => each.frame.start < window.first)
+  middle = frames.partition_point(each => each.frame.start <= target.start)
+  high = frames.partition_point(each => each.frame.start <= window.last)
+
+  // It has looked at `frames[from..to]`, which grows on whichever side has the nearer frame.
+  var found = List<Size>(), from = middle, to = middle
+  while found.size < most and (low < from or to < high) {
+    goes_back = low < from
+      and (high <= to or rank(target, frames[from - 1].frame) < rank(target, frames[to].frame))
+    at = if goes_back { from - 1 } else { to }
+    if goes_back { from -= 1 } else { to += 1 }
+    if frames[at].lacks.is_empty() == are_ready and search.admits(frames[at].frame) {
+      found.push(at)
+    }
+  }
+
+  found
+}
+
+pub fn Shelf.has_enough_ready(self, search: Search, required: FrameCount) -> Bool {
+  @nearest(search, are_ready: true, most: required).size == required
+}
+
+// Takes the nearest ready frames, and fills up with the nearest others. Returns their ids, nearest
+// first.
+pub fn Shelf.pick(self, search: Search, required: FrameCount) -> List<Text> {
+  ready = @nearest(search, are_ready: true, most: required)
+  others = @nearest(search, are_ready: false, most: required - ready.size)
+  picked = (ready + others).sorted_by(at => rank(search.target, @frames[at].frame))
+  picked.map(at => copy @frames[at].id)
+}
