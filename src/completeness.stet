@@ -38,7 +38,11 @@ pub spec fn has_every_level(files: Files) -> Bool {
 }
 
 pub spec fn size_of(files: Files) -> Int {
-  files.values().sum(needs => 1 + needs.sum(need => 1 + need.chosen.size))
+  files.values().sum(needs => 1 + needs.sum(need => size_of_need(need)))
+}
+
+spec fn size_of_need(need: Need) -> Int {
+  if need.passed_over is none { 1 + need.chosen.size } else { 2 + need.chosen.size }
 }
 
 // It has its exposures and each reference that was chosen, at every level, and nothing else. None

@@ -13,8 +13,8 @@ import ./suitability { covers_needs, has_no_repeats }
 import ./survey { Survey }
 
 // `files` has each frame in the set by its id, with what that frame needs. The selected exposures
-// come first. `size` counts the files, the needs, the choices and the excluded frames, as a measure
-// of memory.
+// come first. `size` counts the files, the needs, the choices, and the frames that were excluded or
+// passed over, as a measure of memory.
 pub data Manifest {
   exposures: List<Text>,
   files: Map<Text, List<Need>>,
@@ -100,7 +100,7 @@ pub fn assemble(
     if files.has(id) { continue }
 
     needs = needs_of(archive, steering, edit logbook, edit survey, archive.frame(id))
-    size += 1 + needs.sum(need => 1 + need.chosen.size)
+    size += 1 + needs.sum(need => need.size())
     queue.extend(needs.flat_map(need => copy need.chosen))
     files[id] = needs
   }

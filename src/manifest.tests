@@ -1,7 +1,7 @@
 import tasks
 import ./change { Change }
-import ./kind { Kind, Name, Needs }
-import ./world { Camera, Event, World, moment, withdraw }
+import ./kind { Kind, Matching, Name, Needs }
+import ./world { Camera, Event, Sort, Taken, World, moment, nearness, withdraw }
 
 const roomy = 100_000
 
@@ -9,6 +9,24 @@ const roomy = 100_000
 fn selection(world: World, picks: [u8]) -> List<Text> {
   positions = picks.map(pick => Int(pick) % world.frames.size)
   positions.filter(at => world.frames[at].is_usable()).map(at => "{at}")
+}
+
+// Of two frames with the same start either may be named, so this compares their nearness.
+fn expect_passed_over(world: World, target: Taken, sort: Sort, need: Need) {
+  passed = List.filled_by(world.frames.size, at => "{at}").filter(id => {
+    world.suits(target, sort, world.taken(id))
+      and not need.chosen.has(id)
+      and need.chosen.any(
+        each => nearness(target, world.taken(id)) < nearness(target, world.taken(each))
+      )
+  })
+
+  expect (need.passed_over is none) == passed.is_empty()
+  named = need.passed_over else return
+  reference = world.taken(named.reference)
+  expect world.prefer is :complete and passed.has(named.reference)
+  expect passed.all(id => nearness(target, reference) <= nearness(target, world.taken(id)))
+  expect named.lacks == world.lacks(reference).map(each => Text(each.name))
 }
 
 // Follows the manifest down from one frame, checking each choice against the model. Returns whether
@@ -23,6 +41,7 @@ fn is_calibrated(world: World, manifest: Manifest, id: Str, edit reached: Set<Te
   for at, sort in sorts {
     chosen = needs[at].chosen
     expect chosen.map(each => Int(world.taken(each).start)) == world.best_starts(taken, sort)
+    expect_passed_over(world, taken, sort, needs[at])
     if Set.of(chosen).size < world.required(sort) { is_full = false }
     for each in chosen {
       expect world.suits(taken, sort, world.taken(each))
@@ -78,6 +97,7 @@ test "readiness is followed down a chain of 1,000 kinds" {
   short = assemble(archive, steering, ["k999 day 2"], roomy)
   expect short.files.keys() == List.filled_by(999, n => "k{999 - n} day 2")
   expect short.account(archive).lacking.map(each => copy each.frame) == ["k1 day 2"]
+  expect short.files.all((_, needs) => needs[0].passed_over is none)
 
   archive.frames.put("k0 day 1", frame_of("k0", 1))
   full = assemble(archive, steering, ["k999 day 2"], roomy)
@@ -104,6 +124,21 @@ test "each excluded frame adds 1 to the size, and has to be known first" (world:
   expect assemble(archive, steering, [], roomy).size
     == world.frames.count(each => each.is_excluded())
   expect assemble(archive, Steering { exclude: Set.of(["x"]) }, [], 0) fails :unknown("x")
+}
+
+test "a frame that's passed over adds 1 to the size, and those only considered add nothing" {
+  var archive = Archive {}
+  archive.kinds.put(("ccd", "dark"), Kind { needs: [], matching: Matching { days_apart: 0 } })
+  archive.kinds.put(("ccd", "flat"), Kind { needs: ["dark"] })
+  archive.kinds.put(("ccd", "science"), Kind { needs: ["flat"] })
+  archive.frames.put("science", frame_of("science", 0))
+  archive.frames.put("dark", frame_of("dark", 50))
+  for day in 1..=99 { archive.frames.put("flat {day}", frame_of("flat", day)) }
+
+  // Three files, two needs and two references, and then one excluded and one passed over.
+  steering = Steering { prefer: :complete, exclude: Set.of(["flat 1"]) }
+  expect assemble(archive, steering, ["science"], 9).size == 9
+  expect assemble(archive, steering, ["science"], 8) fails :too_large
 }
 
 test "an unknown or withdrawn exposure can't be selected" (world: World) {

@@ -9,7 +9,7 @@ import ./completeness {
 import ./frame_routes { FrameView, is_view_of }
 import ./kind { Matching }
 import ./manifest { Account, BrokenMatch, Manifest, Shortage }
-import ./matcher { Need, Period }
+import ./matcher { Need, PassedOver, Period }
 import ./saved_manifest { SavedManifest }
 import ./state { State }
 import ./steering { Preference, Steering }
@@ -23,6 +23,7 @@ pub data ManifestView is Json {
   prefer: Preference,
   exclude: List<Text>,
   lacking: List<ShortageView>,
+  passed_over: List<PassedOverView>,
   withdrawn: List<Text>,
   invalidated: List<BrokenMatch>,
   total_bytes: Int,
@@ -41,6 +42,8 @@ pub data ShortageView is Json {
   period: Flat<Period>,
 }
 
+pub data PassedOverView is Json { frame: Text, kind: Text, passed: Flat<PassedOver> }
+
 // The reply lists the manifest's files, each once, and tells the truth about them as of now.
 pub spec fn ManifestView.shows(self, state: State, manifest: Manifest) -> Bool {
   listed = manifest.files.entry_list()
@@ -49,6 +52,7 @@ pub spec fn ManifestView.shows(self, state: State, manifest: Manifest) -> Bool {
     and @prefer == manifest.prefer
     and @exclude == manifest.exclude
     and @shows_shortages(manifest)
+    and are_passed_over(manifest, @passed_over)
     and are_withdrawn(state.archive, manifest, @withdrawn)
     and are_broken(state.archive, manifest, @invalidated)
     and @total_bytes == @files.sum(file => file.frame.value.bytes)
@@ -79,6 +83,24 @@ spec fn ShortageView.shows(self, need: Need) -> Bool {
     and @period.value == need.period
 }
 
+// There's an entry for each need that passed over a frame, and for no other.
+spec fn are_passed_over(manifest: Manifest, shown: [PassedOverView]) -> Bool {
+  (every each in shown {
+    manifest.files.get(each.frame) is some(needs) and any need in needs { each.shows(need) }
+  })
+    and every frame, needs in manifest.files {
+      every need in needs {
+        if need.passed_over is not none {
+          any each in shown { each.frame == frame and each.shows(need) }
+        }
+      }
+    }
+}
+
+spec fn PassedOverView.shows(self, need: Need) -> Bool {
+  @kind == need.kind and need.passed_over == @passed.value
+}
+
 // `references` has the kinds that the frame needs, each with the frames that were chosen for it.
 spec fn FileView.shows(self, state: State, id: Text, needs: [Need]) -> Bool {
   is_view_of(state, id, @frame.value)
@@ -102,6 +124,7 @@ pub fn view(state: State, id: Str, saved: SavedManifest, account: Account) -> Ma
     prefer: saved.manifest.prefer,
     exclude: saved.manifest.exclude,
     lacking: account.lacking.map(shortage => shortage_view(shortage)),
+    passed_over: passed_over_in(saved.manifest),
     withdrawn: account.withdrawn,
     invalidated: account.invalidated,
     total_bytes: files.sum(file => file.frame.value.bytes),
@@ -122,7 +145,7 @@ fn file_view(state: State, id: Str, needs: [Need]) -> FileView {
 }
 
 fn shortage_view(shortage: Shortage) -> ShortageView {
-  Need { kind, required, matching, period, chosen } = shortage.need
+  Need { kind, required, matching, period, chosen, .. } = shortage.need
   ShortageView {
     frame: shortage.frame,
     kind,
@@ -131,6 +154,21 @@ fn shortage_view(shortage: Shortage) -> ShortageView {
     matching,
     period: Flat { value: period },
   }
+}
+
+fn passed_over_in(manifest: Manifest) -> List<PassedOverView> {
+  claim are_passed_over(manifest, result)
+
+  var shown = List<PassedOverView>()
+  for frame, needs in manifest.files {
+    for need in needs {
+      if need.passed_over is some(passed) {
+        shown.push(PassedOverView { frame, kind: need.kind, passed: Flat { value: passed } })
+      }
+    }
+  }
+
+  shown
 }
 
 // The harms, from the side of an astronomer who sees only the reply: a file is missing, comes twice

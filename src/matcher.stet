@@ -5,10 +5,11 @@ import ./frame { Frame }
 import ./kind { Kind, Matching }
 import ./logbook { Logbook }
 import ./nearby { Search }
+import ./shelf { Picked }
 import ./steering { Steering }
 import ./suitability {
   has_no_repeats, is_alike, is_nearest_first, is_period, is_unchanged, leaves_out_none_better,
-  suits,
+  suits, tells_what_it_passed,
 }
 import ./survey { Survey }
 
@@ -60,11 +61,27 @@ pub fn accepts(matching: Matching, target: Frame, reference: Frame) -> Bool {
   true
 }
 
+// The nearest suitable frame that a need left out for a farther one. `lacks` lists the kinds of
+// which too few ready frames suit it.
+pub data PassedOver is Json { reference: Text, lacks: List<Text> }
+
 // What a frame needs of one kind of reference, and the ids of those that were chosen, nearest
 // first. It keeps the curator's rule and the period as they were, to explain a shortage later.
-pub data Need { kind: Text, required: Int, matching: Matching, period: Period, chosen: List<Text> }
+pub data Need {
+  kind: Text,
+  required: Int,
+  matching: Matching,
+  period: Period,
+  chosen: List<Text>,
+  passed_over: PassedOver? = none,
+}
 
 pub fn Need.is_met(self) -> Bool { @chosen.size >= @required }
+
+// What it adds to a manifest's size.
+pub fn Need.size(self) -> Int {
+  1 + @chosen.size + if @passed_over is none { 0 } else { 1 }
+}
 
 // Chooses the suitable frames that started nearest to `target`, and of two as near, the earlier. If
 // a complete set is preferred, it takes those that are ready before any others.
@@ -89,6 +106,7 @@ pub fn choose(
   claim has_no_repeats(result.chosen)
   claim leaves_out_none_better(archive, steering, target, result)
   claim is_nearest_first(archive, target, result.chosen)
+  claim tells_what_it_passed(archive, steering, target, result)
 
   Kind { frames: required, matching, .. } = definition
   period = logbook.period_around(archive, target, kind)
@@ -99,13 +117,13 @@ pub fn choose(
     search.may_choose(archive, id) == suits(archive, steering, target, kind, matching, id)
   }
 
-  chosen = match steering.prefer {
-    :nearest => search.nearest(archive, required)
+  picked = match steering.prefer {
+    :nearest => Picked { chosen: search.nearest(archive, required) }
     :complete => {
       survey.cover(archive, steering, edit logbook, search)
       survey.shelf(search).pick(search, required)
     }
   }
 
-  Need { kind, required, matching, period, chosen }
+  Need { kind, required, matching, period, chosen: picked.chosen, passed_over: picked.passed_over }
 }

@@ -42,3 +42,23 @@ pub spec fn is_ready(archive: Archive, steering: Steering, id: Text) -> Bool {
     group.ids.has(id) and is_complete_set(archive, steering, group)
   }
 }
+
+// At least the required number of the frames that suit the target are ready.
+pub spec fn has_enough_ready(
+  archive: Archive,
+  steering: Steering,
+  target: Frame,
+  kind: Str,
+) -> Bool {
+  any ids: [Text] {
+    would_fill(archive, steering, target, kind, ids)
+      and every id in ids { is_ready(archive, steering, id) }
+  }
+}
+
+// These are the kinds of which too few ready frames suit the frame, in the order of its needs.
+pub spec fn are_lacks(archive: Archive, steering: Steering, id: Text, lacks: [Text]) -> Bool {
+  archive.frames.row(id) is some(frame)
+    and archive.kinds.row((frame.instrument, frame.kind)) is some(own)
+    and lacks == own.needs.filter(kind => not has_enough_ready(archive, steering, frame, kind))
+}

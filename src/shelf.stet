@@ -2,6 +2,7 @@
 // that are near it, and that's far quicker in a list than in the store's index.
 import ./frame { Frame }
 import ./kind { FrameCount }
+import ./matcher { PassedOver }
 import ./nearby { Search, rank }
 
 // `lacks` lists the kinds of which too few ready frames suit the frame.
@@ -37,11 +38,25 @@ pub fn Shelf.has_enough_ready(self, search: Search, required: FrameCount) -> Boo
   @nearest(search, are_ready: true, most: required).size == required
 }
 
-// Takes the nearest ready frames, and fills up with the nearest others. Returns their ids, nearest
-// first.
-pub fn Shelf.pick(self, search: Search, required: FrameCount) -> List<Text> {
+// The ids of the frames that fill a need, nearest first.
+pub data Picked { chosen: List<Text>, passed_over: PassedOver? = none }
+
+// Takes the nearest ready frames, and fills up with the nearest others.
+pub fn Shelf.pick(self, search: Search, required: FrameCount) -> Picked {
   ready = @nearest(search, are_ready: true, most: required)
-  others = @nearest(search, are_ready: false, most: required - ready.size)
-  picked = (ready + others).sorted_by(at => rank(search.target, @frames[at].frame))
-  picked.map(at => copy @frames[at].id)
+  room = required - ready.size
+
+  // The one after those that fit is the only one that could be reported as passed over.
+  others = @nearest(search, are_ready: false, most: room + 1)
+  taken = (ready + others.first_items(room)).sorted_by(at => @rank_at(search, at))
+  chosen = taken.map(at => copy @frames[at].id)
+  if others.get(room) is some(next)
+      and taken.any(at => @rank_at(search, next) < @rank_at(search, at)) {
+    Rated { id, lacks, .. } = @frames[next]
+    return Picked { chosen, passed_over: PassedOver { reference: id, lacks } }
+  }
+
+  Picked { chosen }
 }
+
+fn Shelf.rank_at(self, search: Search, at: Size) -> Int { rank(search.target, @frames[at].frame) }

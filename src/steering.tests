@@ -1,6 +1,7 @@
 // Scenes in which an astronomer steers round references that they can't use.
 import json
-import server/scenarios { Reply, TestClient }
+import tasks
+import server/scenarios { Reply, TestClient, power_loss, start }
 import ./observatory { Shot, define, expect_bad_field, log_in, pull, with_server }
 
 // An archive whose frames the scenes know by short names. A name that it lacks stands for itself.
@@ -44,6 +45,15 @@ fn January.lacking(self, reply: Reply) -> List<Text> {
   })
 }
 
+// Each entry, as in "S flat F9 [dark]", where F9 was passed over and lacks a dark.
+fn January.passed_over(self, reply: Reply) -> List<Text> {
+  List.filled_by(Size(reply.int_at("passed_over.size")), i => {
+    ["frame", "kind", "reference", "lacks"]
+      .map(field => @part(reply, "passed_over.{i}.{field}"))
+      .join(" ")
+  })
+}
+
 // A flat is named for its day. The two that are nearest to S have no dark.
 fn with_january(scene: fn(edit January)) {
   with_server(() => {
@@ -74,6 +84,7 @@ test "an excluded frame suits nothing, for that manifest alone" with scenarios {
   with_january(january => {
     made = january.ask(`{"exposures":["S"],"exclude":["F9","F9"]}`)
     expect january.flats(made) == "[F11,F8]" and january.part(made, "exclude") == "[F9]"
+    expect january.passed_over(made).is_empty()
 
     short = january.ask(`{"exposures":["S"],"exclude":["F12","F8","F9","F8","F11"]}`)
     expect january.flats(short) == "[F14]" and january.lacking(short) == ["S flat 1/2"]
@@ -128,10 +139,12 @@ test "a complete set is chosen over nearer flats, if it's preferred" with scenar
   with_january(january => {
     plain = january.ask(`{"exposures":["S"]}`)
     expect january.flats(plain) == "[F9,F11]" and plain.text_at("prefer") == "nearest"
+    expect plain.json_at("passed_over") == "[]"
 
     made = january.ask(complete)
     expect january.flats(made) == "[F8,F12]" and made.text_at("prefer") == "complete"
     expect files_in(made) == "S F8 F12 D B" and is_complete(made)
+    expect january.part(made, "passed_over") == `[{frame:S,kind:flat,reference:F9,lacks:[dark]}]`
   })
 }
 
@@ -140,15 +153,19 @@ test "a frame is only ready if its references are" with scenarios {
     january.add("D7", 3, Shot { kind: "dark", seconds: "7", temperature: "-90" })
     made = january.ask(complete)
     expect files_in(made) == "S F8 F12 D B" and is_complete(made)
+    expect january.passed_over(made) == ["S flat F9 [dark]"]
 
     january.add("W", 9, Shot { kind: "dark", seconds: "5", temperature: "-90" })
     warm = january.ask(complete)
     expect files_in(warm) == "S F8 F12 D B" and is_complete(warm)
+    expect january.passed_over(warm)
+      == ["S flat F9 [dark]", "F8 dark W [bias]", "F12 dark W [bias]"]
 
     january.add("B2", 4, Shot { kind: "bias", temperature: "-90" })
     for body in [complete, `{"exposures":["S"],"prefer":"nearest"}`] {
       mended = january.ask(body)
       expect files_in(mended) == "S F9 F11 D7 B2" and is_complete(mended)
+      expect january.passed_over(mended).is_empty()
     }
   })
 }
@@ -158,10 +175,11 @@ test "a need with too few ready frames fills up with the nearest others" with sc
     january.withdraw(["F8", "F12"])
     made = january.ask(complete)
     expect january.flats(made) == "[F9,F14]" and january.lacking(made) == ["F9 dark 0/1"]
+    expect january.passed_over(made) == ["S flat F11 [dark]"]
 
     january.withdraw(["F14"])
     unready = january.ask(complete)
-    expect january.flats(unready) == "[F9,F11]"
+    expect january.flats(unready) == "[F9,F11]" and january.passed_over(unready).is_empty()
   })
 }
 
@@ -175,14 +193,17 @@ test "no preference bends a rule or matches across a change" with scenarios {
     january.log("2027-01-11T12:00:00Z", "dark")
     made = january.ask(complete)
     expect january.flats(made) == "[F9,F8]" and not is_complete(made)
+    expect january.passed_over(made) == ["S flat F11 [dark]"]
 
     january.add("F2", 2, Shot { kind: "flat", seconds: "5" })
     january.add("V7", 7, Shot { kind: "flat", seconds: "5", filter: "V" })
-    expect january.ask(complete).json_at("files") == made.json_at("files")
+    same = january.ask(complete)
+    expect ["files", "passed_over"].all(field => same.json_at(field) == made.json_at(field))
 
     january.add("F3", 3, Shot { kind: "flat", seconds: "5" })
     mended = january.ask(complete)
     expect january.flats(mended) == "[F8,F3]" and is_complete(mended)
+    expect january.passed_over(mended) == ["S flat F9 [dark]"]
 
     january.log("2027-01-05T00:00:00Z", "flat")
     expect january.flats(january.ask(complete)) == "[F9,F8]"
@@ -195,8 +216,13 @@ test "an excluded frame makes no other ready" with scenarios {
     expect january.flats(made) == "[F12,F14]" and is_complete(made)
 
     unready = january.ask(`{"exposures":["S"],"prefer":"complete","exclude":["B"]}`)
-    expect january.flats(unready) == "[F9,F11]"
-    expect files_in(january.ask(complete)) == "S F8 F12 D B"
+    expect january.flats(unready) == "[F9,F11]" and january.passed_over(unready).is_empty()
+
+    next = january.ask(complete)
+    expect files_in(next) == "S F8 F12 D B" and january.passed_over(next) == ["S flat F9 [dark]"]
+
+    without_f9 = january.ask(`{"exposures":["S"],"prefer":"complete","exclude":["F9"]}`)
+    expect january.passed_over(without_f9) == ["S flat F11 [dark]"]
   })
 }
 
@@ -205,5 +231,53 @@ test "a selected frame is delivered, ready or not" with scenarios {
     made = january.ask(`{"exposures":["S","F9"],"prefer":"complete"}`)
     expect january.flats(made) == "[F8,F12]" and files_in(made) == "S F9 F8 F12 D B"
     expect january.lacking(made) == ["F9 dark 0/1"] and not is_complete(made)
+    expect january.passed_over(made) == ["S flat F9 [dark]"]
+  })
+}
+
+test "what's passed over follows the order of the files, and then of each kind's needs"
+    with scenarios {
+  with_january(january => {
+    flat = `{"needs":["dark","bias"],"frames":2,"matching":{"days_apart":7}}`
+    expect define(january.root, "flat", flat).status() == 200
+    expect define(january.root, "science", `{"needs":["flat","dark"]}`).status() == 200
+    january.add("F10", 10, Shot { kind: "flat", seconds: "7", temperature: "-90" })
+    january.add("W", 9, Shot { kind: "dark", seconds: "5", temperature: "-90" })
+    january.add("L", 3, Shot { kind: "dark", seconds: "300" })
+    january.add("WL", 10, Shot { kind: "dark", seconds: "300", temperature: "-90" })
+    expect january.passed_over(january.ask(complete))
+      == ["S flat F10 [dark,bias]", "S dark WL [bias]", "F8 dark W [bias]", "F12 dark W [bias]"]
+  })
+}
+
+test "a kept manifest never chooses again, and only its own files spoil it" with scenarios {
+  with_january(january => {
+    made = january.ask(`{"exposures":["S"],"prefer":"complete","exclude":["F14"]}`)
+    expect is_complete(made) and january.passed_over(made) == ["S flat F9 [dark]"]
+
+    path = "/manifests/{made.text_at("id")}"
+    january.add("D7", 3, Shot { kind: "dark", seconds: "7" })
+    january.withdraw(["F9", "F14"])
+    power_loss()
+    start([])
+    expect january.root.get(path).body == made.body and made.json_at("withdrawn") == "[]"
+
+    january.withdraw(["F8"])
+    spoiled = january.root.get(path)
+    expect files_in(spoiled) == files_in(made)
+    expect spoiled.json_at("passed_over") == made.json_at("passed_over")
+    expect january.part(spoiled, "withdrawn") == "[F8]" and not is_complete(spoiled)
+  })
+}
+
+test "manifests that are made at once each follow their own request" with scenarios {
+  with_january(january => {
+    bodies = [
+      complete,
+      `{"exposures":["S"],"prefer":"complete","exclude":["F8"]}`,
+      `{"exposures":["S"]}`,
+    ]
+    replies = simulate(only: [], () => tasks.map_index(3, i => january.ask(bodies[i])))
+    expect replies.map(made => january.flats(made)) == ["[F8,F12]", "[F12,F14]", "[F9,F11]"]
   })
 }

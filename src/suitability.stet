@@ -5,7 +5,7 @@ import ./change { Change }
 import ./frame { Frame }
 import ./kind { Matching }
 import ./matcher { Need, Period }
-import ./readiness { is_ready }
+import ./readiness { are_lacks, is_ready }
 import ./steering { Steering }
 
 spec fn invalidates(change: Change, kind: Str) -> Bool {
@@ -150,6 +150,37 @@ pub spec fn is_nearest_first(archive: Archive, target: Frame, ids: [Text]) -> Bo
   }
 }
 
+// The frame suits, and was left out though it's nearer than one that was chosen.
+spec fn is_passed_over(
+  archive: Archive,
+  steering: Steering,
+  target: Frame,
+  need: Need,
+  id: Text,
+) -> Bool {
+  suits(archive, steering, target, need.kind, need.matching, id)
+    and not need.chosen.has(id)
+    and any each in need.chosen { is_nearer(archive, target, id, each) }
+}
+
+// If any frame was passed over, the need names the nearest, and what that one lacks.
+pub spec fn tells_what_it_passed(
+  archive: Archive,
+  steering: Steering,
+  target: Frame,
+  need: Need,
+) -> Bool {
+  (if need.passed_over is some(named) {
+    is_passed_over(archive, steering, target, need, named.reference)
+      and are_lacks(archive, steering, named.reference, named.lacks)
+  })
+    and every id: Text {
+      if is_passed_over(archive, steering, target, need, id) {
+        need.passed_over is some(named) and not is_nearer(archive, target, id, named.reference)
+      }
+    }
+}
+
 // The need asks for what the curator does, and lists the best frames that suit it, each once.
 pub spec fn follows_rule(
   archive: Archive,
@@ -168,6 +199,7 @@ pub spec fn follows_rule(
     and has_no_repeats(need.chosen)
     and leaves_out_none_better(archive, steering, target, need)
     and is_nearest_first(archive, target, need.chosen)
+    and tells_what_it_passed(archive, steering, target, need)
 }
 
 pub spec fn has_no_repeats(ids: [Text]) -> Bool {
