@@ -40,7 +40,7 @@ pub fn is_parted(
   not (period.holds(target) and period.holds(reference))
 }
 
-pub fn accepts(matching: Matching, target: Frame, reference: Frame) -> Bool {
+pub inline fn accepts(matching: Matching, target: Frame, reference: Frame) -> Bool {
   claim result == is_alike(matching, target, reference)
 
   if matching.same_filter and reference.filter != target.filter { return false }

@@ -20,7 +20,7 @@ pub data Search {
 }
 
 // Whether the frame would suit, if it hasn't been withdrawn or excluded.
-pub fn Search.admits(self, frame: Frame) -> Bool {
+pub inline fn Search.admits(self, frame: Frame) -> Bool {
   claim result
     == (is_alike(@matching, @target, frame)
       and frame.instrument == @target.instrument

@@ -8,6 +8,10 @@ import ./nearby { Search, rank }
 // `lacks` lists the kinds of which too few ready frames suit the frame.
 pub data Rated { id: Text, frame: Frame, lacks: List<Text> }
 
+fn Rated.fits(self, search: Search, is_ready: Bool) -> Bool {
+  @lacks.is_empty() == is_ready and search.admits(@frame)
+}
+
 // The frames that started no earlier than `first` and no later than `last`, in order of their
 // starts. It leaves out those that are withdrawn or excluded.
 pub data Shelf { first: Moment, last: Moment, frames: List<Rated> }
@@ -19,15 +23,20 @@ fn Shelf.nearest(self, search: Search, are_ready: Bool, most: Size) -> List<Size
   middle = frames.partition_point(each => each.frame.start <= target.start)
   high = frames.partition_point(each => each.frame.start <= window.last)
 
-  // It has looked at `frames[from..to]`, which grows on whichever side has the nearer frame.
+  // It has dealt with `frames[from..to]`. Each turn takes the nearer of the next that fit on each
+  // side.
   var found = List<Size>(), from = middle, to = middle
-  while found.size < most and (low < from or to < high) {
-    goes_back = low < from
-      and (high <= to or rank(target, frames[from - 1].frame) < rank(target, frames[to].frame))
-    at = if goes_back { from - 1 } else { to }
-    if goes_back { from -= 1 } else { to += 1 }
-    if frames[at].lacks.is_empty() == are_ready and search.admits(frames[at].frame) {
-      found.push(at)
+  while found.size < most {
+    while low < from and not frames[from - 1].fits(search, are_ready) { from -= 1 }
+    while to < high and not frames[to].fits(search, are_ready) { to += 1 }
+    if low < from and (high <= to or @rank_at(search, from - 1) < @rank_at(search, to)) {
+      from -= 1
+      found.push(from)
+    } else if to < high {
+      found.push(to)
+      to += 1
+    } else {
+      break
     }
   }
 

@@ -14,6 +14,7 @@ pub type Survey { shelves: Map<(Text, Text), Shelf> = Map() }
 pub fn Survey.new() -> Survey { Survey {} }
 
 // Widens the kind's shelf until it has every frame that the search could choose.
+// allow(may-not-terminate): each level is a kind that the last one needs, and none needs itself.
 pub fn Survey.cover(
   edit self,
   archive: Archive,
@@ -70,7 +71,6 @@ fn Survey.rate(
   rated
 }
 
-// This goes a level down for each kind in a chain of needs, and no kind needs itself.
 fn Survey.lacks_of(
   edit self,
   archive: Archive,

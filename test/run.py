@@ -1,7 +1,8 @@
 #!/usr/bin/env python3
 """Tries the built server on real sockets and files, at its largest sizes and on older data.
 
-It needs PROGRAM, and a free PORT. DARKS and FILE_MIB make the archive and its largest file larger.
+It needs PROGRAM, and a free PORT. DARKS and FILE_MIB make the archive and its largest file larger,
+and YEAR_FRAMES does that for the archive in which complete sets are sought.
 """
 import copy
 import hashlib
@@ -18,6 +19,7 @@ from urllib.parse import urlencode
 
 DARKS = int(os.environ.get("DARKS", 3000))
 FILE_MIB = int(os.environ.get("FILE_MIB", 64))
+YEAR_FRAMES = int(os.environ.get("YEAR_FRAMES", 6000))
 FIRST_MINUTE = datetime(2026, 1, 1)
 
 
@@ -97,9 +99,9 @@ class Server:
         with ThreadPoolExecutor(16) as pool:
             return list(pool.map(lambda minute: self.upload(kind, minute, seconds)["id"], minutes))
 
-    def manifest(self, title, exposures, status=201):
+    def manifest(self, title, exposures, status=201, **steering):
         began = time.monotonic()
-        made = self.json("POST", "/manifests", {"exposures": exposures}, status)
+        made = self.json("POST", "/manifests", {"exposures": exposures} | steering, status)
         print(f"{title}: {len(made.get('files', []))} files in {time.monotonic() - began:.2f} s")
         return made
 
@@ -174,6 +176,69 @@ def check_long_log(server):
     with ThreadPoolExecutor(16) as pool:
         list(pool.map(log, range(3000)))
     assert seconds_for("a long log") < 5 * usual + 2
+
+
+def check_steering_at_size(server):
+    """A year of frames, in which few flats have a dark of their length."""
+    year, each = 365 * 24 * 60, (YEAR_FRAMES - 2000) // 2
+
+    def spread(count, offset):
+        return [offset + n * year // count for n in range(count)]
+
+    def define_kinds(status, days, flats):
+        near = {"days_apart": days}
+        server.define("bias", status, needs=[], frames=5, matching=near)
+        same_length = near | {"exposure_seconds_apart": 0}
+        server.define("dark", status, needs=["bias"], frames=5, matching=same_length)
+        server.define("flat", status, needs=["dark"], frames=flats, matching=near)
+        server.define("science", status, needs=["flat"])
+
+    def preferring_complete(title, exclude=[]):
+        began = time.monotonic()
+        made = server.manifest(title, exposures, prefer="complete", exclude=exclude)
+        assert time.monotonic() - began < 10 and made["exclude"] == exclude
+        assert not set(exclude) & {file["id"] for file in made["files"]}
+        return made
+
+    define_kinds(201, days=30, flats=5)
+    server.upload_many("bias", spread(1000, 0))
+    darks = server.upload_many("dark", spread(each, 0), seconds=5)
+    ready_flats = server.upload_many("flat", spread(140, 1), seconds=5)
+    server.upload_many("flat", spread(each - 140, 0), seconds=7)
+    exposures = server.upload_many("science", spread(1000, 3), seconds=300)
+
+    made = preferring_complete("a month apart", darks[:: each // 500][:500])
+    assert made["complete"] and [entry["frame"] for entry in made["passed_over"]] == exposures
+    server.kill()
+    server.start()
+    assert server.json("GET", f"/manifests/{made['id']}") == made
+
+    # Each flat that has no dark is now compared with every dark.
+    define_kinds(200, days=366, flats=5)
+    assert preferring_complete("a year apart")["complete"]
+
+    # With the ready flats excluded, nearly all the others are files, and so are compared again.
+    define_kinds(200, days=366, flats=14)
+    made = preferring_complete("none that are ready", ready_flats)
+    assert len(made["lacking"]) > 0.9 * (each - 140) and made["passed_over"] == []
+
+
+def check_long_chain(server):
+    server.define("k0", needs=[])
+    for n in range(1, 1000):
+        server.define(f"k{n}", needs=[f"k{n - 1}"])
+    days = [24 * 60 * day for day in range(3)]
+    middles = [server.upload_many(f"k{n}", days)[1] for n in range(999, 0, -1)]
+
+    began = time.monotonic()
+    made = server.manifest("the longest chain", middles[:1], prefer="complete")
+    assert time.monotonic() - began < 10
+    assert [file["id"] for file in made["files"]] == middles and made["passed_over"] == []
+    assert [short["frame"] for short in made["lacking"]] == middles[-1:]
+
+    server.upload("k0", 0)
+    made = server.manifest("the longest complete chain", middles[:1], prefer="complete")
+    assert made["complete"] and len(made["files"]) == 1000
 
 
 def count_until_full(add):
@@ -290,6 +355,12 @@ with Server() as server:
 
     server.process.terminate()
     assert server.process.wait(10) == 0, "the server didn't stop cleanly"
+
+with Server(DATA="year") as server:
+    check_steering_at_size(server)
+
+with Server(DATA="chain") as server:
+    check_long_chain(server)
 
 with Server(DATA="small", STET_MEMORY="200M") as server:
     check_full_store(server)
