@@ -8,6 +8,7 @@ import ./completeness {
 import ./frame { Frame }
 import ./logbook { Logbook }
 import ./matcher { Need, choose, is_parted }
+import ./readiness { can_be_completed, ready_frames_leave_nothing_short }
 import ./steering { Preference, Steering }
 import ./suitability { covers_needs, has_no_repeats }
 import ./survey { Survey }
@@ -45,6 +46,13 @@ pub fn assemble(
     }
   }
 
+  // The harm: they prefer a complete set and are sent a short one, though some choice would do.
+  claim if succeeds
+      and steering.prefer is :complete
+      and can_be_completed(archive, steering, selected) {
+    is_full(result)
+  }
+
   for id in selected {
     if steering.exclude.has(id) { fail Refusal.selected_and_excluded(id) }
   }
@@ -68,10 +76,14 @@ pub fn assemble(
     if not archive.frames.has(id) { fail Refusal.unknown(id) }
   }
 
+  prove every id in exposures {
+    archive.withdrawals.row(id) is none and not steering.exclude.has(id)
+  }
+
   var files = Map<Text, List<Need>>(), queue = copy exposures, done = 0, size: Int = exclude.size
   var logbook = Logbook.new(), survey = Survey.new()
   while done < queue.size and size <= max_size {
-    invariant logbook.is_true_of(archive)
+    invariant logbook.is_true_of(archive) and survey.is_true_of(archive, steering)
     invariant 0 <= done <= queue.size
     invariant every id in selected { queue.has(id) }
     invariant every i in 0..done { files.has(queue[i]) }
@@ -100,13 +112,24 @@ pub fn assemble(
     if files.has(id) { continue }
 
     needs = needs_of(archive, steering, edit logbook, edit survey, archive.frame(id))
+    prove every need in needs {
+      every each in need.chosen {
+        archive.withdrawals.row(each) is none and not steering.exclude.has(each)
+      }
+    }
+
     size += 1 + needs.sum(need => need.size())
     queue.extend(needs.flat_map(need => copy need.chosen))
     files[id] = needs
   }
 
   if size > max_size { fail Refusal.too_large }
-  Manifest { exposures, files, size, prefer: steering.prefer, exclude }
+  manifest = Manifest { exposures, files, size, prefer: steering.prefer, exclude }
+  proof if steering.prefer is :complete and can_be_completed(archive, steering, selected) {
+    ready_frames_leave_nothing_short(archive, steering, selected, manifest)
+  }
+
+  manifest
 }
 
 fn needs_of(
@@ -116,8 +139,9 @@ fn needs_of(
   edit survey: Survey,
   frame: Frame,
 ) -> List<Need> {
-  proved require logbook.is_true_of(archive)
-  claim logbook.is_true_of(archive) and covers_needs(archive, steering, frame, result)
+  proved require logbook.is_true_of(archive) and survey.is_true_of(archive, steering)
+  claim logbook.is_true_of(archive) and survey.is_true_of(archive, steering)
+  claim covers_needs(archive, steering, frame, result)
 
   names = archive.kind(frame.instrument, frame.kind).needs
   var needs = List<Need>()

@@ -5,7 +5,6 @@ import ./frame { Frame }
 import ./kind { Kind, Matching }
 import ./logbook { Logbook }
 import ./nearby { Search }
-import ./shelf { Picked }
 import ./steering { Steering }
 import ./suitability {
   has_no_repeats, is_alike, is_nearest_first, is_period, is_unchanged, leaves_out_none_better,
@@ -94,8 +93,8 @@ pub fn choose(
   kind: Str,
   definition: Kind,
 ) -> Need {
-  proved require logbook.is_true_of(archive)
-  claim logbook.is_true_of(archive)
+  proved require logbook.is_true_of(archive) and survey.is_true_of(archive, steering)
+  claim logbook.is_true_of(archive) and survey.is_true_of(archive, steering)
   claim result.kind == kind and result.required == definition.frames
   claim result.matching == definition.matching and is_period(archive, target, kind, result.period)
   claim result.chosen.size <= result.required
@@ -111,19 +110,14 @@ pub fn choose(
   Kind { frames: required, matching, .. } = definition
   period = logbook.period_around(archive, target, kind)
   search = Search { target, kind, matching, period, exclude: steering.exclude }
+  if steering.prefer is :complete {
+    return survey.fill(archive, steering, edit logbook, search, required)
+  }
 
   // The search never looks at the log, since two frames in one period have no change between them.
   prove every id: Text {
     search.may_choose(archive, id) == suits(archive, steering, target, kind, matching, id)
   }
 
-  picked = match steering.prefer {
-    :nearest => Picked { chosen: search.nearest(archive, required) }
-    :complete => {
-      survey.cover(archive, steering, edit logbook, search)
-      survey.shelf(search).pick(search, required)
-    }
-  }
-
-  Need { kind, required, matching, period, chosen: picked.chosen, passed_over: picked.passed_over }
+  Need { kind, required, matching, period, chosen: search.nearest(archive, required) }
 }

@@ -1,9 +1,13 @@
 // What it means for a frame to be ready. Like suitability.stet's, these definitions are only for
 // claims.
 import ./archive { Archive }
+import ./completeness { are_all_needed, are_matched, chooses, is_full, is_short }
 import ./frame { Frame }
+import ./kind { Kind }
+import ./manifest { Manifest }
+import ./matcher { Need }
 import ./steering { Steering }
-import ./suitability { has_no_repeats, suits }
+import ./suitability { covers_needs, follows_rule, has_no_repeats, suits }
 
 // These are as many frames as the curators require of the kind, and each suits the target.
 pub spec fn would_fill(
@@ -19,19 +23,22 @@ pub spec fn would_fill(
     and every id in ids { suits(archive, steering, target, kind, rule.matching, id) }
 }
 
-pub spec data Group { ids: List<Text> }
+// Some stored frames, by their ids.
+pub spec data Group { frames: SpecMap<Text, Frame> }
 
 // Each need of each frame in the group can be filled from within it.
 pub spec fn is_complete_set(archive: Archive, steering: Steering, group: Group) -> Bool {
-  every id in group.ids {
-    archive.frames.row(id) is some(frame)
-      and archive.kinds.row((frame.instrument, frame.kind)) is some(own)
-      and every kind in own.needs {
-        any ids: [Text] {
-          would_fill(archive, steering, frame, kind, ids)
-            and every each in ids { group.ids.has(each) }
+  every id: Text {
+    if group.frames.has(id) {
+      archive.frames.row(id) is some(frame)
+        and archive.kinds.row((frame.instrument, frame.kind)) is some(own)
+        and every kind in own.needs {
+          any ids: [Text] {
+            would_fill(archive, steering, frame, kind, ids)
+              and every each in ids { group.frames.has(each) }
+          }
         }
-      }
+    }
   }
 }
 
@@ -39,7 +46,14 @@ pub spec fn is_complete_set(archive: Archive, steering: Steering, group: Group) 
 pub spec fn is_ready(archive: Archive, steering: Steering, id: Text) -> Bool {
   opaque
   any group: Group {
-    group.ids.has(id) and is_complete_set(archive, steering, group)
+    group.frames.has(id) and is_complete_set(archive, steering, group)
+  }
+}
+
+// Some choice of suitable references would make the selection's set complete.
+pub spec fn can_be_completed(archive: Archive, steering: Steering, selected: [Text]) -> Bool {
+  any group: Group {
+    is_complete_set(archive, steering, group) and every id in selected { group.frames.has(id) }
   }
 }
 
@@ -61,4 +75,166 @@ pub spec fn are_lacks(archive: Archive, steering: Steering, id: Text, lacks: [Te
   archive.frames.row(id) is some(frame)
     and archive.kinds.row((frame.instrument, frame.kind)) is some(own)
     and lacks == own.needs.filter(kind => not has_enough_ready(archive, steering, frame, kind))
+}
+
+// This is the definition that users are given: a frame is ready if, for each kind that it needs, at
+// least the required number of the frames that suit it are ready.
+pub proof fn ready_means_enough_are(
+  archive: Archive,
+  steering: Steering,
+  id: Text,
+  frame: Frame,
+  own: Kind,
+) {
+  require archive.frames.row(id) == frame, archive.kinds.row((frame.instrument, frame.kind)) == own
+  claim is_ready(archive, steering, id)
+    == every kind in own.needs { has_enough_ready(archive, steering, frame, kind) }
+
+  prove if is_ready(archive, steering, id) { has_ready_references(archive, steering, id) } by {
+    ready_has_ready_references(archive, steering, id)
+  }
+
+  prove if has_ready_references(archive, steering, id) { is_ready(archive, steering, id) } by {
+    ready_references_make_ready(archive, steering, id)
+  }
+}
+
+spec fn has_ready_references(archive: Archive, steering: Steering, id: Text) -> Bool {
+  archive.frames.row(id) is some(frame)
+    and archive.kinds.row((frame.instrument, frame.kind)) is some(own)
+    and every kind in own.needs { has_enough_ready(archive, steering, frame, kind) }
+}
+
+proof fn ready_has_ready_references(archive: Archive, steering: Steering, id: Text) {
+  require is_ready(archive, steering, id)
+  claim has_ready_references(archive, steering, id)
+
+  prove every group: Group {
+    if group.frames.has(id) and is_complete_set(archive, steering, group) {
+      has_ready_references(archive, steering, id)
+    }
+  } by {
+    prove every each: Text {
+      if group.frames.has(each) { is_ready(archive, steering, each) }
+    }
+  }
+}
+
+// All the ready frames together are a complete set, and still are with this one added.
+proof fn ready_references_make_ready(archive: Archive, steering: Steering, id: Text) {
+  require has_ready_references(archive, steering, id)
+  claim is_ready(archive, steering, id)
+
+  group = Group {
+    frames: archive.frames.contents()
+      .filter((each, _) => each == id or is_ready(archive, steering, each)),
+  }
+
+  prove every each: Text {
+    if is_ready(archive, steering, each) { group.frames.has(each) }
+  } by {
+    ready_has_ready_references(archive, steering, each)
+    prove archive.frames.contents().has(each)
+  }
+
+  prove group.frames.has(id)
+  prove every each: Text {
+    if group.frames.has(each) { has_ready_references(archive, steering, each) }
+  } by {
+    if each != id { ready_has_ready_references(archive, steering, each) }
+  }
+
+  prove is_complete_set(archive, steering, group)
+}
+
+// Each file is ready, since it was selected, or chosen for an earlier one that is.
+pub proof fn ready_frames_leave_nothing_short(
+  archive: Archive,
+  steering: Steering,
+  selected: [Text],
+  manifest: Manifest,
+) {
+  require steering.prefer is :complete, can_be_completed(archive, steering, selected)
+  require are_matched(archive, steering, manifest.files), are_all_needed(selected, manifest.files)
+  claim is_full(manifest)
+
+  prove every id in selected { is_ready(archive, steering, id) }
+
+  first_files_are_ready(archive, steering, selected, manifest, manifest.files.size)
+}
+
+spec fn are_met_by_ready(archive: Archive, steering: Steering, needs: [Need]) -> Bool {
+  every need in needs {
+    not is_short(need) and every id in need.chosen { is_ready(archive, steering, id) }
+  }
+}
+
+proof fn first_files_are_ready(
+  archive: Archive,
+  steering: Steering,
+  selected: [Text],
+  manifest: Manifest,
+  count: Int,
+) {
+  require steering.prefer is :complete, every id in selected { is_ready(archive, steering, id) }
+  require are_matched(archive, steering, manifest.files), are_all_needed(selected, manifest.files)
+  require 0 <= count <= manifest.files.size
+  claim every i in 0..count {
+    are_met_by_ready(archive, steering, manifest.files.entry_list()[i].value)
+  }
+
+  decreases count
+
+  if count > 0 {
+    first_files_are_ready(archive, steering, selected, manifest, count - 1)
+    file = manifest.files.entry_list()[count - 1]
+    prove is_ready(archive, steering, file.key)
+    if archive.frames.row(file.key) is some(frame) {
+      ready_frame_gets_ready_ones(archive, steering, file.key, frame, file.value)
+    }
+  }
+}
+
+proof fn ready_frame_gets_ready_ones(
+  archive: Archive,
+  steering: Steering,
+  id: Text,
+  frame: Frame,
+  needs: [Need],
+) {
+  require steering.prefer is :complete, is_ready(archive, steering, id)
+  require archive.frames.row(id) == frame, covers_needs(archive, steering, frame, needs)
+  claim are_met_by_ready(archive, steering, needs)
+
+  ready_has_ready_references(archive, steering, id)
+  if archive.kinds.row((frame.instrument, frame.kind)) is some(own) {
+    prove every i in 0..needs.size {
+      not is_short(needs[i]) and every each in needs[i].chosen { is_ready(archive, steering, each) }
+    } by {
+      enough_ready_fill_a_need(archive, steering, frame, own.needs[i], needs[i])
+    }
+  }
+}
+
+// If one of the ready frames was left out, the need is full of frames that are no worse. If none
+// was, it has no room for any other.
+proof fn enough_ready_fill_a_need(
+  archive: Archive,
+  steering: Steering,
+  target: Frame,
+  kind: Str,
+  need: Need,
+) {
+  require steering.prefer is :complete, has_enough_ready(archive, steering, target, kind)
+  require follows_rule(archive, steering, target, kind, need)
+  claim not is_short(need) and every id in need.chosen { is_ready(archive, steering, id) }
+
+  prove every ids: [Text] {
+    if would_fill(archive, steering, target, kind, ids)
+        and every id in ids { is_ready(archive, steering, id) } {
+      not is_short(need) and every id in need.chosen { is_ready(archive, steering, id) }
+    }
+  } by {
+    if every id in ids { need.chosen.has(id) } { pigeonhole(ids, id => id, need.chosen) }
+  }
 }
