@@ -90,10 +90,6 @@ pub proof fn ready_means_enough_are(
   claim is_ready(archive, steering, id)
     == every kind in own.needs { has_enough_ready(archive, steering, frame, kind) }
 
-  prove if is_ready(archive, steering, id) { has_ready_references(archive, steering, id) } by {
-    ready_has_ready_references(archive, steering, id)
-  }
-
   prove if has_ready_references(archive, steering, id) { is_ready(archive, steering, id) } by {
     ready_references_make_ready(archive, steering, id)
   }
@@ -103,21 +99,6 @@ spec fn has_ready_references(archive: Archive, steering: Steering, id: Text) -> 
   archive.frames.row(id) is some(frame)
     and archive.kinds.row((frame.instrument, frame.kind)) is some(own)
     and every kind in own.needs { has_enough_ready(archive, steering, frame, kind) }
-}
-
-proof fn ready_has_ready_references(archive: Archive, steering: Steering, id: Text) {
-  require is_ready(archive, steering, id)
-  claim has_ready_references(archive, steering, id)
-
-  prove every group: Group {
-    if group.frames.has(id) and is_complete_set(archive, steering, group) {
-      has_ready_references(archive, steering, id)
-    }
-  } by {
-    prove every each: Text {
-      if group.frames.has(each) { is_ready(archive, steering, each) }
-    }
-  }
 }
 
 // All the ready frames together are a complete set, and still are with this one added.
@@ -132,16 +113,10 @@ proof fn ready_references_make_ready(archive: Archive, steering: Steering, id: T
 
   prove every each: Text {
     if is_ready(archive, steering, each) { group.frames.has(each) }
-  } by {
-    ready_has_ready_references(archive, steering, each)
-    prove archive.frames.contents().has(each)
   }
 
-  prove group.frames.has(id)
   prove every each: Text {
     if group.frames.has(each) { has_ready_references(archive, steering, each) }
-  } by {
-    if each != id { ready_has_ready_references(archive, steering, each) }
   }
 
   prove is_complete_set(archive, steering, group)
@@ -157,8 +132,6 @@ pub proof fn ready_frames_leave_nothing_short(
   require steering.prefer is :complete, can_be_completed(archive, steering, selected)
   require are_matched(archive, steering, manifest.files), are_all_needed(selected, manifest.files)
   claim is_full(manifest)
-
-  prove every id in selected { is_ready(archive, steering, id) }
 
   first_files_are_ready(archive, steering, selected, manifest, manifest.files.size)
 }
@@ -188,6 +161,8 @@ proof fn first_files_are_ready(
   if count > 0 {
     first_files_are_ready(archive, steering, selected, manifest, count - 1)
     file = manifest.files.entry_list()[count - 1]
+
+    // It was selected, or chosen for an earlier file.
     prove is_ready(archive, steering, file.key)
     if archive.frames.row(file.key) is some(frame) {
       ready_frame_gets_ready_ones(archive, steering, file.key, frame, file.value)
@@ -206,7 +181,6 @@ proof fn ready_frame_gets_ready_ones(
   require archive.frames.row(id) == frame, covers_needs(archive, steering, frame, needs)
   claim are_met_by_ready(archive, steering, needs)
 
-  ready_has_ready_references(archive, steering, id)
   if archive.kinds.row((frame.instrument, frame.kind)) is some(own) {
     prove every i in 0..needs.size {
       not is_short(needs[i]) and every each in needs[i].chosen { is_ready(archive, steering, each) }

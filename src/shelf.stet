@@ -85,21 +85,11 @@ pub fn Shelf.nearest(self, search: Search, are_ready: Bool, most: Size) -> List<
     if frames[at].fits(search, are_ready) { low <= at < high }
   }
 
-  prove every at in 0..frames.size { (at < middle) == (frames[at].frame.start <= target.start) }
-  prove every j in 0..middle {
-    every i in 0..j { @rank_of(search, j) <= @rank_of(search, i) }
-  }
-
-  prove every j in middle..frames.size {
-    every i in middle..j { @rank_of(search, i) <= @rank_of(search, j) }
-  }
-
   // It has dealt with `frames[from..to]`. Each turn takes the nearer of the next that fit on each
   // side.
   var found = List<Size>(), from = middle, to = middle
   while found.size < most {
     invariant 0 <= from <= middle <= to <= frames.size
-    invariant found.size <= most and @are_ranked(search, found)
     invariant every at in found { from <= at < to and frames[at].fits(search, are_ready) }
     invariant every at in from..to {
       if frames[at].fits(search, are_ready) { found.has(at) }
@@ -112,20 +102,13 @@ pub fn Shelf.nearest(self, search: Search, are_ready: Bool, most: Size) -> List<
     }
 
     spec was_from = from
-    spec was_to = to
     while low < from and not frames[from - 1].fits(search, are_ready) {
-      invariant 0 <= from <= was_from
       invariant every at in from..was_from { not frames[at].fits(search, are_ready) }
 
       from -= 1
     }
 
-    while to < high and not frames[to].fits(search, are_ready) {
-      invariant was_to <= to <= frames.size
-      invariant every at in was_to..to { not frames[at].fits(search, are_ready) }
-
-      to += 1
-    }
+    while to < high and not frames[to].fits(search, are_ready) { to += 1 }
 
     if low < from and (high <= to or @rank_at(search, from - 1) < @rank_at(search, to)) {
       from -= 1
@@ -193,14 +176,8 @@ pub fn Shelf.pick(self, search: Search, required: FrameCount) -> Picked {
   // The one after those that there's room for is the only one that could be named as passed over.
   others = @nearest(search, are_ready: false, most: room + 1)
   fillers = others.first_items(room)
-  spec ready_ones = ready
   var taken = ready + fillers
-  prove every j in 0..taken.size {
-    every i in 0..j { taken[i] != taken[j] }
-  }
-
   taken.sort_by_int(at => @rank_at(search, at))
-  prove every at: Size { taken.has(at) == (ready_ones.has(at) or fillers.has(at)) }
   prove @are_ranked(search, taken)
   prove every at in 0..@frames.size {
     if @leaves(search, taken, at) and not @is_ready_at(at) {

@@ -162,8 +162,6 @@ fn Survey.cover(
     shelf = Shelf { first, last: shelf.last, frames }
   }
 
-  prove shelf.first <= shelf.last
-    and are_rated(archive, steering, instrument, kind, shelf.first, shelf.last, shelf.frames)
   if shelf.last < last {
     later = @rate(archive, steering, edit logbook, instrument, kind, shelf.last + 1us, last)
     proof stretches_join(
@@ -184,7 +182,6 @@ fn Survey.cover(
 
   prove shelf.first <= shelf.last
     and are_rated(archive, steering, instrument, kind, shelf.first, shelf.last, shelf.frames)
-  proof wide_shelf_serves(archive, steering, search, shelf)
   @shelves[key] = shelf
 }
 
@@ -211,7 +208,6 @@ fn Survey.rate(
   ids = usable_ids(archive, steering, instrument, kind, first, last)
   var rated = List<Rated>()
   for at, id in ids {
-    invariant @is_true_of(archive, steering) and logbook.is_true_of(archive)
     invariant rated.size == at
     invariant every i in 0..at {
       rated[i].id == ids[i] and rated[i].is_true_of(archive, steering)
@@ -288,7 +284,6 @@ fn Survey.rate_one(
   own = archive.kind(frame.instrument, frame.kind)
   var lacks = List<Text>()
   for at, kind in own.needs {
-    invariant @is_true_of(archive, steering) and logbook.is_true_of(archive)
     invariant lacks
       == own.needs[..at].filter(each => not has_enough_ready(archive, steering, frame, each))
 
@@ -320,11 +315,7 @@ fn Survey.has_enough(
 
   spec ids = found.map(at => shelf.frames[at].id)
   prove has_no_repeats(ids)
-  prove every id in ids {
-    suits(archive, steering, target, kind, matching, id) and is_ready(archive, steering, id)
-  }
 
-  prove if found.size == required { would_fill(archive, steering, target, kind, ids) }
   prove if found.size < required {
     every id: Text {
       if suits(archive, steering, target, kind, matching, id) and is_ready(archive, steering, id) {
@@ -360,21 +351,4 @@ proof fn stretches_join(
   require are_rated(archive, steering, instrument, kind, first, before, earlier)
   require are_rated(archive, steering, instrument, kind, after, last, later)
   claim are_rated(archive, steering, instrument, kind, first, last, earlier + later)
-}
-
-proof fn wide_shelf_serves(archive: Archive, steering: Steering, search: Search, shelf: Shelf) {
-  require is_period(archive, search.target, search.kind, search.period)
-  require shelf.first <= search.window().first, search.window().last <= shelf.last
-  require are_rated(
-    archive, steering, search.target.instrument, search.kind, shelf.first, shelf.last, shelf.frames,
-  )
-  claim shelf.serves(archive, steering, search)
-
-  prove every id: Text {
-    suits(archive, steering, search.target, search.kind, search.matching, id)
-      == (archive.frames.row(id) is some(frame)
-        and search.admits(frame)
-        and archive.withdrawals.row(id) is none
-        and not steering.exclude.has(id))
-  }
 }
