@@ -35,17 +35,28 @@ api $url/instruments/ccd/changes \
   --json '{"at": "2027-01-02T12:00:00Z", "description": "New cable", "invalidates": ["bias"]}'
 
 upload() {  # kind, start and seconds. For a real file, send it with: -X POST -T FILE
-  api --data-binary "pixels of a $1" \
+  api --data-binary "pixels of a $1 at $2" \
     "$url/frames?instrument=ccd&kind=$1&name=$1.fits&start=$2&exposure_seconds=$3&filter=R&temperature=-100"
 }
 upload bias 2027-01-03T17:00:00Z 0
-upload flat 2027-01-03T18:00:00Z 5
+flat=$(upload flat 2027-01-03T18:00:00Z 5 | field id)
 id=$(upload science 2027-01-03T23:00:00Z 300 | field id)
 
 api $url/manifests --json "{\"exposures\": [\"$id\"]}" | python3 -m json.tool
 ```
 
 The manifest lists all three files. It isn't complete, since the flat has one bias and needs two.
+An earlier night has a flat with both, and there are two ways to steer toward it:
+
+```sh
+upload bias 2027-01-01T17:00:00Z 0
+upload bias 2027-01-01T17:01:00Z 0
+upload flat 2027-01-01T18:00:00Z 5
+api $url/manifests --json "{\"exposures\": [\"$id\"], \"prefer\": \"complete\"}"
+api $url/manifests --json "{\"exposures\": [\"$id\"], \"exclude\": [\"$flat\"]}"
+```
+
+Both sets are complete. The first also says that it passed over the nearer flat, which lacks `bias`.
 
 ## The API
 
@@ -64,7 +75,7 @@ astronomer, operator, curator and admin, and each includes the ones before it.
 | `GET /frames` | astronomer | Lists the frames of an `instrument` and a `kind` by start. `filter`, `from` and `until` narrow it |
 | `GET /frames/:id`, `GET /frames/:id/file` | astronomer | A frame's record, and its file |
 | `POST /frames/:id/withdrawal` | operator | Withdraws a frame for good, with a `reason` |
-| `POST /manifests` | astronomer | Makes and keeps a manifest for the frames in `exposures` |
+| `POST /manifests` | astronomer | Makes and keeps a manifest for the frames in `exposures`. It also takes `prefer` and `exclude` |
 | `GET /manifests`, `GET /manifests/:id`, `DELETE /manifests/:id` | astronomer | Lists, shows and deletes your own |
 | `GET /members`, `PUT /members/:id/role`, `DELETE /members/:id` | admin | Lists members, gives one a `role`, or removes one |
 | `POST /logout`, `DELETE /me` | astronomer | Ends your session, or your account |
@@ -95,6 +106,33 @@ the frame that it calibrates. That may have `same_filter`, and the largest allow
 - `withdrawn` and `invalidated`: the files that have been withdrawn since it was made, and the matches
   that a change has since been logged across.
 - `complete`: true if those three lists are empty.
+- `prefer`, and `exclude` with each id once, in the order given.
+- `passed_over`, which tells operators what to take next. It has an entry for each need, named by `frame`
+  and `kind`, that left out a suitable frame which is nearer than one that it chose. `reference` is the
+  nearest such frame, and `lacks` lists the kinds of which too few ready frames suit it. Entries follow
+  the order of `files`, and then of `needs`. With `"nearest"` there are none.
+
+A kept manifest never chooses again, so those three fields stay as they were made. One from an older
+build has `"nearest"` and two empty lists. An older build can't open a store that this one has written to.
+
+**To steer round references that you can't use,** give `POST /manifests` either of these, or both:
+
+- `exclude` lists up to 500 frame ids. For this manifest alone, those frames suit nothing, at any level.
+  A repeat is ignored, but counts toward the 500. A withdrawn frame may be listed.
+- `prefer` is `"nearest"`, the default, or `"complete"`. A frame is *ready* if, for each kind that it needs,
+  at least the required number of the frames that suit it are ready. With `"complete"`, each need takes the
+  nearest ready frames that suit, and if those are too few, fills up with the nearest others. They're still
+  listed nearest first. Each need is decided by itself, and a selected exposure is delivered, ready or not.
+
+The first row that fits a request refuses it, and keeps no manifest.
+
+| The request | Gets |
+|-|-|
+| Has another `prefer` | 400 with a `field` of `prefer` |
+| Excludes more than 500 ids, or a frame that it selects | 400 with a `field` of `exclude` |
+| Selects a frame that's unknown or withdrawn | 409 `unknown_frame` or `withdrawn`, with the first such `frame` |
+| Excludes a frame that's unknown | 409 `unknown_frame`, with the first such `frame` |
+| Would make too large a manifest | 422 `too_large` |
 
 **An exposure counts once.** Frames with the same instrument, kind and start, to the microsecond, are one
 exposure, whatever their bytes, name, filter, temperature or length. To correct a frame's record or its
@@ -119,9 +157,9 @@ upload decides it, and one that's refused stores nothing.
 ## Limits
 
 A file may have 4 GiB. An instrument may have 1,000 kinds, each of which needs up to 20 others, and
-requires up to 1,000 frames. A manifest may select 1,000 exposures. Its size, which is its files, their
-needs and their references added up, may be 100,000. A member may keep manifests of 1,000,000 in all,
-where each counts 100 more than its size.
+requires up to 1,000 frames. A manifest may select 1,000 exposures. Its size may be 100,000. That's its
+files, their needs, their references, its distinct excluded frames and its entries of `passed_over` added
+up. A member may keep manifests of 1,000,000 in all, where each counts 100 more than its size.
 
 Everything but the files is held in memory, up to `STET_MEMORY` or all that the machine has. New
 manifests get 507 once 70% of that is in use, and uploads at 75%. Withdrawals and changes are still
@@ -132,6 +170,11 @@ need that can't be met looks at every frame that its filter, its `days_apart` an
 at one or two million a second, and a request gets 503 after a minute. So give `days_apart` to a kind
 that has many frames.
 
+`"complete"` rates every frame from the earliest to the latest that a need could use, at each level. With
+30,000 frames over a year and a `days_apart` of 30 on each kind of reference, 1,000 exposures took 0.3 s.
+With 366, so that every frame was near every other, they took 1.2 s, or 2.2 s when no flat was ready.
+slow/year.sh measures that.
+
 ## What's proved, and what's tested
 
 **Proved, of each manifest,** by the frames, rules and changes that were stored when its search began:
@@ -139,19 +182,25 @@ that has many frames.
 - It has each selected exposure, and each reference that was chosen at any level, once each. It has no
   other file. Every file has an entry for each kind that the curators say it needs.
 - Each reference is of the right instrument and kind, meets the curators' rule, and counts once toward a need.
-- No file in it was withdrawn, and no logged change invalidates any of its matches.
-- The references are the nearest that suit, nearest first, and the earlier of two that are as near. A
-  need is only short if it has every frame that suits it. Its `last_change` and `next_change` are the
-  nearest changes that invalidate its kind.
-- The search only refuses a selection for a frame that's unknown or withdrawn, or a set that's over the
-  limit. What it finds is only turned away as outdated if a withdrawal or a change has spoiled it since.
+- No file in it was withdrawn or excluded, and no logged change invalidates any of its matches.
+- The references are the nearest that suit, and the earlier of two that are as near. With `"complete"`,
+  ready frames are taken before any others. Either way they're listed nearest first, and a need is only
+  short if it has every frame that suits it. Its `last_change` and `next_change` are the nearest changes
+  that invalidate its kind.
+- With `"complete"`, no need is short if any choice of suitable references would have filled them all.
+- A need names a frame as passed over exactly when it left out one that's nearer than one that it chose.
+  That's the nearest such frame, and its `lacks` are right and in order.
+- The search only refuses a request for a frame that's unknown, a selected one that's withdrawn or excluded,
+  or a set that's over the limit. What it finds is only turned away as outdated if a withdrawal or a change
+  has spoiled it since.
 
 **Proved, of the reply when a manifest is made or opened** (a repeat under an `Idempotency-Key` is
 only a copy of the first reply):
 
 - `files` and their `references` are the manifest's, and each file's kind, start, exposure, filter,
   temperature, size and hash are the stored ones.
-- `lacking`, `withdrawn` and `invalidated` have all that they should, and nothing else.
+- `lacking`, `withdrawn`, `invalidated` and `passed_over` have all that they should, and nothing else.
+  `prefer` and `exclude` are the manifest's.
 - `complete` is true exactly when every need is full, no file has been withdrawn, and no match is invalidated.
   The needs are those that it was made with, even if a curator has since asked for more.
 - The manifest that's kept is the one that was shown. Its owner can open it and nobody else can, and the
@@ -189,6 +238,8 @@ manifest holds. That one relies on a check for new withdrawals and changes as ea
   was sent.
 - That the route for uploads obeys that check's refusal of a withdrawn file or exposure, that `corrects`
   has to be the last uploaded frame, and which error and frame a refusal names.
+- That a request for a manifest gets the first refusal that fits, that an unknown excluded frame is
+  refused, and that `exclude` and `passed_over` are in order, with no entry of `passed_over` twice.
 - The JSON that's sent, each file's `url` and `path`, the lists and their pages, and that a download has
   the bytes that were uploaded.
 - That no other route gives away someone's manifests. The same scene is played with and without one.
@@ -197,4 +248,5 @@ manifest holds. That one relies on a check for new withdrawals and changes as ea
 - Races, crashes, disk faults, a full store, and that a long log of changes doesn't slow a manifest.
 
 Matching and uploads are also tested against slow models, on generated cases. test/run.py tries the built
-server with the largest manifests, a long log, a full store, and a store that an older build wrote.
+server with the largest manifests, a year of frames, a chain of 1,000 kinds, a long log, a full store, and
+a store that an older build wrote.

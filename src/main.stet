@@ -4,8 +4,10 @@
 // - A reference is matched across a change that invalidates it, or is chosen once it's withdrawn.
 //   The claims on `matcher.choose` and `manifest.assemble` rule that out, and `State.rules` proves
 //   that it's still so in the change that saves a manifest.
-// - A nearer reference is passed over, or a need is called short when enough frames suit it. The
-//   same claims rule that out.
+// - A better reference is left out, or a need is called short when enough frames suit it. The same
+//   claims rule that out, whichever preference is given.
+// - A complete set is preferred and a short one is sent, though some choice would have done. Or a
+//   frame that was excluded is sent. The claims on `manifest.assemble` rule both out.
 // - A set is called complete when some level is short. The claims on `Manifest.account` and in
 //   manifest_view.stet rule that out.
 // - A reference is listed twice, or counts twice. A manifest's files are a Map by id, and
