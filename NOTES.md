@@ -2,7 +2,12 @@
 
 ## Open questions about the spec
 
-None.
+- **Should a set be complete when a frame that I have lacks its own references?** The ticket for `have` says
+  that the manifest "stops there", but rule 2 is about every level, and rule 5 tells me of all that's lacking.
+  The rules win: only the delivery stops. `lacking`, `withdrawn`, `invalidated` and `complete` cover the frames
+  that are left out too, by the references that would have been sent. The store can't know which I really hold.
+- **Should `have` make a manifest's size smaller?** The ticket only says that each id adds 1. The frames that are
+  left out are kept, to be accounted for, so they still count. A set that's too large stays so with `have`.
 
 ## Rules that must always hold
 
@@ -22,6 +27,9 @@ None.
 12. If I prefer a complete set, and any choice of suitable references would make mine complete, I get a complete one.
 13. No preference bends a curator's rule, matches across a change that invalidates, or chooses a withdrawn frame.
 14. A frame that I excluded is nowhere in that manifest's files, and my excluding it affects no other manifest.
+15. A frame that I have is never in `files`, unless I selected it.
+16. Each reference that a delivered file names is either delivered, or is one that I said I have.
+17. What I have changes no choice of references, and hides nothing that's wrong with the set.
 
 ## Other rules
 
@@ -33,6 +41,7 @@ None.
   and a farther one isn't.
 - Of two frames with the same start, neither is nearer, so neither is passed over for the other.
 - An excluded frame doesn't help another to be ready.
+- A frame that I both have and exclude is excluded, and adds 2 to the size.
 - A limit in `matching` includes its end.
 - A frame that starts at the moment of a change comes after it. One that's being exposed during a change,
   or ends at that moment, is matched with nothing by the kinds that the change invalidates.
