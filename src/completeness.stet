@@ -48,13 +48,13 @@ spec fn size_of_need(need: Need) -> Int {
 // It has its exposures and each reference that was chosen, at every level, and nothing else. None
 // of them was excluded.
 pub spec fn is_whole(manifest: Manifest) -> Bool {
-  Manifest { exposures, files, size, exclude, .. } = manifest
+  Manifest { exposures, files, size, exclude, have, .. } = manifest
   (every id in exposures { files.has(id) })
     and has_no_repeats(exposures)
     and has_every_level(files)
     and are_all_needed(exposures, files)
     and (every id in exclude { not files.has(id) })
-    and size == exclude.size + size_of(files)
+    and size == exclude.size + have.size + size_of(files)
 }
 
 // The manifest has all that this selection calls for, and nothing else.
@@ -68,6 +68,7 @@ pub spec fn is_manifest_for(
     and (every id in manifest.exposures { selected.has(id) })
     and manifest.prefer == steering.prefer
     and manifest.exclude == steering.exclude.keys()
+    and manifest.have == steering.have.keys()
     and are_matched(archive, steering, manifest.files)
     and is_whole(manifest)
 }
@@ -82,13 +83,13 @@ pub spec fn is_fair(
 ) -> Bool {
   match refusal {
     :selected_and_excluded(id) => selected.has(id) and steering.exclude.has(id)
-    :unknown(id) =>
-      (selected.has(id) or steering.exclude.has(id)) and archive.frames.row(id) is none
+    :unknown(id) => (selected.has(id) or steering.exclude.has(id) or steering.have.has(id))
+      and archive.frames.row(id) is none
     :withdrawn(id) => selected.has(id) and archive.withdrawals.row(id) is not none
     :too_large => any part: Files {
       are_all_needed(selected, part)
         and are_matched(archive, steering, part)
-        and steering.exclude.size + size_of(part) > max_size
+        and steering.exclude.size + steering.have.size + size_of(part) > max_size
     }
   }
 }

@@ -14,14 +14,15 @@ import ./suitability { covers_needs, has_no_repeats }
 import ./survey { Survey }
 
 // `files` has each frame in the set by its id, with what that frame needs. The selected exposures
-// come first. `size` counts the files, the needs, the choices, and the frames that were excluded or
-// passed over, as a measure of memory.
+// come first. `size` counts the files, the needs, the choices, the ids in `exclude` and `have`, and
+// the frames that were passed over, as a measure of memory.
 pub data Manifest {
   exposures: List<Text>,
   files: Map<Text, List<Need>>,
   size: Size,
   prefer: Preference = :nearest,
   exclude: List<Text> = [],
+  have: List<Text> = [],
 }
 
 pub type Refusal = selected_and_excluded(Text) | unknown(Text) | withdrawn(Text) | too_large
@@ -71,8 +72,8 @@ pub fn assemble(
     exposures.push_unique(id)
   }
 
-  exclude = steering.exclude.keys()
-  for id in exclude {
+  (exclude, have) = (steering.exclude.keys(), steering.have.keys())
+  for id in exclude + have {
     if not archive.frames.has(id) { fail Refusal.unknown(id) }
   }
 
@@ -80,7 +81,8 @@ pub fn assemble(
     archive.withdrawals.row(id) is none and not steering.exclude.has(id)
   }
 
-  var files = Map<Text, List<Need>>(), queue = copy exposures, done = 0, size: Int = exclude.size
+  var files = Map<Text, List<Need>>(), queue = copy exposures, done = 0
+  var size: Int = exclude.size + have.size
   var logbook = Logbook.new(), survey = Survey.new()
   while done < queue.size and size <= max_size {
     invariant logbook.is_true_of(archive) and survey.is_true_of(archive, steering)
@@ -96,7 +98,7 @@ pub fn assemble(
     }
 
     invariant are_matched(archive, steering, files) and are_all_needed(selected, files)
-    invariant size == exclude.size + size_of(files)
+    invariant size == exclude.size + have.size + size_of(files)
     invariant every id in queue {
       selected.has(id) or any entry in files.entry_list() { chooses(entry.value, id) }
     }
@@ -124,7 +126,7 @@ pub fn assemble(
   }
 
   if size > max_size { fail Refusal.too_large }
-  manifest = Manifest { exposures, files, size, prefer: steering.prefer, exclude }
+  manifest = Manifest { exposures, files, size, prefer: steering.prefer, exclude, have }
   proof if steering.prefer is :complete and can_be_completed(archive, steering, selected) {
     ready_frames_leave_nothing_short(archive, steering, selected, manifest)
   }

@@ -119,11 +119,14 @@ test "a manifest may be just as large as its limit" (world: World, picks: [u8; 3
   }
 }
 
-test "each excluded frame adds 1 to the size, and has to be known first" (world: World) {
+test "each frame that's excluded or held adds 1 to the size, and has to be known first" (
+  world: World,
+) {
   (archive, steering) = (world.archive(), world.steering())
   expect assemble(archive, steering, [], roomy).size
-    == world.frames.count(each => each.is_excluded())
+    == world.frames.count(each => each.is_excluded()) + world.frames.count(each => each.is_held())
   expect assemble(archive, Steering { exclude: Set.of(["x"]) }, [], 0) fails :unknown("x")
+  expect assemble(archive, Steering { have: Set.of(["x"]) }, [], 0) fails :unknown("x")
 }
 
 test "a frame that's passed over adds 1 to the size, and those only considered add nothing" {

@@ -17,7 +17,7 @@ import ./state { database, State }
 import ./steering { Preference, Steering }
 
 const max_manifest_size = 100_000
-const max_excluded = 500
+const max_listed = 500  // in `exclude` and `have` together
 
 pub fn add_routes(edit router: http.Router<Text>) {
   router.with(http.Options { time_limit: 60s, cpu: 1s }, group => {
@@ -77,13 +77,15 @@ data Selection is Json {
   exposures: Exposures,
   prefer: Preference = :nearest,
   exclude: List<Text> = [],
+  have: List<Text> = [],
 }
 
 fn Selection.steering(self) -> Steering {
   claim result.prefer == @prefer
   claim every id: Text { result.exclude.has(id) == @exclude.has(id) }
+  claim every id: Text { result.have.has(id) == @have.has(id) }
 
-  Steering { prefer: @prefer, exclude: Set.of(@exclude) }
+  Steering { prefer: @prefer, exclude: Set.of(@exclude), have: Set.of(@have) }
 }
 
 const max_searches = 3
@@ -97,8 +99,13 @@ fn create(caller: SignedIn<Text>, request: Request, selection: Selection) -> Res
   }
 
   // As a limit on the field's type, this would come before a bad `prefer` that's later in the body.
-  if selection.exclude.size > max_excluded {
+  if selection.exclude.size > max_listed {
     fail error.with_field(error.bad_request("At most 500 frames can be excluded."), "exclude")
+  }
+
+  if selection.exclude.size + selection.have.size > max_listed {
+    too_many = error.bad_request("At most 500 frames can be listed in have and exclude together.")
+    fail error.with_field(too_many, "have")
   }
 
   var searches = 0

@@ -22,6 +22,7 @@ pub data ManifestView is Json {
   exposures: List<Text>,
   prefer: Preference,
   exclude: List<Text>,
+  have: List<Text>,
   lacking: List<ShortageView>,
   passed_over: List<PassedOverView>,
   withdrawn: List<Text>,
@@ -51,6 +52,7 @@ pub spec fn ManifestView.shows(self, state: State, manifest: Manifest) -> Bool {
     and @exposures == manifest.exposures
     and @prefer == manifest.prefer
     and @exclude == manifest.exclude
+    and @have == manifest.have
     and @shows_shortages(manifest)
     and are_passed_over(manifest, @passed_over)
     and are_withdrawn(state.archive, manifest, @withdrawn)
@@ -123,6 +125,7 @@ pub fn view(state: State, id: Str, saved: SavedManifest, account: Account) -> Ma
     exposures: saved.manifest.exposures,
     prefer: saved.manifest.prefer,
     exclude: saved.manifest.exclude,
+    have: saved.manifest.have,
     lacking: account.lacking.map(shortage => shortage_view(shortage)),
     passed_over: passed_over_in(saved.manifest),
     withdrawn: account.withdrawn,

@@ -5,5 +5,10 @@ import json { Json }
 pub type Preference = nearest | complete
 pub Preference is Json
 
-// The frames in `exclude` suit nothing, at any level.
-pub data Steering { prefer: Preference = :nearest, exclude: Set<Text> = Set() }
+// The frames in `exclude` suit nothing, at any level. Those in `have` are chosen like any others,
+// but are only delivered if they're selected.
+pub data Steering {
+  prefer: Preference = :nearest,
+  exclude: Set<Text> = Set(),
+  have: Set<Text> = Set(),
+}

@@ -1,4 +1,4 @@
-// Scenes in which an astronomer steers round references that they can't use.
+// Scenes in which an astronomer steers round references that they can't use, or already have.
 import json
 import tasks
 import server/scenarios { Reply, TestClient, power_loss, start }
@@ -7,8 +7,10 @@ import ./observatory { Shot, define, expect_bad_field, log_in, pull, with_server
 // An archive whose frames the scenes know by short names. A name that it lacks stands for itself.
 data January { root: TestClient, ids: Map<Text, Text> = Map() }
 
+// Each file has 100 bytes.
 fn January.add(edit self, name: Str, day: Int, shot: Shot) {
-  @ids[name] = Shot { ..shot, start: "2027-01-{day.zero_pad(2)}T00:00:00Z", name }.add(@root)
+  path = Shot { ..shot, start: "2027-01-{day.zero_pad(2)}T00:00:00Z", name }.path()
+  @ids[name] = @root.call_with_bytes("POST", path, name.pad_end(100)).text_at("id")
 }
 
 fn January.id(self, name: Str) -> Text { @ids.get(name) else name }
@@ -279,5 +281,79 @@ test "manifests that are made at once each follow their own request" with scenar
     ]
     replies = simulate(only: [], () => tasks.map_index(3, i => january.ask(bodies[i])))
     expect replies.map(made => january.flats(made)) == ["[F8,F12]", "[F12,F14]", "[F9,F11]"]
+  })
+}
+
+// S takes F9 and F11, and T takes F14 and F11. F9 and F14 lead to D2 and B1, and F11 to D19 and
+// B20.
+fn with_two_nights(scene: fn(edit January)) {
+  with_server(() => {
+    root = log_in("root")
+    _ = define(root, "bias", `{"needs":[],"matching":{"degrees_apart":1}}`)
+    _ = define(root, "dark", `{"needs":["bias"],"matching":{"exposure_seconds_apart":0}}`)
+    _ = define(root, "flat", `{"needs":["dark"],"frames":2}`)
+    _ = define(root, "science", `{"needs":["flat"]}`)
+
+    var january = January { root }
+    for day in [1, 20] { january.add("B{day}", day, Shot { kind: "bias" }) }
+    january.add("D2", 2, Shot { kind: "dark", seconds: "5" })
+    january.add("D19", 19, Shot { kind: "dark", seconds: "7" })
+    for day in [9, 14] {
+      january.add("F{day}", day, Shot { kind: "flat", seconds: "5" })
+    }
+
+    january.add("F11", 11, Shot { kind: "flat", seconds: "7" })
+    january.add("S", 10, Shot { kind: "science", seconds: "300" })
+    january.add("T", 13, Shot { kind: "science", seconds: "300" })
+    scene(edit january)
+  })
+}
+
+const all_for_s = "S F9 F11 D2 D19 B1 B20"
+
+fn January.having(self, have: [Text], exclude: [Text] = []) -> Reply {
+  @ask(json.object().put("exposures", ["S"]).put("have", have).put("exclude", exclude).finish())
+}
+
+test "an astronomer who has nothing gets every file" with scenarios {
+  with_two_nights(january => {
+    for made in [january.ask(`{"exposures":["S"]}`), january.having([])] {
+      expect files_in(made) == all_for_s and made.int_at("total_bytes") == 700
+      expect made.json_at("have") == "[]"
+    }
+  })
+}
+
+test "frames that a manifest has no use for come back once each, and change no file"
+    with scenarios {
+  with_two_nights(january => {
+    made = january.having(["T", "F14", "T"])
+    expect files_in(made) == all_for_s and january.part(made, "have") == "[T,F14]"
+    expect files_in(january.having(["F14", "T"])) == all_for_s
+
+    january.withdraw(["T"])
+    withdrawn = january.having(["T"])
+    expect files_in(withdrawn) == all_for_s and is_complete(withdrawn)
+    expect january.root.get("/manifests/{made.text_at("id")}").body == made.body
+  })
+}
+
+fn times(count: Size, name: Text) -> List<Text> { List.filled(count, name) }
+
+test "what an astronomer has is checked after what they exclude" with scenarios {
+  with_two_nights(january => {
+    expect_bad_field(january.having(times(501, "F9")), "have")
+    expect_bad_field(january.having(times(201, "F9"), exclude: times(300, "F14")), "have")
+    expect_bad_field(january.having(["F9"], exclude: times(501, "F14")), "exclude")
+    expect_bad_field(january.having(times(500, "x"), exclude: ["S"]), "have")
+    expect_bad_field(january.having(["x"], exclude: ["S"]), "exclude")
+    expect january.conflict(`{"exposures":["S"],"have":["F9","x","y"]}`) == "unknown_frame x"
+    expect january.conflict(`{"exposures":["S"],"have":["F9","x","y"],"exclude":["z"]}`)
+      == "unknown_frame z"
+    expect january.conflict(`{"have":["x"],"exposures":["y"]}`) == "unknown_frame y"
+    expect january.root.get("/manifests").int_at("items.size") == 0
+
+    expect january.having(times(200, "F9"), exclude: times(300, "F14")).status() == 201
+    expect january.having(times(500, "F9")).status() == 201
   })
 }

@@ -35,6 +35,7 @@ pub data Taken {
   degrees: Few,
   fate: Few,
   trust: Tick,
+  copies: Few,
 }
 
 pub data Event { camera: Camera, at: Tick, only: Sort? }
@@ -46,15 +47,18 @@ pub fn Taken.is_withdrawn(self) -> Bool { @fate == 1 }
 
 pub fn Taken.is_excluded(self) -> Bool { @trust % 6 == 5 }
 
+pub fn Taken.is_held(self) -> Bool { @copies == 2 }
+
 pub fn Taken.is_usable(self) -> Bool { not (@is_withdrawn() or @is_excluded()) }
 
 pub fn World.steering(self) -> Steering {
-  var exclude = Set<Text>()
+  var exclude = Set<Text>(), have = Set<Text>()
   for at, taken in @frames {
     if taken.is_excluded() { exclude.add("{at}") }
+    if taken.is_held() { have.add("{at}") }
   }
 
-  Steering { prefer: @prefer, exclude }
+  Steering { prefer: @prefer, exclude, have }
 }
 
 pub fn World.needs(self, sort: Sort) -> List<Sort> {

@@ -318,7 +318,7 @@ def unpack_old_store():
 def check_old_store(server, old_replies):
     for path, reply in old_replies.items():
         if path.startswith("/manifests/"):
-            reply |= {"prefer": "nearest", "exclude": [], "passed_over": []}
+            reply |= {"prefer": "nearest", "exclude": [], "have": [], "passed_over": []}
         assert server.json("GET", path) == reply, path
 
     def listed(query):
