@@ -37,6 +37,30 @@ pub spec fn has_every_level(files: Files) -> Bool {
   }
 }
 
+pub spec fn delivers(manifest: Manifest, id: Text) -> Bool {
+  listed = manifest.files.entry_list()
+  any i in 0..listed.size - manifest.left_out { listed[i].key == id }
+}
+
+// It delivers the exposures, each reference of a delivered file that the astronomer doesn't have,
+// and nothing else.
+pub spec fn delivers_what_is_missing(manifest: Manifest) -> Bool {
+  Manifest { exposures, have, left_out, .. } = manifest
+  listed = manifest.files.entry_list()
+  left_out <= listed.size
+    and (every id in exposures { delivers(manifest, id) })
+    and (every i in 0..listed.size - left_out {
+      exposures.has(listed[i].key)
+        or (not have.has(listed[i].key)
+          and any j in 0..i { chooses(listed[j].value, listed[i].key) })
+    })
+    and every i in 0..listed.size - left_out {
+      every need in listed[i].value {
+        every id in need.chosen { have.has(id) or delivers(manifest, id) }
+      }
+    }
+}
+
 pub spec fn size_of(files: Files) -> Int {
   files.values().sum(needs => 1 + needs.sum(need => size_of_need(need)))
 }
@@ -46,13 +70,14 @@ spec fn size_of_need(need: Need) -> Int {
 }
 
 // It has its exposures and each reference that was chosen, at every level, and nothing else. None
-// of them was excluded.
+// of them was excluded, and the right ones are delivered.
 pub spec fn is_whole(manifest: Manifest) -> Bool {
   Manifest { exposures, files, size, exclude, have, .. } = manifest
   (every id in exposures { files.has(id) })
     and has_no_repeats(exposures)
     and has_every_level(files)
     and are_all_needed(exposures, files)
+    and delivers_what_is_missing(manifest)
     and (every id in exclude { not files.has(id) })
     and size == exclude.size + have.size + size_of(files)
 }

@@ -2,8 +2,8 @@
 import json { Json }
 import ./archive { Archive }
 import ./completeness {
-  are_all_needed, are_broken, are_matched, are_shortages, chooses, is_account, is_fair, is_full,
-  is_manifest_for, is_unspoiled, size_of,
+  Files, are_all_needed, are_broken, are_matched, are_shortages, chooses, delivers, is_account,
+  is_fair, is_full, is_manifest_for, is_unspoiled, size_of,
 }
 import ./frame { Frame }
 import ./logbook { Logbook }
@@ -14,8 +14,11 @@ import ./suitability { covers_needs, has_no_repeats }
 import ./survey { Survey }
 
 // `files` has each frame in the set by its id, with what that frame needs. The selected exposures
-// come first. `size` counts the files, the needs, the choices, the ids in `exclude` and `have`, and
-// the frames that were passed over, as a measure of memory.
+// come first. The last `left_out` aren't delivered, since the astronomer has them, or has the
+// frames that need them. They're kept so that the account covers every level.
+//
+// `size` counts all those files, the needs, the choices, the ids in `exclude` and `have`, and the
+// frames that were passed over, as a measure of memory.
 pub data Manifest {
   exposures: List<Text>,
   files: Map<Text, List<Need>>,
@@ -23,7 +26,11 @@ pub data Manifest {
   prefer: Preference = :nearest,
   exclude: List<Text> = [],
   have: List<Text> = [],
+  left_out: Size = 0,
 }
+
+// How many of its files are delivered.
+pub fn Manifest.file_count(self) -> Size { Size(@files.size - @left_out) }
 
 pub type Refusal = selected_and_excluded(Text) | unknown(Text) | withdrawn(Text) | too_large
 
@@ -44,6 +51,13 @@ pub fn assemble(
   claim if succeeds {
     every id, _ in result.files {
       archive.withdrawals.row(id) is none and not steering.exclude.has(id)
+    }
+  }
+
+  // The harm: they download a frame that they have, though they didn't select it.
+  claim if succeeds {
+    every id in steering.have {
+      if delivers(result, id) { selected.has(id) }
     }
   }
 
@@ -81,57 +95,67 @@ pub fn assemble(
     archive.withdrawals.row(id) is none and not steering.exclude.has(id)
   }
 
-  var files = Map<Text, List<Need>>(), queue = copy exposures, done = 0
-  var size: Int = exclude.size + have.size
-  var logbook = Logbook.new(), survey = Survey.new()
-  while done < queue.size and size <= max_size {
-    invariant logbook.is_true_of(archive) and survey.is_true_of(archive, steering)
-    invariant 0 <= done <= queue.size
-    invariant every id in selected { queue.has(id) }
-    invariant every i in 0..done { files.has(queue[i]) }
-    invariant every id in queue {
-      archive.withdrawals.row(id) is none and not steering.exclude.has(id)
-    }
-
-    invariant every id, _ in files {
-      archive.withdrawals.row(id) is none and not steering.exclude.has(id)
-    }
-
-    invariant are_matched(archive, steering, files) and are_all_needed(selected, files)
-    invariant size == exclude.size + have.size + size_of(files)
-    invariant every id in queue {
-      selected.has(id) or any entry in files.entry_list() { chooses(entry.value, id) }
-    }
-
-    invariant every _, needs in files {
-      every need in needs {
-        every id in need.chosen { queue.has(id) }
-      }
-    }
-
-    id = copy queue[done]
-    done += 1
-    if files.has(id) { continue }
-
-    needs = needs_of(archive, steering, edit logbook, edit survey, archive.frame(id))
-    prove every need in needs {
-      every each in need.chosen {
-        archive.withdrawals.row(each) is none and not steering.exclude.has(each)
-      }
-    }
-
-    size += 1 + needs.sum(need => need.size())
-    queue.extend(needs.flat_map(need => copy need.chosen))
-    files[id] = needs
+  var draft = Draft {
+    files: Map(),
+    size: exclude.size + have.size,
+    logbook: Logbook.new(),
+    survey: Survey.new(),
   }
 
-  if size > max_size { fail Refusal.too_large }
-  manifest = Manifest { exposures, files, size, prefer: steering.prefer, exclude, have }
+  held = draft.gather(archive, steering, exposures, stops: steering.have, max_size)
+  file_count = draft.files.size
+
+  // Only the delivery stops at a frame that they have. It's no use without its own references.
+  _ = draft.gather(archive, steering, held, stops: Set(), max_size)
+  if draft.size > max_size { fail Refusal.too_large }
+
+  left_out = draft.files.size - file_count
+  manifest = Manifest {
+    exposures,
+    files: draft.files,
+    size: draft.size,
+    prefer: steering.prefer,
+    exclude,
+    have,
+    left_out,
+  }
+
   proof if steering.prefer is :complete and can_be_completed(archive, steering, selected) {
     ready_frames_leave_nothing_short(archive, steering, selected, manifest)
   }
 
   manifest
+}
+
+// A manifest on its way, with what its search has learned of the archive.
+type Draft { files: Files, size: Int, logbook: Logbook, survey: Survey }
+
+// Adds `roots`, their references, and so on, a level at a time, unless the size passes `max_size`.
+// It doesn't follow a reference that's in `stops`, and returns those that it met.
+fn Draft.gather(
+  edit self,
+  archive: Archive,
+  steering: Steering,
+  roots: [Text],
+  stops: Set<Text>,
+  max_size: Size,
+) -> List<Text> {
+  var queue = copy roots, done = 0, stopped = List<Text>()
+  while done < queue.size and @size <= max_size {
+    id = copy queue[done]
+    done += 1
+    if @files.has(id) { continue }
+
+    needs = needs_of(archive, steering, edit @logbook, edit @survey, archive.frame(id))
+    @size += 1 + needs.sum(need => need.size())
+    for each in take needs.flat_map(need => copy need.chosen) {
+      if stops.has(each) { stopped.push(each) } else { queue.push(each) }
+    }
+
+    @files[id] = needs
+  }
+
+  stopped
 }
 
 fn needs_of(

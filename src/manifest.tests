@@ -68,6 +68,36 @@ test "a manifest has all that the model asks for, and no more" (world: World, pi
   expect manifest.exposures.size == Set.of(selected).size
 }
 
+// What the ticket says is delivered, in order, given the references that are chosen without `have`.
+fn missing(world: World, plain: Manifest) -> List<Text> {
+  var found = copy plain.exposures, done = 0
+  while done < found.size {
+    for id in plain.files[found[done]].flat_map(need => copy need.chosen) {
+      if not world.taken(id).is_held() { found.push_unique(id) }
+    }
+
+    done += 1
+  }
+
+  found
+}
+
+test "what an astronomer has changes what's delivered, and nothing else" (
+  drawn: World,
+  picks: [u8; 3],
+) {
+  var world = drawn
+  for edit taken in world.frames { taken.camera = :ccd }
+
+  (archive, selected) = (world.archive(), selection(world, picks))
+  steering = world.steering()
+  plain = assemble(archive, Steering { ..steering, have: Set() }, selected, roomy)
+  manifest = assemble(archive, steering, selected, roomy)
+  expect manifest.files.keys()[..manifest.file_count()] == missing(world, plain)
+  expect manifest.files == plain.files and plain.left_out == 0
+  expect manifest.size == plain.size + steering.have.size
+}
+
 test "preferring a complete set gets one just when some choice would" (drawn: World) {
   // On one camera, frames have more to choose from.
   var world = World { ..drawn, prefer: :complete }
@@ -161,7 +191,8 @@ test "a change that's logged late shows in just the matches that it parts" (
 ) {
   var later = world
   later.events[0] = late
-  manifest = assemble(world.archive(), Steering {}, selection(world, picks), roomy)
+  steering = Steering { have: world.steering().have }
+  manifest = assemble(world.archive(), steering, selection(world, picks), roomy)
 
   var parted = List<BrokenMatch>()
   for frame, needs in manifest.files {
@@ -179,7 +210,8 @@ test "a change that's logged late shows in just the matches that it parts" (
 
 test "a withdrawal at any level spoils a manifest" (world: World, picks: [u8; 3]) {
   archive = world.archive()
-  manifest = assemble(archive, Steering {}, selection(world, picks), roomy)
+  steering = Steering { have: world.steering().have }
+  manifest = assemble(archive, steering, selection(world, picks), roomy)
   for id in manifest.files.keys() {
     var later = copy archive
     withdraw(edit later, id)

@@ -57,7 +57,7 @@ fn list(caller: SignedIn<Text>, request: Request, wanted: Paging) -> Listing<Sum
         id,
         made_at,
         exposure_count: manifest.exposures.size,
-        file_count: manifest.files.size,
+        file_count: manifest.file_count(),
       }
     }))
   })

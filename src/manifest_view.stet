@@ -3,7 +3,7 @@ import format { Flat }
 import json { Json }
 import ./archive { Archive }
 import ./completeness {
-  are_broken, are_withdrawn, is_account, is_full, is_manifest_for, is_short, is_unspoiled,
+  are_broken, are_withdrawn, delivers, is_account, is_full, is_manifest_for, is_short, is_unspoiled,
   still_matches,
 }
 import ./frame_routes { FrameView, is_view_of }
@@ -45,7 +45,8 @@ pub data ShortageView is Json {
 
 pub data PassedOverView is Json { frame: Text, kind: Text, passed: Flat<PassedOver> }
 
-// The reply lists the manifest's files, each once, and tells the truth about them as of now.
+// The reply lists the files that are delivered, each once, and tells the truth about the whole set
+// as of now.
 pub spec fn ManifestView.shows(self, state: State, manifest: Manifest) -> Bool {
   listed = manifest.files.entry_list()
   @complete == (is_full(manifest) and is_unspoiled(state.archive, manifest))
@@ -58,8 +59,8 @@ pub spec fn ManifestView.shows(self, state: State, manifest: Manifest) -> Bool {
     and are_withdrawn(state.archive, manifest, @withdrawn)
     and are_broken(state.archive, manifest, @invalidated)
     and @total_bytes == @files.sum(file => file.frame.value.bytes)
-    and @files.size == listed.size
-    and every i in 0..listed.size { @files[i].shows(state, listed[i].key, listed[i].value) }
+    and @files.size == listed.size - manifest.left_out
+    and every i in 0..@files.size { @files[i].shows(state, listed[i].key, listed[i].value) }
 }
 
 // `lacking` has each need that's short, and no other.
@@ -85,14 +86,16 @@ spec fn ShortageView.shows(self, need: Need) -> Bool {
     and @period.value == need.period
 }
 
-// There's an entry for each need that passed over a frame, and for no other.
+// There's an entry for each delivered file's need that passed over a frame, and for no other.
 spec fn are_passed_over(manifest: Manifest, shown: [PassedOverView]) -> Bool {
   (every each in shown {
-    manifest.files.get(each.frame) is some(needs) and any need in needs { each.shows(need) }
+    delivers(manifest, each.frame)
+      and manifest.files.get(each.frame) is some(needs)
+      and any need in needs { each.shows(need) }
   })
     and every frame, needs in manifest.files {
       every need in needs {
-        if need.passed_over is not none {
+        if delivers(manifest, frame) and need.passed_over is not none {
           any each in shown { each.frame == frame and each.shows(need) }
         }
       }
@@ -117,7 +120,11 @@ pub fn view(state: State, id: Str, saved: SavedManifest, account: Account) -> Ma
   proved require is_account(state.archive, saved.manifest, account)
   claim result.id == id and result.made_at == saved.made_at and result.shows(state, saved.manifest)
 
-  files = saved.manifest.files.map((frame, needs) => file_view(state, frame, needs))
+  listed = saved.manifest.files
+  files = List.filled_by(
+    saved.manifest.file_count(),
+    at => file_view(state, listed.key_at(at), listed.value_at(at)),
+  )
   ManifestView {
     id,
     made_at: saved.made_at,
@@ -163,8 +170,9 @@ fn passed_over_in(manifest: Manifest) -> List<PassedOverView> {
   claim are_passed_over(manifest, result)
 
   var shown = List<PassedOverView>()
-  for frame, needs in manifest.files {
-    for need in needs {
+  for at in 0..manifest.file_count() {
+    frame = manifest.files.key_at(at)
+    for need in manifest.files.value_at(at) {
       if need.passed_over is some(passed) {
         shown.push(PassedOverView { frame, kind: need.kind, passed: Flat { value: passed } })
       }
@@ -194,7 +202,7 @@ pub proof fn reply_can_be_trusted(
       and every file in reply.files { reply.can_calibrate(searched, steering, state.archive, file) }
   }
 
-  prove every id, _ in manifest.files { reply.lists(id) }
+  prove every id: Text { reply.lists(id) == delivers(manifest, id) }
 }
 
 spec fn ManifestView.lists(self, id: Text) -> Bool {
@@ -219,7 +227,7 @@ spec fn ManifestView.can_calibrate(
         and ids.size == rule.frames
         and has_no_repeats(ids)
         and every each in ids {
-          @lists(each)
+          (@lists(each) or steering.have.has(each))
             and suits(searched, steering, frame, kind, rule.matching, each)
             and still_matches(now, kind, id, each)
         }

@@ -357,3 +357,124 @@ test "what an astronomer has is checked after what they exclude" with scenarios 
     expect january.having(times(500, "F9")).status() == 201
   })
 }
+
+test "a reference that an astronomer has is named, and delivery stops there" with scenarios {
+  with_two_nights(january => {
+    made = january.having(["F9", "F9"])
+    expect files_in(made) == "S F11 D19 B20" and january.flats(made) == "[F9,F11]"
+    expect made.int_at("total_bytes") == 400 and january.part(made, "have") == "[F9]"
+    expect is_complete(made) and january.root.get("/manifests").int_at("items.0.file_count") == 4
+
+    deep = january.having(["D2"])
+    expect files_in(deep) == "S F9 F11 D19 B20"
+    expect january.part(deep, "files.1.references.dark") == "[D2]"
+
+    both = january.having(["F11", "F9"])
+    expect files_in(both) == "S" and january.part(both, "have") == "[F11,F9]"
+  })
+}
+
+test "a reference below one that's held still comes if a delivered file needs it" with scenarios {
+  with_two_nights(january => {
+    made = january.ask(`{"exposures":["S","T"],"have":["F9"]}`)
+    expect files_in(made) == "S T F11 F14 D19 D2 B20 B1"
+    expect files_in(january.ask(`{"exposures":["S","T"],"have":["F9","F14"]}`)) == "S T F11 D19 B20"
+  })
+}
+
+test "selecting or excluding a frame outranks having it" with scenarios {
+  with_two_nights(january => {
+    expect files_in(january.ask(`{"exposures":["S","F9"],"have":["S","F9"]}`)) == all_for_s
+    for made in [
+      january.having(["F14"], exclude: ["F9"]),
+      january.having(["F9", "F14"], exclude: ["F9"]),
+    ] {
+      expect january.flats(made) == "[F11,F14]" and files_in(made) == "S F11 D19 B20"
+    }
+  })
+}
+
+test "only the files that are delivered tell what they passed over" with scenarios {
+  with_two_nights(january => {
+    january.add("F10", 10, Shot { kind: "flat", seconds: "9" })
+    short = january.having(["F9"])
+    expect files_in(short) == "S F10" and january.lacking(short) == ["F10 dark 0/1"]
+    expect not is_complete(short)
+
+    january.add("D8", 8, Shot { kind: "dark", seconds: "5", temperature: "-90" })
+    expect january.passed_over(january.ask(complete)) == ["S flat F10 [dark]", "F9 dark D8 [bias]"]
+
+    made = january.ask(`{"exposures":["S"],"prefer":"complete","have":["F9"]}`)
+    expect files_in(made) == "S F11 D19 B20" and january.passed_over(made) == ["S flat F10 [dark]"]
+  })
+}
+
+test "having a frame doesn't hide a shortage at any level below it" with scenarios {
+  with_two_nights(january => {
+    january.withdraw(["B1", "B20"])
+    made = january.having(["F9"])
+    expect files_in(made) == "S F11 D19" and not is_complete(made)
+    expect january.lacking(made) == ["D19 bias 0/1", "D2 bias 0/1"]
+
+    january.add("B2", 2, Shot { kind: "bias" })
+    january.add("F10", 10, Shot { kind: "flat", seconds: "9" })
+    alone = january.having(["F9", "F10"])
+    expect files_in(alone) == "S" and not is_complete(alone)
+    expect january.lacking(alone) == ["F10 dark 0/1"]
+  })
+}
+
+test "a kept manifest goes on leaving out the same frames" with scenarios {
+  with_two_nights(january => {
+    made = january.having(["F9", "F9"])
+    january.add("F10", 10, Shot { kind: "flat", seconds: "5" })
+    power_loss()
+    start([])
+    expect january.root.get("/manifests/{made.text_at("id")}").body == made.body
+    expect files_in(january.ask(`{"exposures":["S"]}`)) == "S F10 F9 D2 B1"
+  })
+}
+
+test "a frame that's left out still spoils a kept manifest" with scenarios {
+  with_two_nights(january => {
+    path = "/manifests/{january.having(["F9"]).text_at("id")}"
+    name = each("F9", "D2", "B1")
+    january.withdraw([name])
+    spoiled = january.root.get(path)
+    expect files_in(spoiled) == "S F11 D19 B20" and not is_complete(spoiled)
+    expect january.part(spoiled, "withdrawn") == "[{name}]"
+    expect january.part(january.having([name]), "withdrawn") == "[]"
+  })
+}
+
+test "so does a change that's logged late, across a match that's left out" with scenarios {
+  with_two_nights(january => {
+    path = "/manifests/{january.having(["F9"]).text_at("id")}"
+    january.log("2027-01-05T00:00:00Z", "dark")
+    expect january.part(january.root.get(path), "invalidated") == "[\{frame:F9,reference:D2}]"
+    expect not is_complete(january.root.get(path))
+
+    january.log("2027-01-09T12:00:00Z", "flat")
+    expect january.part(january.root.get(path), "invalidated")
+      == `[{frame:S,reference:F9},{frame:F9,reference:D2}]`
+    expect january.flats(january.having(["F9"])) == "[F11,F14]"
+  })
+}
+
+test "a manifest that races the withdrawal of a held frame never starts out spoiled"
+    with scenarios {
+  with_two_nights(january => {
+    replies = simulate(only: [], () => tasks.map_index(3, i => match i {
+      0 => january.having(["F9"])
+      1 => pull(january.root, january.id("F9"))
+      else => january.having(["F11"])
+    }))
+
+    expect files_in(replies[0]) is "S F11 D19 B20" | "S F11 F14 D19 D2 B20 B1"
+    expect files_in(replies[2]) is "S F9 D2 B1" | "S F14 D2 B1"
+    for made in [replies[0], replies[2]] {
+      kept = january.root.get("/manifests/{made.text_at("id")}")
+      expect is_complete(made) and is_complete(kept) == (january.flats(made) == "[F11,F14]")
+    }
+  })
+}
