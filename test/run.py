@@ -124,6 +124,18 @@ def check_large_file(server):
     assert sent.hexdigest() == received.hexdigest() == frame["sha256"]
 
 
+def check_having_the_most(server, plain):
+    """Asks again for a manifest whose exposures each need darks alone, having 500 of those."""
+    have = [file["id"] for file in plain["files"][-500:]]
+    made = server.manifest("the most that one can have", plain["exposures"], have=have)
+    assert made["complete"] and made["have"] == have and made["files"] == plain["files"][:-500]
+    assert made["total_bytes"] == sum(file["bytes"] for file in made["files"])
+    server.kill()
+    server.start()
+    assert server.json("GET", f"/manifests/{made['id']}") == made
+    assert server.json("GET", "/manifests")["items"][0]["file_count"] == len(made["files"])
+
+
 def check_large_sets(server):
     span = DARKS * 10
     server.upload_many("bias", range(0, span, span // 1000))
@@ -146,7 +158,9 @@ def check_large_sets(server):
     # Given enough darks, no two exposures share one.
     server.define("science", 200, needs=["dark"])
     server.define("dark", 200, needs=[], frames=49)
-    assert server.manifest("the most files", exposures)["complete"]
+    most = server.manifest("the most files", exposures)
+    assert most["complete"]
+    check_having_the_most(server, most)
 
     # No dark suits these, and there's no limit on age, so each one looks at every dark.
     server.define("dark", 200, needs=[], matching={"exposure_seconds_apart": 0})
@@ -236,6 +250,9 @@ def check_long_chain(server):
     assert [file["id"] for file in made["files"]] == middles and made["passed_over"] == []
     assert [short["frame"] for short in made["lacking"]] == middles[-1:]
 
+    held = server.manifest("the longest chain left out", middles[:1], have=middles[1:2])
+    assert len(held["files"]) == 1 and held["lacking"] == made["lacking"] and not held["complete"]
+
     server.upload("k0", 0)
     made = server.manifest("the longest complete chain", middles[:1], prefer="complete")
     assert made["complete"] and len(made["files"]) == 1000
@@ -303,19 +320,30 @@ def check_join_code(server):
     assert status_of_join("bo", {}) == status_of_join("cy", {"Join-Code": "a guess"}) == 200
 
 
-def unpack_old_store():
-    """Unpacks old/, a data folder that commit a6978f8 wrote, and returns that build's replies.
+def unpack_store(name):
+    """Unpacks a data folder that an older build wrote, and returns that build's replies."""
+    with tarfile.open(os.path.join(os.path.dirname(__file__), f"{name}_store.tar.gz")) as packed:
+        packed.extractall()
+    with open(f"{name}_replies.json") as replies:
+        return json.load(replies)
+
+
+def check_steered_store(server, old_replies):
+    """Commit f0eb286 wrote this store, which has two manifests.
+
+    One is short of a dark. The other prefers a complete set, excludes a flat and passes one over.
+    """
+    for path, reply in old_replies.items():
+        added = {"have": []} if path.startswith("/manifests/") else {}
+        assert server.json("GET", path) == reply | added, path
+
+
+def check_old_store(server, old_replies):
+    """Commit a6978f8 wrote this store.
 
     It has the science frame S, two biases A and A2 with one start, a complete manifest for S, a
     frame with the filter R%00, and a frame and a change in the year 10000.
     """
-    with tarfile.open(os.path.join(os.path.dirname(__file__), "old_store.tar.gz")) as packed:
-        packed.extractall()
-    with open("old_replies.json") as replies:
-        return json.load(replies)
-
-
-def check_old_store(server, old_replies):
     for path, reply in old_replies.items():
         if path.startswith("/manifests/"):
             reply |= {"prefer": "nearest", "exclude": [], "have": [], "passed_over": []}
@@ -368,6 +396,10 @@ with Server(DATA="small", STET_MEMORY="200M") as server:
 with Server(DATA="guarded", JOIN_CODE="ciel étoilé") as server:
     check_join_code(server)
 
-old_replies = unpack_old_store()
+old_replies = unpack_store("old")
 with Server(DATA="old") as server:
     check_old_store(server, old_replies)
+
+old_replies = unpack_store("steered")
+with Server(DATA="steered") as server:
+    check_steered_store(server, old_replies)
