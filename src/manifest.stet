@@ -2,8 +2,9 @@
 import json { Json }
 import ./archive { Archive }
 import ./completeness {
-  Files, are_all_needed, are_broken, are_matched, are_shortages, chooses, delivers, is_account,
-  is_fair, is_full, is_manifest_for, is_unspoiled, size_of,
+  Files, are_all_needed, are_broken, are_matched, are_shortages, chooses, delivers,
+  delivers_what_is_missing, has_every_level, is_account, is_fair, is_full, is_manifest_for,
+  is_unspoiled, size_of,
 }
 import ./frame { Frame }
 import ./logbook { Logbook }
@@ -104,6 +105,7 @@ pub fn assemble(
 
   held = draft.gather(archive, steering, exposures, stops: steering.have, max_size)
   file_count = draft.files.size
+  spec delivered = draft.files
 
   // Only the delivery stops at a frame that they have. It's no use without its own references.
   _ = draft.gather(archive, steering, held, stops: Set(), max_size)
@@ -120,6 +122,7 @@ pub fn assemble(
     left_out,
   }
 
+  proof two_rounds_leave_out_nothing_needed(manifest, steering.have, delivered, held)
   proof if steering.prefer is :complete and can_be_completed(archive, steering, selected) {
     ready_frames_leave_nothing_short(archive, steering, selected, manifest)
   }
@@ -129,6 +132,79 @@ pub fn assemble(
 
 // A manifest on its way, with what its search has learned of the archive.
 type Draft { files: Files, size: Int, logbook: Logbook, survey: Survey }
+
+spec fn Draft.is_true_of(self, archive: Archive, steering: Steering) -> Bool {
+  @logbook.is_true_of(archive)
+    and @survey.is_true_of(archive, steering)
+    and are_matched(archive, steering, @files)
+    and @size == steering.exclude.size + steering.have.size + size_of(@files)
+    and every id, _ in @files { is_usable(archive, steering, id) }
+}
+
+spec fn is_usable(archive: Archive, steering: Steering, id: Text) -> Bool {
+  archive.withdrawals.row(id) is none and not steering.exclude.has(id)
+}
+
+spec fn is_chosen(files: Files, id: Text) -> Bool {
+  any entry in files.entry_list() { chooses(entry.value, id) }
+}
+
+// It begins with the files that it had. Each that's new is a root, or else was chosen for an
+// earlier one and isn't in `stops`.
+spec fn has_grown_from(files: Files, before: Files, roots: [Text], stops: Set<Text>) -> Bool {
+  (listed, earlier) = (files.entry_list(), before.entry_list())
+  earlier.size <= listed.size
+    and (every i in 0..earlier.size { identical(listed[i], earlier[i]) })
+    and every i in earlier.size..listed.size {
+      roots.has(listed[i].key)
+        or (not stops.has(listed[i].key)
+          and any j in 0..i { chooses(listed[j].value, listed[i].key) })
+    }
+}
+
+// Each reference of a file that's new is a file too, or is in `rest`.
+spec fn is_closed(files: Files, before: Files, rest: [Text]) -> Bool {
+  every frame, needs in files {
+    if not before.has(frame) {
+      every need in needs {
+        every id in need.chosen { files.has(id) or rest.has(id) }
+      }
+    }
+  }
+}
+
+// The first round gathers what's delivered, and the second goes on from where that stopped.
+proof fn two_rounds_leave_out_nothing_needed(
+  manifest: Manifest,
+  have: Set<Text>,
+  first: Files,
+  held: [Text],
+) {
+  require manifest.have == have.keys(), manifest.left_out == manifest.files.size - first.size
+  require has_grown_from(first, Map(), manifest.exposures, have), is_closed(first, Map(), held)
+  require has_grown_from(manifest.files, first, held, Set()), is_closed(manifest.files, first, [])
+  require every id in manifest.exposures { first.has(id) }
+  require every id in held {
+    have.has(id) and is_chosen(first, id) and manifest.files.has(id)
+  }
+
+  claim has_every_level(manifest.files) and are_all_needed(manifest.exposures, manifest.files)
+  claim delivers_what_is_missing(manifest)
+
+  (listed, earlier) = (manifest.files.entry_list(), first.entry_list())
+  prove every i in 0..earlier.size {
+    listed[i].key == earlier[i].key and listed[i].value == earlier[i].value
+  }
+
+  prove every id, _ in first { delivers(manifest, id) }
+  prove every id, needs in first { manifest.files.get(id) == needs }
+  prove every id: Text { manifest.have.has(id) == have.has(id) }
+  prove every i in 0..earlier.size {
+    every need in listed[i].value {
+      every id in need.chosen { first.has(id) or held.has(id) }
+    }
+  }
+}
 
 // Adds `roots`, their references, and so on, a level at a time, unless the size passes `max_size`.
 // It doesn't follow a reference that's in `stops`, and returns those that it met.
@@ -140,16 +216,54 @@ fn Draft.gather(
   stops: Set<Text>,
   max_size: Size,
 ) -> List<Text> {
+  proved require @is_true_of(archive, steering)
+  proved require every id in roots { is_usable(archive, steering, id) }
+  claim @is_true_of(archive, steering) and has_grown_from(@files, old @files, roots, stops)
+  claim every id in result {
+    stops.has(id) and is_chosen(@files, id) and is_usable(archive, steering, id)
+  }
+
+  claim @size >= old @size
+  claim if @size <= max_size {
+    (every id in roots { @files.has(id) }) and is_closed(@files, old @files, result)
+  }
+
   var queue = copy roots, done = 0, stopped = List<Text>()
   while done < queue.size and @size <= max_size {
+    invariant @is_true_of(archive, steering) and has_grown_from(@files, old @files, roots, stops)
+    invariant 0 <= done <= queue.size and @size >= old @size
+    invariant every id in roots { queue.has(id) }
+    invariant every i in 0..done { @files.has(queue[i]) }
+    invariant every id in queue { is_usable(archive, steering, id) }
+    invariant every id in queue {
+      roots.has(id) or (not stops.has(id) and is_chosen(@files, id))
+    }
+
+    invariant every id in stopped {
+      stops.has(id) and is_chosen(@files, id) and is_usable(archive, steering, id)
+    }
+
+    invariant every frame, needs in @files {
+      if not (old @files).has(frame) {
+        every need in needs {
+          every id in need.chosen { queue.has(id) or stopped.has(id) }
+        }
+      }
+    }
+
     id = copy queue[done]
     done += 1
     if @files.has(id) { continue }
 
     needs = needs_of(archive, steering, edit @logbook, edit @survey, archive.frame(id))
     @size += 1 + needs.sum(need => need.size())
-    for each in take needs.flat_map(need => copy need.chosen) {
-      if stops.has(each) { stopped.push(each) } else { queue.push(each) }
+    chosen = needs.flat_map(need => copy need.chosen)
+    prove every each in chosen { is_usable(archive, steering, each) and chooses(needs, each) }
+    queue.append(chosen.filter(each => not stops.has(each)))
+    stopped.append(chosen.filter(each => stops.has(each)))
+    prove every each in chosen { queue.has(each) or stopped.has(each) }
+    prove every need in needs {
+      every each in need.chosen { queue.has(each) or stopped.has(each) }
     }
 
     @files[id] = needs

@@ -10,6 +10,7 @@ import ./frame_routes { FrameView, is_view_of }
 import ./kind { Matching }
 import ./manifest { Account, BrokenMatch, Manifest, Shortage }
 import ./matcher { Need, PassedOver, Period }
+import ./readiness { can_be_completed, full_manifest_is_a_complete_set }
 import ./saved_manifest { SavedManifest }
 import ./state { State }
 import ./steering { Preference, Steering }
@@ -183,7 +184,8 @@ fn passed_over_in(manifest: Manifest) -> List<PassedOverView> {
 }
 
 // The harms, from the side of an astronomer who sees only the reply: a file is missing, comes twice
-// or is one that they excluded, or they're told that a set is complete and then can't calibrate it.
+// or is one that they excluded or have, or they're told that a set is complete and then can't
+// calibrate it, even if that's for want of something below a frame that they have.
 // `searched` is the archive as it was when the manifest was made.
 pub proof fn reply_can_be_trusted(
   searched: Archive,
@@ -196,6 +198,14 @@ pub proof fn reply_can_be_trusted(
   require is_manifest_for(searched, steering, selected, manifest), reply.shows(state, manifest)
   claim every id in selected { reply.lists(id) }
   claim every id in steering.exclude { not reply.lists(id) }
+  claim every id in steering.have { selected.has(id) or not reply.lists(id) }
+  claim every file in reply.files {
+    every _, ids in file.references {
+      every id in ids { reply.lists(id) or steering.have.has(id) }
+    }
+  }
+
+  claim if reply.complete { can_be_completed(searched, steering, selected) }
   claim has_no_repeats(reply.files.map(file => file.frame.value.id))
   claim if reply.complete {
     reply.lacking.is_empty()
@@ -203,6 +213,17 @@ pub proof fn reply_can_be_trusted(
   }
 
   prove every id: Text { reply.lists(id) == delivers(manifest, id) }
+
+  prove every id: Text { manifest.have.has(id) == steering.have.has(id) }
+  prove every i in 0..reply.files.size {
+    every need in manifest.files.entry_list()[i].value {
+      every id in need.chosen { reply.lists(id) or steering.have.has(id) }
+    }
+  }
+
+  if is_full(manifest) {
+    full_manifest_is_a_complete_set(searched, steering, selected, manifest)
+  }
 }
 
 spec fn ManifestView.lists(self, id: Text) -> Bool {

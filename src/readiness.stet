@@ -1,7 +1,7 @@
 // What it means for a frame to be ready. Like suitability.stet's, these definitions are only for
 // claims.
 import ./archive { Archive }
-import ./completeness { are_all_needed, are_matched, chooses, is_full, is_short }
+import ./completeness { are_all_needed, are_matched, chooses, is_full, is_manifest_for, is_short }
 import ./frame { Frame }
 import ./kind { Kind }
 import ./manifest { Manifest }
@@ -117,6 +117,30 @@ proof fn ready_references_make_ready(archive: Archive, steering: Steering, id: T
 
   prove every each: Text {
     if group.frames.has(each) { has_ready_references(archive, steering, each) }
+  }
+
+  prove is_complete_set(archive, steering, group)
+}
+
+// Its files, delivered or not, fill each other's needs.
+pub proof fn full_manifest_is_a_complete_set(
+  archive: Archive,
+  steering: Steering,
+  selected: [Text],
+  manifest: Manifest,
+) {
+  require is_manifest_for(archive, steering, selected, manifest), is_full(manifest)
+  claim can_be_completed(archive, steering, selected)
+
+  group = Group { frames: archive.frames.contents().filter((id, _) => manifest.files.has(id)) }
+  prove every id, _ in manifest.files { group.frames.has(id) }
+  prove every id, needs in manifest.files {
+    if archive.frames.row(id) is some(frame) {
+      every need in needs {
+        would_fill(archive, steering, frame, need.kind, need.chosen)
+          and every each in need.chosen { group.frames.has(each) }
+      }
+    }
   }
 
   prove is_complete_set(archive, steering, group)
