@@ -197,7 +197,6 @@ proof fn two_rounds_leave_out_nothing_needed(
   }
 
   prove every id, _ in first { delivers(manifest, id) }
-  prove every id, needs in first { manifest.files.get(id) == needs }
   prove every id: Text { manifest.have.has(id) == have.has(id) }
   prove every i in 0..earlier.size {
     every need in listed[i].value {

@@ -118,8 +118,6 @@ proof fn ready_references_make_ready(archive: Archive, steering: Steering, id: T
   prove every each: Text {
     if group.frames.has(each) { has_ready_references(archive, steering, each) }
   }
-
-  prove is_complete_set(archive, steering, group)
 }
 
 // Its files, delivered or not, fill each other's needs.
