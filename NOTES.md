@@ -6,8 +6,9 @@
   that the manifest "stops there", but rule 2 is about every level, and rule 5 tells me of all that's lacking.
   The rules win: only the delivery stops. `lacking`, `withdrawn`, `invalidated` and `complete` cover the frames
   that are left out too, by the references that would have been sent. The store can't know which I really hold.
-- **Should `have` make a manifest's size smaller?** The ticket only says that each id adds 1. The frames that are
-  left out are kept, to be accounted for, so they still count. A set that's too large stays so with `have`.
+- **How much may `have` leave out?** The ticket sets no limit, but the frames that are left out have to be kept,
+  to be accounted for. So they go on counting toward a member's quota, and with them a manifest may be twice
+  its usual limit. Only what's delivered counts toward that limit itself.
 
 ## Rules that must always hold
 

@@ -65,6 +65,13 @@ pub spec fn size_of(files: Files) -> Int {
   files.values().sum(needs => 1 + needs.sum(need => size_of_need(need)))
 }
 
+// The size that it would have if it didn't keep the frames that are left out.
+pub spec fn delivered_size(manifest: Manifest) -> Int {
+  Manifest { files, exclude, have, left_out, .. } = manifest
+  delivered = files.values()[..max(files.size - left_out, 0)]
+  exclude.size + have.size + delivered.sum(needs => 1 + needs.sum(need => size_of_need(need)))
+}
+
 spec fn size_of_need(need: Need) -> Int {
   if need.passed_over is none { 1 + need.chosen.size } else { 2 + need.chosen.size }
 }
@@ -112,9 +119,11 @@ pub spec fn is_fair(
       and archive.frames.row(id) is none
     :withdrawn(id) => selected.has(id) and archive.withdrawals.row(id) is not none
     :too_large => any part: Files {
+      size = steering.exclude.size + steering.have.size + size_of(part)
+      is_delivered = every id, _ in part { selected.has(id) or not steering.have.has(id) }
       are_all_needed(selected, part)
         and are_matched(archive, steering, part)
-        and steering.exclude.size + steering.have.size + size_of(part) > max_size
+        and size > if is_delivered { max_size } else { 2 * max_size }
     }
   }
 }

@@ -2,7 +2,7 @@
 import json { Json }
 import ./archive { Archive }
 import ./completeness {
-  Files, are_all_needed, are_broken, are_matched, are_shortages, chooses, delivers,
+  Files, are_all_needed, are_broken, are_matched, are_shortages, chooses, delivered_size, delivers,
   delivers_what_is_missing, has_every_level, is_account, is_fair, is_full, is_manifest_for,
   is_unspoiled, size_of,
 }
@@ -35,14 +35,16 @@ pub fn Manifest.file_count(self) -> Size { Size(@files.size - @left_out) }
 
 pub type Refusal = selected_and_excluded(Text) | unknown(Text) | withdrawn(Text) | too_large
 
+// `max_size` limits what's delivered. With what's left out, the size may be twice that.
 pub fn assemble(
   archive: Archive,
   steering: Steering,
   selected: [Text],
   max_size: Size,
 ) -> Manifest {
+  claim if succeeds { is_manifest_for(archive, steering, selected, result) }
   claim if succeeds {
-    is_manifest_for(archive, steering, selected, result) and result.size <= max_size
+    delivered_size(result) <= max_size and result.size <= 2 * max_size
   }
 
   claim if fails refusal { is_fair(archive, steering, selected, max_size, refusal) }
@@ -104,12 +106,14 @@ pub fn assemble(
   }
 
   held = draft.gather(archive, steering, exposures, stops: steering.have, max_size)
+  if draft.size > max_size { fail Refusal.too_large }
+
   file_count = draft.files.size
   spec delivered = draft.files
 
   // Only the delivery stops at a frame that they have. It's no use without its own references.
-  _ = draft.gather(archive, steering, held, stops: Set(), max_size)
-  if draft.size > max_size { fail Refusal.too_large }
+  _ = draft.gather(archive, steering, held, stops: Set(), 2 * max_size)
+  if draft.size > 2 * max_size { fail Refusal.too_large }
 
   left_out = draft.files.size - file_count
   manifest = Manifest {
@@ -190,12 +194,14 @@ proof fn two_rounds_leave_out_nothing_needed(
 
   claim has_every_level(manifest.files) and are_all_needed(manifest.exposures, manifest.files)
   claim delivers_what_is_missing(manifest)
+  claim delivered_size(manifest) == manifest.exclude.size + manifest.have.size + size_of(first)
 
   (listed, earlier) = (manifest.files.entry_list(), first.entry_list())
   prove every i in 0..earlier.size {
     listed[i].key == earlier[i].key and listed[i].value == earlier[i].value
   }
 
+  prove manifest.files.values()[..first.size] == first.values()
   prove every id, _ in first { delivers(manifest, id) }
   prove every id: Text { manifest.have.has(id) == have.has(id) }
   prove every i in 0..earlier.size {
@@ -213,7 +219,7 @@ fn Draft.gather(
   steering: Steering,
   roots: [Text],
   stops: Set<Text>,
-  max_size: Size,
+  max_size: Int,
 ) -> List<Text> {
   proved require @is_true_of(archive, steering)
   proved require every id in roots { is_usable(archive, steering, id) }

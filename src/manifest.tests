@@ -141,12 +141,49 @@ fn frame_of(kind: Str, day: Int) -> Frame {
 
 test "a manifest may be just as large as its limit" (world: World, picks: [u8; 3]) {
   (archive, selected) = (world.archive(), selection(world, picks))
-  steering = world.steering()
+  steering = Steering { ..world.steering(), have: Set() }
   size = assemble(archive, steering, selected, roomy).size
   expect assemble(archive, steering, selected, size).size == size
   if size > 0 {
     expect assemble(archive, steering, selected, size - 1) fails :too_large
   }
+}
+
+test "the limit is on what's delivered, and with the rest a manifest may be twice as large" (
+  drawn: World,
+  picks: [u8; 3],
+) {
+  var world = drawn
+  for edit taken in world.frames { taken.camera = :ccd }
+
+  (archive, selected) = (world.archive(), selection(world, picks))
+  steering = world.steering()
+  plain = assemble(archive, Steering { ..steering, have: Set() }, selected, roomy)
+  delivered = missing(world, plain).sum(id => 1 + plain.files[id].sum(need => need.size()))
+  whole = plain.size + steering.have.size
+  limit = Size(max(delivered + steering.exclude.size + steering.have.size, whole.ceil_div(2)))
+  expect assemble(archive, steering, selected, limit).size == whole
+  if limit > 0 {
+    expect assemble(archive, steering, selected, limit - 1) fails :too_large
+  }
+}
+
+test "having a reference makes room, but what's kept below it has a limit too" {
+  var archive = Archive {}
+  archive.kinds.put(("ccd", "dark"), Kind { needs: [] })
+  archive.kinds.put(("ccd", "flat"), Kind { needs: ["dark"] })
+  archive.kinds.put(("ccd", "science"), Kind { needs: ["flat"] })
+  for kind in ["science", "flat", "dark"] { archive.frames.put(kind, frame_of(kind, 0)) }
+
+  // One file, its need and its reference, and the id in `have`. Without that the size is 7.
+  steering = Steering { have: Set.of(["flat"]) }
+  expect assemble(archive, steering, ["science"], 4).size == 8
+  expect assemble(archive, steering, ["science"], 3) fails :too_large
+
+  archive.kinds.put(("ccd", "dark"), Kind { needs: [], frames: 2 })
+  archive.frames.put("second dark", frame_of("dark", 1))
+  expect assemble(archive, steering, ["science"], 5).size == 10
+  expect assemble(archive, steering, ["science"], 4) fails :too_large
 }
 
 test "each frame that's excluded or held adds 1 to the size, and has to be known first" (

@@ -258,6 +258,21 @@ def check_long_chain(server):
     assert made["complete"] and len(made["files"]) == 1000
 
 
+def check_most_left_out(server):
+    """What's delivered has a size of 99,694, and what's left out has 98,000 more."""
+    server.define("bias", needs=[], frames=194)
+    server.define("flat", needs=["bias"])
+    server.define("science", needs=["flat", "bias"])
+    biases = server.upload_many("bias", range(194))
+    flats = server.upload_many("flat", range(1000, 1500))
+    exposures = server.upload_many("science", range(1000, 1500))
+
+    assert server.manifest("too large with none left out", exposures, 422)["error"] == "too_large"
+    made = server.manifest("the most left out", exposures, have=flats)
+    assert made["complete"] and [file["id"] for file in made["files"]] == exposures + biases[::-1]
+    assert server.json("GET", f"/manifests/{made['id']}") == made
+
+
 def count_until_full(add):
     for count in itertools.count():
         try:
@@ -389,6 +404,9 @@ with Server(DATA="year") as server:
 
 with Server(DATA="chain") as server:
     check_long_chain(server)
+
+with Server(DATA="held") as server:
+    check_most_left_out(server)
 
 with Server(DATA="small", STET_MEMORY="200M") as server:
     check_full_store(server)
