@@ -237,13 +237,13 @@ fn Draft.gather(
   while done < queue.size and @size <= max_size {
     invariant @is_true_of(archive, steering) and has_grown_from(@files, old @files, roots, stops)
     invariant 0 <= done <= queue.size and @size >= old @size
-    invariant every id in roots { queue.has(id) }
-    invariant every i in 0..done { @files.has(queue[i]) }
-    invariant every id in queue { is_usable(archive, steering, id) }
-    invariant every id in queue {
-      roots.has(id) or (not stops.has(id) and is_chosen(@files, id))
+    invariant roots.size <= queue.size and every i in 0..roots.size { queue[i] == roots[i] }
+    invariant every i in 0..done {
+      @files.has(queue[i]) or (i >= roots.size and stopped.has(queue[i]))
     }
 
+    invariant every id in queue { is_usable(archive, steering, id) }
+    invariant every i in roots.size..queue.size { is_chosen(@files, queue[i]) }
     invariant every id in stopped {
       stops.has(id) and is_chosen(@files, id) and is_usable(archive, steering, id)
     }
@@ -251,7 +251,7 @@ fn Draft.gather(
     invariant every frame, needs in @files {
       if not (old @files).has(frame) {
         every need in needs {
-          every id in need.chosen { queue.has(id) or stopped.has(id) }
+          every id in need.chosen { queue.has(id) }
         }
       }
     }
@@ -259,18 +259,18 @@ fn Draft.gather(
     id = copy queue[done]
     done += 1
     if @files.has(id) { continue }
+    if done > roots.size and stops.has(id) {
+      stopped.push(id)
+      continue
+    }
 
     needs = needs_of(archive, steering, edit @logbook, edit @survey, archive.frame(id))
     @size += 1 + needs.sum(need => need.size())
-    chosen = needs.flat_map(need => copy need.chosen)
-    prove every each in chosen { is_usable(archive, steering, each) and chooses(needs, each) }
-    queue.append(chosen.filter(each => not stops.has(each)))
-    stopped.append(chosen.filter(each => stops.has(each)))
-    prove every each in chosen { queue.has(each) or stopped.has(each) }
     prove every need in needs {
-      every each in need.chosen { queue.has(each) or stopped.has(each) }
+      every each in need.chosen { is_usable(archive, steering, each) }
     }
 
+    queue.extend(needs.flat_map(need => copy need.chosen))
     @files[id] = needs
   }
 
