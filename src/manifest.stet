@@ -201,7 +201,6 @@ proof fn two_rounds_leave_out_nothing_needed(
     listed[i].key == earlier[i].key and listed[i].value == earlier[i].value
   }
 
-  prove manifest.files.values()[..first.size] == first.values()
   prove every id, _ in first { delivers(manifest, id) }
   prove every id: Text { manifest.have.has(id) == have.has(id) }
   prove every i in 0..earlier.size {
