@@ -51,12 +51,19 @@ An earlier night has a flat with both, and there are two ways to steer toward it
 ```sh
 upload bias 2027-01-01T17:00:00Z 0
 upload bias 2027-01-01T17:01:00Z 0
-upload flat 2027-01-01T18:00:00Z 5
+earlier=$(upload flat 2027-01-01T18:00:00Z 5 | field id)
 api $url/manifests --json "{\"exposures\": [\"$id\"], \"prefer\": \"complete\"}"
 api $url/manifests --json "{\"exposures\": [\"$id\"], \"exclude\": [\"$flat\"]}"
 ```
 
 Both sets are complete. The first also says that it passed over the nearer flat, which lacks `bias`.
+Once you've downloaded the earlier flat and its biases, say that you have it:
+
+```sh
+api $url/manifests --json "{\"exposures\": [\"$id\"], \"prefer\": \"complete\", \"have\": [\"$earlier\"]}"
+```
+
+That set is complete too, and its only file is the exposure, which still names the flat as its reference.
 
 ## The API
 
@@ -75,7 +82,7 @@ astronomer, operator, curator and admin, and each includes the ones before it.
 | `GET /frames` | astronomer | Lists the frames of an `instrument` and a `kind` by start. `filter`, `from` and `until` narrow it |
 | `GET /frames/:id`, `GET /frames/:id/file` | astronomer | A frame's record, and its file |
 | `POST /frames/:id/withdrawal` | operator | Withdraws a frame for good, with a `reason` |
-| `POST /manifests` | astronomer | Makes and keeps a manifest for the frames in `exposures`. It also takes `prefer` and `exclude` |
+| `POST /manifests` | astronomer | Makes and keeps a manifest for the frames in `exposures`. It also takes `prefer`, `exclude` and `have` |
 | `GET /manifests`, `GET /manifests/:id`, `DELETE /manifests/:id` | astronomer | Lists, shows and deletes your own |
 | `GET /members`, `PUT /members/:id/role`, `DELETE /members/:id` | admin | Lists members, gives one a `role`, or removes one |
 | `POST /logout`, `DELETE /me` | astronomer | Ends your session, or your account |
@@ -99,21 +106,22 @@ the frame that it calibrates. That may have `same_filter`, and the largest allow
 
 **A manifest** has:
 
-- `files`: each frame once, with its `url`, `sha256`, `bytes`, a unique `path` to save it at, and its
-  `references` by kind. `total_bytes` adds them up.
+- `files`: each frame that's delivered, once, with its `url`, `sha256`, `bytes`, a unique `path` to save
+  it at, and its `references` by kind. `total_bytes` adds them up.
 - `lacking`: each `frame` that's short of a `kind`, with how many were `required` and `found`, the
   `matching` rule, and the `last_change` and `next_change` that a reference has to lie between.
-- `withdrawn` and `invalidated`: the files that have been withdrawn since it was made, and the matches
-  that a change has since been logged across.
+- `withdrawn` and `invalidated`: the set's frames that have been withdrawn since it was made, and the
+  matches that a change has since been logged across.
 - `complete`: true if those three lists are empty.
-- `prefer`, and `exclude` with each id once, in the order given.
-- `passed_over`, which tells operators what to take next. It has an entry for each need, named by `frame`
-  and `kind`, that left out a suitable frame which is nearer than one that it chose. `reference` is the
-  nearest such frame, and `lacks` lists the kinds of which too few ready frames suit it. Entries follow
-  the order of `files`, and then of `needs`. With `"nearest"` there are none.
+- `prefer`, and `exclude` and `have` with each id once, in the order given.
+- `passed_over`, which tells operators what to take next. It has an entry for each need of a delivered file,
+  named by `frame` and `kind`, that left out a suitable frame which is nearer than one that it chose.
+  `reference` is the nearest such frame, and `lacks` lists the kinds of which too few ready frames suit it.
+  Entries follow the order of `files`, and then of `needs`. With `"nearest"` there are none.
 
-A kept manifest never chooses again, so those three fields stay as they were made. One from an older
-build has `"nearest"` and two empty lists. An older build can't open a store that this one has written to.
+A kept manifest never chooses again, so those four fields stay as they were made, and it goes on leaving
+out the same frames. Where an older build didn't store them, they read as `"nearest"` and empty lists.
+An older build can't open a store that this one has written to.
 
 **To steer round references that you can't use,** give `POST /manifests` either of these, or both:
 
@@ -124,14 +132,31 @@ build has `"nearest"` and two empty lists. An older build can't open a store tha
   nearest ready frames that suit, and if those are too few, fills up with the nearest others. They're still
   listed nearest first. Each need is decided by itself, and a selected exposure is delivered, ready or not.
 
+**To leave out what you've already downloaded,** list those frames' ids in `have`. It and `exclude` may
+list 500 between them, counting repeats.
+
+- References are chosen just as without it. One that you have is still named in `references`, and counts
+  toward that need. But it isn't in `files`, `total_bytes` or the list's `file_count`.
+- Its own references are left out too, at every level, unless a delivered file needs them and you don't
+  have them.
+- A selected exposure is always delivered. Listing a frame that the manifest has no use for, even a
+  withdrawn one, changes none of its files.
+- **`lacking`, `withdrawn`, `invalidated` and `complete` still cover every level,** so they may name frames
+  that aren't in `files`. If a flat that you have has no dark, the set isn't complete. They go by the
+  references that the flat would be sent with when the manifest is made, which may not be those that it
+  came with. To see and fetch those, select the flat.
+
 The first row that fits a request refuses it, and keeps no manifest.
 
 | The request | Gets |
 |-|-|
 | Has another `prefer` | 400 with a `field` of `prefer` |
-| Excludes more than 500 ids, or a frame that it selects | 400 with a `field` of `exclude` |
+| Excludes more than 500 ids | 400 with a `field` of `exclude` |
+| Lists more than 500 in `exclude` and `have` together | 400 with a `field` of `have` |
+| Excludes a frame that it selects | 400 with a `field` of `exclude` |
 | Selects a frame that's unknown or withdrawn | 409 `unknown_frame` or `withdrawn`, with the first such `frame` |
 | Excludes a frame that's unknown | 409 `unknown_frame`, with the first such `frame` |
+| Lists a frame in `have` that's unknown | 409 `unknown_frame`, with the first such `frame` |
 | Would make too large a manifest | 422 `too_large` |
 
 **An exposure counts once.** Frames with the same instrument, kind and start, to the microsecond, are one
@@ -158,8 +183,13 @@ upload decides it, and one that's refused stores nothing.
 
 A file may have 4 GiB. An instrument may have 1,000 kinds, each of which needs up to 20 others, and
 requires up to 1,000 frames. A manifest may select 1,000 exposures. Its size may be 100,000. That's its
-files, their needs, their references, its distinct excluded frames and its entries of `passed_over` added
-up. A member may keep manifests of 1,000,000 in all, where each counts 100 more than its size.
+files, their needs, their references, its entries of `passed_over`, and the distinct ids in `exclude` and
+in `have` added up. A member may keep manifests of 1,000,000 in all, where each counts 100 more than its size.
+
+What `have` leaves out doesn't count toward the 100,000, so a set that's too large may fit with it. But
+those frames are kept, to be accounted for. With them a manifest's size may be 200,000, and that's the
+size that counts toward the member's total. One near both limits, with 48,000 files and as many left out,
+took 1.3 s, or 2.1 s with `"complete"`.
 
 Everything but the files is held in memory, up to `STET_MEMORY` or all that the machine has. New
 manifests get 507 once 70% of that is in use, and uploads at 75%. Withdrawals and changes are still
@@ -180,9 +210,12 @@ slow/year.sh measures that.
 **Proved, of each manifest,** by the frames, rules and changes that were stored when its search began:
 
 - It has each selected exposure, and each reference that was chosen at any level, once each. It has no
-  other file. Every file has an entry for each kind that the curators say it needs.
+  other frame. Each has an entry for each kind that the curators say it needs.
+- It delivers each selected exposure, each reference of a delivered file that isn't in `have`, and nothing
+  else. So a frame that you have only comes if you selected it. The rest of this list holds of the frames
+  that are left out too.
 - Each reference is of the right instrument and kind, meets the curators' rule, and counts once toward a need.
-- No file in it was withdrawn or excluded, and no logged change invalidates any of its matches.
+- No frame in it was withdrawn or excluded, and no logged change invalidates any of its matches.
 - The references are the nearest that suit, and the earlier of two that are as near. With `"complete"`,
   ready frames are taken before any others. Either way they're listed nearest first, and a need is only
   short if it has every frame that suits it. Its `last_change` and `next_change` are the nearest changes
@@ -191,18 +224,19 @@ slow/year.sh measures that.
 - A need names a frame as passed over exactly when it left out one that's nearer than one that it chose.
   That's the nearest such frame, and its `lacks` are right and in order.
 - The search only refuses a request for a frame that's unknown, a selected one that's withdrawn or excluded,
-  or a set that's over the limit. What it finds is only turned away as outdated if a withdrawal or a change
+  or a set that's over a limit. What it finds is only turned away as outdated if a withdrawal or a change
   has spoiled it since.
 
 **Proved, of the reply when a manifest is made or opened** (a repeat under an `Idempotency-Key` is
 only a copy of the first reply):
 
-- `files` and their `references` are the manifest's, and each file's kind, start, exposure, filter,
-  temperature, size and hash are the stored ones.
+- `files` are those that the manifest delivers, with its `references`, and `total_bytes` is their sum. Each
+  file's kind, start, exposure, filter, temperature, size and hash are the stored ones.
 - `lacking`, `withdrawn`, `invalidated` and `passed_over` have all that they should, and nothing else.
-  `prefer` and `exclude` are the manifest's.
-- `complete` is true exactly when every need is full, no file has been withdrawn, and no match is invalidated.
-  The needs are those that it was made with, even if a curator has since asked for more.
+  `prefer`, `exclude` and `have` are the manifest's.
+- `complete` is true exactly when every need is full, no frame has been withdrawn, and no match is invalidated,
+  at every level, delivered or not. The needs are those that it was made with, even if a curator has since
+  asked for more.
 - The manifest that's kept is the one that was shown. Its owner can open it and nobody else can, and the
   reply doesn't depend on anyone else's manifests.
 
@@ -238,10 +272,11 @@ manifest holds. That one relies on a check for new withdrawals and changes as ea
   was sent.
 - That the route for uploads obeys that check's refusal of a withdrawn file or exposure, that `corrects`
   has to be the last uploaded frame, and which error and frame a refusal names.
-- That a request for a manifest gets the first refusal that fits, that an unknown excluded frame is
-  refused, and that `exclude` and `passed_over` are in order, with no entry of `passed_over` twice.
-- The JSON that's sent, each file's `url` and `path`, the lists and their pages, and that a download has
-  the bytes that were uploaded.
+- That a request for a manifest gets the first refusal that fits, that an unknown frame in `exclude` or
+  `have` is refused, and that `files`, `exclude`, `have` and `passed_over` are in order, with no entry of
+  `passed_over` twice.
+- The JSON that's sent, each file's `url` and `path`, the lists and their pages, `file_count`, and that
+  a download has the bytes that were uploaded.
 - That no other route gives away someone's manifests. The same scene is played with and without one.
 - That only the right `Join-Code` passes, and that the code is in no reply or log. It's proved that
   `POST /join` signs nobody up until that check has passed.
@@ -249,4 +284,4 @@ manifest holds. That one relies on a check for new withdrawals and changes as ea
 
 Matching and uploads are also tested against slow models, on generated cases. test/run.py tries the built
 server with the largest manifests, a year of frames, a chain of 1,000 kinds, a long log, a full store, and
-a store that an older build wrote.
+stores that two older builds wrote.
