@@ -209,36 +209,42 @@ slow/year.sh measures that.
 
 **Proved, of each manifest,** by the frames, rules and changes that were stored when its search began:
 
-- It has each selected exposure, and each reference that was chosen at any level, once each. It has no
-  other frame. Each has an entry for each kind that the curators say it needs.
+- Its set is the selected exposures and the references that were chosen at every level, once each, and no
+  other frame. For each of them, it seeks every kind that the curators say that frame needs.
 - It delivers each selected exposure, each reference of a delivered file that isn't in `have`, and nothing
-  else. So a frame that you have only comes if you selected it. The rest of this list holds of the frames
-  that are left out too.
+  else. So a frame that you have only comes if you selected it. The rest of this list holds of the whole
+  set, delivered or not.
 - Each reference is of the right instrument and kind, meets the curators' rule, and counts once toward a need.
-- No frame in it was withdrawn or excluded, and no logged change invalidates any of its matches.
+- No frame in the set was withdrawn or excluded, and no logged change invalidates any of its matches.
 - The references are the nearest that suit, and the earlier of two that are as near. With `"complete"`,
-  ready frames are taken before any others. Either way they're listed nearest first, and a need is only
-  short if it has every frame that suits it. Its `last_change` and `next_change` are the nearest changes
-  that invalidate its kind.
+  ready frames are taken before any others. Either way they're listed nearest first.
+- A need is only short if it has every frame that suits it. Its `last_change` and `next_change` are the
+  nearest changes that invalidate its kind.
 - With `"complete"`, no need is short if any choice of suitable references would have filled them all.
 - A need names a frame as passed over exactly when it left out one that's nearer than one that it chose.
   That's the nearest such frame, and its `lacks` are right and in order.
 - The search only refuses a request for a frame that's unknown, a selected one that's withdrawn or excluded,
-  or a set that's over a limit. What it finds is only turned away as outdated if a withdrawal or a change
-  has spoiled it since.
+  or a set that's too large. You only get 409 `archive_changed` if a withdrawal or a change spoiled the set
+  during the search. A request may still be refused for want of time, memory or quota.
 
 **Proved, of the reply when a manifest is made or opened** (a repeat under an `Idempotency-Key` is
 only a copy of the first reply):
 
 - `files` are those that the manifest delivers, with its `references`, and `total_bytes` is their sum. Each
   file's kind, start, exposure, filter, temperature, size and hash are the stored ones.
-- `lacking`, `withdrawn`, `invalidated` and `passed_over` have all that they should, and nothing else.
-  `prefer`, `exclude` and `have` are the manifest's.
+- `lacking` has just the needs that were short when it was made, and `passed_over` just what its delivered
+  files passed over. `withdrawn` and `invalidated` have just the set's frames and matches that are spoiled
+  now. `prefer`, `exclude` and `have` are the manifest's.
 - `complete` is true exactly when every need is full, no frame has been withdrawn, and no match is invalidated,
   at every level, delivered or not. The needs are those that it was made with, even if a curator has since
   asked for more.
-- The manifest that's kept is the one that was shown. Its owner can open it and nobody else can, and the
-  reply doesn't depend on anyone else's manifests.
+- The manifest that's kept is the one that was shown. Its owner can open it and nobody else can. What you
+  get when you open one doesn't depend on anyone else's manifests.
+
+**Neither list vouches for what you've already downloaded.** Below a frame in `have`, the set has the
+references that would be chosen today, and you may hold others. Say that your flat came with a dark that has
+since been withdrawn, and another dark suits it. A new manifest with that flat in `have` is complete, and
+neither sends the new dark nor warns of the old one. Select the flat to get its references.
 
 **Proved, of every route, including any that's added later:**
 
@@ -248,13 +254,17 @@ only a copy of the first reply):
 - No new frame has a filter that fails the check for hidden characters. Which those are is tested, on all of Unicode.
 - Each new frame's start, and each new change's time, is in the years 0000 to 9999.
 - Each kind that a frame has, or that another kind needs, is defined and is never removed. No kind needs
-  itself, even through others. A definition's needs are only refused for one of those two reasons.
+  itself, even through others.
 - A manifest is only stored if it has every level that it chose, and no withdrawn file or invalidated match.
-- Members add and remove only their own manifests, and none is edited.
+- Members add and remove only their own manifests, and none is edited. But an admin who removes a member
+  deletes that member's manifests too.
 
 **Proved, of the check for copies that an upload goes through:** a file or an exposure that's already
 stored only passes if `corrects` names a withdrawn frame with those bytes or of that exposure. A new file
 of a new exposure passes exactly when it has no `corrects`.
+
+**Proved, of the check on a kind's `needs`:** it only refuses a kind that isn't defined, or one that would
+need itself. That a valid definition is then accepted is only tested.
 
 **Where the proofs stop.** They're about calls that return, so they don't rule out a panic or a search
 that runs out of time. They take the library's word for its tables and indexes, for hashing, and for who
@@ -263,8 +273,8 @@ pass it on. The rules for every route are about what a change does, so they don'
 were put in the data folder by other means.
 
 **Checked at each write, and not proved:** the caller's role, the quota of manifests, and that a logged
-change isn't edited. The rules for every route are checked then too, apart from the one on what a stored
-manifest holds. That one relies on a check for new withdrawals and changes as each manifest is saved.
+change isn't edited. The rules for every route are checked at each write as well as proved, apart from the
+one on what a stored manifest holds. Each manifest is checked for new withdrawals and changes as it's saved.
 
 **Only tested:**
 
