@@ -32,7 +32,7 @@ no warning. Let `science` need `flat`, and `flat` need `dark`.
 
 - I download S, its flat F, and F's dark D. D is withdrawn, and another dark, D2, suits F. I ask for S with
   `have` of F and D. The reply is complete, `withdrawn` is empty, S is its only file, and D2 is named
-  nowhere. So I go on using D. Only my old manifest says that it was withdrawn.
+  nowhere. So I go on using D, unless I think to open my old manifest or D's record.
 - It's the same if a change is logged late between F and my dark, or if I exclude my dark.
 - I download S and F when F has no dark, and am told so. A dark is uploaded. With `have` of F, the set is now
   complete, and the dark is neither sent nor named.
