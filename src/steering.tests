@@ -478,3 +478,93 @@ test "a manifest that races the withdrawal of a held frame never starts out spoi
     }
   })
 }
+
+// S needs a flat, F9 a dark, and each dark a bias.
+fn with_flat_alone(scene: fn(edit January)) {
+  with_server(() => {
+    root = log_in("root")
+    _ = define(root, "bias", `{"needs":[]}`)
+    _ = define(root, "dark", `{"needs":["bias"]}`)
+    _ = define(root, "flat", `{"needs":["dark"]}`)
+    _ = define(root, "science", `{"needs":["flat"]}`)
+
+    var january = January { root }
+    january.add("F9", 9, Shot { kind: "flat" })
+    january.add("S", 10, Shot { kind: "science", seconds: "300" })
+    scene(edit january)
+  })
+}
+
+fn with_one_of_each(scene: fn(edit January)) {
+  with_flat_alone(january => {
+    january.add("B7", 7, Shot { kind: "bias" })
+    for day in [8, 12] { january.add("D{day}", day, Shot { kind: "dark" }) }
+    scene(edit january)
+  })
+}
+
+// Each entry, as in "F9 {dark:[D8]}". They may come in any order, so this sorts them.
+fn January.left_out(self, reply: Reply) -> List<Text> {
+  List
+    .filled_by(Size(reply.int_at("left_out.size")), i => {
+      "{@part(reply, "left_out.{i}.frame")} {@part(reply, "left_out.{i}.references")}"
+    })
+    .sorted()
+}
+
+test "only the frames that an astronomer has are left out, and each names its references"
+    with scenarios {
+  with_one_of_each(january => {
+    for made in [january.ask(`{"exposures":["S"]}`), january.having(["S", "D12"])] {
+      expect files_in(made) == "S F9 D8 B7" and is_complete(made)
+      expect made.json_at("left_out") == "[]"
+    }
+
+    flat = january.having(["F9"])
+    expect files_in(flat) == "S D8 B7" and flat.int_at("total_bytes") == 300 and is_complete(flat)
+    expect january.part(flat, "left_out") == `[{frame:F9,references:{dark:[D8]}}]`
+    expect january.root.get("/manifests").int_at("items.0.file_count") == 3
+
+    dark = january.having(["D8"])
+    expect files_in(dark) == "S F9 B7" and is_complete(dark)
+
+    all = january.having(["F9", "D8", "B7"])
+    expect files_in(all) == "S" and is_complete(all)
+    expect january.left_out(all) == [`B7 {}`, `D8 {bias:[B7]}`, `F9 {dark:[D8]}`]
+  })
+}
+
+type Loss = withdrawn | excluded | invalidated
+
+test "a flat that an astronomer has comes with a new dark, once its old one won't do"
+    with scenarios {
+  with_one_of_each(january => {
+    var exclude = List<Text>()
+    match each(Loss.all) {
+      :withdrawn => january.withdraw(["D8"])
+      :excluded => exclude.push("D8")
+      :invalidated => january.log("2027-01-08T12:00:00Z", "dark")
+    }
+
+    made = january.having(["F9", "D8", "B7"], exclude)
+    expect files_in(made) == "S D12" and is_complete(made)
+    expect january.left_out(made) == [`B7 {}`, `F9 {dark:[D12]}`]
+  })
+}
+
+test "a dark that arrives late is sent for a flat that an astronomer has" with scenarios {
+  with_flat_alone(january => {
+    short = january.having(["F9"])
+    expect files_in(short) == "S" and not is_complete(short)
+    expect january.left_out(short) == [`F9 {dark:[]}`]
+
+    january.add("D8", 8, Shot { kind: "dark" })
+    january.add("B7", 7, Shot { kind: "bias" })
+    power_loss()
+    start([])
+    expect january.root.get("/manifests/{short.text_at("id")}").body == short.body
+
+    made = january.having(["F9"])
+    expect files_in(made) == "S D8 B7" and is_complete(made)
+  })
+}
