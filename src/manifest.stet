@@ -64,6 +64,11 @@ pub fn assemble(
     }
   }
 
+  // The harm: a set counts on a frame, at any level, that they neither get nor said they have.
+  claim if succeeds {
+    every id, _ in result.files { delivers(result, id) or steering.have.has(id) }
+  }
+
   // The harm: they prefer a complete set and are sent a short one, though some choice would do.
   claim if succeeds
       and steering.prefer is :complete
