@@ -2,13 +2,7 @@
 
 ## Open questions about the spec
 
-- **Should a set be complete when a frame that I have lacks its own references?** The ticket for `have` says
-  that the manifest "stops there", but rule 2 is about every level, and rule 5 tells me of all that's lacking.
-  The rules win: only the delivery stops. `lacking`, `withdrawn`, `invalidated` and `complete` cover the frames
-  that are left out too, by the references that would have been sent. The store can't know which I really hold.
-- **How much may `have` leave out?** The ticket sets no limit, but the frames that are left out have to be kept,
-  to be accounted for. So they go on counting toward a member's quota, and with them a manifest may be twice
-  its usual limit. Only what's delivered counts toward that limit itself.
+None.
 
 ## Rules that must always hold
 
@@ -29,7 +23,7 @@
 13. No preference bends a curator's rule, matches across a change that invalidates, or chooses a withdrawn frame.
 14. A frame that I excluded is nowhere in that manifest's files, and my excluding it affects no other manifest.
 15. A frame that I have is never in `files`, unless I selected it.
-16. Each reference that a delivered file names is either delivered, or is one that I said I have.
+16. Each frame of a new manifest's set, at every level, is either delivered or one that I said I have.
 17. What I have changes no choice of references, and hides nothing that's wrong with the set.
 
 ## Other rules

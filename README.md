@@ -57,13 +57,14 @@ api $url/manifests --json "{\"exposures\": [\"$id\"], \"exclude\": [\"$flat\"]}"
 ```
 
 Both sets are complete. The first also says that it passed over the nearer flat, which lacks `bias`.
-Once you've downloaded the earlier flat and its biases, say that you have it:
+Once you've downloaded the earlier flat, say that you have it:
 
 ```sh
 api $url/manifests --json "{\"exposures\": [\"$id\"], \"prefer\": \"complete\", \"have\": [\"$earlier\"]}"
 ```
 
-That set is complete too, and its only file is the exposure, which still names the flat as its reference.
+That set is complete too. Its files are the exposure and the two biases, and `left_out` names the flat,
+with those biases as its references.
 
 ## The API
 
@@ -108,6 +109,7 @@ the frame that it calibrates. That may have `same_filter`, and the largest allow
 
 - `files`: each frame that's delivered, once, with its `url`, `sha256`, `bytes`, a unique `path` to save
   it at, and its `references` by kind. `total_bytes` adds them up.
+- `left_out`: each `frame` of the set that isn't in `files`, with its `references`, in no set order.
 - `lacking`: each `frame` that's short of a `kind`, with how many were `required` and `found`, the
   `matching` rule, and the `last_change` and `next_change` that a reference has to lie between.
 - `withdrawn` and `invalidated`: the set's frames that have been withdrawn since it was made, and the
@@ -121,6 +123,7 @@ the frame that it calibrates. That may have `same_filter`, and the largest allow
 
 A kept manifest never chooses again, so those four fields stay as they were made, and it goes on leaving
 out the same frames. Where an older build didn't store them, they read as `"nearest"` and empty lists.
+One that an older build made with `have` may leave out the frames below those too. `left_out` lists them.
 An older build can't open a store that this one has written to.
 
 **To steer round references that you can't use,** give `POST /manifests` either of these, or both:
@@ -137,14 +140,12 @@ list 500 between them, counting repeats.
 
 - References are chosen just as without it. One that you have is still named in `references`, and counts
   toward that need. But it isn't in `files`, `total_bytes` or the list's `file_count`.
-- Its own references are left out too, at every level, unless a delivered file needs them and you don't
-  have them.
+- Nothing else is left out. Its own references are delivered, at every level, unless you list them too.
+  They're the ones that suit it today, which may not be those that it came with, and `left_out` names them.
 - A selected exposure is always delivered. Listing a frame that the manifest has no use for, even a
   withdrawn one, changes none of its files.
 - **`lacking`, `withdrawn`, `invalidated` and `complete` still cover every level,** so they may name frames
-  that aren't in `files`. If a flat that you have has no dark, the set isn't complete. They go by the
-  references that the flat would be sent with when the manifest is made, which may not be those that it
-  came with. To see and fetch those, select the flat.
+  that aren't in `files`. If a flat that you have has no dark, the set isn't complete.
 
 The first row that fits a request refuses it, and keeps no manifest.
 
@@ -211,9 +212,8 @@ slow/year.sh measures that.
 
 - Its set is the selected exposures and the references that were chosen at every level, once each, and no
   other frame. For each of them, it seeks every kind that the curators say that frame needs.
-- It delivers each selected exposure, each reference of a delivered file that isn't in `have`, and nothing
-  else. So a frame that you have only comes if you selected it. The rest of this list holds of the whole
-  set, delivered or not.
+- It leaves out just the frames of that set that are in `have` and weren't selected, and delivers the rest.
+  The rest of this list holds of the whole set, delivered or not.
 - Each reference is of the right instrument and kind, meets the curators' rule, and counts once toward a need.
 - No frame in the set was withdrawn or excluded, and no logged change invalidates any of its matches.
 - The references are the nearest that suit, and the earlier of two that are as near. With `"complete"`,
@@ -232,6 +232,7 @@ only a copy of the first reply):
 
 - `files` are those that the manifest delivers, with its `references`, and `total_bytes` is their sum. Each
   file's kind, start, exposure, filter, temperature, size and hash are the stored ones.
+- `left_out` has each other frame of the set once, with its `references`.
 - `lacking` has just the needs that were short when it was made, and `passed_over` just what its delivered
   files passed over. `withdrawn` and `invalidated` have just the set's frames and matches that are spoiled
   now. `prefer`, `exclude` and `have` are the manifest's.
@@ -240,11 +241,6 @@ only a copy of the first reply):
   asked for more.
 - The manifest that's kept is the one that was shown. Its owner can open it and nobody else can. What you
   get when you open one doesn't depend on anyone else's manifests.
-
-**Neither list vouches for what you've already downloaded.** Below a frame in `have`, the set has the
-references that would be chosen today, and you may hold others. Say that your flat came with a dark that has
-since been withdrawn, and another dark suits it. A new manifest with that flat in `have` is complete, and
-neither sends the new dark nor warns of the old one. Select the flat to get its references.
 
 **Proved, of every route, including any that's added later:**
 
@@ -287,6 +283,7 @@ one on what a stored manifest holds. Each manifest is checked for new withdrawal
   `passed_over` twice.
 - The JSON that's sent, each file's `url` and `path`, the lists and their pages, `file_count`, and that
   a download has the bytes that were uploaded.
+- That a manifest which an older build stored keeps its files.
 - That no other route gives away someone's manifests. The same scene is played with and without one.
 - That only the right `Join-Code` passes, and that the code is in no reply or log. It's proved that
   `POST /join` signs nobody up until that check has passed.
@@ -294,4 +291,4 @@ one on what a stored manifest holds. Each manifest is checked for new withdrawal
 
 Matching and uploads are also tested against slow models, on generated cases. test/run.py tries the built
 server with the largest manifests, a year of frames, a chain of 1,000 kinds, a long log, a full store, and
-stores that two older builds wrote.
+stores that three older builds wrote.

@@ -38,39 +38,31 @@ pub spec fn has_every_level(files: Files) -> Bool {
 }
 
 pub spec fn delivers(manifest: Manifest, id: Text) -> Bool {
-  listed = manifest.files.entry_list()
-  any i in 0..listed.size - manifest.left_out { listed[i].key == id }
+  manifest.files.has(id) and not manifest.left_out.has(id)
 }
 
-// It delivers the exposures, each reference of a delivered file that the astronomer doesn't have,
-// and nothing else.
+// It leaves out the frames of its set that the astronomer has and didn't select, and no others.
 pub spec fn delivers_what_is_missing(manifest: Manifest) -> Bool {
-  Manifest { exposures, have, left_out, .. } = manifest
-  listed = manifest.files.entry_list()
-  left_out <= listed.size
-    and (every id in exposures { delivers(manifest, id) })
-    and (every i in 0..listed.size - left_out {
-      exposures.has(listed[i].key)
-        or (not have.has(listed[i].key)
-          and any j in 0..i { chooses(listed[j].value, listed[i].key) })
-    })
-    and every i in 0..listed.size - left_out {
-      every need in listed[i].value {
-        every id in need.chosen { have.has(id) or delivers(manifest, id) }
-      }
+  Manifest { exposures, files, have, left_out, .. } = manifest
+  every id: Text {
+    left_out.has(id) == (files.has(id) and have.has(id) and not exposures.has(id))
+  }
+}
+
+pub spec fn size_of(files: Files) -> Int { files.values().sum(needs => size_of_file(needs)) }
+
+// The size that a manifest of these files would have if it didn't keep those that are left out.
+pub spec fn delivered_size(steering: Steering, selected: [Text], files: Files) -> Int {
+  steering.exclude.size + steering.have.size + files.entry_list().sum(file => {
+    if selected.has(file.key) or not steering.have.has(file.key) {
+      size_of_file(file.value)
+    } else {
+      0
     }
+  })
 }
 
-pub spec fn size_of(files: Files) -> Int {
-  files.values().sum(needs => 1 + needs.sum(need => size_of_need(need)))
-}
-
-// The size that it would have if it didn't keep the frames that are left out.
-pub spec fn delivered_size(manifest: Manifest) -> Int {
-  Manifest { files, exclude, have, left_out, .. } = manifest
-  delivered = files.values()[..max(files.size - left_out, 0)]
-  exclude.size + have.size + delivered.sum(needs => 1 + needs.sum(need => size_of_need(need)))
-}
+spec fn size_of_file(needs: [Need]) -> Int { 1 + needs.sum(need => size_of_need(need)) }
 
 spec fn size_of_need(need: Need) -> Int {
   if need.passed_over is none { 1 + need.chosen.size } else { 2 + need.chosen.size }
@@ -119,11 +111,10 @@ pub spec fn is_fair(
       and archive.frames.row(id) is none
     :withdrawn(id) => selected.has(id) and archive.withdrawals.row(id) is not none
     :too_large => any part: Files {
-      size = steering.exclude.size + steering.have.size + size_of(part)
-      is_delivered = every id, _ in part { selected.has(id) or not steering.have.has(id) }
       are_all_needed(selected, part)
         and are_matched(archive, steering, part)
-        and size > if is_delivered { max_size } else { 2 * max_size }
+        and (delivered_size(steering, selected, part) > max_size
+          or steering.exclude.size + steering.have.size + size_of(part) > 2 * max_size)
     }
   }
 }

@@ -10,8 +10,8 @@
 //   frame that was excluded is sent. The claims on `manifest.assemble` rule both out.
 // - A set is called complete when some level is short. The claims on `Manifest.account` and in
 //   manifest_view.stet rule that out.
-// - A frame that an astronomer has is sent again, or one that they need is left out. The claims on
-//   `manifest.assemble` rule both out.
+// - A frame that an astronomer has is sent again, or one that they don't have is left out, at any
+//   level. The claims on `manifest.assemble` rule both out.
 // - A frame that they have hides a shortage or a withdrawal below it. A manifest keeps every level,
 //   delivered or not, and `State.rules` proves that of each one that's saved.
 // - A reference is listed twice, or counts twice. A manifest's files are a Map by id, and

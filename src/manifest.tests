@@ -70,16 +70,7 @@ test "a manifest has all that the model asks for, and no more" (world: World, pi
 
 // What the ticket says is delivered, in order, given the references that are chosen without `have`.
 fn missing(world: World, plain: Manifest) -> List<Text> {
-  var found = copy plain.exposures, done = 0
-  while done < found.size {
-    for id in plain.files[found[done]].flat_map(need => copy need.chosen) {
-      if not world.taken(id).is_held() { found.push_unique(id) }
-    }
-
-    done += 1
-  }
-
-  found
+  plain.files.keys().filter(id => plain.exposures.has(id) or not world.taken(id).is_held())
 }
 
 test "what an astronomer has changes what's delivered, and nothing else" (
@@ -93,8 +84,9 @@ test "what an astronomer has changes what's delivered, and nothing else" (
   steering = world.steering()
   plain = assemble(archive, Steering { ..steering, have: Set() }, selected, roomy)
   manifest = assemble(archive, steering, selected, roomy)
-  expect manifest.files.keys()[..manifest.file_count()] == missing(world, plain)
-  expect manifest.files == plain.files and plain.left_out == 0
+  delivered = manifest.files.keys().filter(id => not manifest.left_out.has(id))
+  expect delivered == missing(world, plain) and manifest.file_count() == delivered.size
+  expect manifest.files == plain.files and plain.left_out.is_empty()
   expect manifest.size == plain.size + steering.have.size
 }
 
@@ -168,22 +160,23 @@ test "the limit is on what's delivered, and with the rest a manifest may be twic
   }
 }
 
-test "having a reference makes room, but what's kept below it has a limit too" {
+test "having a reference makes room, but what's left out has a limit too" {
   var archive = Archive {}
   archive.kinds.put(("ccd", "dark"), Kind { needs: [] })
   archive.kinds.put(("ccd", "flat"), Kind { needs: ["dark"] })
   archive.kinds.put(("ccd", "science"), Kind { needs: ["flat"] })
   for kind in ["science", "flat", "dark"] { archive.frames.put(kind, frame_of(kind, 0)) }
 
-  // One file, its need and its reference, and the id in `have`. Without that the size is 7.
+  // Two files, one need, its reference and the id in `have`. The flat would add 3.
   steering = Steering { have: Set.of(["flat"]) }
-  expect assemble(archive, steering, ["science"], 4).size == 8
-  expect assemble(archive, steering, ["science"], 3) fails :too_large
-
-  archive.kinds.put(("ccd", "dark"), Kind { needs: [], frames: 2 })
-  archive.frames.put("second dark", frame_of("dark", 1))
-  expect assemble(archive, steering, ["science"], 5).size == 10
+  expect assemble(archive, steering, ["science"], 5).size == 8
   expect assemble(archive, steering, ["science"], 4) fails :too_large
+
+  // With four kinds to seek, still just 5 is delivered, but 6 is left out.
+  for kind in ["a", "b", "c"] { archive.kinds.put(("ccd", kind), Kind { needs: [] }) }
+  archive.kinds.put(("ccd", "flat"), Kind { needs: ["dark", "a", "b", "c"] })
+  expect assemble(archive, steering, ["science"], 6).size == 11
+  expect assemble(archive, steering, ["science"], 5) fails :too_large
 }
 
 test "each frame that's excluded or held adds 1 to the size, and has to be known first" (

@@ -14,7 +14,7 @@ import ./readiness { can_be_completed, full_manifest_is_a_complete_set }
 import ./saved_manifest { SavedManifest }
 import ./state { State }
 import ./steering { Preference, Steering }
-import ./suitability { has_no_repeats, suits }
+import ./suitability { covers_needs, has_no_repeats, suits }
 
 pub data ManifestView is Json {
   id: Text,
@@ -30,10 +30,17 @@ pub data ManifestView is Json {
   invalidated: List<BrokenMatch>,
   total_bytes: Int,
   files: List<FileView>,
+  left_out: List<LeftOutView>,
 }
 
+// The ids that were chosen for a frame, by kind.
+pub type References = Map<Text, List<Text>>
+
 // `path` is where to save the file, since two nights' files often have the same name.
-pub data FileView is Json { frame: Flat<FrameView>, path: Text, references: Map<Text, List<Text>> }
+pub data FileView is Json { frame: Flat<FrameView>, path: Text, references: References }
+
+// A frame of the set that isn't delivered.
+pub data LeftOutView is Json { frame: Text, references: References }
 
 pub data ShortageView is Json {
   frame: Text,
@@ -46,10 +53,9 @@ pub data ShortageView is Json {
 
 pub data PassedOverView is Json { frame: Text, kind: Text, passed: Flat<PassedOver> }
 
-// The reply lists the files that are delivered, each once, and tells the truth about the whole set
-// as of now.
+// The reply lists each frame of the set once, as delivered or as left out, and tells the truth
+// about the whole set as of now.
 pub spec fn ManifestView.shows(self, state: State, manifest: Manifest) -> Bool {
-  listed = manifest.files.entry_list()
   @complete == (is_full(manifest) and is_unspoiled(state.archive, manifest))
     and @exposures == manifest.exposures
     and @prefer == manifest.prefer
@@ -60,8 +66,37 @@ pub spec fn ManifestView.shows(self, state: State, manifest: Manifest) -> Bool {
     and are_withdrawn(state.archive, manifest, @withdrawn)
     and are_broken(state.archive, manifest, @invalidated)
     and @total_bytes == @files.sum(file => file.frame.value.bytes)
-    and @files.size == listed.size - manifest.left_out
-    and every i in 0..@files.size { @files[i].shows(state, listed[i].key, listed[i].value) }
+    and are_delivered(state, manifest, @files)
+    and are_left_out(manifest, @left_out)
+}
+
+spec fn are_delivered(state: State, manifest: Manifest, shown: [FileView]) -> Bool {
+  (every file in shown {
+    id = file.frame.value.id
+    delivers(manifest, id)
+      and manifest.files.get(id) is some(needs)
+      and file.shows(state, id, needs)
+  })
+    and (every id, _ in manifest.files {
+      if delivers(manifest, id) {
+        any file in shown { file.frame.value.id == id }
+      }
+    })
+    and has_no_repeats(shown.map(file => file.frame.value.id))
+}
+
+spec fn are_left_out(manifest: Manifest, shown: [LeftOutView]) -> Bool {
+  (every each in shown {
+    not delivers(manifest, each.frame)
+      and manifest.files.get(each.frame) is some(needs)
+      and are_references(needs, each.references)
+  })
+    and (every id, _ in manifest.files {
+      if not delivers(manifest, id) {
+        any each in shown { each.frame == id }
+      }
+    })
+    and has_no_repeats(shown.map(each => each.frame))
 }
 
 // `lacking` has each need that's short, and no other.
@@ -107,13 +142,15 @@ spec fn PassedOverView.shows(self, need: Need) -> Bool {
   @kind == need.kind and need.passed_over == @passed.value
 }
 
-// `references` has the kinds that the frame needs, each with the frames that were chosen for it.
 spec fn FileView.shows(self, state: State, id: Text, needs: [Need]) -> Bool {
-  is_view_of(state, id, @frame.value)
-    and (every need in needs { @references.has(need.kind) })
-    and every kind, ids in @references {
-      any need in needs { need.kind == kind and need.chosen == ids }
-    }
+  is_view_of(state, id, @frame.value) and are_references(needs, @references)
+}
+
+// It has the kinds that a frame needs, each with the frames that were chosen for it.
+spec fn are_references(needs: [Need], references: References) -> Bool {
+  (every need in needs { references.has(need.kind) }) and every kind, ids in references {
+    any need in needs { need.kind == kind and need.chosen == ids }
+  }
 }
 
 // It takes the account, which is slow to work out, since one caller has it already.
@@ -121,11 +158,10 @@ pub fn view(state: State, id: Str, saved: SavedManifest, account: Account) -> Ma
   proved require is_account(state.archive, saved.manifest, account)
   claim result.id == id and result.made_at == saved.made_at and result.shows(state, saved.manifest)
 
-  listed = saved.manifest.files
-  files = List.filled_by(
-    saved.manifest.file_count(),
-    at => file_view(state, listed.key_at(at), listed.value_at(at)),
-  )
+  prove account.is_complete()
+    == (is_full(saved.manifest) and is_unspoiled(state.archive, saved.manifest))
+
+  files = files_in(state, saved.manifest)
   ManifestView {
     id,
     made_at: saved.made_at,
@@ -140,7 +176,26 @@ pub fn view(state: State, id: Str, saved: SavedManifest, account: Account) -> Ma
     invalidated: account.invalidated,
     total_bytes: files.sum(file => file.frame.value.bytes),
     files,
+    left_out: left_out_of(saved.manifest),
   }
+}
+
+fn files_in(state: State, manifest: Manifest) -> List<FileView> {
+  claim are_delivered(state, manifest, result)
+  claim result.map(file => file.frame.value.id)
+    == manifest.files.keys().filter(id => delivers(manifest, id))
+
+  ids = manifest.files.keys().filter(id => not manifest.left_out.has(id))
+  prove has_no_repeats(ids)
+  ids.map(id => file_view(state, id, manifest.files[id]))
+}
+
+fn left_out_of(manifest: Manifest) -> List<LeftOutView> {
+  claim are_left_out(manifest, result)
+
+  ids = manifest.files.keys().filter(id => manifest.left_out.has(id))
+  prove has_no_repeats(ids)
+  ids.map(id => LeftOutView { frame: id, references: references_in(manifest.files[id]) })
 }
 
 fn file_view(state: State, id: Str, needs: [Need]) -> FileView {
@@ -148,11 +203,13 @@ fn file_view(state: State, id: Str, needs: [Need]) -> FileView {
 
   frame = frame_routes.view(state, id)
   path = "{frame.instrument}/{frame.kind}/{id}-{frame.name}"
-  FileView {
-    frame: Flat { value: frame },
-    path,
-    references: Map.of(needs, need => (need.kind, need.chosen)),
-  }
+  FileView { frame: Flat { value: frame }, path, references: references_in(needs) }
+}
+
+fn references_in(needs: [Need]) -> References {
+  claim are_references(needs, result)
+
+  Map.of(needs, need => (need.kind, need.chosen))
 }
 
 fn shortage_view(shortage: Shortage) -> ShortageView {
@@ -171,9 +228,9 @@ fn passed_over_in(manifest: Manifest) -> List<PassedOverView> {
   claim are_passed_over(manifest, result)
 
   var shown = List<PassedOverView>()
-  for at in 0..manifest.file_count() {
-    frame = manifest.files.key_at(at)
-    for need in manifest.files.value_at(at) {
+  for frame, needs in manifest.files {
+    if manifest.left_out.has(frame) { continue }
+    for need in needs {
       if need.passed_over is some(passed) {
         shown.push(PassedOverView { frame, kind: need.kind, passed: Flat { value: passed } })
       }
@@ -201,7 +258,13 @@ pub proof fn reply_can_be_trusted(
   claim every id in steering.have { selected.has(id) or not reply.lists(id) }
   claim every file in reply.files {
     every _, ids in file.references {
-      every id in ids { reply.lists(id) or steering.have.has(id) }
+      every id in ids { reply.lists(id) or reply.leaves_out(id) }
+    }
+  }
+
+  claim every each in reply.left_out {
+    steering.have.has(each.frame) and every _, ids in each.references {
+      every id in ids { reply.lists(id) or reply.leaves_out(id) }
     }
   }
 
@@ -213,21 +276,50 @@ pub proof fn reply_can_be_trusted(
   }
 
   prove every id: Text { reply.lists(id) == delivers(manifest, id) }
-
+  prove every id: Text { reply.leaves_out(id) == manifest.left_out.has(id) }
   prove every id: Text { manifest.have.has(id) == steering.have.has(id) }
-  prove every i in 0..reply.files.size {
-    every need in manifest.files.entry_list()[i].value {
-      every id in need.chosen { reply.lists(id) or steering.have.has(id) }
-    }
-  }
 
   if is_full(manifest) {
     full_manifest_is_a_complete_set(searched, steering, selected, manifest)
   }
+
+  if reply.complete {
+    prove every file in reply.files {
+      reply.can_calibrate(searched, steering, state.archive, file)
+    } by {
+      id = file.frame.value.id
+      full_needs_calibrate(searched, steering, state, reply, file, manifest.files[id])
+    }
+  }
+}
+
+proof fn full_needs_calibrate(
+  searched: Archive,
+  steering: Steering,
+  state: State,
+  reply: ManifestView,
+  file: FileView,
+  needs: [Need],
+) {
+  require file.frame.value.withdrawn is none, are_references(needs, file.references)
+  require searched.frames.row(file.frame.value.id) is some(frame)
+    and covers_needs(searched, steering, frame, needs)
+  require every need in needs {
+    not is_short(need) and every id in need.chosen {
+      (reply.lists(id) or steering.have.has(id))
+        and still_matches(state.archive, need.kind, file.frame.value.id, id)
+    }
+  }
+
+  claim reply.can_calibrate(searched, steering, state.archive, file)
 }
 
 spec fn ManifestView.lists(self, id: Text) -> Bool {
   any file in @files { file.frame.value.id == id }
+}
+
+spec fn ManifestView.leaves_out(self, id: Text) -> Bool {
+  any each in @left_out { each.frame == id }
 }
 
 // The file has as many references of each kind as the curators asked for, and all can be used.

@@ -358,27 +358,28 @@ test "what an astronomer has is checked after what they exclude" with scenarios 
   })
 }
 
-test "a reference that an astronomer has is named, and delivery stops there" with scenarios {
+test "a reference that an astronomer has is named, and delivery goes on below it" with scenarios {
   with_two_nights(january => {
     made = january.having(["F9", "F9"])
-    expect files_in(made) == "S F11 D19 B20" and january.flats(made) == "[F9,F11]"
-    expect made.int_at("total_bytes") == 400 and january.part(made, "have") == "[F9]"
-    expect is_complete(made) and january.root.get("/manifests").int_at("items.0.file_count") == 4
+    expect files_in(made) == "S F11 D2 D19 B1 B20" and january.flats(made) == "[F9,F11]"
+    expect made.int_at("total_bytes") == 600 and january.part(made, "have") == "[F9]"
+    expect is_complete(made) and january.root.get("/manifests").int_at("items.0.file_count") == 6
 
     deep = january.having(["D2"])
-    expect files_in(deep) == "S F9 F11 D19 B20"
+    expect files_in(deep) == "S F9 F11 D19 B1 B20"
     expect january.part(deep, "files.1.references.dark") == "[D2]"
 
     both = january.having(["F11", "F9"])
-    expect files_in(both) == "S" and january.part(both, "have") == "[F11,F9]"
+    expect files_in(both) == "S D2 D19 B1 B20" and january.part(both, "have") == "[F11,F9]"
   })
 }
 
-test "a reference below one that's held still comes if a delivered file needs it" with scenarios {
+test "a reference below one that's held comes once, whichever other frames need it" with scenarios {
   with_two_nights(january => {
     made = january.ask(`{"exposures":["S","T"],"have":["F9"]}`)
-    expect files_in(made) == "S T F11 F14 D19 D2 B20 B1"
-    expect files_in(january.ask(`{"exposures":["S","T"],"have":["F9","F14"]}`)) == "S T F11 D19 B20"
+    expect files_in(made) == "S T F11 F14 D2 D19 B1 B20"
+    both = january.ask(`{"exposures":["S","T"],"have":["F9","F14"]}`)
+    expect files_in(both) == "S T F11 D2 D19 B1 B20"
   })
 }
 
@@ -389,7 +390,7 @@ test "selecting or excluding a frame outranks having it" with scenarios {
       january.having(["F14"], exclude: ["F9"]),
       january.having(["F9", "F14"], exclude: ["F9"]),
     ] {
-      expect january.flats(made) == "[F11,F14]" and files_in(made) == "S F11 D19 B20"
+      expect january.flats(made) == "[F11,F14]" and files_in(made) == "S F11 D19 D2 B20 B1"
     }
   })
 }
@@ -398,14 +399,15 @@ test "only the files that are delivered tell what they passed over" with scenari
   with_two_nights(january => {
     january.add("F10", 10, Shot { kind: "flat", seconds: "9" })
     short = january.having(["F9"])
-    expect files_in(short) == "S F10" and january.lacking(short) == ["F10 dark 0/1"]
+    expect files_in(short) == "S F10 D2 B1" and january.lacking(short) == ["F10 dark 0/1"]
     expect not is_complete(short)
 
     january.add("D8", 8, Shot { kind: "dark", seconds: "5", temperature: "-90" })
     expect january.passed_over(january.ask(complete)) == ["S flat F10 [dark]", "F9 dark D8 [bias]"]
 
     made = january.ask(`{"exposures":["S"],"prefer":"complete","have":["F9"]}`)
-    expect files_in(made) == "S F11 D19 B20" and january.passed_over(made) == ["S flat F10 [dark]"]
+    expect files_in(made) == "S F11 D2 D19 B1 B20"
+    expect january.passed_over(made) == ["S flat F10 [dark]"]
   })
 }
 
@@ -413,13 +415,13 @@ test "having a frame doesn't hide a shortage at any level below it" with scenari
   with_two_nights(january => {
     january.withdraw(["B1", "B20"])
     made = january.having(["F9"])
-    expect files_in(made) == "S F11 D19" and not is_complete(made)
-    expect january.lacking(made) == ["D19 bias 0/1", "D2 bias 0/1"]
+    expect files_in(made) == "S F11 D2 D19" and not is_complete(made)
+    expect january.lacking(made) == ["D2 bias 0/1", "D19 bias 0/1"]
 
     january.add("B2", 2, Shot { kind: "bias" })
     january.add("F10", 10, Shot { kind: "flat", seconds: "9" })
     alone = january.having(["F9", "F10"])
-    expect files_in(alone) == "S" and not is_complete(alone)
+    expect files_in(alone) == "S D2 B2" and not is_complete(alone)
     expect january.lacking(alone) == ["F10 dark 0/1"]
   })
 }
@@ -437,7 +439,7 @@ test "a kept manifest goes on leaving out the same frames" with scenarios {
 
 test "a frame that's left out still spoils a kept manifest" with scenarios {
   with_two_nights(january => {
-    path = "/manifests/{january.having(["F9"]).text_at("id")}"
+    path = "/manifests/{january.having(["F9", "D2", "B1"]).text_at("id")}"
     name = each("F9", "D2", "B1")
     january.withdraw([name])
     spoiled = january.root.get(path)
@@ -470,8 +472,8 @@ test "a manifest that races the withdrawal of a held frame never starts out spoi
       else => january.having(["F11"])
     }))
 
-    expect files_in(replies[0]) is "S F11 D19 B20" | "S F11 F14 D19 D2 B20 B1"
-    expect files_in(replies[2]) is "S F9 D2 B1" | "S F14 D2 B1"
+    expect files_in(replies[0]) is "S F11 D2 D19 B1 B20" | "S F11 F14 D19 D2 B20 B1"
+    expect files_in(replies[2]) is "S F9 D2 D19 B1 B20" | "S F14 D19 D2 B20 B1"
     for made in [replies[0], replies[2]] {
       kept = january.root.get("/manifests/{made.text_at("id")}")
       expect is_complete(made) and is_complete(kept) == (january.flats(made) == "[F11,F14]")

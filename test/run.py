@@ -129,6 +129,7 @@ def check_having_the_most(server, plain):
     have = [file["id"] for file in plain["files"][-500:]]
     made = server.manifest("the most that one can have", plain["exposures"], have=have)
     assert made["complete"] and made["have"] == have and made["files"] == plain["files"][:-500]
+    assert sorted(entry["frame"] for entry in made["left_out"]) == sorted(have)
     assert made["total_bytes"] == sum(file["bytes"] for file in made["files"])
     server.kill()
     server.start()
@@ -250,8 +251,9 @@ def check_long_chain(server):
     assert [file["id"] for file in made["files"]] == middles and made["passed_over"] == []
     assert [short["frame"] for short in made["lacking"]] == middles[-1:]
 
-    held = server.manifest("the longest chain left out", middles[:1], have=middles[1:2])
-    assert len(held["files"]) == 1 and held["lacking"] == made["lacking"] and not held["complete"]
+    held = server.manifest("the longest chain, half left out", middles[:1], have=middles[1::2])
+    assert [file["id"] for file in held["files"]] == middles[::2] and len(held["left_out"]) == 499
+    assert held["lacking"] == made["lacking"] and not held["complete"]
 
     server.upload("k0", 0)
     made = server.manifest("the longest complete chain", middles[:1], prefer="complete")
@@ -270,6 +272,8 @@ def check_most_left_out(server):
     assert server.manifest("too large with none left out", exposures, 422)["error"] == "too_large"
     made = server.manifest("the most left out", exposures, have=flats)
     assert made["complete"] and [file["id"] for file in made["files"]] == exposures + biases[::-1]
+    left_out = {entry["frame"]: entry["references"] for entry in made["left_out"]}
+    assert left_out == {flat: {"bias": biases[::-1]} for flat in flats}
     assert server.json("GET", f"/manifests/{made['id']}") == made
 
 
@@ -349,8 +353,24 @@ def check_steered_store(server, old_replies):
     One is short of a dark. The other prefers a complete set, excludes a flat and passes one over.
     """
     for path, reply in old_replies.items():
-        added = {"have": []} if path.startswith("/manifests/") else {}
+        added = {"have": [], "left_out": []} if path.startswith("/manifests/") else {}
         assert server.json("GET", path) == reply | added, path
+
+
+def check_having_store(server, old_replies):
+    """Commit 7fdb454 wrote this store, when delivery stopped at a frame in `have`.
+
+    One manifest selects S and has its flat F9, below which are D8 and B7. The other selects an
+    exposure that a change interrupted.
+    """
+    held, interrupted, listing = old_replies.values()
+    assert server.json("GET", "/manifests") == listing
+    assert server.json("GET", f"/manifests/{interrupted['id']}") == interrupted | {"left_out": []}
+
+    whole = server.json("POST", "/manifests", {"exposures": held["exposures"]}, 201)["files"]
+    rest = [{"frame": file["id"], "references": file["references"]} for file in whole[1:]]
+    assert held["files"] == whole[:1] and len(rest) == 3
+    assert server.json("GET", f"/manifests/{held['id']}") == held | {"left_out": rest}
 
 
 def check_old_store(server, old_replies):
@@ -362,6 +382,7 @@ def check_old_store(server, old_replies):
     for path, reply in old_replies.items():
         if path.startswith("/manifests/"):
             reply |= {"prefer": "nearest", "exclude": [], "have": [], "passed_over": []}
+            reply |= {"left_out": []}
         assert server.json("GET", path) == reply, path
 
     def listed(query):
@@ -421,3 +442,7 @@ with Server(DATA="old") as server:
 old_replies = unpack_store("steered")
 with Server(DATA="steered") as server:
     check_steered_store(server, old_replies)
+
+old_replies = unpack_store("having")
+with Server(DATA="having") as server:
+    check_having_store(server, old_replies)
