@@ -1,4 +1,7 @@
-import server/scenarios { anonymous, checkpoint, day, run_command, start, wait }
+import tasks
+import server/scenarios {
+  TestClient, anonymous, becomes_true, checkpoint, day, run_command, start, stored_rows, wait,
+}
 import ./main
 import ./observatory as site { Shot, define, hire, sign_up, with_server }
 
@@ -83,5 +86,65 @@ test "a join code that nobody could send stops the server from starting" with sc
     expect ended.exit_code == 2 and ended.stderr.contains("JOIN_CODE")
     expect ended.stderr.contains("it's empty") == code.is_empty()
     expect not ended.stderr.contains("clear-skies")
+  })
+}
+
+fn path_of(admin: TestClient, name: Str) -> Text {
+  listed = admin.get("/members")
+  positions = List.filled_by(Size(listed.int_at("items.size")), i => i)
+  at = positions.first_where(i => listed.text_at("items.{i}.name") == name)
+    else panic("they joined")
+  "/members/{listed.text_at("items.{at}.id")}"
+}
+
+fn demote(by: TestClient, path: Str) -> scenarios.Reply {
+  by.put("{path}/role", `{"role":"astronomer"}`)
+}
+
+test "an admin demotes or removes any other, and not themselves" with scenarios {
+  with_server(() => {
+    (bob, eve, cy) = (hire("bob", "admin"), hire("eve", "admin"), hire("cy", "curator"))
+    root = site.log_in("root")
+    _ = define(root, "bias", `{"needs":[]}`)
+    frame = Shot { kind: "bias", day: 1 }.send(root)
+    _ = site.select(root, [frame.text_at("id")])
+
+    expect demote(root, path_of(root, "bob")).status() == 204
+    expect site.pull(bob, frame.text_at("id")).status() == 403
+    expect bob.get("/members").status() == 403
+
+    eves = path_of(root, "eve")
+    expect demote(cy, eves).status() == 403 and cy.delete(eves).status() == 403
+    for refused in [demote(eve, eves), eve.delete(eves)] {
+      expect refused.status() == 403 and refused.text_at("error") == "outranked"
+    }
+
+    roots = path_of(eve, "root")
+    expect eve.delete(roots).status() == 204 and root.get("/kinds").status() == 401
+    expect eve.delete(roots).status() == 404 and demote(eve, roots).status() == 404
+    expect eve.get(frame.text_at("url")).status() == 200
+    expect becomes_true(1m, () => stored_rows("manifests").is_empty())
+
+    // ADMIN_NAME is still root.
+    start([])
+    expect enter("/login", "root", none).status() == 401
+  })
+}
+
+test "of two admins who oust each other at once, one succeeds and is still an admin"
+    with scenarios {
+  with_server(() => {
+    admins = [hire("bob", "admin"), site.log_in("root")]
+    rivals = [path_of(admins[0], "root"), path_of(admins[0], "bob")]
+    removes = [each(false, true), each(false, true)]
+    replies = simulate(only: [], () => tasks.map_index(2, i => {
+      if removes[i] { admins[i].delete(rivals[i]) } else { demote(admins[i], rivals[i]) }
+    }))
+
+    expect replies.count(reply => reply.status() == 204) == 1
+    for i, reply in replies {
+      refusal = if removes[1 - i] { 401 } else { 403 }
+      expect admins[i].get("/members").status() == if reply.status() == 204 { 200 } else { refusal }
+    }
   })
 }
