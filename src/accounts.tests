@@ -148,3 +148,41 @@ test "of two admins who oust each other at once, one succeeds and is still an ad
     }
   })
 }
+
+type Person = root | bob | eve | cy
+
+// With no `role`, it's a removal.
+data Order { by: Person, of: Person, role: Role? }
+
+test "an admin has power over everyone else, and nobody else has any" (orders: [Order; 8])
+    with scenarios {
+  with_server(() => {
+    clients = [
+      site.log_in("root"),
+      hire("bob", "admin"),
+      hire("eve", "admin"),
+      hire("cy", "curator"),
+    ]
+    paths = Person.all.map(person => path_of(clients[0], person.name))
+    var roles: [Role?; 4] = [:admin, :admin, :admin, :curator]
+    for Order { by, of, role } in orders {
+      (client, path) = (clients[Int(by)], paths[Int(of)])
+      reply = if role is some(given) {
+        client.put("{path}/role", json.object().put("role", given.name).finish())
+      } else {
+        client.delete(path)
+      }
+
+      expect reply.status() == match (roles[Int(by)], roles[Int(of)]) {
+        (none, _) => 401
+        (some(:admin), none) => 404
+        (some(:admin), _) if by != of => 204
+        else => 403
+      }
+
+      if reply.status() == 204 { roles[Int(of)] = role }
+      are_admins = clients.map(each => each.get("/members").status() == 200)
+      expect are_admins == roles.map(each => each is some(:admin)) and are_admins.has(true)
+    }
+  })
+}
