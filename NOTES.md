@@ -25,6 +25,7 @@ None.
 15. A frame that I have is never in `files`, unless I selected it.
 16. Each frame of a new manifest's set, at every level, is either delivered or one that I said I have.
 17. What I have changes no choice of references, and hides nothing that's wrong with the set.
+18. Only an admin changes a role or removes someone else, and neither ever leaves the store without an admin.
 
 ## Other rules
 

@@ -70,7 +70,8 @@ with those biases as its references.
 
 `POST /join` and `POST /login` take a `name` and a `password`. The rest, apart from
 `GET /healthz`, need the token that comes back. A new member is an astronomer. The roles are
-astronomer, operator, curator and admin, and each includes the ones before it.
+astronomer, operator, curator and admin, and each includes the ones before it. An admin may demote or remove
+any other admin, but gets 403 `outranked` for their own id. Even the last one may leave by `DELETE /me`.
 
 | Request | Role | What it does |
 |-|-|-|
@@ -287,6 +288,7 @@ one on what a stored manifest holds. Each manifest is checked for new withdrawal
 - That no other route gives away someone's manifests. The same scene is played with and without one.
 - That only the right `Join-Code` passes, and that the code is in no reply or log. It's proved that
   `POST /join` signs nobody up until that check has passed.
+- That only an admin changes a role or removes someone else, and is still an admin afterward.
 - Races, crashes, disk faults, a full store, and that a long log of changes doesn't slow a manifest.
 
 Matching and uploads are also tested against slow models, on generated cases. test/run.py tries the built

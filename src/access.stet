@@ -5,7 +5,9 @@ import settings
 import sha256
 import server/config
 import server/http
+import server/members
 import server/private_rows { Private, Reader }
+import server/saved_state { Tx }
 import server/verbs { HasRole }
 import ./saved_manifest { SavedManifest }
 import ./state { State }
@@ -27,6 +29,19 @@ pub Role is Json
 
 pub type Operator = HasRole<Text, operator>
 pub type Curator = HasRole<Text, curator>
+
+// Lets an admin change the role of any other member, or remove them. The caller's role is read in
+// the change itself, so they're still an admin after it, even if two act on each other at once.
+pub fn permission_over(tx: Tx, by: http.Staff<Text>, id: Str) -> members.Permission {
+  claim before members.allowed_by_app() {
+    id != tx.user_id and tx.members.get(tx.user_id)?.role == admin
+  }
+
+  // The library's own permission refuses an admin's peers, and the admin too.
+  is_peer = id != tx.user_id and tx.members.get(id)?.role == admin
+  if is_peer and tx.members.get(tx.user_id)?.role == admin { return members.allowed_by_app() }
+  members.as_staff(by)
+}
 
 // Only the code's hash is kept, so no handler can send or log the code.
 pub type JoinPolicy = anyone | by_code([u8; 32])

@@ -68,14 +68,14 @@ data NewRole is Json { role: Role }
 
 fn set_role(by: Staff<Text>, request: Request, id: Str, new: NewRole) -> Response {
   database.write(request, by, (_, tx) => {
-    members.set_role(edit tx, id, new.role.rank, members.as_staff(by), database)
+    members.set_role(edit tx, id, new.role.rank, access.permission_over(tx, by, id), database)
     http.empty(204)
   })
 }
 
 fn remove(by: Staff<Text>, request: Request, id: Str) -> Response {
   database.write(request, by, (_, tx) => {
-    members.remove_account(edit tx, id, members.as_staff(by), database)
+    members.remove_account(edit tx, id, access.permission_over(tx, by, id), database)
     http.empty(204)
   })
 }

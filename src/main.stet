@@ -31,6 +31,8 @@
 //   change may go past it, and test/run.py tries both.
 // - A stranger joins without the JOIN_CODE. The claim on `accounts.join` has it ask the
 //   `JoinPolicy` first.
+// - An admin can't be got rid of, or the last one is demoted or removed by someone else.
+//   `access.permission_over` decides both, inside the change.
 // - Someone reads or changes another member's manifest. access.stet's claims and `State.rules`
 //   refuse that, and privacy.stet proves that a refusal doesn't give one away.
 
@@ -56,6 +58,9 @@ import ./state { database }
 // A saved manifest can only be read for its owner. That takes this claim and those in
 // access.stet.
 claim never uses private_rows.read_as except [access.viewer_for]
+
+// This permission covers every account, so only one function may give it out.
+claim never uses members.allowed_by_app except [access.permission_over]
 
 fn add_routes(edit router: http.Router<Text>) {
   accounts.add_routes(edit router)
