@@ -570,3 +570,27 @@ test "a dark that arrives late is sent for a flat that an astronomer has" with s
     expect files_in(made) == "S D8 B7" and is_complete(made)
   })
 }
+
+fn January.log_for_all(self, at: Str) {
+  change = json.object().put("at", at).put("description", "Rewired")
+  expect @root.post("/instruments/ccd/changes", change.finish()).status() == 201
+}
+
+test "a shortage says whether a change interrupted its frame" with scenarios {
+  with_one_of_each(january => {
+    time = each("00:00:00", "00:02:00", "00:05:00", "00:05:01")
+    january.log_for_all("2027-01-10T{time}Z")
+    made = january.having([])
+    if time == "00:05:01" {
+      expect is_complete(made)
+      return
+    }
+
+    expect january.lacking(made) == ["S flat 0/1"]
+    is_during = time != "00:00:00"
+    side = if is_during { "next_change" } else { "last_change" }
+    expect made.text_at("lacking.0.{side}") == "2027-01-10T{time}.000Z"
+    expect made.json_at("lacking.0.interrupted") == "{is_during}"
+    expect january.root.get("/manifests/{made.text_at("id")}").body == made.body
+  })
+}
