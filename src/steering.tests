@@ -2,7 +2,7 @@
 import json
 import tasks
 import server/scenarios { Reply, TestClient, power_loss, start }
-import ./observatory { Shot, define, expect_bad_field, log_in, pull, with_server }
+import ./observatory { Shot, define, expect_bad_field, log_in, pull, select, with_server }
 
 // An archive whose frames the scenes know by short names. A name that it lacks stands for itself.
 data January { root: TestClient, ids: Map<Text, Text> = Map() }
@@ -592,5 +592,26 @@ test "a shortage says whether a change interrupted its frame" with scenarios {
     expect made.text_at("lacking.0.{side}") == "2027-01-10T{time}.000Z"
     expect made.json_at("lacking.0.interrupted") == "{is_during}"
     expect january.root.get("/manifests/{made.text_at("id")}").body == made.body
+  })
+}
+
+type Second = Int where 0 <= it <= 6
+
+// No reference is likelier to suit than one that starts with its frame, and takes no time.
+test "a shortage is called interrupted just when no upload cures it" (
+  length: Second,
+  changes: [(Second, Bool); 2],
+) with scenarios {
+  with_flat_alone(january => {
+    began = "2027-01-20T00:00:02Z"
+    flat = Shot { kind: "flat", start: began, seconds: "{length}" }.add(january.root)
+    for (second, is_of_darks) in changes {
+      january.log("2027-01-20T00:00:0{second}Z", if is_of_darks { "dark" } else { "bias" })
+    }
+
+    path = "/manifests/{select(january.root, [flat]).text_at("id")}"
+    _ = Shot { kind: "dark", start: began }.add(january.root)
+    is_cured = select(january.root, [flat]).int_at("files.0.references.dark.size") == 1
+    expect january.root.get(path).json_at("lacking.0.interrupted") == "{not is_cured}"
   })
 }
