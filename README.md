@@ -113,6 +113,9 @@ the frame that it calibrates. That may have `same_filter`, and the largest allow
 - `left_out`: each `frame` of the set that isn't in `files`, with its `references`, in no set order.
 - `lacking`: each `frame` that's short of a `kind`, with how many were `required` and `found`, the
   `matching` rule, and the `last_change` and `next_change` that a reference has to lie between.
+  `interrupted` is true if that `next_change` is at or before the frame's end. **No upload cures such a
+  shortage,** since nothing of that kind can suit the frame. If the change was logged by mistake, have a
+  curator retract it. If the frame is a reference, steer round it.
 - `withdrawn` and `invalidated`: the set's frames that have been withdrawn since it was made, and the
   matches that a change has since been logged across.
 - `complete`: true if those three lists are empty.
@@ -234,9 +237,9 @@ only a copy of the first reply):
 - `files` are those that the manifest delivers, with its `references`, and `total_bytes` is their sum. Each
   file's kind, start, exposure, filter, temperature, size and hash are the stored ones.
 - `left_out` has each other frame of the set once, with its `references`.
-- `lacking` has just the needs that were short when it was made, and `passed_over` just what its delivered
-  files passed over. `withdrawn` and `invalidated` have just the set's frames and matches that are spoiled
-  now. `prefer`, `exclude` and `have` are the manifest's.
+- `lacking` has just the needs that were short when it was made, each with the right `interrupted`, and
+  `passed_over` just what its delivered files passed over. `withdrawn` and `invalidated` have just the set's
+  frames and matches that are spoiled now. `prefer`, `exclude` and `have` are the manifest's.
 - `complete` is true exactly when every need is full, no frame has been withdrawn, and no match is invalidated,
   at every level, delivered or not. The needs are those that it was made with, even if a curator has since
   asked for more.
@@ -288,6 +291,7 @@ one on what a stored manifest holds. Each manifest is checked for new withdrawal
 - That no other route gives away someone's manifests. The same scene is played with and without one.
 - That only the right `Join-Code` passes, and that the code is in no reply or log. It's proved that
   `POST /join` signs nobody up until that check has passed.
+- That a shortage is `interrupted` just when no upload cures it.
 - That only an admin changes a role or removes someone else, and is still an admin afterward.
 - Races, crashes, disk faults, a full store, and that a long log of changes doesn't slow a manifest.
 

@@ -87,7 +87,8 @@ test "a shortage gives the rule, and the changes on both sides of its frame" wit
     expect made.json_at("lacking")
       == `[{"frame":"ID","kind":"flat","required":2,"found":1,`.replace("ID", night.science)
         + `"matching":{"same_filter":true},`
-        + `"last_change":"2027-02-02T00:00:00.000Z","next_change":"2027-02-11T00:00:00.000Z"}]`
+        + `"last_change":"2027-02-02T00:00:00.000Z","next_change":"2027-02-11T00:00:00.000Z",`
+        + `"interrupted":false}]`
     expect made.json_at("files.0.references")
       == `{"flat":["FLAT"],"dark":["DARK"]}`
         .replace("FLAT", night.flats[0])

@@ -14,7 +14,7 @@ import ./readiness { can_be_completed, full_manifest_is_a_complete_set }
 import ./saved_manifest { SavedManifest }
 import ./state { State }
 import ./steering { Preference, Steering }
-import ./suitability { covers_needs, has_no_repeats, suits }
+import ./suitability { covers_needs, end_of, has_no_repeats, suits }
 
 pub data ManifestView is Json {
   id: Text,
@@ -42,6 +42,7 @@ pub data FileView is Json { frame: Flat<FrameView>, path: Text, references: Refe
 // A frame of the set that isn't delivered.
 pub data LeftOutView is Json { frame: Text, references: References }
 
+// It's `interrupted` if the next change came before the frame had ended, so that nothing can suit.
 pub data ShortageView is Json {
   frame: Text,
   kind: Text,
@@ -49,6 +50,7 @@ pub data ShortageView is Json {
   found: Int,
   matching: Matching,
   period: Flat<Period>,
+  interrupted: Bool,
 }
 
 pub data PassedOverView is Json { frame: Text, kind: Text, passed: Flat<PassedOver> }
@@ -61,7 +63,7 @@ pub spec fn ManifestView.shows(self, state: State, manifest: Manifest) -> Bool {
     and @prefer == manifest.prefer
     and @exclude == manifest.exclude
     and @have == manifest.have
-    and @shows_shortages(manifest)
+    and @shows_shortages(state.archive, manifest)
     and are_passed_over(manifest, @passed_over)
     and are_withdrawn(state.archive, manifest, @withdrawn)
     and are_broken(state.archive, manifest, @invalidated)
@@ -100,26 +102,28 @@ spec fn are_left_out(manifest: Manifest, shown: [LeftOutView]) -> Bool {
 }
 
 // `lacking` has each need that's short, and no other.
-spec fn ManifestView.shows_shortages(self, manifest: Manifest) -> Bool {
+spec fn ManifestView.shows_shortages(self, archive: Archive, manifest: Manifest) -> Bool {
   (every each in @lacking {
     manifest.files.get(each.frame) is some(needs)
-      and any need in needs { is_short(need) and each.shows(need) }
+      and any need in needs { is_short(need) and each.shows(archive, need) }
   })
     and every frame, needs in manifest.files {
       every need in needs {
         if is_short(need) {
-          any each in @lacking { each.frame == frame and each.shows(need) }
+          any each in @lacking { each.frame == frame and each.shows(archive, need) }
         }
       }
     }
 }
 
-spec fn ShortageView.shows(self, need: Need) -> Bool {
+spec fn ShortageView.shows(self, archive: Archive, need: Need) -> Bool {
   @kind == need.kind
     and @required == need.required
     and @found == need.chosen.size
     and @matching == need.matching
     and @period.value == need.period
+    and archive.frames.row(@frame) is some(frame)
+    and @interrupted == (need.period.next_change is some(at) and at <= end_of(frame))
 }
 
 // There's an entry for each delivered file's need that passed over a frame, and for no other.
@@ -170,7 +174,7 @@ pub fn view(state: State, id: Str, saved: SavedManifest, account: Account) -> Ma
     prefer: saved.manifest.prefer,
     exclude: saved.manifest.exclude,
     have: saved.manifest.have,
-    lacking: account.lacking.map(shortage => shortage_view(shortage)),
+    lacking: account.lacking.map(shortage => shortage_view(state.archive, shortage)),
     passed_over: passed_over_in(saved.manifest),
     withdrawn: account.withdrawn,
     invalidated: account.invalidated,
@@ -212,8 +216,11 @@ fn references_in(needs: [Need]) -> References {
   Map.of(needs, need => (need.kind, need.chosen))
 }
 
-fn shortage_view(shortage: Shortage) -> ShortageView {
+fn shortage_view(archive: Archive, shortage: Shortage) -> ShortageView {
+  claim result.frame == shortage.frame and result.shows(archive, shortage.need)
+
   Need { kind, required, matching, period, chosen, .. } = shortage.need
+  end = archive.frame(shortage.frame).end()
   ShortageView {
     frame: shortage.frame,
     kind,
@@ -221,6 +228,7 @@ fn shortage_view(shortage: Shortage) -> ShortageView {
     found: chosen.size,
     matching,
     period: Flat { value: period },
+    interrupted: period.next_change is some(at) and at <= end,
   }
 }
 

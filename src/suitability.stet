@@ -16,7 +16,7 @@ spec fn invalidates(change: Change, kind: Str) -> Bool {
   }
 }
 
-spec fn end_of(frame: Frame) -> Moment { frame.start + 1us * frame.exposure_seconds.units }
+pub spec fn end_of(frame: Frame) -> Moment { frame.start + 1us * frame.exposure_seconds.units }
 
 // The log has a change under this key, which invalidates that instrument's references of that kind.
 pub spec fn is_break(archive: Archive, instrument: Str, kind: Str, key: ChangeKey) -> Bool {

@@ -354,6 +354,8 @@ def check_steered_store(server, old_replies):
     """
     for path, reply in old_replies.items():
         added = {"have": [], "left_out": []} if path.startswith("/manifests/") else {}
+        for shortage in reply.get("lacking", []):
+            shortage["interrupted"] = False
         assert server.json("GET", path) == reply | added, path
 
 
@@ -365,6 +367,7 @@ def check_having_store(server, old_replies):
     """
     held, interrupted, listing = old_replies.values()
     assert server.json("GET", "/manifests") == listing
+    interrupted["lacking"][0]["interrupted"] = True
     assert server.json("GET", f"/manifests/{interrupted['id']}") == interrupted | {"left_out": []}
 
     whole = server.json("POST", "/manifests", {"exposures": held["exposures"]}, 201)["files"]
