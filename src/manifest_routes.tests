@@ -231,3 +231,32 @@ test "a search that a withdrawal has overtaken isn't kept" {
   expect keep(edit state, edit tx, found) fails e and e.client_code() == "archive_changed"
   expect state.manifests.size() == 0
 }
+
+// A JSON object of lists, with each item on a line of its own.
+fn indented(lists: [(Text, List<Text>)], by: Size) -> Text {
+  pad = " ".repeat(by)
+  fields = lists.map(((name, items)) => {
+    lines = items.map(item => "{pad}{pad}{json.quote(item)}").join(",\n")
+    "{pad}{json.quote(name)}: [\n{lines}\n{pad}]"
+  })
+
+  "\{\n{fields.join(",\n")}\n}"
+}
+
+// A repeated id takes as much room as another. test/run.py sends 1,500 that differ.
+fn longest_selection(night: Night, indent: Size) -> Text {
+  indented(
+    [("exposures", List.filled(1_000, night.science)), ("have", List.filled(500, night.bias))],
+    indent,
+  )
+}
+
+test "a request for a manifest may have 262,144 bytes" with scenarios {
+  with_night((ann, olu) => {
+    body = longest_selection(full_night(olu), indent: 4)
+    expect body.size == 66_047 and ann.post("/manifests", body).status() == 201
+    expect ann.post("/manifests", body.pad_end(262_144)).status() == 201
+    expect ann.post("/manifests", body.pad_end(262_145)).status() == 413
+    expect ann.get("/manifests").int_at("items.size") == 2
+  })
+}
