@@ -260,3 +260,31 @@ test "a request for a manifest may have 262,144 bytes" with scenarios {
     expect ann.get("/manifests").int_at("items.size") == 2
   })
 }
+
+type LongBody = selection | change | kind | withdrawal
+
+test "the longest body that each route allows fits, however it's usually indented" with scenarios {
+  with_night((ann, olu) => {
+    (night, root) = (full_night(olu), log_in("root"))
+    (name, remark) = ("k".repeat(40), json.quote("\u{1}".repeat(2_000)))
+    _ = define(root, name, `{"needs":[]}`)
+    indent = each(0, 2, 4)
+    body = each(LongBody.all)
+    reply = match body {
+      :selection => ann.post("/manifests", longest_selection(night, indent))
+      :change => {
+        rest = `{"at":"2027-02-01T00:00:00.000000+00:00","description":` + remark + ","
+        kinds = indented([("invalidates", List.filled(1_000, name))], indent)
+        olu.post("/instruments/ccd/changes", kinds.replace("\{", rest))
+      }
+      :kind => {
+        needs = List.filled_by(20, n => "{n}".pad_end(40, 'k'))
+        for need in needs { _ = define(root, need, `{"needs":[]}`) }
+        define(root, "arc", indented([("needs", needs)], indent))
+      }
+      :withdrawal => olu.post("/frames/{night.bias}/withdrawal", `{"reason":` + remark + "}")
+    }
+
+    expect reply.status() == if body is :withdrawal { 200 } else { 201 }
+  })
+}
