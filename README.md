@@ -186,7 +186,10 @@ upload decides it, and one that's refused stores nothing.
 
 ## Limits
 
-A file may have 4 GiB. An instrument may have 1,000 kinds, each of which needs up to 20 others, and
+The body of `POST /manifests` may have 262,144 bytes, a file 4 GiB, and any other body 65,536 bytes. White
+space counts, and a larger one gets 413 `too_large`.
+
+An instrument may have 1,000 kinds, each of which needs up to 20 others, and
 requires up to 1,000 frames. A manifest may select 1,000 exposures. Its size may be 100,000. That's its
 files, their needs, their references, its entries of `passed_over`, and the distinct ids in `exclude` and
 in `have` added up. A member may keep manifests of 1,000,000 in all, where each counts 100 more than its size.

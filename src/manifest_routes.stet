@@ -18,11 +18,14 @@ import ./steering { Preference, Steering }
 
 const max_manifest_size = 100_000
 const max_listed = 500  // in `exclude` and `have` together
+const max_selection_bytes = 262_144
 
 pub fn add_routes(edit router: http.Router<Text>) {
   router.with(http.Options { time_limit: 60s, cpu: 1s }, group => {
-    group.write("POST /manifests", create)
     group.read("GET /manifests/:id", show)
+    group.with(http.Options { max_body: max_selection_bytes }, roomy => {
+      roomy.write("POST /manifests", create)
+    })
   })
 
   router.read("GET /manifests", list)

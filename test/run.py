@@ -127,6 +127,11 @@ def check_large_file(server):
 def check_having_the_most(server, plain):
     """Asks again for a manifest whose exposures each need darks alone, having 500 of those."""
     have = [file["id"] for file in plain["files"][-500:]]
+    body = json.dumps({"exposures": plain["exposures"], "have": have}, indent=4)
+    for size, status in [(len(body), 201), (262_144, 201), (262_145, 413)]:
+        reply = server.send("POST", "/manifests", body.ljust(size), {"Content-Type": "application/json"})
+        answer_in(reply, status)
+
     made = server.manifest("the most that one can have", plain["exposures"], have=have)
     assert made["complete"] and made["have"] == have and made["files"] == plain["files"][:-500]
     assert sorted(entry["frame"] for entry in made["left_out"]) == sorted(have)
