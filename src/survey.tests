@@ -1,0 +1,68 @@
+// What it costs to prefer a complete set. A test's CPU time is a count of steps, so none of this
+// depends on the machine. slow/decade.py tries the built server on ten years of frames.
+import tasks
+import ./manifest { Manifest, assemble }
+import ./kind { DaysApart, ExposureLength, Matching }
+
+const roomy = 100_000
+
+// These limits are far too low for a look at each frame of the archives below.
+fn cheaply(archive: Archive, steering: Steering, selected: [Text]) -> Manifest {
+  tasks.isolated(limits: tasks.Limits { cpu: :total(100ms), memory: 1 << 20 }, () => {
+    assemble(archive, Steering { ..steering, prefer: :complete }, selected, roomy)
+  })
+}
+
+fn add(edit archive: Archive, kind: Str, day: Int, minute: Int, exposure_seconds: ExposureLength) {
+  start = Moment.epoch() + 24h * day + 1m * minute
+  frame = Frame { instrument: "ccd", kind, start, exposure_seconds, filter: "R", temperature: -100 }
+  archive.frames.put("{kind} {day} {minute}", frame)
+}
+
+// Each of 100 days has 100 biases, 100 darks, 100 flats and a science frame.
+fn busy_archive(days_apart: DaysApart?) -> Archive {
+  var archive = Archive {}
+  near = Matching { days_apart }
+  (same_length, same_filter) =
+    (Matching { ..near, exposure_seconds_apart: 0 }, Matching { ..near, same_filter: true })
+  archive.kinds.put(("ccd", "bias"), Kind { needs: [], frames: 5, matching: near })
+  archive.kinds.put(("ccd", "dark"), Kind { needs: ["bias"], frames: 3, matching: same_length })
+  archive.kinds.put(("ccd", "flat"), Kind {
+    needs: ["dark", "bias"],
+    frames: 3,
+    matching: same_filter,
+  })
+
+  archive.kinds.put(("ccd", "science"), Kind { needs: ["flat", "dark", "bias"] })
+  for day in 0..100 {
+    for n in 0..100 {
+      add(edit archive, "bias", day, n, 0)
+      add(edit archive, "dark", day, 100 + n, 5)
+      add(edit archive, "flat", day, 200 + n, 5)
+    }
+
+    add(edit archive, "science", day, 400, 5)
+  }
+
+  archive
+}
+
+const first_and_last: List<Text> = ["science 0 400", "science 99 400"]
+
+test "the first and last exposures of a busy archive get their nearest set, which is complete" {
+  archive = busy_archive(each<DaysApart?>(7, none))
+  made = cheaply(archive, Steering {}, first_and_last)
+  expect made.files.size == 24 and made.account(archive).is_complete()
+  expect made.files == assemble(archive, Steering {}, first_and_last, roomy).files
+}
+
+test "they get the same files when a flat that has no dark is passed over" {
+  var archive = busy_archive(days_apart: 7)
+  before = assemble(archive, Steering {}, first_and_last, roomy)
+  add(edit archive, "flat", 0, 399, 9)
+  made = cheaply(archive, Steering {}, first_and_last)
+  expect made.files.keys() == before.files.keys() and made.account(archive).is_complete()
+
+  passed = made.files.values().flat_map(needs => needs.filter_map(need => copy need.passed_over))
+  expect passed == [PassedOver { reference: "flat 0 399", lacks: ["dark"] }]
+}
