@@ -3,6 +3,7 @@
 import tasks
 import ./manifest { Manifest, assemble }
 import ./kind { DaysApart, ExposureLength, Matching }
+import ./world { World }
 
 const roomy = 100_000
 
@@ -65,4 +66,47 @@ test "they get the same files when a flat that has no dark is passed over" {
 
   passed = made.files.values().flat_map(needs => needs.filter_map(need => copy need.passed_over))
   expect passed == [PassedOver { reference: "flat 0 399", lacks: ["dark"] }]
+}
+
+// Puts a copy of each of the world's frames this many days later.
+fn repeat_night(edit archive: Archive, world: World, days: Int) {
+  for at in 0..world.frames.size {
+    frame = archive.frame("{at}")
+    archive.frames.put("{at} + {days}", Frame { ..frame, start: frame.start + 24h * days })
+  }
+}
+
+fn on_one_camera(drawn: World) -> World {
+  var world = drawn
+  for edit taken in world.frames { taken.camera = :ccd }
+  world
+}
+
+fn usable(world: World) -> List<Text> {
+  List.filled_by(world.frames.size, at => "{at}").filter(id => world.taken(id).is_usable())
+}
+
+test "with a days_apart on each kind, the years between exposures cost nothing" (drawn: World) {
+  var world = World { ..on_one_camera(drawn), prefer: :complete }
+  for edit rule in world.rules { rule.age = rule.age else 12 }
+
+  var archive = world.archive()
+  repeat_night(edit archive, world, days: 2_000)
+  selected = usable(world).flat_map(id => [id, "{id} + 2000"])
+  plain = assemble(archive, world.steering(), selected, roomy)
+  for n in 1..200 { repeat_night(edit archive, world, days: 10 * n) }
+  expect cheaply(archive, world.steering(), selected) == plain
+}
+
+test "a nearest set that's complete costs as little when that's preferred" (drawn: World) {
+  world = World { ..on_one_camera(drawn), prefer: :nearest }
+  var archive = world.archive()
+  steering = world.steering()
+  selected = usable(world).filter(id => {
+    assemble(archive, steering, [id], roomy).account(archive).is_complete()
+  })
+
+  for n in 1..200 { repeat_night(edit archive, world, days: 10 * n) }
+  nearest = assemble(archive, steering, selected, roomy)
+  expect cheaply(archive, steering, selected).files == nearest.files
 }
