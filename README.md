@@ -208,7 +208,7 @@ need that can't be met looks at every frame that its filter, its `days_apart` an
 at one or two million a second, and a request gets 503 after a minute. So give `days_apart` to a kind
 that has many frames.
 
-`"complete"` rates every frame from the earliest to the latest that a need could use, at each level. With
+`"complete"` rates the frames that suit a need, nearest first, until enough are ready. With
 30,000 frames over a year and a `days_apart` of 30 on each kind of reference, 1,000 exposures took 0.3 s.
 With 366, so that every frame was near every other, they took 1.2 s, or 2.2 s when no flat was ready.
 slow/year.sh measures that.

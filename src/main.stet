@@ -8,6 +8,8 @@
 //   claims rule that out, whichever preference is given.
 // - A complete set is preferred and a short one is sent, though some choice would have done. Or a
 //   frame that was excluded is sent. The claims on `manifest.assemble` rule both out.
+// - Preferring a complete set costs as much as the archive is long. A `Survey` only rates the
+//   frames that a search reaches, and survey.tests bounds its time and memory.
 // - A set is called complete when some level is short. The claims on `Manifest.account` and in
 //   manifest_view.stet rule that out.
 // - A frame that an astronomer has is sent again, or one that they don't have is left out, at any

@@ -8,7 +8,7 @@ import ./matcher { Period, accepts }
 import ./suitability { distance, is_alike }
 
 // Longer than the time between any two Moments. `forever` is only 31 years.
-const all_time = 1us * (1 << 60)
+pub const all_time = 1us * (1 << 60)
 
 // A search for the references of one kind that could calibrate `target`.
 pub data Search {
@@ -39,7 +39,7 @@ pub inline fn Search.admits(self, frame: Frame) -> Bool {
 // The frames that started no earlier than `first`, and no later than `last`.
 pub data Window { timeline: Timeline, first: Moment, last: Moment }
 
-spec fn Window.has_id(self, archive: Archive, id: Text) -> Bool {
+pub spec fn Window.has_id(self, archive: Archive, id: Text) -> Bool {
   archive.frames.row(id) is some(frame) and @has(frame)
 }
 
@@ -62,7 +62,7 @@ pub fn Search.window(self) -> Window {
 }
 
 // The frames that started at least `near` from the target, and at most `far`.
-data Ring { near: Duration, far: Duration }
+pub data Ring { near: Duration, far: Duration }
 
 fn Ring.has(self, target: Frame, frame: Frame) -> Bool {
   claim result == (@near.micros() <= distance(target, frame) <= @far.micros())
@@ -85,7 +85,7 @@ fn Search.ring_from(self, archive: Archive, near: Duration, count: Int) -> Ring 
   Ring { near, far: max(near, far) }
 }
 
-fn nth_start(archive: Archive, take walk: Walk, n: Int) -> Moment? {
+pub fn nth_start(archive: Archive, take walk: Walk, n: Int) -> Moment? {
   require not walk.has_started
 
   if (copy walk).count() < n { return none }
@@ -100,16 +100,16 @@ pub fn rank(target: Frame, frame: Frame) -> Int {
 }
 
 // The rank of the frame with this id.
-spec fn Search.rank_of(self, archive: Archive, id: Text) -> Int {
+pub spec fn Search.rank_of(self, archive: Archive, id: Text) -> Int {
   if archive.frames.row(id) is some(frame) { rank(@target, frame) } else { 0 }
 }
 
 // The search admits the frame with this id, and it's in the ring.
-spec fn Search.finds(self, archive: Archive, ring: Ring, id: Text) -> Bool {
+pub spec fn Search.finds(self, archive: Archive, ring: Ring, id: Text) -> Bool {
   archive.frames.row(id) is some(frame) and @admits(frame) and ring.has(@target, frame)
 }
 
-data Candidate { id: Text, rank: Int }
+pub data Candidate { id: Text, rank: Int }
 
 // The frames in the ring that the search admits, in order of rank.
 fn Search.candidates(self, archive: Archive, ring: Ring) -> List<Candidate> {
@@ -174,7 +174,7 @@ pub spec fn Search.may_choose(self, archive: Archive, id: Text) -> Bool {
 }
 
 // Each of these may be chosen and comes once, in order of rank.
-spec fn Search.are_in_order(self, archive: Archive, ids: [Text]) -> Bool {
+pub spec fn Search.are_in_order(self, archive: Archive, ids: [Text]) -> Bool {
   (every id in ids { @may_choose(archive, id) }) and every i in 0..ids.size {
     every j in 0..i {
       ids[j] != ids[i] and @rank_of(archive, ids[j]) <= @rank_of(archive, ids[i])
@@ -183,7 +183,13 @@ spec fn Search.are_in_order(self, archive: Archive, ids: [Text]) -> Bool {
 }
 
 // The frame is among those that were chosen, unless they're full and none has a higher rank.
-spec fn Search.has_weighed(self, archive: Archive, chosen: [Text], most: Int, id: Text) -> Bool {
+pub spec fn Search.has_weighed(
+  self,
+  archive: Archive,
+  chosen: [Text],
+  most: Int,
+  id: Text,
+) -> Bool {
   chosen.has(id)
     or (chosen.size == most
       and every each in chosen { @rank_of(archive, each) <= @rank_of(archive, id) })

@@ -1,27 +1,27 @@
-// A stretch of one kind's frames, each rated as ready or not. Rating a frame can mean a look at all
-// that are near it, and that's far quicker in a list than in the store's index.
-import ./archive { Archive }
+// Copies of the frames that searches have come near. Rating a frame can mean a look at all that are
+// near it, and that's far quicker in a list than in the store's index.
+import ./archive { Archive, Timeline }
 import ./frame { Frame }
-import ./kind { FrameCount }
-import ./nearby { Search, rank }
-import ./readiness { are_lacks, is_ready }
+import ./nearby { Candidate, Ring, Search, Window, all_time, nth_start, rank }
+import ./readiness { is_ready }
 import ./steering { Steering }
-import ./suitability { suits }
 
-// `lacks` lists the kinds of which too few ready frames suit the frame.
-pub data Rated { id: Text, frame: Frame, lacks: List<Text> }
+// `is_unready` stays false until that's been found out.
+data Shelved { id: Text, frame: Frame, is_unready: Bool = false }
 
-// It's a stored frame that's neither withdrawn nor excluded, and it's rated rightly.
-pub spec fn Rated.is_true_of(self, archive: Archive, steering: Steering) -> Bool {
+spec fn Shelved.is_true_of(self, archive: Archive, steering: Steering) -> Bool {
   archive.frames.row(@id) == @frame
     and archive.withdrawals.row(@id) is none
     and not steering.exclude.has(@id)
-    and are_lacks(archive, steering, @id, @lacks)
-    and @lacks.is_empty() == is_ready(archive, steering, @id)
+    and if @is_unready { not is_ready(archive, steering, @id) }
 }
 
+// The frames of one timeline that started no earlier than `first` and no later than `last`. It
+// leaves out those that are withdrawn or excluded.
+data Shelf { first: Moment, last: Moment, frames: List<Shelved> }
+
 // Each comes once, in order of their starts.
-pub spec fn are_in_order(frames: [Rated]) -> Bool {
+spec fn are_in_order(frames: [Shelved]) -> Bool {
   every j in 0..frames.size {
     every i in 0..j {
       frames[i].frame.start <= frames[j].frame.start and frames[i].id != frames[j].id
@@ -29,175 +29,268 @@ pub spec fn are_in_order(frames: [Rated]) -> Bool {
   }
 }
 
-fn Rated.fits(self, search: Search, as_ready: Bool) -> Bool {
-  @lacks.is_empty() == as_ready and search.admits(@frame)
+spec fn belongs(archive: Archive, steering: Steering, window: Window, id: Text) -> Bool {
+  window.has_id(archive, id)
+    and archive.withdrawals.row(id) is none
+    and not steering.exclude.has(id)
 }
 
-// The frames that started no earlier than `first` and no later than `last`, in order of their
-// starts. It leaves out those that are withdrawn or excluded.
-pub data Shelf { first: Moment, last: Moment, frames: List<Rated> }
-
-// The shelf has every frame that suits the search's target, and the search admits no other on it.
-pub spec fn Shelf.serves(self, archive: Archive, steering: Steering, search: Search) -> Bool {
-  Search { target, kind, matching, .. } = search
+spec fn Shelf.is_true_of(self, archive: Archive, steering: Steering, timeline: Timeline) -> Bool {
   are_in_order(@frames)
-    and (every each in @frames {
-      each.is_true_of(archive, steering)
-        and search.admits(each.frame) == suits(archive, steering, target, kind, matching, each.id)
-    })
+    and (every each in @frames { each.is_true_of(archive, steering) })
     and every id: Text {
-      if suits(archive, steering, target, kind, matching, id) {
+      if belongs(archive, steering, Window { timeline, first: @first, last: @last }, id) {
         any each in @frames { each.id == id }
       }
     }
 }
 
-// Each of these positions comes once, in order of rank.
-spec fn Shelf.are_ranked(self, search: Search, found: [Size]) -> Bool {
-  every j in 0..found.size {
-    every i in 0..j {
-      found[i] != found[j] and @rank_of(search, found[i]) <= @rank_of(search, found[j])
+// The prover doesn't know that a walk gives each frame once, in order. So this sees to that itself.
+fn Shelf.of(archive: Archive, steering: Steering, window: Window) -> Shelf {
+  claim result.first == window.first and result.last == window.last
+  claim result.is_true_of(archive, steering, window.timeline)
+
+  var frames = List<Shelved>(), seen = Set<Text>()
+  for row in archive.walk(window.timeline, window.first, window.last) {
+    invariant every each in frames { each.is_true_of(archive, steering) and seen.has(each.id) }
+    invariant every id in seen {
+      any each in frames { each.id == id }
     }
+
+    invariant every j in 0..frames.size {
+      every i in 0..j { frames[i].id != frames[j].id }
+    }
+
+    invariant every id: Text {
+      if belongs(archive, steering, window, id) { _rest.rows_left().has(id) or seen.has(id) }
+    }
+
+    id = row.key()
+    if archive.withdrawals.has(id) or steering.exclude.has(id) or seen.has(id) { continue }
+    seen.add(id)
+    frames.push(Shelved { id, frame: row.value() })
   }
+
+  frames.sort_by_int(each => each.frame.start.micros())
+  Shelf { first: window.first, last: window.last, frames }
 }
 
-pub spec fn Shelf.rank_of(self, search: Search, at: Int) -> Int {
-  if @frames.get(at) is some(each) { rank(search.target, each.frame) } else { 0 }
-}
-
-// The positions of the nearest frames that suit, and are ready or not as asked, nearest first.
-pub fn Shelf.nearest(self, search: Search, are_ready: Bool, most: Size) -> List<Size> {
+// The frames that the search admits, and that started `from` to `to` after its target.
+fn Shelf.sift(
+  self,
+  search: Search,
+  from: Duration,
+  to: Duration,
+  skips_unready: Bool,
+) -> List<Candidate> {
   proved require are_in_order(@frames)
-  claim result.size <= most and @are_ranked(search, result)
-  claim every at in result { at < @frames.size and @frames[at].fits(search, are_ready) }
-  claim every at in 0..@frames.size {
-    if @frames[at].fits(search, are_ready) and not result.has(at) {
-      result.size == most
-        and every each in result { @rank_of(search, each) <= @rank_of(search, at) }
+  claim every found in result {
+    any each in @frames {
+      each.id == found.id
+        and found.rank == rank(search.target, each.frame)
+        and search.admits(each.frame)
+        and from <= each.frame.start - search.target.start <= to
     }
   }
 
-  (frames, target, window) = (@frames[..], search.target, search.window())
-  low = frames.partition_point(each => each.frame.start < window.first)
-  middle = frames.partition_point(each => each.frame.start <= target.start)
-  high = frames.partition_point(each => each.frame.start <= window.last)
-  prove every at in 0..frames.size {
-    if frames[at].fits(search, are_ready) { low <= at < high }
+  claim every each in @frames {
+    if search.admits(each.frame) and from <= each.frame.start - search.target.start <= to {
+      (skips_unready and each.is_unready) or any found in result { found.id == each.id }
+    }
   }
 
-  // It has dealt with `frames[from..to]`. Each turn takes the nearer of the next that fit on each
-  // side.
-  var found = List<Size>(), from = middle, to = middle
-  while found.size < most {
-    invariant 0 <= from <= middle <= to <= frames.size
-    invariant every at in found { from <= at < to and frames[at].fits(search, are_ready) }
-    invariant every at in from..to {
-      if frames[at].fits(search, are_ready) { found.has(at) }
+  claim every j in 0..result.size {
+    every i in 0..j { result[i].id != result[j].id }
+  }
+
+  (frames, target) = (@frames[..], search.target)
+  low = frames.partition_point(each => each.frame.start - target.start < from)
+  high = frames.partition_point(each => each.frame.start - target.start <= to)
+  var found = List<Candidate>()
+  for at in low..high {
+    invariant every one in found {
+      any i in low..at { frames[i].id == one.id }
     }
 
-    invariant every at in 0..frames.size {
-      if (at < from or to <= at) and frames[at].fits(search, are_ready) {
-        every each in found { @rank_of(search, each) <= @rank_of(search, at) }
-      }
-    }
-
-    spec was_from = from
-    while low < from and not frames[from - 1].fits(search, are_ready) {
-      invariant every at in from..was_from { not frames[at].fits(search, are_ready) }
-
-      from -= 1
-    }
-
-    while to < high and not frames[to].fits(search, are_ready) { to += 1 }
-
-    if low < from and (high <= to or @rank_at(search, from - 1) < @rank_at(search, to)) {
-      from -= 1
-      found.push(from)
-    } else if to < high {
-      found.push(to)
-      to += 1
-    } else {
-      break
+    each = frames[at]
+    if not (skips_unready and each.is_unready) and search.admits(each.frame) {
+      found.push(Candidate { id: each.id, rank: rank(target, each.frame) })
     }
   }
 
   found
 }
 
-// The positions of the frames that fill a need, nearest first, and of the nearest that they pass
-// over.
-pub data Picked { taken: List<Size>, passed: Size? }
-
-// The frame at this position suits, and wasn't taken.
-spec fn Shelf.leaves(self, search: Search, taken: [Size], at: Int) -> Bool {
-  0 <= at < @frames.size and search.admits(@frames[at].frame) and not taken.has(at)
+// How far back from `at` it takes to reach `count` frames, or else the shelf's beginning.
+fn Shelf.back_from(self, at: Moment, count: Int) -> Moment {
+  @frames.get(@frames.partition_point(each => each.frame.start <= at) - count)?.frame.start
+    else @first
 }
 
-spec fn Shelf.passes(self, search: Search, taken: [Size], at: Int) -> Bool {
-  @leaves(search, taken, at) and any each in taken { @rank_of(search, at) < @rank_of(search, each) }
+// The same, going forward.
+fn Shelf.on_from(self, at: Moment, count: Int) -> Moment {
+  @frames.get(@frames.partition_point(each => each.frame.start < at) + count - 1)?.frame.start
+    else @last
 }
 
-spec fn Shelf.is_ready_at(self, at: Int) -> Bool {
-  @frames.get(at) is some(each) and each.lacks.is_empty()
+// One timeline's shelves, in order of time. No search has come near the stretches between them.
+data Rack { shelves: List<Shelf> = [] }
+
+spec fn Rack.is_true_of(self, archive: Archive, steering: Steering, timeline: Timeline) -> Bool {
+  every shelf in @shelves { shelf.is_true_of(archive, steering, timeline) }
 }
 
-pub spec fn Shelf.is_best_pick(self, search: Search, required: Int, picked: Picked) -> Bool {
-  taken = picked.taken
-  taken.size <= required
-    and (every at in taken { at < @frames.size and search.admits(@frames[at].frame) })
-    and @are_ranked(search, taken)
-    and (every at in 0..@frames.size {
-      if @leaves(search, taken, at) {
-        taken.size == required and every each in taken {
-          if @is_ready_at(at) == @is_ready_at(each) {
-            @rank_of(search, each) <= @rank_of(search, at)
-          } else {
-            @is_ready_at(each)
-          }
-        }
+fn Rack.place_of(self, at: Moment) -> Size { @shelves.partition_point(shelf => shelf.last < at) }
+
+fn Rack.shelf_at(self, at: Moment) -> read Shelf? {
+  shelf = try @shelves.get(@place_of(at))
+  if shelf.first <= at <= shelf.last { shelf } else { none }
+}
+
+// Unless it has a shelf for this moment, adds one with up to `count` frames on each side. Returns
+// how many frames it added.
+fn Rack.stock(
+  edit self,
+  archive: Archive,
+  steering: Steering,
+  timeline: Timeline,
+  at: Moment,
+  count: Int,
+) -> Size {
+  proved require @is_true_of(archive, steering, timeline)
+  claim @is_true_of(archive, steering, timeline)
+
+  if @shelf_at(at) is not none { return 0 }
+
+  place = @place_of(at)
+  var first = at - all_time, last = at + all_time
+  if @shelves.get(place - 1) is some(earlier) { first = earlier.last + 1us }
+  if @shelves.get(place) is some(later) { last = later.first - 1us }
+  first = nth_start(archive, archive.walk(timeline, first, at).reversed(), count) else first
+  last = nth_start(archive, archive.walk(timeline, at, last), count) else last
+  @shelves.insert(place, Shelf.of(archive, steering, Window { timeline, first, last }))
+  @shelves[place].frames.size
+}
+
+// Once they hold this many frames, the shelves are emptied, and filled again as they're needed.
+const max_shelved = 500_000
+
+// The racks by instrument, kind and filter.
+pub type Shelves { racks: Map<(Text, Text, Text), Rack> = Map(), frame_count: Int = 0 }
+
+pub spec fn Shelves.is_true_of(self, archive: Archive, steering: Steering) -> Bool {
+  every key, rack in @racks {
+    rack.is_true_of(archive, steering, Timeline { instrument: key.0, kind: key.1, filter: key.2 })
+  }
+}
+
+pub fn Shelves.new() -> Shelves {
+  claim every archive: Archive {
+    every steering: Steering { result.is_true_of(archive, steering) }
+  }
+
+  Shelves {}
+}
+
+// The next ring of a search, with up to about `count` frames on each side, and those in it that may
+// be chosen, in order of rank. If asked, it skips those that are known not to be ready.
+pub fn Shelves.ring_from(
+  edit self,
+  archive: Archive,
+  steering: Steering,
+  search: Search,
+  near: Duration,
+  count: Int,
+  skips_unready: Bool,
+) -> (Ring, List<Candidate>) {
+  proved require @is_true_of(archive, steering) and search.exclude == steering.exclude
+  proved require 0s <= near <= all_time
+  claim @is_true_of(archive, steering)
+    and result.0.near == near
+    and near <= result.0.far <= all_time
+  claim every each in result.1 {
+    search.may_choose(archive, each.id)
+      and search.finds(archive, result.0, each.id)
+      and each.rank == search.rank_of(archive, each.id)
+  }
+
+  claim every id: Text {
+    if search.may_choose(archive, id) and search.finds(archive, result.0, id) {
+      (skips_unready and not is_ready(archive, steering, id))
+        or any each in result.1 { each.id == id }
+    }
+  }
+
+  claim every j in 0..result.1.size {
+    every i in 0..j {
+      result.1[i].rank <= result.1[j].rank and result.1[i].id != result.1[j].id
+    }
+  }
+
+  if @frame_count >= max_shelved { self = Shelves.new() }
+
+  Window { timeline, first, last } = search.window()
+  middle = search.target.start
+  (before, after) = (max(first, middle - near), min(middle + near, last))
+  edit rack = @racks.get_or_insert((timeline.instrument, timeline.kind, timeline.filter), Rack {})
+  @frame_count += rack.stock(archive, steering, timeline, before, 4 * count)
+  @frame_count += rack.stock(archive, steering, timeline, after, 4 * count)
+  earlier = rack.shelf_at(before) else panic("it was just stocked")
+  later = rack.shelf_at(after) else panic("it was just stocked")
+
+  // The ring ends where either side does, unless that's as far as the search goes.
+  back = max(earlier.first, earlier.back_from(middle - near, count))
+  on = min(later.on_from(middle + near, count), later.last)
+  var far = all_time
+  if first < back { far = middle - back }
+  if on < last { far = min(far, on - middle) }
+  far = max(near, far)
+
+  prove every id: Text {
+    if search.may_choose(archive, id)
+        and search.finds(archive, Ring { near, far }, id)
+        and archive.frames.row(id) is some(frame) {
+      if frame.start <= middle {
+        belongs(
+          archive,
+          steering,
+          Window { timeline, first: earlier.first, last: earlier.last },
+          id,
+        )
+      } else {
+        belongs(archive, steering, Window { timeline, first: later.first, last: later.last }, id)
       }
-    })
-    and (if picked.passed is some(passed) { @passes(search, taken, passed) })
-    and every at in 0..@frames.size {
-      if @passes(search, taken, at) {
-        picked.passed is some(passed) and @rank_of(search, passed) <= @rank_of(search, at)
-      }
     }
+  }
+
+  var found = earlier.sift(search, max(first - middle, -far), -near, skips_unready)
+  found.reverse()
+  found.append(later.sift(search, max(near, 1us), min(far, last - middle), skips_unready))
+  prove every id: Text {
+    if search.may_choose(archive, id) and search.finds(archive, Ring { near, far }, id) {
+      (skips_unready and not is_ready(archive, steering, id)) or any each in found { each.id == id }
+    }
+  }
+
+  found.sort_by_int(each => each.rank)
+  (Ring { near, far }, found)
 }
 
-// Takes the nearest ready frames, and fills up with the nearest others.
-pub fn Shelf.pick(self, search: Search, required: FrameCount) -> Picked {
-  proved require are_in_order(@frames)
-  claim @is_best_pick(search, required, result)
+// Lets later searches of this timeline skip the frame.
+pub fn Shelves.mark_unready(
+  edit self,
+  archive: Archive,
+  steering: Steering,
+  timeline: Timeline,
+  id: Str,
+) {
+  proved require @is_true_of(archive, steering) and not is_ready(archive, steering, id)
+  claim @is_true_of(archive, steering)
 
-  ready = @nearest(search, are_ready: true, most: required)
-  room = required - ready.size
-
-  // The one after those that there's room for is the only one that could be named as passed over.
-  others = @nearest(search, are_ready: false, most: room + 1)
-  fillers = others.first_items(room)
-  var taken = ready + fillers
-  taken.sort_by_int(at => @rank_at(search, at))
-  prove @are_ranked(search, taken)
-  prove every at in 0..@frames.size {
-    if @leaves(search, taken, at) and not @is_ready_at(at) {
-      others.size == room + 1 and @rank_of(search, others[room]) <= @rank_of(search, at)
-    }
-  }
-
-  prove every at in 0..@frames.size {
-    if @leaves(search, taken, at) and @is_ready_at(at) {
-      room == 0 and not @passes(search, taken, at)
-    }
-  }
-
-  prove if others.size > room { @leaves(search, taken, others[room]) }
-  if others.get(room) is some(next)
-      and taken.any(at => @rank_at(search, next) < @rank_at(search, at)) {
-    return Picked { taken, passed: next }
-  }
-
-  Picked { taken, passed: none }
+  start = archive.frame(id).start
+  edit rack = @racks.get((timeline.instrument, timeline.kind, timeline.filter)) else return
+  edit shelf = rack.shelves.get(rack.place_of(start)) else return
+  from = shelf.frames.partition_point(each => each.frame.start < start)
+  at = shelf.frames[from..].find_where(each => each.id == id) else return
+  shelf.frames[from + at].is_unready = true
 }
-
-fn Shelf.rank_at(self, search: Search, at: Size) -> Int { rank(search.target, @frames[at].frame) }

@@ -1,66 +1,33 @@
-// Works out which frames are ready. Each is rated once, when a search first comes near it.
-import ./archive { Archive, Timeline, any_filter }
+// Works out which frames are ready. A search rates the frames that suit, nearest first, and stops
+// once enough are ready. So if the nearest set is complete, no frame outside it is rated.
+import ./archive { Archive }
 import ./frame { Frame }
 import ./kind { FrameCount, Kind }
 import ./logbook { Logbook }
 import ./matcher { Need, PassedOver }
-import ./nearby { Search, Window }
+import ./nearby { Search, all_time, rank }
 import ./readiness { are_lacks, has_enough_ready, is_ready, ready_means_enough_are, would_fill }
-import ./shelf { Picked, Rated, Shelf, are_in_order }
+import ./shelf { Shelves }
 import ./steering { Steering }
 import ./suitability {
   has_no_repeats, is_nearer, is_nearest_first, is_period, leaves_out_none_better, suits,
   tells_what_it_passed,
 }
 
-// The shelves by instrument and kind. Like a Logbook, it's only true of what it was filled from, so
-// it lasts for one manifest.
-pub type Survey { shelves: Map<(Text, Text), Shelf> = Map() }
+// How many frames a ring may have on each side. It only decides how fast a search is.
+const widest_ring = 1_024
+
+// `ratings` has what each frame that's been rated lacks, by its id. Like a Logbook, a Survey is
+// only true of what it was filled from, so it lasts for one manifest.
+pub type Survey { ratings: Map<Text, List<Text>>, shelves: Shelves }
 
 pub spec fn Survey.is_true_of(self, archive: Archive, steering: Steering) -> Bool {
-  every key, shelf in @shelves {
-    shelf.first <= shelf.last
-      and are_rated(archive, steering, key.0, key.1, shelf.first, shelf.last, shelf.frames)
-  }
+  @shelves.is_true_of(archive, steering)
+    and every id, lacks in @ratings { is_rating(archive, steering, id, lacks) }
 }
 
-// The frame is of this kind, started from `first` to `last`, and is neither withdrawn nor excluded.
-spec fn belongs(
-  archive: Archive,
-  steering: Steering,
-  instrument: Str,
-  kind: Str,
-  first: Moment,
-  last: Moment,
-  id: Text,
-) -> Bool {
-  archive.frames.row(id) is some(frame)
-    and frame.instrument == instrument
-    and frame.kind == kind
-    and first <= frame.start <= last
-    and archive.withdrawals.row(id) is none
-    and not steering.exclude.has(id)
-}
-
-// These are all the frames that belong on such a shelf, and each is rated rightly.
-spec fn are_rated(
-  archive: Archive,
-  steering: Steering,
-  instrument: Str,
-  kind: Str,
-  first: Moment,
-  last: Moment,
-  frames: [Rated],
-) -> Bool {
-  are_in_order(frames)
-    and (every each in frames {
-      each.is_true_of(archive, steering) and first <= each.frame.start <= last
-    })
-    and every id: Text {
-      if belongs(archive, steering, instrument, kind, first, last, id) {
-        any each in frames { each.id == id }
-      }
-    }
+spec fn is_rating(archive: Archive, steering: Steering, id: Text, lacks: [Text]) -> Bool {
+  are_lacks(archive, steering, id, lacks) and lacks.is_empty() == is_ready(archive, steering, id)
 }
 
 pub fn Survey.new() -> Survey {
@@ -68,7 +35,7 @@ pub fn Survey.new() -> Survey {
     every steering: Steering { result.is_true_of(archive, steering) }
   }
 
-  Survey {}
+  Survey { ratings: Map(), shelves: Shelves.new() }
 }
 
 // Fills a need with the nearest ready frames, and then with the nearest others.
@@ -82,6 +49,7 @@ pub fn Survey.fill(
 ) -> Need {
   proved require @is_true_of(archive, steering) and logbook.is_true_of(archive)
   proved require is_period(archive, search.target, search.kind, search.period)
+    and search.exclude == steering.exclude
     and steering.prefer is :complete
   claim @is_true_of(archive, steering) and logbook.is_true_of(archive)
   claim result.kind == search.kind and result.required == required
@@ -95,190 +63,242 @@ pub fn Survey.fill(
   claim is_nearest_first(archive, search.target, result.chosen)
   claim tells_what_it_passed(archive, steering, search.target, result)
 
-  @cover(archive, steering, edit logbook, search)
-  shelf = @shelf(search)
-  frames = shelf.frames
-  Picked { taken, passed } = shelf.pick(search, required)
-  chosen = taken.map(at => copy frames[at].id)
-  prove every i in 0..frames.size {
-    every j in 0..frames.size {
-      is_nearer(archive, search.target, frames[i].id, frames[j].id)
-        == (shelf.rank_of(search, i) < shelf.rank_of(search, j))
+  // Of the others, only the one after those that there's room for could be named as passed over.
+  nearest = @look(archive, steering, edit logbook, search, required, most_others: required + 1)
+  (chosen, passed) = nearest.pick(archive, steering, search, required)
+  var passed_over: PassedOver? = none
+  if passed is some(reference) {
+    passed_over = PassedOver { reference, lacks: @rate(archive, steering, edit logbook, reference) }
+  }
+
+  prove every id: Text {
+    search.may_choose(archive, id)
+      == suits(archive, steering, search.target, search.kind, search.matching, id)
+  }
+
+  prove every one: Text {
+    every other: Text {
+      if search.may_choose(archive, one) and search.may_choose(archive, other) {
+        is_nearer(archive, search.target, one, other)
+          == (search.rank_of(archive, one) < search.rank_of(archive, other))
+      }
     }
   }
 
-  prove every at in 0..frames.size { chosen.has(frames[at].id) == taken.has(at) }
-  Need {
-    kind: search.kind,
-    required,
-    matching: search.matching,
-    period: search.period,
-    chosen,
-    passed_over: passed.map(at => PassedOver { reference: frames[at].id, lacks: frames[at].lacks }),
-  }
+  Search { kind, matching, period, .. } = search
+  Need { kind, required, matching, period, chosen, passed_over }
 }
 
-// Widens the kind's shelf until it has every frame that the search could choose.
+// The nearest frames that suit and are ready, and the nearest that aren't, of those that were
+// reached before there were enough.
+data Nearest { ready: List<Text>, others: List<Text> }
+
+spec fn Nearest.is_sound(
+  self,
+  archive: Archive,
+  steering: Steering,
+  search: Search,
+  required: Int,
+  most_others: Int,
+) -> Bool {
+  @ready.size <= required
+    and @others.size <= most_others
+    and search.are_in_order(archive, @ready)
+    and search.are_in_order(archive, @others)
+    and (every id in @ready { is_ready(archive, steering, id) })
+    and every id in @others { not is_ready(archive, steering, id) }
+}
+
+// The frame is in its list, or else that or `ready` is full of frames that are no farther.
+spec fn Nearest.has_weighed(
+  self,
+  archive: Archive,
+  steering: Steering,
+  search: Search,
+  required: Int,
+  most_others: Int,
+  id: Text,
+) -> Bool {
+  search.has_weighed(archive, @ready, required, id)
+    or (not is_ready(archive, steering, id)
+      and search.has_weighed(archive, @others, most_others, id))
+}
+
 // allow(may-not-terminate): each level is a kind that the last one needs, and none needs itself.
-fn Survey.cover(
+fn Survey.look(
   edit self,
   archive: Archive,
   steering: Steering,
   edit logbook: Logbook,
   search: Search,
-) {
+  required: FrameCount,
+  most_others: Size,
+) -> Nearest {
   proved require @is_true_of(archive, steering) and logbook.is_true_of(archive)
-  proved require is_period(archive, search.target, search.kind, search.period)
+  proved require search.exclude == steering.exclude
   claim @is_true_of(archive, steering) and logbook.is_true_of(archive)
-  claim @shelves.get((search.target.instrument, search.kind)) is some(shelf)
-    and shelf.serves(archive, steering, search)
-
-  (instrument, kind, window) = (search.target.instrument, search.kind, search.window())
-  (first, last) = (window.first, window.last)
-  key = (Text(instrument), Text(kind))
-  var shelf = @shelves.swap_remove(key) else Shelf {
-    first,
-    last,
-    frames: @rate(archive, steering, edit logbook, instrument, kind, first, last),
+  claim result.is_sound(archive, steering, search, required, most_others)
+  claim every id: Text {
+    if search.may_choose(archive, id) {
+      result.has_weighed(archive, steering, search, required, most_others, id)
+    }
   }
 
-  prove shelf.first <= shelf.last
-    and are_rated(archive, steering, instrument, kind, shelf.first, shelf.last, shelf.frames)
-  if first < shelf.first {
-    var frames = @rate(archive, steering, edit logbook, instrument, kind, first, shelf.first - 1us)
-    proof stretches_join(
-      archive,
-      steering,
-      instrument,
-      kind,
-      first,
-      shelf.first - 1us,
-      shelf.first,
-      shelf.last,
-      frames,
-      shelf.frames,
-    )
-    frames.append(take shelf.frames)
-    shelf = Shelf { first, last: shelf.last, frames }
+  var found = Nearest { ready: [], others: [] }, near = 0s, count: Int = required
+  while found.ready.size < required {
+    invariant @is_true_of(archive, steering) and logbook.is_true_of(archive)
+    invariant 0s <= near <= all_time
+      and found.is_sound(archive, steering, search, required, most_others)
+    invariant every id: Text {
+      if found.ready.has(id) or found.others.has(id) {
+        search.rank_of(archive, id) < 2 * near.micros()
+      }
+    }
+
+    invariant every id: Text {
+      if search.may_choose(archive, id) and search.rank_of(archive, id) < 2 * near.micros() {
+        found.has_weighed(archive, steering, search, required, most_others, id)
+      }
+    }
+
+    skips_unready = found.others.size == most_others
+    (ring, candidates) = @shelves.ring_from(archive, steering, search, near, count, skips_unready)
+    spec earlier = found
+    for at, candidate in candidates {
+      invariant @is_true_of(archive, steering) and logbook.is_true_of(archive)
+      invariant found.is_sound(archive, steering, search, required, most_others)
+      invariant if skips_unready { found.others == earlier.others }
+      invariant every id: Text {
+        if found.ready.has(id) or found.others.has(id) {
+          search.rank_of(archive, id) <= 2 * ring.far.micros() + 1
+            and every i in at..candidates.size {
+              candidates[i].id != id and search.rank_of(archive, id) <= candidates[i].rank
+            }
+        }
+      }
+
+      invariant every id: Text {
+        if search.may_choose(archive, id) and search.rank_of(archive, id) < 2 * near.micros() {
+          found.has_weighed(archive, steering, search, required, most_others, id)
+        }
+      }
+
+      invariant every i in 0..at {
+        found.has_weighed(archive, steering, search, required, most_others, candidates[i].id)
+      }
+
+      if found.ready.size == required { break }
+      if @rate(archive, steering, edit logbook, candidate.id).is_empty() {
+        found.ready.push(candidate.id)
+      } else {
+        @shelves.mark_unready(archive, steering, search.window().timeline, candidate.id)
+        if found.others.size < most_others { found.others.push(candidate.id) }
+      }
+    }
+
+    if ring.far == all_time { break }
+    near = ring.far + 1us
+    count = min(4 * count, widest_ring)
   }
 
-  if shelf.last < last {
-    later = @rate(archive, steering, edit logbook, instrument, kind, shelf.last + 1us, last)
-    proof stretches_join(
-      archive,
-      steering,
-      instrument,
-      kind,
-      shelf.first,
-      shelf.last,
-      shelf.last + 1us,
-      last,
-      shelf.frames,
-      later,
-    )
-    shelf.frames.append(later)
-    shelf.last = last
-  }
-
-  prove shelf.first <= shelf.last
-    and are_rated(archive, steering, instrument, kind, shelf.first, shelf.last, shelf.frames)
-  @shelves[key] = shelf
+  found
 }
 
-// For a search that it has covered.
-fn Survey.shelf(self, search: Search) -> read Shelf {
-  @shelves[(Text(search.target.instrument), Text(search.kind))]
+// The frame suits and wasn't taken, though it's nearer than one that was.
+spec fn passes(archive: Archive, search: Search, taken: [Text], id: Text) -> Bool {
+  search.may_choose(archive, id)
+    and not taken.has(id)
+    and any each in taken { search.rank_of(archive, id) < search.rank_of(archive, each) }
 }
 
-// The frames of a shelf from `first` to `last`.
+spec fn is_best_pick(
+  archive: Archive,
+  steering: Steering,
+  search: Search,
+  required: Int,
+  taken: [Text],
+  passed: Text?,
+) -> Bool {
+  taken.size <= required
+    and search.are_in_order(archive, taken)
+    and (every id: Text {
+      if search.may_choose(archive, id) and not taken.has(id) {
+        taken.size == required and every each in taken {
+          if is_ready(archive, steering, id) == is_ready(archive, steering, each) {
+            search.rank_of(archive, each) <= search.rank_of(archive, id)
+          } else {
+            is_ready(archive, steering, each)
+          }
+        }
+      }
+    })
+    and (if passed is some(named) { passes(archive, search, taken, named) })
+    and every id: Text {
+      if passes(archive, search, taken, id) {
+        passed is some(named) and search.rank_of(archive, named) <= search.rank_of(archive, id)
+      }
+    }
+}
+
+// The frames that fill a need, nearest first, and the nearest that they pass over.
+fn Nearest.pick(
+  self,
+  archive: Archive,
+  steering: Steering,
+  search: Search,
+  required: FrameCount,
+) -> (List<Text>, Text?) {
+  proved require @is_sound(archive, steering, search, required, required + 1)
+  proved require every id: Text {
+    if search.may_choose(archive, id) {
+      @has_weighed(archive, steering, search, required, required + 1, id)
+    }
+  }
+
+  claim is_best_pick(archive, steering, search, required, result.0, result.1)
+
+  room = Size(required - @ready.size)
+  var taken = @ready + @others.first_items(room)
+  taken.sort_by_int(id => rank_at(archive, search, id))
+  prove search.are_in_order(archive, taken)
+  prove every id: Text {
+    taken.has(id) == (@ready.has(id) or @others.first_items(room).has(id))
+  }
+
+  prove if @others.size > room { not taken.has(@others[room]) }
+  prove every id: Text {
+    if passes(archive, search, taken, id) {
+      @others.size > room and search.rank_of(archive, @others[room]) <= search.rank_of(archive, id)
+    }
+  }
+
+  if @others.get(room) is some(next)
+      and taken.any(id => rank_at(archive, search, next) < rank_at(archive, search, id)) {
+    return (taken, next)
+  }
+
+  (taken, none)
+}
+
+fn rank_at(archive: Archive, search: Search, id: Str) -> Int {
+  claim result == search.rank_of(archive, id)
+
+  rank(search.target, archive.frame(id))
+}
+
+// The kinds of which too few ready frames suit the frame.
 fn Survey.rate(
   edit self,
   archive: Archive,
   steering: Steering,
   edit logbook: Logbook,
-  instrument: Str,
-  kind: Str,
-  first: Moment,
-  last: Moment,
-) -> List<Rated> {
-  proved require @is_true_of(archive, steering) and logbook.is_true_of(archive)
-  claim @is_true_of(archive, steering) and logbook.is_true_of(archive)
-  claim are_rated(archive, steering, instrument, kind, first, last, result)
-
-  ids = usable_ids(archive, steering, instrument, kind, first, last)
-  var rated = List<Rated>()
-  for at, id in ids {
-    invariant rated.size == at
-    invariant every i in 0..at {
-      rated[i].id == ids[i] and rated[i].is_true_of(archive, steering)
-    }
-
-    rated.push(@rate_one(archive, steering, edit logbook, id))
-  }
-
-  rated
-}
-
-// The prover doesn't know that a walk gives each frame once, in order, and none from outside its
-// range. So this sees to those itself.
-fn usable_ids(
-  archive: Archive,
-  steering: Steering,
-  instrument: Str,
-  kind: Str,
-  first: Moment,
-  last: Moment,
-) -> List<Text> {
-  claim every id: Text {
-    result.has(id) == belongs(archive, steering, instrument, kind, first, last, id)
-  }
-
-  claim every j in 0..result.size {
-    every i in 0..j {
-      result[i] != result[j] and start_of(archive, result[i]) <= start_of(archive, result[j])
-    }
-  }
-
-  var starts = Map<Text, Int>()
-  for row in archive.walk(Timeline { instrument, kind, filter: any_filter }, first, last) {
-    invariant every id, start in starts {
-      belongs(archive, steering, instrument, kind, first, last, id)
-        and start == start_of(archive, id)
-    }
-
-    invariant every id: Text {
-      if belongs(archive, steering, instrument, kind, first, last, id) {
-        _rest.rows_left().has(id) or starts.has(id)
-      }
-    }
-
-    (id, frame) = (row.key(), row.value())
-    if archive.withdrawals.has(id) or steering.exclude.has(id) { continue }
-    if frame.instrument == instrument and frame.kind == kind and first <= frame.start <= last {
-      starts[id] = frame.start.micros()
-    }
-  }
-
-  var entries = starts.entry_list()
-  entries.sort_by_int(entry => entry.value)
-  entries.map(entry => copy entry.key)
-}
-
-spec fn start_of(archive: Archive, id: Text) -> Int {
-  if archive.frames.row(id) is some(frame) { frame.start.micros() } else { 0 }
-}
-
-fn Survey.rate_one(
-  edit self,
-  archive: Archive,
-  steering: Steering,
-  edit logbook: Logbook,
   id: Str,
-) -> Rated {
+) -> List<Text> {
   proved require @is_true_of(archive, steering) and logbook.is_true_of(archive)
-  proved require archive.withdrawals.row(id) is none and not steering.exclude.has(id)
   claim @is_true_of(archive, steering) and logbook.is_true_of(archive)
-  claim result.id == id and result.is_true_of(archive, steering)
+  claim is_rating(archive, steering, id, result)
+
+  if @ratings.get(id) is some(known) { return known }
 
   frame = archive.frame(id)
   own = archive.kind(frame.instrument, frame.kind)
@@ -291,7 +311,8 @@ fn Survey.rate_one(
   }
 
   proof ready_means_enough_are(archive, steering, id, frame, own)
-  Rated { id, frame, lacks }
+  @ratings[id] = lacks
+  lacks
 }
 
 fn Survey.has_enough(
@@ -309,14 +330,14 @@ fn Survey.has_enough(
   Kind { frames: required, matching, .. } = archive.kind(target.instrument, kind)
   period = logbook.period_around(archive, target, kind)
   search = Search { target, kind, matching, period, exclude: steering.exclude }
-  @cover(archive, steering, edit logbook, search)
-  shelf = @shelf(search)
-  found = shelf.nearest(search, are_ready: true, most: required)
+  ids = @look(archive, steering, edit logbook, search, required, most_others: 0).ready
 
-  spec ids = found.map(at => shelf.frames[at].id)
+  prove every id: Text {
+    search.may_choose(archive, id) == suits(archive, steering, target, kind, matching, id)
+  }
+
   prove has_no_repeats(ids)
-
-  prove if found.size < required {
+  prove if ids.size < required {
     every id: Text {
       if suits(archive, steering, target, kind, matching, id) and is_ready(archive, steering, id) {
         ids.has(id)
@@ -332,23 +353,5 @@ fn Survey.has_enough(
     pigeonhole(others, id => id, ids)
   }
 
-  found.size == required
-}
-
-proof fn stretches_join(
-  archive: Archive,
-  steering: Steering,
-  instrument: Str,
-  kind: Str,
-  first: Moment,
-  before: Moment,
-  after: Moment,
-  last: Moment,
-  earlier: [Rated],
-  later: [Rated],
-) {
-  require first <= before, after <= last, after.micros() == before.micros() + 1
-  require are_rated(archive, steering, instrument, kind, first, before, earlier)
-  require are_rated(archive, steering, instrument, kind, after, last, later)
-  claim are_rated(archive, steering, instrument, kind, first, last, earlier + later)
+  ids.size == required
 }
