@@ -417,40 +417,45 @@ def check_old_store(server, old_replies):
     server.upload("bias", (datetime(2027, 1, 3, 17, 10) - FIRST_MINUTE) // timedelta(minutes=1))
 
 
-with Server() as server:
-    server.define("bias", needs=[], frames=10)
-    server.define("dark", needs=["bias"], frames=5, matching={"exposure_seconds_apart": 0})
-    server.define("science", needs=["bias", "dark"])
-    check_large_file(server)
-    check_large_sets(server)
-    check_long_log(server)
+def main():
+    with Server() as server:
+        server.define("bias", needs=[], frames=10)
+        server.define("dark", needs=["bias"], frames=5, matching={"exposure_seconds_apart": 0})
+        server.define("science", needs=["bias", "dark"])
+        check_large_file(server)
+        check_large_sets(server)
+        check_long_log(server)
 
-    server.process.terminate()
-    assert server.process.wait(10) == 0, "the server didn't stop cleanly"
+        server.process.terminate()
+        assert server.process.wait(10) == 0, "the server didn't stop cleanly"
 
-with Server(DATA="year") as server:
-    check_steering_at_size(server)
+    with Server(DATA="year") as server:
+        check_steering_at_size(server)
 
-with Server(DATA="chain") as server:
-    check_long_chain(server)
+    with Server(DATA="chain") as server:
+        check_long_chain(server)
 
-with Server(DATA="held") as server:
-    check_most_left_out(server)
+    with Server(DATA="held") as server:
+        check_most_left_out(server)
 
-with Server(DATA="small", STET_MEMORY="200M") as server:
-    check_full_store(server)
+    with Server(DATA="small", STET_MEMORY="200M") as server:
+        check_full_store(server)
 
-with Server(DATA="guarded", JOIN_CODE="ciel étoilé") as server:
-    check_join_code(server)
+    with Server(DATA="guarded", JOIN_CODE="ciel étoilé") as server:
+        check_join_code(server)
 
-old_replies = unpack_store("old")
-with Server(DATA="old") as server:
-    check_old_store(server, old_replies)
+    old_replies = unpack_store("old")
+    with Server(DATA="old") as server:
+        check_old_store(server, old_replies)
 
-old_replies = unpack_store("steered")
-with Server(DATA="steered") as server:
-    check_steered_store(server, old_replies)
+    old_replies = unpack_store("steered")
+    with Server(DATA="steered") as server:
+        check_steered_store(server, old_replies)
 
-old_replies = unpack_store("having")
-with Server(DATA="having") as server:
-    check_having_store(server, old_replies)
+    old_replies = unpack_store("having")
+    with Server(DATA="having") as server:
+        check_having_store(server, old_replies)
+
+
+if __name__ == "__main__":
+    main()
