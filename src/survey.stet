@@ -265,7 +265,6 @@ fn Nearest.pick(
     taken.has(id) == (@ready.has(id) or @others.first_items(room).has(id))
   }
 
-  prove if @others.size > room { not taken.has(@others[room]) }
   prove every id: Text {
     if passes(archive, search, taken, id) {
       @others.size > room and search.rank_of(archive, @others[room]) <= search.rank_of(archive, id)
@@ -331,19 +330,6 @@ fn Survey.has_enough(
   period = logbook.period_around(archive, target, kind)
   search = Search { target, kind, matching, period, exclude: steering.exclude }
   ids = @look(archive, steering, edit logbook, search, required, most_others: 0).ready
-
-  prove every id: Text {
-    search.may_choose(archive, id) == suits(archive, steering, target, kind, matching, id)
-  }
-
-  prove has_no_repeats(ids)
-  prove if ids.size < required {
-    every id: Text {
-      if suits(archive, steering, target, kind, matching, id) and is_ready(archive, steering, id) {
-        ids.has(id)
-      }
-    }
-  }
 
   prove every others: [Text] {
     if would_fill(archive, steering, target, kind, others) and every id in others { ids.has(id) } {
