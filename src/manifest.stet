@@ -4,7 +4,8 @@ import server/store
 import ./archive { Archive }
 import ./completeness {
   are_all_needed, are_broken, are_matched, are_shortages, chooses, delivered_size, delivers,
-  is_account, is_fair, is_full, is_manifest_for, is_unspoiled, size_of,
+  delivers_what_is_missing, has_every_level, is_account, is_fair, is_full, is_manifest_for,
+  is_unspoiled, size_of,
 }
 import ./frame { Frame }
 import ./logbook { Logbook }
@@ -168,6 +169,10 @@ pub fn assemble(
 
   left_out = Set.of(have.filter(id => files.has(id) and not exposures.has(id)))
   manifest = Manifest { exposures, files, size, prefer: steering.prefer, exclude, have, left_out }
+
+  // These are the slow parts of `is_manifest_for`, and are steadier when they're proved apart.
+  prove delivers_what_is_missing(manifest)
+  prove has_every_level(manifest.files) and are_all_needed(manifest.exposures, manifest.files)
   proof if steering.prefer is :complete and can_be_completed(archive, steering, selected) {
     ready_frames_leave_nothing_short(archive, steering, selected, manifest)
   }
