@@ -16,11 +16,10 @@ NIGHTS, DAY = 3650, 24 * 60
 SCHEDULE = [("bias", range(100), 0), ("dark", range(100, 200), 5), ("flat", range(200, 300), 5)]
 
 
-def define_kinds(server, status, days, bias_days=None):
+def define_kinds(server, status, days):
     near = {"days_apart": days}
-    bias = near if bias_days is None else {"days_apart": bias_days}
     same_length, same_filter = near | {"exposure_seconds_apart": 0}, near | {"same_filter": True}
-    server.define("bias", status, needs=[], frames=5, matching=bias)
+    server.define("bias", status, needs=[], frames=5, matching=near)
     server.define("dark", status, needs=["bias"], frames=3, matching=same_length)
     server.define("flat", status, needs=["dark", "bias"], frames=3, matching=same_filter)
     server.define("science", status, needs=["flat", "dark", "bias"])
@@ -72,7 +71,9 @@ with Server() as server:
         made = complete_set(server, f"1,000 flats passed over, days_apart {days}", most, seconds)
         assert made["files"] == nearest["files"] and len(made["passed_over"]) == 1000
 
-    # No bias suits anything, so nearly every frame is looked at, and the shelves have to be emptied.
-    define_kinds(server, 200, days=7, bias_days=0)
-    made = server.manifest("none that are ready", most, prefer="complete")
-    assert made["files"] == server.manifest("none by the nearest", most)["files"]
+    # No bias is ready, so every frame is rated, and that's more than a request could remember.
+    define_kinds(server, 200, days=7)
+    server.define("arc", needs=[], matching={"days_apart": 7})
+    server.define("bias", 200, needs=["arc"], frames=5, matching={"days_apart": 7})
+    made = server.manifest("none that are ready", exposures[::4], prefer="complete")
+    assert made["files"] == server.manifest("none by the nearest", exposures[::4])["files"]

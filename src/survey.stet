@@ -17,6 +17,9 @@ import ./suitability {
 // How many frames a ring may have on each side. It only decides how fast a search is.
 const widest_ring = 1_024
 
+// Once it has this many ratings, a survey forgets them before it fills the next need.
+const max_ratings = 200_000
+
 // `ratings` has what each frame that's been rated lacks, by its id. Like a Logbook, a Survey is
 // only true of what it was filled from, so it lasts for one manifest.
 pub type Survey { ratings: Map<Text, List<Text>>, shelves: Shelves }
@@ -62,6 +65,8 @@ pub fn Survey.fill(
   claim leaves_out_none_better(archive, steering, search.target, result)
   claim is_nearest_first(archive, search.target, result.chosen)
   claim tells_what_it_passed(archive, steering, search.target, result)
+
+  if @ratings.size >= max_ratings { @ratings = Map() }
 
   // Of the others, only the one after those that there's room for could be named as passed over.
   nearest = @look(archive, steering, edit logbook, search, required, most_others: required + 1)
