@@ -189,29 +189,45 @@ upload decides it, and one that's refused stores nothing.
 The body of `POST /manifests` may have 262,144 bytes, a file 4 GiB, and any other body 65,536 bytes. White
 space counts, and a larger one gets 413 `too_large`.
 
-An instrument may have 1,000 kinds, each of which needs up to 20 others, and
-requires up to 1,000 frames. A manifest may select 1,000 exposures. Its size may be 100,000. That's its
-files, their needs, their references, its entries of `passed_over`, and the distinct ids in `exclude` and
-in `have` added up. A member may keep manifests of 1,000,000 in all, where each counts 100 more than its size.
+An instrument may have 1,000 kinds, each of which needs up to 20 others, and requires up to 1,000 frames.
+A manifest may select 1,000 exposures. Its size may be 100,000. That's its files, their needs, their
+references, its entries of `passed_over`, and the distinct ids in `exclude` and in `have` added up. A member
+may keep manifests of 1,000,000 in all, where each counts 100 more than its size.
 
 What `have` leaves out doesn't count toward the 100,000, so a set that's too large may fit with it. But
 those frames are kept, to be accounted for. With them a manifest's size may be 200,000, and that's the
-size that counts toward the member's total. One near both limits, with 48,000 files and as many left out,
-took 1.3 s, or 2.1 s with `"complete"`.
+size that counts toward the member's total. One near both limits, with 90,500 files and 500 left out,
+took 1 s, or 1.5 s with `"complete"`.
 
 Everything but the files is held in memory, up to `STET_MEMORY` or all that the machine has. New
 manifests get 507 once 70% of that is in use, and uploads at 75%. Withdrawals and changes are still
 taken then, though a large reply may get 503. Deleting manifests, or the members who keep them, makes room.
 
-With 150,000 frames stored, a manifest of 1,000 exposures took 0.2 s, and one of 50,000 files 0.6 s. A
-need that can't be met looks at every frame that its filter, its `days_apart` and the changes allow,
-at one or two million a second, and a request gets 503 after a minute. So give `days_apart` to a kind
-that has many frames.
+A need that can't be met looks at every frame that its filter, its `days_apart` and the changes allow, at
+one or two million a second, and a request gets 503 after a minute. So give `days_apart` to a kind that has
+many frames.
 
-`"complete"` rates the frames that suit a need, nearest first, until enough are ready. With
-30,000 frames over a year and a `days_apart` of 30 on each kind of reference, 1,000 exposures took 0.3 s.
-With 366, so that every frame was near every other, they took 1.2 s, or 2.2 s when no flat was ready.
-slow/year.sh measures that.
+`"complete"` rates the frames that suit a need, nearest first, until enough are ready. So if the nearest set
+is complete it rates no others, and the years between exposures cost nothing. **One limit remains.** A need
+with too few ready frames rates every frame that suits it, and so on down. With no `days_apart` that may be
+a whole large archive, and the request then gets 503 after a minute, or 500 `unsure` if one need takes about
+a million ratings, which is more than a request's 256 MiB. Neither keeps a manifest.
+
+| The archive | The request | `"nearest"` | `"complete"` |
+|-|-|-|-|
+| 1.1 million frames over ten years, with a `days_apart` of 7 | The first and last exposures | 0.002 s | 0.002 s |
+| | 1,000 exposures | 0.2 s | 0.4 s |
+| | 1,000 that each have a nearest flat with no dark | 1.1 s | 0.5 to 1 s |
+| | 913, when no frame is ready | | 15 s |
+| | A set of 50,000 files | 0.3 s | 0.7 s |
+| The same, with no `days_apart` | The first and last exposures | 0.002 s | 0.002 s |
+| | 1,000 exposures | 0.2 s | 0.3 s |
+| | 1,000 that each have a nearest flat with no dark | | 4 to 6 s |
+| | One, when no frame is ready | 0.2 s | 503 |
+| 30,000 frames over a year, with a `days_apart` of 30 | 1,000 exposures, when few flats are ready | | 0.3 s |
+| The same, with 366 | The same, or when no flat is ready | | 1.2 or 2.5 s |
+
+slow/decade.py and slow/year.sh build those archives, and time most of these requests.
 
 ## What's proved, and what's tested
 
@@ -296,7 +312,8 @@ one on what a stored manifest holds. Each manifest is checked for new withdrawal
   `POST /join` signs nobody up until that check has passed.
 - That a shortage is `interrupted` just when no upload cures it.
 - That only an admin changes a role or removes someone else, and is still an admin afterward.
-- Races, crashes, disk faults, a full store, and that a long log of changes doesn't slow a manifest.
+- Races, crashes, disk faults, a full store, that a long log of changes doesn't slow a manifest, and the time
+  and memory that `"complete"` takes.
 
 Matching and uploads are also tested against slow models, on generated cases. test/run.py tries the built
 server with the largest manifests, a year of frames, a chain of 1,000 kinds, a long log, a full store, and
