@@ -32,6 +32,29 @@ test "an old session needs the password to delete the account" with scenarios {
   })
 }
 
+test "logging out ends that session, and no other" with scenarios {
+  with_server(() => {
+    (first, second) = (site.log_in("root"), site.log_in("root"))
+    expect second.post("/logout", "").status() == 204
+    expect second.get("/kinds").status() == 401 and first.get("/kinds").status() == 200
+  })
+}
+
+test "the last admin may leave, and a new one takes over the archive" with scenarios {
+  with_server(() => {
+    (root, shot) = (site.log_in("root"), Shot { kind: "bias" })
+    _ = define(root, "bias", `{"needs":[]}`)
+    url = shot.send(root).text_at("url")
+    expect root.delete("/me").status() == 204
+
+    start(["ADMIN_NAME=second", "ADMIN_PASSWORD=second password"])
+    second = site.log_in("second")
+    listed = second.get("/members")
+    expect listed.int_at("items.size") == 1 and listed.text_at("items.0.name") == "second"
+    expect second.get(url).body == shot.pixels()
+  })
+}
+
 test "an admin removes a member, and the frames that they uploaded stay" with scenarios {
   with_server(() => {
     (cy, root) = (hire("cy", "curator"), site.log_in("root"))

@@ -33,6 +33,19 @@ test "a frame and its file outlast a power failure" with scenarios {
   })
 }
 
+test "a download only honors a Range that comes with If-Range" with scenarios {
+  with_operator(olu => {
+    pixels = List.filled_by(50, n => n.zero_pad(2)).join("")
+    url = olu.call_with_bytes("POST", Shot { kind: "bias" }.path(), pixels).text_at("url")
+    resuming = olu.with_header("Range", "bytes=60-")
+    whole = resuming.get(url)
+    expect whole.status() == 200 and whole.body == pixels
+
+    rest = resuming.with_header("If-Range", whole.header("etag")).get(url)
+    expect rest.status() == 206 and rest.body == pixels.last_bytes(40)
+  })
+}
+
 test "an upload that makes no sense is refused" with scenarios {
   with_operator(olu => {
     good = Shot { kind: "bias", day: 3 }
@@ -68,6 +81,35 @@ test "a filter that hides a character is refused" with scenarios {
     }
 
     expect olu.get("/frames?instrument=ccd&kind=bias").int_at("items.size") == 3
+  })
+}
+
+test "a filter's plus has to be escaped, and a character that isn't on the list may hide in it"
+    with scenarios {
+  with_operator(olu => {
+    for i, (sent, stored) in [("H%2BK", "H+K"), ("H+K", "H K"), ("V%E2%81%A0", "V\u{2060}")] {
+      added = Shot { kind: "bias", day: 1 + i, filter: sent }.send(olu)
+      expect added.status() == 201 and added.text_at("filter") == stored
+    }
+  })
+}
+
+test "a number with too many decimal places is refused, and not rounded" with scenarios {
+  with_operator(olu => {
+    expect_bad_field(Shot { kind: "bias", temperature: "-100.0001" }.send(olu), "temperature")
+    expect_bad_field(Shot { kind: "bias", seconds: "1.0000001" }.send(olu), "exposure_seconds")
+  })
+}
+
+test "a leap second is read as the second after it" with scenarios {
+  with_operator(olu => {
+    leap = Shot { kind: "bias", start: "2016-12-31T23:59:60Z" }
+    added = leap.send(olu)
+    expect added.status() == 201 and added.text_at("start") == "2017-01-01T00:00:00.000Z"
+    for start in ["2016-12-31T23:59:60Z", "2017-01-01T00:00:00.000Z"] {
+      again = Shot { ..leap, start, name: "other.fits" }
+      expect_conflict(again.send(olu), "duplicate", added.text_at("id"))
+    }
   })
 }
 

@@ -45,3 +45,24 @@ test "two curators can't make a circle between them" with scenarios {
     expect statuses.has(200) and statuses.has(409)
   })
 }
+
+test "an instrument may have 1,000 kinds, and they can still be redefined" with scenarios {
+  with_server(() => {
+    (curator, plain) = (log_in("root"), `{"needs":[]}`)
+    for n in 0..1_000 { expect define(curator, "k{n}", plain).status() == 201 }
+
+    refused = define(curator, "k1000", plain)
+    expect refused.status() == 409 and refused.text_at("error") == "too_many_kinds"
+    expect define(curator, "k0", plain).status() == 200
+    expect curator.put("/instruments/ccd2/kinds/k0", plain).status() == 201
+  })
+}
+
+test "a definition may have 65,536 bytes" with scenarios {
+  with_server(() => {
+    (curator, plain) = (log_in("root"), `{"needs":[]}`)
+    expect define(curator, "bias", plain).status() == 201
+    expect define(curator, "bias", plain.pad_end(65_536)).status() == 200
+    expect define(curator, "bias", plain.pad_end(65_537)).status() == 413
+  })
+}

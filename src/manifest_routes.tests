@@ -4,7 +4,9 @@ import server/two_worlds
 import ./frame { Frame }
 import ./kind { Kind }
 import ./manifest { BrokenMatch }
-import ./observatory { Shot, define, hire, log_in, pull, select, sign_up, with_server }
+import ./observatory {
+  Shot, define, expect_bad_field, hire, log_in, pull, select, sign_up, with_server,
+}
 import ./world
 
 // A science frame needs two flats and a dark, a flat needs a dark, and a dark needs a bias.
@@ -135,6 +137,14 @@ test "a selection has to name stored frames" with scenarios {
     expect select(ann, []).status() == 400
     expect select(ann, ["nothing"]).text_at("frame") == "nothing"
     expect select(ann, ["x".repeat(20_000)]).status() == 409
+  })
+}
+
+test "a selection may list 1,000 exposures, counting repeats" with scenarios {
+  with_night((ann, olu) => {
+    bias = Shot { kind: "bias" }.add(olu)
+    expect select(ann, List.filled(1_000, bias)).status() == 201
+    expect_bad_field(select(ann, List.filled(1_001, bias)), "exposures")
   })
 }
 
