@@ -8,8 +8,8 @@ import ./observatory { Shot, define, expect_bad_field, log_in, pull, select, wit
 data January { root: TestClient, ids: Map<Text, Text> = Map() }
 
 // Each file has 100 bytes.
-fn January.add(edit self, name: Str, day: Int, shot: Shot) {
-  path = Shot { ..shot, start: "2027-01-{day.zero_pad(2)}T00:00:00Z", name }.path()
+fn January.add(edit self, name: Str, day: Int, shot: Shot, time: Str = "00:00:00") {
+  path = Shot { ..shot, start: "2027-01-{day.zero_pad(2)}T{time}Z", name }.path()
   @ids[name] = @root.call_with_bytes("POST", path, name.pad_end(100)).text_at("id")
 }
 
@@ -613,5 +613,50 @@ test "a shortage is called interrupted just when no upload cures it" (
     _ = Shot { kind: "dark", start: began }.add(january.root)
     is_cured = select(january.root, [flat]).int_at("files.0.references.dark.size") == 1
     expect january.root.get(path).json_at("lacking.0.interrupted") == "{not is_cured}"
+  })
+}
+
+test "a kept manifest stays complete when a curator asks for more, and a new one doesn't"
+    with scenarios {
+  with_one_of_each(january => {
+    made = january.having([])
+    expect files_in(made) == "S F9 D8 B7" and is_complete(made)
+    expect define(january.root, "flat", `{"needs":["dark"],"frames":2}`).status() == 200
+    expect january.root.get("/manifests/{made.text_at("id")}").body == made.body
+
+    fresh = january.having([])
+    expect files_in(fresh) == "S F9 D8 B7" and not is_complete(fresh)
+    expect january.lacking(fresh) == ["S flat 1/2"]
+  })
+}
+
+test "a held flat that a change interrupted is short, unless a complete set is preferred"
+    with scenarios {
+  with_one_of_each(january => {
+    january.add("L", 9, Shot { kind: "flat", seconds: "60" }, time: "12:00:00")
+    january.log("2027-01-09T12:00:30Z", "dark")
+    short = january.having(["L"])
+    expect files_in(short) == "S" and january.left_out(short) == [`L {dark:[]}`]
+    expect january.lacking(short) == ["L dark 0/1"]
+    expect short.json_at("lacking.0.interrupted") == "true"
+
+    made = january.ask(`{"exposures":["S"],"prefer":"complete","have":["L"]}`)
+    expect files_in(made) == "S F9 D8 B7" and is_complete(made)
+    expect made.json_at("left_out") == "[]" and january.passed_over(made) == ["S flat L [dark]"]
+  })
+}
+
+test "a file whose bytes and start are both mended goes in without `corrects`" with scenarios {
+  with_one_of_each(january => {
+    january.withdraw(["F9"])
+    mended = Shot { kind: "flat", start: "2027-01-09T01:00:00Z", name: "mended" }
+    path = "{mended.path()}&corrects={january.id("F9")}"
+    refused = january.root.call_with_bytes("POST", path, mended.pixels())
+    expect refused.status() == 409 and refused.text_at("error") == "not_a_correction"
+    expect january.part(refused, "frame") == "F9"
+    expect mended.send(january.root).status() == 201
+
+    made = january.having([])
+    expect files_in(made) == "S mended D8 B7" and is_complete(made)
   })
 }
