@@ -86,6 +86,15 @@ pub fn Archive.walk(self, timeline: Timeline, first: Moment, last: Moment) -> Wa
   @frames.all_by(it => it.timeline).from(timeline.at(first)).through(timeline.at(last))
 }
 
+// When the walk's nth frame started, counting from 1, or none if it has fewer.
+pub fn Archive.nth_start(self, take walk: Walk, n: Int) -> Moment? {
+  require not walk.has_started
+
+  if (copy walk).count() < n { return none }
+  ids = walk.limit(n).keys()
+  @frame(try ids.last()).start
+}
+
 // A place in the timeline, for a walk to begin or end at.
 fn Timeline.at(self, start: Moment) -> store.Prefix<TimelineKey> {
   claim every key: TimelineKey {

@@ -4,7 +4,8 @@ import ./archive { Archive }
 import ./frame { Frame }
 import ./kind { Kind, Matching }
 import ./logbook { Logbook }
-import ./nearby { Search }
+import ./nearby { nearest }
+import ./search { Search }
 import ./steering { Steering }
 import ./suitability {
   has_no_repeats, is_alike, is_nearest_first, is_period, is_unchanged, leaves_out_none_better,
@@ -119,5 +120,5 @@ pub fn choose(
     search.may_choose(archive, id) == suits(archive, steering, target, kind, matching, id)
   }
 
-  Need { kind, required, matching, period, chosen: search.nearest(archive, required) }
+  Need { kind, required, matching, period, chosen: nearest(archive, search, required) }
 }

@@ -2,8 +2,9 @@
 // near it, and that's far quicker in a list than in the store's index.
 import ./archive { Archive, Timeline }
 import ./frame { Frame }
-import ./nearby { Candidate, Ring, Search, Window, all_time, nth_start, rank }
 import ./readiness { is_ready }
+import ./ring { Candidate, Frontier, Ring, Side, growth, merge }
+import ./search { Search, Window, all_time, rank }
 import ./steering { Steering }
 
 // `is_unready` stays false until that's been found out.
@@ -75,26 +76,20 @@ fn Shelf.of(archive: Archive, steering: Steering, window: Window) -> Shelf {
   Shelf { first: window.first, last: window.last, frames }
 }
 
-// The frames that the search admits, and that started `from` to `to` after its target.
-fn Shelf.sift(
-  self,
-  search: Search,
-  from: Duration,
-  to: Duration,
-  skips_unready: Bool,
-) -> List<Candidate> {
+// The frames on that side that the search admits.
+fn Shelf.sift(self, search: Search, side: Side, skips_unready: Bool) -> List<Candidate> {
   proved require are_in_order(@frames)
   claim every found in result {
     any each in @frames {
       each.id == found.id
         and found.rank == rank(search.target, each.frame)
         and search.admits(each.frame)
-        and from <= each.frame.start - search.target.start <= to
+        and side.has(search.target, each.frame)
     }
   }
 
   claim every each in @frames {
-    if search.admits(each.frame) and from <= each.frame.start - search.target.start <= to {
+    if search.admits(each.frame) and side.has(search.target, each.frame) {
       (skips_unready and each.is_unready) or any found in result { found.id == each.id }
     }
   }
@@ -104,8 +99,8 @@ fn Shelf.sift(
   }
 
   (frames, target) = (@frames[..], search.target)
-  low = frames.partition_point(each => each.frame.start - target.start < from)
-  high = frames.partition_point(each => each.frame.start - target.start <= to)
+  low = frames.partition_point(each => each.frame.start - target.start < side.from)
+  high = frames.partition_point(each => each.frame.start - target.start <= side.to)
   var found = List<Candidate>()
   for at in low..high {
     invariant every one in found {
@@ -166,8 +161,8 @@ fn Rack.stock(
   var first = at - all_time, last = at + all_time
   if @shelves.get(place - 1) is some(earlier) { first = earlier.last + 1us }
   if @shelves.get(place) is some(later) { last = later.first - 1us }
-  first = nth_start(archive, archive.walk(timeline, first, at).reversed(), count) else first
-  last = nth_start(archive, archive.walk(timeline, at, last), count) else last
+  first = archive.nth_start(archive.walk(timeline, first, at).reversed(), count) else first
+  last = archive.nth_start(archive.walk(timeline, at, last), count) else last
   @shelves.insert(place, Shelf.of(archive, steering, Window { timeline, first, last }))
   @shelves[place].frames.size
 }
@@ -194,28 +189,27 @@ pub fn Shelves.new() -> Shelves {
 
 // The next ring of a search, with up to about `count` frames on each side, and those in it that may
 // be chosen, in order of rank. If asked, it skips those that are known not to be ready.
-pub fn Shelves.ring_from(
+pub fn Shelves.next_ring(
   edit self,
   archive: Archive,
   steering: Steering,
   search: Search,
-  near: Duration,
-  count: Int,
+  frontier: Frontier,
   skips_unready: Bool,
 ) -> (Ring, List<Candidate>) {
   proved require @is_true_of(archive, steering) and search.exclude == steering.exclude
-  proved require 0s <= near <= all_time
+  proved require 0s <= frontier.near <= all_time
   claim @is_true_of(archive, steering)
-    and result.0.near == near
-    and near <= result.0.far <= all_time
+    and result.0.near == frontier.near
+    and frontier.near <= result.0.far <= all_time
   claim every each in result.1 {
     search.may_choose(archive, each.id)
-      and search.finds(archive, result.0, each.id)
+      and result.0.finds(archive, search, each.id)
       and each.rank == search.rank_of(archive, each.id)
   }
 
   claim every id: Text {
-    if search.may_choose(archive, id) and search.finds(archive, result.0, id) {
+    if search.may_choose(archive, id) and result.0.finds(archive, search, id) {
       (skips_unready and not is_ready(archive, steering, id))
         or any each in result.1 { each.id == id }
     }
@@ -229,12 +223,13 @@ pub fn Shelves.ring_from(
 
   if @frame_count >= max_shelved { self = Shelves.new() }
 
+  Frontier { near, count } = frontier
   Window { timeline, first, last } = search.window()
   middle = search.target.start
   (before, after) = (max(first, middle - near), min(middle + near, last))
   edit rack = @racks.get_or_insert((timeline.instrument, timeline.kind, timeline.filter), Rack {})
-  @frame_count += rack.stock(archive, steering, timeline, before, 4 * count)
-  @frame_count += rack.stock(archive, steering, timeline, after, 4 * count)
+  @frame_count += rack.stock(archive, steering, timeline, before, growth * count)
+  @frame_count += rack.stock(archive, steering, timeline, after, growth * count)
   earlier = rack.shelf_at(before) else panic("it was just stocked")
   later = rack.shelf_at(after) else panic("it was just stocked")
 
@@ -244,11 +239,11 @@ pub fn Shelves.ring_from(
   var far = all_time
   if first < back { far = middle - back }
   if on < last { far = min(far, on - middle) }
-  far = max(near, far)
+  ring = Ring { near, far: max(near, far) }
 
   prove every id: Text {
     if search.may_choose(archive, id)
-        and search.finds(archive, Ring { near, far }, id)
+        and ring.finds(archive, search, id)
         and archive.frames.row(id) is some(frame) {
       if frame.start <= middle {
         belongs(
@@ -263,17 +258,16 @@ pub fn Shelves.ring_from(
     }
   }
 
-  var found = earlier.sift(search, max(first - middle, -far), -near, skips_unready)
-  found.reverse()
-  found.append(later.sift(search, max(near, 1us), min(far, last - middle), skips_unready))
+  sides = ring.sides(search)
+  found =
+    merge(earlier.sift(search, sides.0, skips_unready), later.sift(search, sides.1, skips_unready))
   prove every id: Text {
-    if search.may_choose(archive, id) and search.finds(archive, Ring { near, far }, id) {
+    if search.may_choose(archive, id) and ring.finds(archive, search, id) {
       (skips_unready and not is_ready(archive, steering, id)) or any each in found { each.id == id }
     }
   }
 
-  found.sort_by_int(each => each.rank)
-  (Ring { near, far }, found)
+  (ring, found)
 }
 
 // Lets later searches of this timeline skip the frame.

@@ -1,12 +1,14 @@
 // Works out which frames are ready. A search rates the frames that suit, nearest first, and stops
-// once enough are ready. So if the nearest set is complete, no frame outside it is rated.
+// once enough are ready. So if the nearest set is complete, no frame outside it is rated. ring.stet
+// says how this search compares with the other.
 import ./archive { Archive }
 import ./frame { Frame }
 import ./kind { FrameCount, Kind }
 import ./logbook { Logbook }
 import ./matcher { Need, PassedOver }
-import ./nearby { Search, all_time, rank }
 import ./readiness { are_lacks, has_enough_ready, is_ready, ready_means_enough_are, would_fill }
+import ./ring { Frontier }
+import ./search { Search, all_time, rank }
 import ./shelf { Shelves }
 import ./steering { Steering }
 import ./suitability {
@@ -14,7 +16,8 @@ import ./suitability {
   tells_what_it_passed,
 }
 
-// How many frames a ring may have on each side. It only decides how fast a search is.
+// How many frames a ring may have on each side. A ring in the index has no such limit, but here
+// each frame is copied to a shelf, whether or not the search gets as far as rating it.
 const widest_ring = 1_024
 
 // Once it has this many ratings, a survey forgets them before it fills the next need.
@@ -69,7 +72,8 @@ pub fn Survey.fill(
   if @ratings.size >= max_ratings { @ratings = Map() }
 
   // Of the others, only the one after those that there's room for could be named as passed over.
-  nearest = @look(archive, steering, edit logbook, search, required, most_others: required + 1)
+  nearest =
+    @nearest_ready(archive, steering, edit logbook, search, required, most_others: required + 1)
   (chosen, passed) = nearest.pick(archive, steering, search, required)
   var passed_over: PassedOver? = none
   if passed is some(reference) {
@@ -130,7 +134,7 @@ spec fn Nearest.has_weighed(
 }
 
 // allow(may-not-terminate): each level is a kind that the last one needs, and none needs itself.
-fn Survey.look(
+fn Survey.nearest_ready(
   edit self,
   archive: Archive,
   steering: Steering,
@@ -149,25 +153,23 @@ fn Survey.look(
     }
   }
 
-  var found = Nearest { ready: [], others: [] }, near = 0s, count: Int = required
+  var found = Nearest { ready: [], others: [] }, frontier = Frontier { count: required }
   while found.ready.size < required {
     invariant @is_true_of(archive, steering) and logbook.is_true_of(archive)
-    invariant 0s <= near <= all_time
+    invariant 0s <= frontier.near <= all_time
       and found.is_sound(archive, steering, search, required, most_others)
     invariant every id: Text {
-      if found.ready.has(id) or found.others.has(id) {
-        search.rank_of(archive, id) < 2 * near.micros()
-      }
+      if found.ready.has(id) or found.others.has(id) { frontier.has_passed(archive, search, id) }
     }
 
     invariant every id: Text {
-      if search.may_choose(archive, id) and search.rank_of(archive, id) < 2 * near.micros() {
+      if search.may_choose(archive, id) and frontier.has_passed(archive, search, id) {
         found.has_weighed(archive, steering, search, required, most_others, id)
       }
     }
 
     skips_unready = found.others.size == most_others
-    (ring, candidates) = @shelves.ring_from(archive, steering, search, near, count, skips_unready)
+    (ring, candidates) = @shelves.next_ring(archive, steering, search, frontier, skips_unready)
     spec earlier = found
     for at, candidate in candidates {
       invariant @is_true_of(archive, steering) and logbook.is_true_of(archive)
@@ -175,15 +177,14 @@ fn Survey.look(
       invariant if skips_unready { found.others == earlier.others }
       invariant every id: Text {
         if found.ready.has(id) or found.others.has(id) {
-          search.rank_of(archive, id) <= 2 * ring.far.micros() + 1
-            and every i in at..candidates.size {
-              candidates[i].id != id and search.rank_of(archive, id) <= candidates[i].rank
-            }
+          ring.encloses(archive, search, id) and every i in at..candidates.size {
+            candidates[i].id != id and search.rank_of(archive, id) <= candidates[i].rank
+          }
         }
       }
 
       invariant every id: Text {
-        if search.may_choose(archive, id) and search.rank_of(archive, id) < 2 * near.micros() {
+        if search.may_choose(archive, id) and frontier.has_passed(archive, search, id) {
           found.has_weighed(archive, steering, search, required, most_others, id)
         }
       }
@@ -201,9 +202,8 @@ fn Survey.look(
       }
     }
 
-    if ring.far == all_time { break }
-    near = ring.far + 1us
-    count = min(4 * count, widest_ring)
+    frontier = frontier.beyond(ring) else break
+    frontier.count = min(frontier.count, widest_ring)
   }
 
   found
@@ -334,7 +334,7 @@ fn Survey.has_enough(
   Kind { frames: required, matching, .. } = archive.kind(target.instrument, kind)
   period = logbook.period_around(archive, target, kind)
   search = Search { target, kind, matching, period, exclude: steering.exclude }
-  ids = @look(archive, steering, edit logbook, search, required, most_others: 0).ready
+  ids = @nearest_ready(archive, steering, edit logbook, search, required, most_others: 0).ready
 
   prove every others: [Text] {
     if would_fill(archive, steering, target, kind, others) and every id in others { ids.has(id) } {
