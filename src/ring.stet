@@ -14,11 +14,13 @@ import ./suitability { distance }
 // The frames that started at least `near` from the target, and at most `far`.
 pub data Ring { near: Duration, far: Duration }
 
+pub spec fn Ring.has(self, target: Frame, frame: Frame) -> Bool {
+  @near.micros() <= distance(target, frame) <= @far.micros()
+}
+
 // The search admits the frame with this id, and it's in the ring.
 pub spec fn Ring.finds(self, archive: Archive, search: Search, id: Text) -> Bool {
-  archive.frames.row(id) is some(frame)
-    and search.admits(frame)
-    and @near.micros() <= distance(search.target, frame) <= @far.micros()
+  archive.frames.row(id) is some(frame) and search.admits(frame) and @has(search.target, frame)
 }
 
 // The frame with this id is in this ring or an earlier one.

@@ -167,11 +167,141 @@ fn Rack.stock(
   @shelves[place].frames.size
 }
 
+// Where the next ring's earlier and later sides begin, or else the ends of the search's window.
+fn edges_of(search: Search, frontier: Frontier) -> (Moment, Moment) {
+  Window { first, last, .. } = search.window()
+  middle = search.target.start
+  (max(first, middle - frontier.near), min(middle + frontier.near, last))
+}
+
+// Sees that there's a shelf at each edge of the next ring. Returns how many frames it added.
+fn Rack.stock_for(
+  edit self,
+  archive: Archive,
+  steering: Steering,
+  search: Search,
+  frontier: Frontier,
+) -> Int {
+  proved require @is_true_of(archive, steering, search.window().timeline)
+  claim @is_true_of(archive, steering, search.window().timeline)
+
+  // A new shelf is as wide as the ring after this one, so that one copy serves more than one ring.
+  count = growth * frontier.count
+  timeline = search.window().timeline
+  (before, after) = edges_of(search, frontier)
+  added = @stock(archive, steering, timeline, before, count)
+  added + @stock(archive, steering, timeline, after, count)
+}
+
+fn Rack.pair_for(self, search: Search, frontier: Frontier) -> Pair {
+  from self
+  claim result.has_edges(search, frontier)
+
+  (before, after) = edges_of(search, frontier)
+  Pair {
+    earlier: @shelf_at(before) else panic("it was just stocked"),
+    later: @shelf_at(after) else panic("it was just stocked"),
+  }
+}
+
+// The shelves that a ring's two sides are on, which may be the same one.
+data Pair { earlier: read Shelf, later: read Shelf }
+
+spec fn Pair.is_true_of(self, archive: Archive, steering: Steering, search: Search) -> Bool {
+  timeline = search.window().timeline
+  @earlier.is_true_of(archive, steering, timeline)
+    and @later.is_true_of(archive, steering, timeline)
+}
+
+spec fn Pair.has_edges(self, search: Search, frontier: Frontier) -> Bool {
+  (before, after) = edges_of(search, frontier)
+  @earlier.first <= before <= @earlier.last and @later.first <= after <= @later.last
+}
+
+// Each frame in the ring that the search admits started within its side's shelf.
+spec fn Pair.spans(self, search: Search, ring: Ring) -> Bool {
+  every frame: Frame {
+    if search.admits(frame) and ring.has(search.target, frame) {
+      if frame.start <= search.target.start {
+        @earlier.first <= frame.start <= @earlier.last
+      } else {
+        @later.first <= frame.start <= @later.last
+      }
+    }
+  }
+}
+
+// A ring with up to about `count` frames on each side. It ends where either shelf does, unless
+// that's as far as the search goes.
+fn Pair.ring_at(self, search: Search, frontier: Frontier) -> Ring {
+  proved require 0s <= frontier.near <= all_time and @has_edges(search, frontier)
+  claim result.near == frontier.near and result.near <= result.far <= all_time
+  claim @spans(search, result)
+
+  Frontier { near, count } = frontier
+  Window { first, last, .. } = search.window()
+  middle = search.target.start
+  back = max(@earlier.first, @earlier.back_from(middle - near, count))
+  on = min(@later.on_from(middle + near, count), @later.last)
+  var far = all_time
+  if first < back { far = middle - back }
+  if on < last { far = min(far, on - middle) }
+  Ring { near, far: max(near, far) }
+}
+
+// These are the frames in the ring that may be chosen, once each, in order of rank. With
+// `skips_unready`, some that aren't ready may be missing.
+spec fn are_candidates(
+  archive: Archive,
+  steering: Steering,
+  search: Search,
+  ring: Ring,
+  skips_unready: Bool,
+  found: [Candidate],
+) -> Bool {
+  (every each in found {
+    search.may_choose(archive, each.id)
+      and ring.finds(archive, search, each.id)
+      and each.rank == search.rank_of(archive, each.id)
+  })
+    and (every id: Text {
+      if search.may_choose(archive, id) and ring.finds(archive, search, id) {
+        (skips_unready and not is_ready(archive, steering, id))
+          or any each in found { each.id == id }
+      }
+    })
+    and every j in 0..found.size {
+      every i in 0..j {
+        found[i].rank <= found[j].rank and found[i].id != found[j].id
+      }
+    }
+}
+
+fn Pair.candidates(
+  self,
+  archive: Archive,
+  steering: Steering,
+  search: Search,
+  ring: Ring,
+  skips_unready: Bool,
+) -> List<Candidate> {
+  proved require @is_true_of(archive, steering, search) and search.exclude == steering.exclude
+  proved require 0s <= ring.near and @spans(search, ring)
+  claim are_candidates(archive, steering, search, ring, skips_unready, result)
+
+  (before, after) = ring.sides(search)
+  merge(@earlier.sift(search, before, skips_unready), @later.sift(search, after, skips_unready))
+}
+
 // Once they hold this many frames, the shelves are emptied, and filled again as they're needed.
 const max_shelved = 500_000
 
 // The racks by instrument, kind and filter.
 pub type Shelves { racks: Map<(Text, Text, Text), Rack> = Map(), frame_count: Int = 0 }
+
+fn key_of(timeline: Timeline) -> (Text, Text, Text) {
+  (timeline.instrument, timeline.kind, timeline.filter)
+}
 
 pub spec fn Shelves.is_true_of(self, archive: Archive, steering: Steering) -> Bool {
   every key, rack in @racks {
@@ -187,8 +317,8 @@ pub fn Shelves.new() -> Shelves {
   Shelves {}
 }
 
-// The next ring of a search, with up to about `count` frames on each side, and those in it that may
-// be chosen, in order of rank. If asked, it skips those that are known not to be ready.
+// The next ring of a search, and the frames in it that may be chosen, in order of rank. If asked,
+// it skips those that are known not to be ready.
 pub fn Shelves.next_ring(
   edit self,
   archive: Archive,
@@ -202,72 +332,18 @@ pub fn Shelves.next_ring(
   claim @is_true_of(archive, steering)
     and result.0.near == frontier.near
     and frontier.near <= result.0.far <= all_time
-  claim every each in result.1 {
-    search.may_choose(archive, each.id)
-      and result.0.finds(archive, search, each.id)
-      and each.rank == search.rank_of(archive, each.id)
-  }
+  claim are_candidates(archive, steering, search, result.0, skips_unready, result.1)
 
-  claim every id: Text {
-    if search.may_choose(archive, id) and result.0.finds(archive, search, id) {
-      (skips_unready and not is_ready(archive, steering, id))
-        or any each in result.1 { each.id == id }
-    }
-  }
+  @empty_if_full()
+  edit rack = @racks.get_or_insert(key_of(search.window().timeline), Rack {})
+  @frame_count += rack.stock_for(archive, steering, search, frontier)
+  pair = rack.pair_for(search, frontier)
+  ring = pair.ring_at(search, frontier)
+  (ring, pair.candidates(archive, steering, search, ring, skips_unready))
+}
 
-  claim every j in 0..result.1.size {
-    every i in 0..j {
-      result.1[i].rank <= result.1[j].rank and result.1[i].id != result.1[j].id
-    }
-  }
-
+fn Shelves.empty_if_full(edit self) {
   if @frame_count >= max_shelved { self = Shelves.new() }
-
-  Frontier { near, count } = frontier
-  Window { timeline, first, last } = search.window()
-  middle = search.target.start
-  (before, after) = (max(first, middle - near), min(middle + near, last))
-  edit rack = @racks.get_or_insert((timeline.instrument, timeline.kind, timeline.filter), Rack {})
-  @frame_count += rack.stock(archive, steering, timeline, before, growth * count)
-  @frame_count += rack.stock(archive, steering, timeline, after, growth * count)
-  earlier = rack.shelf_at(before) else panic("it was just stocked")
-  later = rack.shelf_at(after) else panic("it was just stocked")
-
-  // The ring ends where either side does, unless that's as far as the search goes.
-  back = max(earlier.first, earlier.back_from(middle - near, count))
-  on = min(later.on_from(middle + near, count), later.last)
-  var far = all_time
-  if first < back { far = middle - back }
-  if on < last { far = min(far, on - middle) }
-  ring = Ring { near, far: max(near, far) }
-
-  prove every id: Text {
-    if search.may_choose(archive, id)
-        and ring.finds(archive, search, id)
-        and archive.frames.row(id) is some(frame) {
-      if frame.start <= middle {
-        belongs(
-          archive,
-          steering,
-          Window { timeline, first: earlier.first, last: earlier.last },
-          id,
-        )
-      } else {
-        belongs(archive, steering, Window { timeline, first: later.first, last: later.last }, id)
-      }
-    }
-  }
-
-  sides = ring.sides(search)
-  found =
-    merge(earlier.sift(search, sides.0, skips_unready), later.sift(search, sides.1, skips_unready))
-  prove every id: Text {
-    if search.may_choose(archive, id) and ring.finds(archive, search, id) {
-      (skips_unready and not is_ready(archive, steering, id)) or any each in found { each.id == id }
-    }
-  }
-
-  (ring, found)
 }
 
 // Lets later searches of this timeline skip the frame.
@@ -282,7 +358,7 @@ pub fn Shelves.mark_unready(
   claim @is_true_of(archive, steering)
 
   start = archive.frame(id).start
-  edit rack = @racks.get((timeline.instrument, timeline.kind, timeline.filter)) else return
+  edit rack = @racks.get(key_of(timeline)) else return
   edit shelf = rack.shelves.get(rack.place_of(start)) else return
   from = shelf.frames.partition_point(each => each.frame.start < start)
   at = shelf.frames[from..].find_where(each => each.id == id) else return
