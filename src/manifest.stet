@@ -12,7 +12,7 @@ import ./logbook { Logbook }
 import ./matcher { Need, choose, is_parted }
 import ./readiness { can_be_completed, ready_frames_leave_nothing_short }
 import ./steering { Preference, Steering }
-import ./suitability { covers_needs, has_no_repeats }
+import ./suitability { covers_needs, has_no_repeats, is_usable }
 import ./survey { Survey }
 
 // `files` has each frame in the set by its id, with what that frame needs. The selected exposures
@@ -75,9 +75,7 @@ pub fn assemble(
   // The harm: an astronomer is sent a withdrawn frame, or one that they excluded, as an exposure or
   // at any level below one.
   claim if succeeds {
-    every id, _ in result.files {
-      archive.withdrawals.row(id) is none and not steering.exclude.has(id)
-    }
+    every id, _ in result.files { is_usable(archive, steering.exclude, id) }
   }
 
   // The harm: they download a frame that they have, though they didn't select it.
@@ -122,9 +120,7 @@ pub fn assemble(
     if not archive.frames.has(id) { fail Refusal.unknown(id) }
   }
 
-  prove every id in exposures {
-    archive.withdrawals.row(id) is none and not steering.exclude.has(id)
-  }
+  prove every id in exposures { is_usable(archive, steering.exclude, id) }
 
   var files = Map<Text, List<Need>>(), queue = copy exposures, done = 0
   var size: Int = exclude.size + have.size, delivered = size
@@ -134,8 +130,8 @@ pub fn assemble(
     invariant 0 <= done <= queue.size
     invariant every id in selected { queue.has(id) }
     invariant every i in 0..done { files.has(queue[i]) }
-    invariant every id in queue { is_usable(archive, steering, id) }
-    invariant every id, _ in files { is_usable(archive, steering, id) }
+    invariant every id in queue { is_usable(archive, steering.exclude, id) }
+    invariant every id, _ in files { is_usable(archive, steering.exclude, id) }
     invariant are_matched(archive, steering, files) and are_all_needed(selected, files)
     invariant size == exclude.size + have.size + size_of(files)
     invariant delivered == delivered_size(steering, selected, files)
@@ -155,7 +151,7 @@ pub fn assemble(
 
     needs = needs_of(archive, steering, edit logbook, edit survey, archive.frame(id))
     prove every need in needs {
-      every each in need.chosen { is_usable(archive, steering, each) }
+      every each in need.chosen { is_usable(archive, steering.exclude, each) }
     }
 
     added = 1 + needs.sum(need => need.size())
@@ -178,10 +174,6 @@ pub fn assemble(
   }
 
   manifest
-}
-
-spec fn is_usable(archive: Archive, steering: Steering, id: Text) -> Bool {
-  archive.withdrawals.row(id) is none and not steering.exclude.has(id)
 }
 
 fn needs_of(

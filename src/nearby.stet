@@ -3,7 +3,7 @@
 import ./archive { Archive }
 import ./kind { FrameCount }
 import ./ring { Candidate, Frontier, Ring, Side, merge }
-import ./search { Search, Window, all_time, rank }
+import ./search { Search, Window, all_time, is_ruled_out, rank }
 
 // The ids of the nearest frames that may be chosen, nearest first.
 pub fn nearest(archive: Archive, search: Search, most: FrameCount) -> List<Text> {
@@ -42,7 +42,7 @@ pub fn nearest(archive: Archive, search: Search, most: FrameCount) -> List<Text>
       }
 
       if chosen.size == most { break }
-      if not (archive.withdrawals.has(candidate.id) or search.exclude.has(candidate.id)) {
+      if not is_ruled_out(archive, search.exclude, candidate.id) {
         chosen.push_unique(candidate.id)
       }
     }

@@ -4,7 +4,7 @@ import ./archive { Archive, Timeline, any_filter }
 import ./frame { Frame }
 import ./kind { Matching }
 import ./matcher { Period, accepts }
-import ./suitability { is_alike }
+import ./suitability { is_alike, is_usable }
 
 // Longer than the time between any two Moments. `forever` is only 31 years.
 pub const all_time = 1us * (1 << 60)
@@ -71,12 +71,15 @@ pub spec fn Search.rank_of(self, archive: Archive, id: Text) -> Int {
   if archive.frames.row(id) is some(frame) { rank(@target, frame) } else { 0 }
 }
 
+pub inline fn is_ruled_out(archive: Archive, exclude: Set<Text>, id: Str) -> Bool {
+  claim result == not is_usable(archive, exclude, id)
+
+  archive.withdrawals.has(id) or exclude.has(id)
+}
+
 // The search admits the frame with this id, and it hasn't been withdrawn or excluded.
 pub spec fn Search.may_choose(self, archive: Archive, id: Text) -> Bool {
-  archive.frames.row(id) is some(frame)
-    and @admits(frame)
-    and archive.withdrawals.row(id) is none
-    and not @exclude.has(id)
+  archive.frames.row(id) is some(frame) and @admits(frame) and is_usable(archive, @exclude, id)
 }
 
 // Each of these may be chosen and comes once, in order of rank.

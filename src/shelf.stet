@@ -4,16 +4,16 @@ import ./archive { Archive, Timeline }
 import ./frame { Frame }
 import ./readiness { is_ready }
 import ./ring { Candidate, Frontier, Ring, Side, growth, merge }
-import ./search { Search, Window, all_time, rank }
+import ./search { Search, Window, all_time, is_ruled_out, rank }
 import ./steering { Steering }
+import ./suitability { is_usable }
 
 // `is_unready` stays false until that's been found out.
 data Shelved { id: Text, frame: Frame, is_unready: Bool = false }
 
 spec fn Shelved.is_true_of(self, archive: Archive, steering: Steering) -> Bool {
   archive.frames.row(@id) == @frame
-    and archive.withdrawals.row(@id) is none
-    and not steering.exclude.has(@id)
+    and is_usable(archive, steering.exclude, @id)
     and if @is_unready { not is_ready(archive, steering, @id) }
 }
 
@@ -31,9 +31,7 @@ spec fn are_in_order(frames: [Shelved]) -> Bool {
 }
 
 spec fn belongs(archive: Archive, steering: Steering, window: Window, id: Text) -> Bool {
-  window.has_id(archive, id)
-    and archive.withdrawals.row(id) is none
-    and not steering.exclude.has(id)
+  window.has_id(archive, id) and is_usable(archive, steering.exclude, id)
 }
 
 spec fn Shelf.is_true_of(self, archive: Archive, steering: Steering, timeline: Timeline) -> Bool {
@@ -67,7 +65,7 @@ fn Shelf.of(archive: Archive, steering: Steering, window: Window) -> Shelf {
     }
 
     id = row.key()
-    if archive.withdrawals.has(id) or steering.exclude.has(id) or seen.has(id) { continue }
+    if is_ruled_out(archive, steering.exclude, id) or seen.has(id) { continue }
     seen.add(id)
     frames.push(Shelved { id, frame: row.value() })
   }

@@ -82,6 +82,11 @@ pub spec fn is_alike(matching: Matching, target: Frame, reference: Frame) -> Boo
     })
 }
 
+// The frame is neither withdrawn nor excluded.
+pub spec fn is_usable(archive: Archive, exclude: Set<Text>, id: Text) -> Bool {
+  archive.withdrawals.row(id) is none and not exclude.has(id)
+}
+
 pub spec fn suits(
   archive: Archive,
   steering: Steering,
@@ -91,8 +96,7 @@ pub spec fn suits(
   id: Text,
 ) -> Bool {
   archive.frames.row(id) is some(reference)
-    and archive.withdrawals.row(id) is none
-    and not steering.exclude.has(id)
+    and is_usable(archive, steering.exclude, id)
     and reference.instrument == target.instrument
     and reference.kind == kind
     and is_alike(matching, target, reference)
