@@ -1,5 +1,5 @@
-// Finds the changes around a frame. A manifest asks that for each need of each file, and most of a
-// log is about other things. So the log is read once for each kind, and only those times are kept.
+// Finds the changes around a frame. A manifest asks that for each need of each frame, and most of
+// a log is about other things. So it's read once for each kind, and only those times are kept.
 import ./archive { Archive, ChangeKey }
 import ./frame { Frame }
 import ./matcher { Period }

@@ -16,7 +16,7 @@
 //   level. The claims on `manifest.assemble` rule both out.
 // - A frame that they have hides a shortage or a withdrawal below it. A manifest keeps every level,
 //   delivered or not, and `State.rules` proves that of each one that's saved.
-// - A reference is listed twice, or counts twice. A manifest's files are a Map by id, and
+// - A reference is listed twice, or counts twice. A manifest's frames are a Map by id, and
 //   `State.rules` refuses a new frame with the same bytes or exposure as one that's in use.
 // - A withdrawn file or exposure comes back unnoticed. The claim on `frame_routes.refusal_of_copy`
 //   only lets it through as a correction.

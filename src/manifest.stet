@@ -15,15 +15,15 @@ import ./steering { Preference, Steering }
 import ./suitability { covers_needs, has_no_repeats, is_usable }
 import ./survey { Survey }
 
-// `files` has each frame in the set by its id, with what that frame needs. The selected exposures
+// `frames` has each frame in the set by its id, with what that frame needs. The selected exposures
 // come first. Those in `left_out` aren't delivered, and are kept so that the account covers every
-// level.
+// level. Only the others are called its files.
 //
-// `size` counts all those files, the needs, the choices, the ids in `exclude` and `have`, and the
+// `size` counts all the frames, the needs, the choices, the ids in `exclude` and `have`, and the
 // frames that were passed over, as a measure of memory.
 pub data Manifest {
   exposures: List<Text>,
-  files: Map<Text, List<Need>>,
+  frames: Map<Text, List<Need>>,
   size: Size,
   prefer: Preference = :nearest,
   exclude: List<Text> = [],
@@ -33,14 +33,17 @@ pub data Manifest {
 
 pub Manifest is store.Row {
   version = 2
+  frames as "files"
+
   fn upgrade(take old: ManifestV1) -> Manifest {
     left_out = Set.of(old.files.keys().last_items(old.left_out))
     ManifestV1 { exposures, files, size, prefer, exclude, have, .. } = take old
-    Manifest { exposures, files, size, prefer, exclude, have, left_out }
+    Manifest { exposures, frames: files, size, prefer, exclude, have, left_out }
   }
 }
 
-// Its last `left_out` files aren't delivered. They include those below a frame in `have`.
+// `files` has the whole set. The last `left_out` of those aren't delivered, and they include the
+// frames below one in `have`.
 data ManifestV1 {
   exposures: List<Text>,
   files: Map<Text, List<Need>>,
@@ -53,8 +56,8 @@ data ManifestV1 {
 
 pub ManifestV1 is store.Row
 
-// How many of its files are delivered.
-pub fn Manifest.file_count(self) -> Size { Size(@files.size - @left_out.size) }
+// How many of its frames are delivered.
+pub fn Manifest.file_count(self) -> Size { Size(@frames.size - @left_out.size) }
 
 pub type Refusal = selected_and_excluded(Text) | unknown(Text) | withdrawn(Text) | too_large
 
@@ -67,7 +70,7 @@ pub fn assemble(
 ) -> Manifest {
   claim if succeeds { is_manifest_for(archive, steering, selected, result) }
   claim if succeeds {
-    delivered_size(steering, selected, result.files) <= max_size and result.size <= 2 * max_size
+    delivered_size(steering, selected, result.frames) <= max_size and result.size <= 2 * max_size
   }
 
   claim if fails refusal { is_fair(archive, steering, selected, max_size, refusal) }
@@ -75,7 +78,7 @@ pub fn assemble(
   // The harm: an astronomer is sent a withdrawn frame, or one that they excluded, as an exposure or
   // at any level below one.
   claim if succeeds {
-    every id, _ in result.files { is_usable(archive, steering.exclude, id) }
+    every id, _ in result.frames { is_usable(archive, steering.exclude, id) }
   }
 
   // The harm: they download a frame that they have, though they didn't select it.
@@ -87,7 +90,7 @@ pub fn assemble(
 
   // The harm: a set counts on a frame, at any level, that they neither get nor said they have.
   claim if succeeds {
-    every id, _ in result.files { delivers(result, id) or steering.have.has(id) }
+    every id, _ in result.frames { delivers(result, id) or steering.have.has(id) }
   }
 
   // The harm: they prefer a complete set and are sent a short one, though some choice would do.
@@ -122,24 +125,24 @@ pub fn assemble(
 
   prove every id in exposures { is_usable(archive, steering.exclude, id) }
 
-  var files = Map<Text, List<Need>>(), queue = copy exposures, done = 0
+  var frames = Map<Text, List<Need>>(), queue = copy exposures, done = 0
   var size: Int = exclude.size + have.size, delivered = size
   var logbook = Logbook.new(), survey = Survey.new()
   while done < queue.size and delivered <= max_size and size <= 2 * max_size {
     invariant logbook.is_true_of(archive) and survey.is_true_of(archive, steering)
     invariant 0 <= done <= queue.size
     invariant every id in selected { queue.has(id) }
-    invariant every i in 0..done { files.has(queue[i]) }
+    invariant every i in 0..done { frames.has(queue[i]) }
     invariant every id in queue { is_usable(archive, steering.exclude, id) }
-    invariant every id, _ in files { is_usable(archive, steering.exclude, id) }
-    invariant are_matched(archive, steering, files) and are_all_needed(selected, files)
-    invariant size == exclude.size + have.size + size_of(files)
-    invariant delivered == delivered_size(steering, selected, files)
+    invariant every id, _ in frames { is_usable(archive, steering.exclude, id) }
+    invariant are_matched(archive, steering, frames) and are_all_needed(selected, frames)
+    invariant size == exclude.size + have.size + size_of(frames)
+    invariant delivered == delivered_size(steering, selected, frames)
     invariant every id in queue {
-      selected.has(id) or any entry in files.entry_list() { chooses(entry.value, id) }
+      selected.has(id) or any entry in frames.entry_list() { chooses(entry.value, id) }
     }
 
-    invariant every _, needs in files {
+    invariant every _, needs in frames {
       every need in needs {
         every id in need.chosen { queue.has(id) }
       }
@@ -147,7 +150,7 @@ pub fn assemble(
 
     id = copy queue[done]
     done += 1
-    if files.has(id) { continue }
+    if frames.has(id) { continue }
 
     needs = needs_of(archive, steering, edit logbook, edit survey, archive.frame(id))
     prove every need in needs {
@@ -158,17 +161,17 @@ pub fn assemble(
     size += added
     if not steering.have.has(id) or selected.has(id) { delivered += added }
     queue.extend(needs.flat_map(need => copy need.chosen))
-    files[id] = needs
+    frames[id] = needs
   }
 
   if delivered > max_size or size > 2 * max_size { fail Refusal.too_large }
 
-  left_out = Set.of(have.filter(id => files.has(id) and not exposures.has(id)))
-  manifest = Manifest { exposures, files, size, prefer: steering.prefer, exclude, have, left_out }
+  left_out = Set.of(have.filter(id => frames.has(id) and not exposures.has(id)))
+  manifest = Manifest { exposures, frames, size, prefer: steering.prefer, exclude, have, left_out }
 
   // These are the slow parts of `is_manifest_for`, and are steadier when they're proved apart.
   prove delivers_what_is_missing(manifest)
-  prove has_every_level(manifest.files) and are_all_needed(manifest.exposures, manifest.files)
+  prove has_every_level(manifest.frames) and are_all_needed(manifest.exposures, manifest.frames)
   proof if steering.prefer is :complete and can_be_completed(archive, steering, selected) {
     ready_frames_leave_nothing_short(archive, steering, selected, manifest)
   }
@@ -213,7 +216,7 @@ fn Manifest.shortages(self) -> List<Shortage> {
   claim are_shortages(self, result)
 
   var found = List<Shortage>()
-  for frame, needs in @files {
+  for frame, needs in @frames {
     found.append(needs.filter(need => not need.is_met()).map(need => Shortage { frame, need }))
   }
 
@@ -227,7 +230,7 @@ fn Manifest.broken_matches(self, archive: Archive) -> List<BrokenMatch> {
   claim are_broken(archive, self, result)
 
   var found = List<BrokenMatch>(), logbook = Logbook.new()
-  for frame, needs in @files {
+  for frame, needs in @frames {
     target = archive.frame(frame)
     for need in needs {
       for reference in need.chosen {
@@ -254,7 +257,7 @@ pub fn Manifest.account(self, archive: Archive) -> Account {
 
   Account {
     lacking: @shortages(),
-    withdrawn: @files.keys().filter(id => archive.withdrawals.has(id)),
+    withdrawn: @frames.keys().filter(id => archive.withdrawals.has(id)),
     invalidated: @broken_matches(archive),
   }
 }

@@ -33,7 +33,7 @@ fn expect_passed_over(world: World, target: Taken, sort: Sort, need: Need) {
 // every level is full.
 fn is_calibrated(world: World, manifest: Manifest, id: Str, edit reached: Set<Text>) -> Bool {
   reached.add(id)
-  (taken, needs) = (world.taken(id), manifest.files[id])
+  (taken, needs) = (world.taken(id), manifest.frames[id])
   sorts = world.needs(taken.sort)
   expect needs.map(need => Text(need.kind)) == sorts.map(sort => Text(sort.name))
 
@@ -61,7 +61,7 @@ test "a manifest has all that the model asks for, and no more" (world: World, pi
     if not is_calibrated(world, manifest, id, edit reached) { is_full = false }
   }
 
-  expect Set.of(manifest.files.keys()) == reached
+  expect Set.of(manifest.frames.keys()) == reached
   expect manifest.account(archive).is_complete() == is_full
   expect not manifest.account(archive).is_outdated()
   expect Set.of(manifest.exposures) == Set.of(selected)
@@ -70,7 +70,7 @@ test "a manifest has all that the model asks for, and no more" (world: World, pi
 
 // What the ticket says is delivered, in order, given the references that are chosen without `have`.
 fn missing(world: World, plain: Manifest) -> List<Text> {
-  plain.files.keys().filter(id => plain.exposures.has(id) or not world.taken(id).is_held())
+  plain.frames.keys().filter(id => plain.exposures.has(id) or not world.taken(id).is_held())
 }
 
 test "what an astronomer has changes what's delivered, and nothing else" (
@@ -84,9 +84,9 @@ test "what an astronomer has changes what's delivered, and nothing else" (
   steering = world.steering()
   plain = assemble(archive, Steering { ..steering, have: Set() }, selected, roomy)
   manifest = assemble(archive, steering, selected, roomy)
-  delivered = manifest.files.keys().filter(id => not manifest.left_out.has(id))
+  delivered = manifest.frames.keys().filter(id => not manifest.left_out.has(id))
   expect delivered == missing(world, plain) and manifest.file_count() == delivered.size
-  expect manifest.files == plain.files and plain.left_out.is_empty()
+  expect manifest.frames == plain.frames and plain.left_out.is_empty()
   expect manifest.size == plain.size + steering.have.size
 }
 
@@ -117,13 +117,13 @@ test "readiness is followed down a chain of 1,000 kinds" {
 
   steering = Steering { prefer: :complete }
   short = assemble(archive, steering, ["k999 day 2"], roomy)
-  expect short.files.keys() == List.filled_by(999, n => "k{999 - n} day 2")
+  expect short.frames.keys() == List.filled_by(999, n => "k{999 - n} day 2")
   expect short.account(archive).lacking.map(each => copy each.frame) == ["k1 day 2"]
-  expect short.files.all((_, needs) => needs[0].passed_over is none)
+  expect short.frames.all((_, needs) => needs[0].passed_over is none)
 
   archive.frames.put("k0 day 1", frame_of("k0", 1))
   full = assemble(archive, steering, ["k999 day 2"], roomy)
-  expect full.files.size == 1_000 and full.account(archive).is_complete()
+  expect full.frames.size == 1_000 and full.account(archive).is_complete()
 }
 
 fn frame_of(kind: Str, day: Int) -> Frame {
@@ -151,7 +151,7 @@ test "the limit is on what's delivered, and with the rest a manifest may be twic
   (archive, selected) = (world.archive(), selection(world, picks))
   steering = world.steering()
   plain = assemble(archive, Steering { ..steering, have: Set() }, selected, roomy)
-  delivered = missing(world, plain).sum(id => 1 + plain.files[id].sum(need => need.size()))
+  delivered = missing(world, plain).sum(id => 1 + plain.frames[id].sum(need => need.size()))
   whole = plain.size + steering.have.size
   limit = Size(max(delivered + steering.exclude.size + steering.have.size, whole.ceil_div(2)))
   expect assemble(archive, steering, selected, limit).size == whole
@@ -225,7 +225,7 @@ test "a change that's logged late shows in just the matches that it parts" (
   manifest = assemble(world.archive(), steering, selection(world, picks), roomy)
 
   var parted = List<BrokenMatch>()
-  for frame, needs in manifest.files {
+  for frame, needs in manifest.frames {
     for reference in needs.flat_map(need => copy need.chosen) {
       if later.is_parted(world.taken(frame), world.taken(reference)) {
         parted.push(BrokenMatch { frame, reference })
@@ -242,7 +242,7 @@ test "a withdrawal at any level spoils a manifest" (world: World, picks: [u8; 3]
   archive = world.archive()
   steering = Steering { have: world.steering().have }
   manifest = assemble(archive, steering, selection(world, picks), roomy)
-  for id in manifest.files.keys() {
+  for id in manifest.frames.keys() {
     var later = copy archive
     withdraw(edit later, id)
     expect manifest.account(later).withdrawn == [id] and not manifest.account(later).is_complete()
@@ -273,8 +273,8 @@ fn add_clutter(edit archive: Archive, clutter: Clutter, id: Str, camera: Camera,
 }
 
 // A test's CPU time is a count of steps, so this doesn't depend on the machine. The limit allows a
-// few looks at each row for the whole manifest, and not one for each of its files.
-test "rows that don't concern a manifest neither change it nor slow each file" (
+// few looks at each row for the whole manifest, and not one for each of its frames.
+test "rows that don't concern a manifest neither change it nor slow each frame" (
   world: World,
   clutter: Clutter,
 ) {

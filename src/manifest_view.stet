@@ -76,10 +76,10 @@ spec fn are_delivered(state: State, manifest: Manifest, shown: [FileView]) -> Bo
   (every file in shown {
     id = file.frame.value.id
     delivers(manifest, id)
-      and manifest.files.get(id) is some(needs)
+      and manifest.frames.get(id) is some(needs)
       and file.shows(state, id, needs)
   })
-    and (every id, _ in manifest.files {
+    and (every id, _ in manifest.frames {
       if delivers(manifest, id) {
         any file in shown { file.frame.value.id == id }
       }
@@ -90,10 +90,10 @@ spec fn are_delivered(state: State, manifest: Manifest, shown: [FileView]) -> Bo
 spec fn are_left_out(manifest: Manifest, shown: [LeftOutView]) -> Bool {
   (every each in shown {
     not delivers(manifest, each.frame)
-      and manifest.files.get(each.frame) is some(needs)
+      and manifest.frames.get(each.frame) is some(needs)
       and are_references(needs, each.references)
   })
-    and (every id, _ in manifest.files {
+    and (every id, _ in manifest.frames {
       if not delivers(manifest, id) {
         any each in shown { each.frame == id }
       }
@@ -104,10 +104,10 @@ spec fn are_left_out(manifest: Manifest, shown: [LeftOutView]) -> Bool {
 // `lacking` has each need that's short, and no other.
 spec fn ManifestView.shows_shortages(self, archive: Archive, manifest: Manifest) -> Bool {
   (every each in @lacking {
-    manifest.files.get(each.frame) is some(needs)
+    manifest.frames.get(each.frame) is some(needs)
       and any need in needs { is_short(need) and each.shows(archive, need) }
   })
-    and every frame, needs in manifest.files {
+    and every frame, needs in manifest.frames {
       every need in needs {
         if is_short(need) {
           any each in @lacking { each.frame == frame and each.shows(archive, need) }
@@ -130,10 +130,10 @@ spec fn ShortageView.shows(self, archive: Archive, need: Need) -> Bool {
 spec fn are_passed_over(manifest: Manifest, shown: [PassedOverView]) -> Bool {
   (every each in shown {
     delivers(manifest, each.frame)
-      and manifest.files.get(each.frame) is some(needs)
+      and manifest.frames.get(each.frame) is some(needs)
       and any need in needs { each.shows(need) }
   })
-    and every frame, needs in manifest.files {
+    and every frame, needs in manifest.frames {
       every need in needs {
         if delivers(manifest, frame) and need.passed_over is not none {
           any each in shown { each.frame == frame and each.shows(need) }
@@ -187,19 +187,19 @@ pub fn view(state: State, id: Str, saved: SavedManifest, account: Account) -> Ma
 fn files_in(state: State, manifest: Manifest) -> List<FileView> {
   claim are_delivered(state, manifest, result)
   claim result.map(file => file.frame.value.id)
-    == manifest.files.keys().filter(id => delivers(manifest, id))
+    == manifest.frames.keys().filter(id => delivers(manifest, id))
 
-  ids = manifest.files.keys().filter(id => not manifest.left_out.has(id))
+  ids = manifest.frames.keys().filter(id => not manifest.left_out.has(id))
   prove has_no_repeats(ids)
-  ids.map(id => file_view(state, id, manifest.files[id]))
+  ids.map(id => file_view(state, id, manifest.frames[id]))
 }
 
 fn left_out_of(manifest: Manifest) -> List<LeftOutView> {
   claim are_left_out(manifest, result)
 
-  ids = manifest.files.keys().filter(id => manifest.left_out.has(id))
+  ids = manifest.frames.keys().filter(id => manifest.left_out.has(id))
   prove has_no_repeats(ids)
-  ids.map(id => LeftOutView { frame: id, references: references_in(manifest.files[id]) })
+  ids.map(id => LeftOutView { frame: id, references: references_in(manifest.frames[id]) })
 }
 
 fn file_view(state: State, id: Str, needs: [Need]) -> FileView {
@@ -236,7 +236,7 @@ fn passed_over_in(manifest: Manifest) -> List<PassedOverView> {
   claim are_passed_over(manifest, result)
 
   var shown = List<PassedOverView>()
-  for frame, needs in manifest.files {
+  for frame, needs in manifest.frames {
     if manifest.left_out.has(frame) { continue }
     for need in needs {
       if need.passed_over is some(passed) {
@@ -296,7 +296,7 @@ pub proof fn reply_can_be_trusted(
       reply.can_calibrate(searched, steering, state.archive, file)
     } by {
       id = file.frame.value.id
-      full_needs_calibrate(searched, steering, state, reply, file, manifest.files[id])
+      full_needs_calibrate(searched, steering, state, reply, file, manifest.frames[id])
     }
   }
 }

@@ -120,7 +120,7 @@ proof fn ready_references_make_ready(archive: Archive, steering: Steering, id: T
   }
 }
 
-// Its files, delivered or not, fill each other's needs.
+// Its frames, delivered or not, fill each other's needs.
 pub proof fn full_manifest_is_a_complete_set(
   archive: Archive,
   steering: Steering,
@@ -130,9 +130,9 @@ pub proof fn full_manifest_is_a_complete_set(
   require is_manifest_for(archive, steering, selected, manifest), is_full(manifest)
   claim can_be_completed(archive, steering, selected)
 
-  group = Group { frames: archive.frames.contents().filter((id, _) => manifest.files.has(id)) }
-  prove every id, _ in manifest.files { group.frames.has(id) }
-  prove every id, needs in manifest.files {
+  group = Group { frames: archive.frames.contents().filter((id, _) => manifest.frames.has(id)) }
+  prove every id, _ in manifest.frames { group.frames.has(id) }
+  prove every id, needs in manifest.frames {
     if archive.frames.row(id) is some(frame) {
       every need in needs {
         would_fill(archive, steering, frame, need.kind, need.chosen)
@@ -144,7 +144,7 @@ pub proof fn full_manifest_is_a_complete_set(
   prove is_complete_set(archive, steering, group)
 }
 
-// Each file is ready, since it was selected, or chosen for an earlier one that is.
+// Each frame is ready, since it was selected, or chosen for an earlier one that is.
 pub proof fn ready_frames_leave_nothing_short(
   archive: Archive,
   steering: Steering,
@@ -152,10 +152,10 @@ pub proof fn ready_frames_leave_nothing_short(
   manifest: Manifest,
 ) {
   require steering.prefer is :complete, can_be_completed(archive, steering, selected)
-  require are_matched(archive, steering, manifest.files), are_all_needed(selected, manifest.files)
+  require are_matched(archive, steering, manifest.frames), are_all_needed(selected, manifest.frames)
   claim is_full(manifest)
 
-  first_files_are_ready(archive, steering, selected, manifest, manifest.files.size)
+  first_frames_are_ready(archive, steering, selected, manifest, manifest.frames.size)
 }
 
 spec fn are_met_by_ready(archive: Archive, steering: Steering, needs: [Need]) -> Bool {
@@ -164,7 +164,7 @@ spec fn are_met_by_ready(archive: Archive, steering: Steering, needs: [Need]) ->
   }
 }
 
-proof fn first_files_are_ready(
+proof fn first_frames_are_ready(
   archive: Archive,
   steering: Steering,
   selected: [Text],
@@ -172,22 +172,22 @@ proof fn first_files_are_ready(
   count: Int,
 ) {
   require steering.prefer is :complete, every id in selected { is_ready(archive, steering, id) }
-  require are_matched(archive, steering, manifest.files), are_all_needed(selected, manifest.files)
-  require 0 <= count <= manifest.files.size
+  require are_matched(archive, steering, manifest.frames), are_all_needed(selected, manifest.frames)
+  require 0 <= count <= manifest.frames.size
   claim every i in 0..count {
-    are_met_by_ready(archive, steering, manifest.files.entry_list()[i].value)
+    are_met_by_ready(archive, steering, manifest.frames.entry_list()[i].value)
   }
 
   decreases count
 
   if count > 0 {
-    first_files_are_ready(archive, steering, selected, manifest, count - 1)
-    file = manifest.files.entry_list()[count - 1]
+    first_frames_are_ready(archive, steering, selected, manifest, count - 1)
+    entry = manifest.frames.entry_list()[count - 1]
 
-    // It was selected, or chosen for an earlier file.
-    prove is_ready(archive, steering, file.key)
-    if archive.frames.row(file.key) is some(frame) {
-      ready_frame_gets_ready_ones(archive, steering, file.key, frame, file.value)
+    // It was selected, or chosen for an earlier frame.
+    prove is_ready(archive, steering, entry.key)
+    if archive.frames.row(entry.key) is some(frame) {
+      ready_frame_gets_ready_ones(archive, steering, entry.key, frame, entry.value)
     }
   }
 }

@@ -44,7 +44,7 @@ fn withdraw(edit state: State, id: Str) {
 }
 
 fn put_manifest(edit state: State, owner: Str, id: Str, size: Size = 1) {
-  manifest = Manifest { exposures: [], files: Map(), size }
+  manifest = Manifest { exposures: [], frames: Map(), size }
   state.manifests.put((owner, id), Private(owner, SavedManifest {
     made_at: Moment.epoch(),
     manifest,

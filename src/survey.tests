@@ -53,8 +53,8 @@ const first_and_last: List<Text> = ["science 0 400", "science 99 400"]
 test "the first and last exposures of a busy archive get their nearest set, which is complete" {
   archive = busy_archive(each<DaysApart?>(7, none))
   made = cheaply(archive, Steering {}, first_and_last)
-  expect made.files.size == 24 and made.account(archive).is_complete()
-  expect made.files == assemble(archive, Steering {}, first_and_last, roomy).files
+  expect made.frames.size == 24 and made.account(archive).is_complete()
+  expect made.frames == assemble(archive, Steering {}, first_and_last, roomy).frames
 }
 
 test "they get the same files when a flat that has no dark is passed over" {
@@ -62,9 +62,9 @@ test "they get the same files when a flat that has no dark is passed over" {
   before = assemble(archive, Steering {}, first_and_last, roomy)
   add(edit archive, "flat", 0, 399, 9)
   made = cheaply(archive, Steering {}, first_and_last)
-  expect made.files.keys() == before.files.keys() and made.account(archive).is_complete()
+  expect made.frames.keys() == before.frames.keys() and made.account(archive).is_complete()
 
-  passed = made.files.values().flat_map(needs => needs.filter_map(need => copy need.passed_over))
+  passed = made.frames.values().flat_map(needs => needs.filter_map(need => copy need.passed_over))
   expect passed == [PassedOver { reference: "flat 0 399", lacks: ["dark"] }]
 }
 
@@ -108,5 +108,5 @@ test "a nearest set that's complete costs as little when that's preferred" (draw
 
   for n in 1..200 { repeat_night(edit archive, world, days: 10 * n) }
   nearest = assemble(archive, steering, selected, roomy)
-  expect cheaply(archive, steering, selected).files == nearest.files
+  expect cheaply(archive, steering, selected).frames == nearest.frames
 }
