@@ -62,6 +62,11 @@ pub spec fn delivered_size(steering: Steering, selected: [Text], frames: Frames)
   })
 }
 
+// The limit is on what's delivered. With what's left out, a manifest may be twice as large.
+pub spec fn is_small_enough(delivered: Int, whole: Int, max_size: Int) -> Bool {
+  delivered <= max_size and whole <= 2 * max_size
+}
+
 spec fn size_of_frame(needs: [Need]) -> Int { 1 + needs.sum(need => size_of_need(need)) }
 
 spec fn size_of_need(need: Need) -> Int {
@@ -111,10 +116,10 @@ pub spec fn is_fair(
       and archive.frames.row(id) is none
     :withdrawn(id) => selected.has(id) and archive.withdrawals.row(id) is not none
     :too_large => any part: Frames {
+      whole = steering.exclude.size + steering.have.size + size_of(part)
       are_all_needed(selected, part)
         and are_matched(archive, steering, part)
-        and (delivered_size(steering, selected, part) > max_size
-          or steering.exclude.size + steering.have.size + size_of(part) > 2 * max_size)
+        and not is_small_enough(delivered_size(steering, selected, part), whole, max_size)
     }
   }
 }

@@ -3,17 +3,15 @@ import json { Json }
 import server/store
 import ./archive { Archive }
 import ./completeness {
-  are_all_needed, are_broken, are_matched, are_shortages, chooses, delivered_size, delivers,
-  delivers_what_is_missing, has_every_level, is_account, is_fair, is_full, is_manifest_for,
-  is_unspoiled, size_of,
+  are_all_needed, are_broken, are_shortages, delivered_size, delivers, delivers_what_is_missing,
+  has_every_level, is_account, is_fair, is_full, is_manifest_for, is_small_enough, is_unspoiled,
 }
-import ./frame { Frame }
+import ./draft { Draft, gather }
 import ./logbook { Logbook }
-import ./matcher { Need, choose, is_parted }
+import ./matcher { Need, is_parted }
 import ./readiness { can_be_completed, ready_frames_leave_nothing_short }
 import ./steering { Preference, Steering }
-import ./suitability { covers_needs, has_no_repeats, is_usable }
-import ./survey { Survey }
+import ./suitability { is_usable }
 
 // `frames` has each frame in the set by its id, with what that frame needs. The selected exposures
 // come first. Those in `left_out` aren't delivered, and are kept so that the account covers every
@@ -61,7 +59,7 @@ pub fn Manifest.file_count(self) -> Size { Size(@frames.size - @left_out.size) }
 
 pub type Refusal = selected_and_excluded(Text) | unknown(Text) | withdrawn(Text) | too_large
 
-// `max_size` limits what's delivered. With what's left out, the size may be twice that.
+// `max_size` limits what's delivered, and `Draft.fits` works out the limit on the whole from it.
 pub fn assemble(
   archive: Archive,
   steering: Steering,
@@ -70,7 +68,7 @@ pub fn assemble(
 ) -> Manifest {
   claim if succeeds { is_manifest_for(archive, steering, selected, result) }
   claim if succeeds {
-    delivered_size(steering, selected, result.frames) <= max_size and result.size <= 2 * max_size
+    is_small_enough(delivered_size(steering, selected, result.frames), result.size, max_size)
   }
 
   claim if fails refusal { is_fair(archive, steering, selected, max_size, refusal) }
@@ -100,74 +98,20 @@ pub fn assemble(
     is_full(result)
   }
 
-  for id in selected {
-    if steering.exclude.has(id) { fail Refusal.selected_and_excluded(id) }
+  check_request(archive, steering, selected)
+  draft = gather(archive, steering, selected, max_size)
+  if not draft.fits(max_size) { fail Refusal.too_large }
+
+  Draft { frames, left_out, size, .. } = take draft
+  manifest = Manifest {
+    exposures: Set.of(selected).keys(),
+    frames,
+    size,
+    prefer: steering.prefer,
+    exclude: steering.exclude.keys(),
+    have: steering.have.keys(),
+    left_out,
   }
-
-  var exposures = List<Text>()
-  for at, id in selected {
-    invariant every each in selected[..at] { exposures.has(each) }
-    invariant every each in exposures {
-      selected.has(each) and archive.withdrawals.row(each) is none
-    }
-
-    invariant has_no_repeats(exposures)
-
-    if not archive.frames.has(id) { fail Refusal.unknown(id) }
-    if archive.withdrawals.has(id) { fail Refusal.withdrawn(id) }
-    exposures.push_unique(id)
-  }
-
-  (exclude, have) = (steering.exclude.keys(), steering.have.keys())
-  for id in exclude + have {
-    if not archive.frames.has(id) { fail Refusal.unknown(id) }
-  }
-
-  prove every id in exposures { is_usable(archive, steering.exclude, id) }
-
-  var frames = Map<Text, List<Need>>(), queue = copy exposures, done = 0
-  var size: Int = exclude.size + have.size, delivered = size
-  var logbook = Logbook.new(), survey = Survey.new()
-  while done < queue.size and delivered <= max_size and size <= 2 * max_size {
-    invariant logbook.is_true_of(archive) and survey.is_true_of(archive, steering)
-    invariant 0 <= done <= queue.size
-    invariant every id in selected { queue.has(id) }
-    invariant every i in 0..done { frames.has(queue[i]) }
-    invariant every id in queue { is_usable(archive, steering.exclude, id) }
-    invariant every id, _ in frames { is_usable(archive, steering.exclude, id) }
-    invariant are_matched(archive, steering, frames) and are_all_needed(selected, frames)
-    invariant size == exclude.size + have.size + size_of(frames)
-    invariant delivered == delivered_size(steering, selected, frames)
-    invariant every id in queue {
-      selected.has(id) or any entry in frames.entry_list() { chooses(entry.value, id) }
-    }
-
-    invariant every _, needs in frames {
-      every need in needs {
-        every id in need.chosen { queue.has(id) }
-      }
-    }
-
-    id = copy queue[done]
-    done += 1
-    if frames.has(id) { continue }
-
-    needs = needs_of(archive, steering, edit logbook, edit survey, archive.frame(id))
-    prove every need in needs {
-      every each in need.chosen { is_usable(archive, steering.exclude, each) }
-    }
-
-    added = 1 + needs.sum(need => need.size())
-    size += added
-    if not steering.have.has(id) or selected.has(id) { delivered += added }
-    queue.extend(needs.flat_map(need => copy need.chosen))
-    frames[id] = needs
-  }
-
-  if delivered > max_size or size > 2 * max_size { fail Refusal.too_large }
-
-  left_out = Set.of(have.filter(id => frames.has(id) and not exposures.has(id)))
-  manifest = Manifest { exposures, frames, size, prefer: steering.prefer, exclude, have, left_out }
 
   // These are the slow parts of `is_manifest_for`, and are steadier when they're proved apart.
   prove delivers_what_is_missing(manifest)
@@ -179,34 +123,28 @@ pub fn assemble(
   manifest
 }
 
-fn needs_of(
-  archive: Archive,
-  steering: Steering,
-  edit logbook: Logbook,
-  edit survey: Survey,
-  frame: Frame,
-) -> List<Need> {
-  proved require logbook.is_true_of(archive) and survey.is_true_of(archive, steering)
-  claim logbook.is_true_of(archive) and survey.is_true_of(archive, steering)
-  claim covers_needs(archive, steering, frame, result)
-
-  names = archive.kind(frame.instrument, frame.kind).needs
-  var needs = List<Need>()
-  for name in names {
-    needs.push(
-      choose(
-        archive,
-        steering,
-        edit logbook,
-        edit survey,
-        frame,
-        name,
-        archive.kind(frame.instrument, name),
-      )
-    )
+// Fails with the first refusal that fits the ids in a request.
+fn check_request(archive: Archive, steering: Steering, selected: [Text]) {
+  claim if succeeds {
+    every id in selected { is_usable(archive, steering.exclude, id) }
   }
 
-  needs
+  claim if fails refusal {
+    every max_size: Int { is_fair(archive, steering, selected, max_size, refusal) }
+  }
+
+  for id in selected {
+    if steering.exclude.has(id) { fail Refusal.selected_and_excluded(id) }
+  }
+
+  for id in selected {
+    if not archive.frames.has(id) { fail Refusal.unknown(id) }
+    if archive.withdrawals.has(id) { fail Refusal.withdrawn(id) }
+  }
+
+  for id in steering.exclude.keys() + steering.have.keys() {
+    if not archive.frames.has(id) { fail Refusal.unknown(id) }
+  }
 }
 
 // A need that too few frames could meet.

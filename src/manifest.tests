@@ -1,5 +1,6 @@
 import tasks
 import ./change { Change }
+import ./frame { Frame }
 import ./kind { Kind, Matching, Name, Needs }
 import ./world { Camera, Event, Sort, Taken, World, moment, nearness, withdraw }
 
