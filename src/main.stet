@@ -56,6 +56,7 @@ import ./kind_routes
 import ./manifest_routes
 import ./privacy
 import ./state { database }
+import ./trust
 
 // A saved manifest can only be read for its owner. That takes this claim and those in
 // access.stet.

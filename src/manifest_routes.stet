@@ -8,6 +8,7 @@ import server/saved_state { Tx }
 import server/verbs { Verbs }
 import ./access { Viewer }
 import ./completeness { is_fair, is_manifest_for, is_unspoiled, is_whole }
+import ./faithfulness { shows_manifest }
 import ./frame_routes
 import ./manifest { Manifest, Refusal, assemble }
 import ./manifest_view { ManifestView, view }
@@ -38,7 +39,7 @@ fn show(caller: SignedIn<Text>, request: Request, id: Str) -> ManifestView {
 
 pub fn open(state: State, viewer: Viewer, id: Str) -> ManifestView {
   claim if access.manifest(state, viewer, id) returns saved {
-    succeeds and result.id == id and result.shows(state, saved.manifest)
+    succeeds and result.id == id and shows_manifest(result, state, saved.manifest)
   } else {
     fails
   }
@@ -170,7 +171,7 @@ fn keep(edit state: State, edit tx: Tx, found: Found) -> Response {
 fn save(edit state: State, edit tx: Tx, manifest: Manifest) -> ManifestView {
   proved require is_whole(manifest)
   claim succeeds == is_unspoiled(old state.archive, manifest)
-  claim if succeeds { result.shows(old state, manifest) }
+  claim if succeeds { shows_manifest(result, old state, manifest) }
 
   // What's kept is what the astronomer was shown.
   claim if succeeds {
