@@ -61,6 +61,7 @@ pub fn view(state: State, id: Str, saved: SavedManifest, account: Account) -> Ma
   claim result.id == id
     and result.made_at == saved.made_at
     and shows_manifest(result, state, saved.manifest)
+  claim are_in_set_order(saved.manifest, result.files)
 
   prove account.is_complete()
     == (is_full(saved.manifest) and is_unspoiled(state.archive, saved.manifest))

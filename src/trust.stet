@@ -78,7 +78,7 @@ proof fn full_needs_calibrate(
     and covers_needs(searched, steering, frame, needs)
   require every need in needs {
     not is_short(need) and every id in need.chosen {
-      (lists(reply, id) or steering.have.has(id))
+      (lists(reply, id) or leaves_out(reply, id))
         and still_matches(state.archive, need.kind, file.frame.value.id, id)
     }
   }
@@ -95,6 +95,7 @@ spec fn leaves_out(reply: ManifestView, id: Text) -> Bool {
 }
 
 // The file has as many references of each kind as the curators asked for, and all can be used.
+// The reply accounts for each of them, as delivered or as left out.
 spec fn can_calibrate(
   reply: ManifestView,
   searched: Archive,
@@ -112,7 +113,7 @@ spec fn can_calibrate(
         and ids.size == rule.frames
         and has_no_repeats(ids)
         and every each in ids {
-          (lists(reply, each) or steering.have.has(each))
+          (lists(reply, each) or leaves_out(reply, each))
             and suits(searched, steering, frame, kind, rule.matching, each)
             and still_matches(now, kind, id, each)
         }
