@@ -1,89 +1,14 @@
 // Scenes in which an astronomer steers round references that they can't use, or already have.
 import json
 import tasks
-import server/scenarios { Reply, TestClient, power_loss, start }
-import ./observatory { Shot, define, expect_bad_field, log_in, pull, select, with_server }
-
-// An archive whose frames the scenes know by short names. A name that it lacks stands for itself.
-data January { root: TestClient, ids: Map<Text, Text> = Map() }
-
-// Each file has 100 bytes.
-fn January.add(edit self, name: Str, day: Int, shot: Shot, time: Str = "00:00:00") {
-  path = Shot { ..shot, start: "2027-01-{day.zero_pad(2)}T{time}Z", name }.path()
-  @ids[name] = @root.call_with_bytes("POST", path, name.pad_end(100)).text_at("id")
+import server/scenarios { power_loss, start }
+import ./january {
+  files_in, is_complete, with_flat_alone, with_five_flats, with_one_of_each, with_two_nights,
 }
-
-fn January.id(self, name: Str) -> Text { @ids.get(name) else name }
-
-fn January.withdraw(self, names: [Str]) {
-  for name in names { expect pull(@root, @id(name)).status() == 200 }
-}
-
-// Asks for a manifest. In `body`, each frame goes by its name.
-fn January.ask(self, body: Str) -> Reply {
-  var sent = Text(body)
-  for name, id in @ids { sent = sent.replace(json.quote(name), json.quote(id)) }
-  @root.post("/manifests", sent)
-}
-
-// A part of the reply, with names in place of ids, and no quotes.
-fn January.part(self, reply: Reply, path: Str) -> Text {
-  var text = Text(reply.json_at(path))
-  for name, id in @ids { text = text.replace(id, name) }
-  text.replace(`"`, "")
-}
-
-fn January.flats(self, reply: Reply) -> Text { @part(reply, "files.0.references.flat") }
-
-fn files_in(reply: Reply) -> Text {
-  List.filled_by(Size(reply.int_at("files.size")), i => reply.text_at("files.{i}.name")).join(" ")
-}
-
-// Each shortage, as in "F9 dark 0/1", where 0 were found and 1 is required.
-fn January.lacking(self, reply: Reply) -> List<Text> {
-  List.filled_by(Size(reply.int_at("lacking.size")), i => {
-    (frame, kind) = (@part(reply, "lacking.{i}.frame"), reply.text_at("lacking.{i}.kind"))
-    "{frame} {kind} {reply.int_at("lacking.{i}.found")}/{reply.int_at("lacking.{i}.required")}"
-  })
-}
-
-// Each entry, as in "S flat F9 [dark]", where F9 was passed over and lacks a dark.
-fn January.passed_over(self, reply: Reply) -> List<Text> {
-  List.filled_by(Size(reply.int_at("passed_over.size")), i => {
-    ["frame", "kind", "reference", "lacks"]
-      .map(field => @part(reply, "passed_over.{i}.{field}"))
-      .join(" ")
-  })
-}
-
-// A flat is named for its day. The two that are nearest to S have no dark.
-fn with_january(scene: fn(edit January)) {
-  with_server(() => {
-    root = log_in("root")
-    _ = define(root, "bias", `{"needs":[],"matching":{"degrees_apart":1}}`)
-    _ = define(root, "dark", `{"needs":["bias"],"matching":{"exposure_seconds_apart":0}}`)
-    flat = `{"needs":["dark"],"frames":2,"matching":{"same_filter":true,"days_apart":7}}`
-    _ = define(root, "flat", flat)
-    _ = define(root, "science", `{"needs":["flat"]}`)
-
-    var january = January { root }
-    january.add("B", 1, Shot { kind: "bias" })
-    january.add("D", 2, Shot { kind: "dark", seconds: "5" })
-    january.add("S", 10, Shot { kind: "science", seconds: "300" })
-    for day in [8, 12, 14] {
-      january.add("F{day}", day, Shot { kind: "flat", seconds: "5" })
-    }
-
-    for day in [9, 11] {
-      january.add("F{day}", day, Shot { kind: "flat", seconds: "7" })
-    }
-
-    scene(edit january)
-  })
-}
+import ./observatory { Shot, define, expect_bad_field, pull, select }
 
 test "an excluded frame suits nothing, for that manifest alone" with scenarios {
-  with_january(january => {
+  with_five_flats(january => {
     made = january.ask(`{"exposures":["S"],"exclude":["F9","F9"]}`)
     expect january.flats(made) == "[F11,F8]" and january.part(made, "exclude") == "[F9]"
     expect january.passed_over(made).is_empty()
@@ -101,18 +26,12 @@ test "an excluded frame suits nothing, for that manifest alone" with scenarios {
   })
 }
 
-fn January.conflict(self, body: Str) -> Text {
-  refused = @ask(body)
-  expect refused.status() == 409
-  "{refused.text_at("error")} {@part(refused, "frame")}"
-}
-
 fn excluding_f9(times: Size) -> Text {
   json.object().put("exposures", ["S"]).put("exclude", List.filled(times, Text("F9"))).finish()
 }
 
 test "refusals come in order, and keep no manifest" with scenarios {
-  with_january(january => {
+  with_five_flats(january => {
     for prefer in [`"best"`, `"Complete"`, `""`, "null", "1", `{"complete":[]}`] {
       expect_bad_field(january.ask(`{"exposures":["S"],"prefer":X}`.replace("X", prefer)), "prefer")
     }
@@ -135,10 +54,8 @@ test "refusals come in order, and keep no manifest" with scenarios {
 
 const complete = `{"exposures":["S"],"prefer":"complete"}`
 
-fn is_complete(reply: Reply) -> Bool { reply.json_at("complete") == "true" }
-
 test "a complete set is chosen over nearer flats, if it's preferred" with scenarios {
-  with_january(january => {
+  with_five_flats(january => {
     plain = january.ask(`{"exposures":["S"]}`)
     expect january.flats(plain) == "[F9,F11]" and plain.text_at("prefer") == "nearest"
     expect plain.json_at("passed_over") == "[]"
@@ -151,7 +68,7 @@ test "a complete set is chosen over nearer flats, if it's preferred" with scenar
 }
 
 test "a frame is only ready if its references are" with scenarios {
-  with_january(january => {
+  with_five_flats(january => {
     january.add("D7", 3, Shot { kind: "dark", seconds: "7", temperature: "-90" })
     made = january.ask(complete)
     expect files_in(made) == "S F8 F12 D B" and is_complete(made)
@@ -173,7 +90,7 @@ test "a frame is only ready if its references are" with scenarios {
 }
 
 test "a need with too few ready frames fills up with the nearest others" with scenarios {
-  with_january(january => {
+  with_five_flats(january => {
     january.withdraw(["F8", "F12"])
     made = january.ask(complete)
     expect january.flats(made) == "[F9,F14]" and january.lacking(made) == ["F9 dark 0/1"]
@@ -185,13 +102,8 @@ test "a need with too few ready frames fills up with the nearest others" with sc
   })
 }
 
-fn January.log(self, at: Str, kind: Text) {
-  change = json.object().put("at", at).put("description", "Rewired").put("invalidates", [kind])
-  expect @root.post("/instruments/ccd/changes", change.finish()).status() == 201
-}
-
 test "no preference bends a rule or matches across a change" with scenarios {
-  with_january(january => {
+  with_five_flats(january => {
     january.log("2027-01-11T12:00:00Z", "dark")
     made = january.ask(complete)
     expect january.flats(made) == "[F9,F8]" and not is_complete(made)
@@ -213,7 +125,7 @@ test "no preference bends a rule or matches across a change" with scenarios {
 }
 
 test "an excluded frame makes no other ready" with scenarios {
-  with_january(january => {
+  with_five_flats(january => {
     made = january.ask(`{"exposures":["S"],"prefer":"complete","exclude":["F8"]}`)
     expect january.flats(made) == "[F12,F14]" and is_complete(made)
 
@@ -229,7 +141,7 @@ test "an excluded frame makes no other ready" with scenarios {
 }
 
 test "a selected frame is delivered, ready or not" with scenarios {
-  with_january(january => {
+  with_five_flats(january => {
     made = january.ask(`{"exposures":["S","F9"],"prefer":"complete"}`)
     expect january.flats(made) == "[F8,F12]" and files_in(made) == "S F9 F8 F12 D B"
     expect january.lacking(made) == ["F9 dark 0/1"] and not is_complete(made)
@@ -239,7 +151,7 @@ test "a selected frame is delivered, ready or not" with scenarios {
 
 test "what's passed over follows the order of the files, and then of each kind's needs"
     with scenarios {
-  with_january(january => {
+  with_five_flats(january => {
     flat = `{"needs":["dark","bias"],"frames":2,"matching":{"days_apart":7}}`
     expect define(january.root, "flat", flat).status() == 200
     expect define(january.root, "science", `{"needs":["flat","dark"]}`).status() == 200
@@ -253,7 +165,7 @@ test "what's passed over follows the order of the files, and then of each kind's
 }
 
 test "a kept manifest never chooses again, and only its own files spoil it" with scenarios {
-  with_january(january => {
+  with_five_flats(january => {
     made = january.ask(`{"exposures":["S"],"prefer":"complete","exclude":["F14"]}`)
     expect is_complete(made) and january.passed_over(made) == ["S flat F9 [dark]"]
 
@@ -273,7 +185,7 @@ test "a kept manifest never chooses again, and only its own files spoil it" with
 }
 
 test "manifests that are made at once each follow their own request" with scenarios {
-  with_january(january => {
+  with_five_flats(january => {
     bodies = [
       complete,
       `{"exposures":["S"],"prefer":"complete","exclude":["F8"]}`,
@@ -284,36 +196,7 @@ test "manifests that are made at once each follow their own request" with scenar
   })
 }
 
-// S takes F9 and F11, and T takes F14 and F11. F9 and F14 lead to D2 and B1, and F11 to D19 and
-// B20.
-fn with_two_nights(scene: fn(edit January)) {
-  with_server(() => {
-    root = log_in("root")
-    _ = define(root, "bias", `{"needs":[],"matching":{"degrees_apart":1}}`)
-    _ = define(root, "dark", `{"needs":["bias"],"matching":{"exposure_seconds_apart":0}}`)
-    _ = define(root, "flat", `{"needs":["dark"],"frames":2}`)
-    _ = define(root, "science", `{"needs":["flat"]}`)
-
-    var january = January { root }
-    for day in [1, 20] { january.add("B{day}", day, Shot { kind: "bias" }) }
-    january.add("D2", 2, Shot { kind: "dark", seconds: "5" })
-    january.add("D19", 19, Shot { kind: "dark", seconds: "7" })
-    for day in [9, 14] {
-      january.add("F{day}", day, Shot { kind: "flat", seconds: "5" })
-    }
-
-    january.add("F11", 11, Shot { kind: "flat", seconds: "7" })
-    january.add("S", 10, Shot { kind: "science", seconds: "300" })
-    january.add("T", 13, Shot { kind: "science", seconds: "300" })
-    scene(edit january)
-  })
-}
-
 const all_for_s = "S F9 F11 D2 D19 B1 B20"
-
-fn January.having(self, have: [Text], exclude: [Text] = []) -> Reply {
-  @ask(json.object().put("exposures", ["S"]).put("have", have).put("exclude", exclude).finish())
-}
 
 test "an astronomer who has nothing gets every file" with scenarios {
   with_two_nights(january => {
@@ -481,39 +364,6 @@ test "a manifest that races the withdrawal of a held frame never starts out spoi
   })
 }
 
-// S needs a flat, F9 a dark, and each dark a bias.
-fn with_flat_alone(scene: fn(edit January)) {
-  with_server(() => {
-    root = log_in("root")
-    _ = define(root, "bias", `{"needs":[]}`)
-    _ = define(root, "dark", `{"needs":["bias"]}`)
-    _ = define(root, "flat", `{"needs":["dark"]}`)
-    _ = define(root, "science", `{"needs":["flat"]}`)
-
-    var january = January { root }
-    january.add("F9", 9, Shot { kind: "flat" })
-    january.add("S", 10, Shot { kind: "science", seconds: "300" })
-    scene(edit january)
-  })
-}
-
-fn with_one_of_each(scene: fn(edit January)) {
-  with_flat_alone(january => {
-    january.add("B7", 7, Shot { kind: "bias" })
-    for day in [8, 12] { january.add("D{day}", day, Shot { kind: "dark" }) }
-    scene(edit january)
-  })
-}
-
-// Each entry, as in "F9 {dark:[D8]}". They may come in any order, so this sorts them.
-fn January.left_out(self, reply: Reply) -> List<Text> {
-  List
-    .filled_by(Size(reply.int_at("left_out.size")), i => {
-      "{@part(reply, "left_out.{i}.frame")} {@part(reply, "left_out.{i}.references")}"
-    })
-    .sorted()
-}
-
 test "only the frames that an astronomer has are left out, and each names its references"
     with scenarios {
   with_one_of_each(january => {
@@ -571,15 +421,10 @@ test "a dark that arrives late is sent for a flat that an astronomer has" with s
   })
 }
 
-fn January.log_for_all(self, at: Str) {
-  change = json.object().put("at", at).put("description", "Rewired")
-  expect @root.post("/instruments/ccd/changes", change.finish()).status() == 201
-}
-
 test "a shortage says whether a change interrupted its frame" with scenarios {
   with_one_of_each(january => {
     time = each("00:00:00", "00:02:00", "00:05:00", "00:05:01")
-    january.log_for_all("2027-01-10T{time}Z")
+    january.log("2027-01-10T{time}Z")
     made = january.having([])
     if time == "00:05:01" {
       expect is_complete(made)
