@@ -25,22 +25,40 @@ pub fn January.log(self, at: Str, kind: Text? = none) {
   expect @root.post("/instruments/ccd/changes", change.finish()).status() == 201
 }
 
-// Asks for a manifest. In `body`, each frame goes by its name.
-pub fn January.ask(self, body: Str) -> Reply {
+// Asks for a manifest, by default for S. The body has the other fields only if they're given.
+pub fn January.ask(
+  self,
+  exposures: List<Text> = ["S"],
+  exclude: List<Text>? = none,
+  have: List<Text>? = none,
+  prefer: Text? = none,
+) -> Reply {
+  var body = json.object().put("exposures", exposures)
+
+  // These are in the opposite order to their refusals, which mustn't go by the body's order.
+  if have is some(names) { body = body.put("have", names) }
+  if exclude is some(names) { body = body.put("exclude", names) }
+  if prefer is some(word) { body = body.put("prefer", word) }
+  @send(body.finish())
+}
+
+// Sends a body that `ask` can't write. Each frame in it goes by its name.
+pub fn January.send(self, body: Str) -> Reply {
   var sent = Text(body)
   for name, id in @ids { sent = sent.replace(json.quote(name), json.quote(id)) }
   @root.post("/manifests", sent)
 }
 
-pub fn January.having(self, have: [Text], exclude: [Text] = []) -> Reply {
-  @ask(json.object().put("exposures", ["S"]).put("have", have).put("exclude", exclude).finish())
-}
+// The manifest that this reply made, as it reads now.
+pub fn January.reopen(self, made: Reply) -> Reply { @root.get("/manifests/{made.text_at("id")}") }
 
-pub fn January.conflict(self, body: Str) -> Text {
-  refused = @ask(body)
+// A 409's code and frame, as in "withdrawn F9".
+pub fn January.conflict(self, refused: Reply) -> Text {
   expect refused.status() == 409
   "{refused.text_at("error")} {@part(refused, "frame")}"
 }
+
+pub fn times(count: Size, name: Text) -> List<Text> { List.filled(count, name) }
 
 // A part of the reply, with names in place of ids, and no quotes.
 pub fn January.part(self, reply: Reply, path: Str) -> Text {
