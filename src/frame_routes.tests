@@ -3,6 +3,7 @@ import json
 import sha256
 import tasks
 import server/scenarios { TestClient, power_loss, start }
+import ./january { files_in, is_complete, with_one_of_each }
 import ./observatory {
   Shot, define, expect_bad_field, extreme_times, hire, pull, select, sign_up, with_server,
 }
@@ -285,6 +286,19 @@ test "two exposures whose starts were swapped can be put right" with scenarios {
     made = select(olu, [science])
     expect made.json_at("complete") == "true"
     expect made.json_at("files.0.references.bias") == json.encode(mended)
+  })
+}
+
+test "a file whose bytes and start are both mended goes in without `corrects`" with scenarios {
+  with_one_of_each(january => {
+    january.withdraw(["F9"])
+    mended = Shot { kind: "flat", start: "2027-01-09T01:00:00Z", name: "mended" }
+    first = january.id("F9")
+    expect_conflict(correct(january.root, first, mended), "not_a_correction", first)
+    expect mended.send(january.root).status() == 201
+
+    made = january.ask()
+    expect files_in(made) == "S mended D8 B7" and is_complete(made)
   })
 }
 

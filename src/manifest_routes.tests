@@ -2,6 +2,7 @@ import tasks
 import server/scenarios { TestClient, anonymous, becomes_true, power_loss, start, stored_rows }
 import server/two_worlds
 import ./frame { Frame }
+import ./january { files_in, is_complete, with_one_of_each }
 import ./kind { Kind }
 import ./manifest { BrokenMatch }
 import ./observatory {
@@ -129,6 +130,20 @@ test "a change that's logged late spoils an old manifest, until it's retracted" 
 
     _ = hire("di", "curator").delete("/instruments/ccd/changes/{change}")
     expect ann.get(path).json_at("complete") == "true"
+  })
+}
+
+test "a kept manifest stays complete when a curator asks for more, and a new one doesn't"
+    with scenarios {
+  with_one_of_each(january => {
+    made = january.ask()
+    expect files_in(made) == "S F9 D8 B7" and is_complete(made)
+    expect define(january.root, "flat", `{"needs":["dark"],"frames":2}`).status() == 200
+    expect january.reopen(made).body == made.body
+
+    fresh = january.ask()
+    expect files_in(fresh) == "S F9 D8 B7" and not is_complete(fresh)
+    expect january.lacking(fresh) == ["S flat 1/2"]
   })
 }
 
