@@ -1,3 +1,4 @@
+import ./samples { plain_frame }
 import ./world { Camera, Event, Sort, Tick, log, moment }
 
 // A frame may start at a change's time, or a microsecond to either side of it.
@@ -13,15 +14,7 @@ test "one logbook finds the changes around each frame, for any instrument and ki
   for (camera, sort, tick, nudge) in questions {
     // The ticks fall on both sides of 1970, where a time's sign changes.
     start = moment(tick) + 1us * nudge
-    target = Frame {
-      instrument: camera.name,
-      kind: "science",
-      start,
-      exposure_seconds: 0,
-      filter: "R",
-      temperature: 0,
-    }
-
+    target = Frame { ..plain_frame("science", start), instrument: camera.name }
     times = events
       .filter(event => event.camera == camera and (event.only is none or event.only == sort))
       .map(event => moment(event.at))

@@ -2,9 +2,8 @@ import tasks
 import ./change { Change }
 import ./frame { Frame }
 import ./kind { Kind, Matching, Name, Needs }
-import ./world { Camera, Event, Sort, Taken, World, moment, nearness, withdraw }
-
-const roomy = 100_000
+import ./samples { on_day, plain_frame, roomy, withdraw }
+import ./world { Camera, Event, Sort, Taken, World, moment, nearness }
 
 // Selects a few of the world's frames, and perhaps one of them twice.
 fn selection(world: World, picks: [u8]) -> List<Text> {
@@ -69,7 +68,8 @@ test "a manifest has all that the model asks for, and no more" (world: World, pi
   expect manifest.exposures.size == Set.of(selected).size
 }
 
-// What the ticket says is delivered, in order, given the references that are chosen without `have`.
+// The frames that should be delivered, in order: those of the set that were selected or aren't
+// held. `plain` is the manifest that's made without `have`.
 fn missing(world: World, plain: Manifest) -> List<Text> {
   plain.frames.keys().filter(id => plain.exposures.has(id) or not world.taken(id).is_held())
 }
@@ -78,9 +78,7 @@ test "what an astronomer has changes what's delivered, and nothing else" (
   drawn: World,
   picks: [u8; 3],
 ) {
-  var world = drawn
-  for edit taken in world.frames { taken.camera = :ccd }
-
+  world = drawn.on_one_camera()
   (archive, selected) = (world.archive(), selection(world, picks))
   steering = world.steering()
   plain = assemble(archive, Steering { ..steering, have: Set() }, selected, roomy)
@@ -92,10 +90,7 @@ test "what an astronomer has changes what's delivered, and nothing else" (
 }
 
 test "preferring a complete set gets one just when some choice would" (drawn: World) {
-  // On one camera, frames have more to choose from.
-  var world = World { ..drawn, prefer: :complete }
-  for edit taken in world.frames { taken.camera = :ccd }
-
+  world = World { ..drawn.on_one_camera(), prefer: :complete }
   archive = world.archive()
   for at, taken in world.frames {
     if not taken.is_usable() { continue }
@@ -112,7 +107,9 @@ test "readiness is followed down a chain of 1,000 kinds" {
     needs: Needs = if n == 0 { [] } else { [Name("k{n - 1}")] }
     archive.kinds.put(("ccd", "k{n}"), Kind { needs })
     if n > 0 {
-      for day in 1..=3 { archive.frames.put("k{n} day {day}", frame_of("k{n}", day)) }
+      for day in 1..=3 {
+        archive.frames.put("k{n} day {day}", plain_frame("k{n}", on_day(day)))
+      }
     }
   }
 
@@ -122,14 +119,9 @@ test "readiness is followed down a chain of 1,000 kinds" {
   expect short.account(archive).lacking.map(each => copy each.frame) == ["k1 day 2"]
   expect short.frames.all((_, needs) => needs[0].passed_over is none)
 
-  archive.frames.put("k0 day 1", frame_of("k0", 1))
+  archive.frames.put("k0 day 1", plain_frame("k0", on_day(1)))
   full = assemble(archive, steering, ["k999 day 2"], roomy)
   expect full.frames.size == 1_000 and full.account(archive).is_complete()
-}
-
-fn frame_of(kind: Str, day: Int) -> Frame {
-  start = Moment.epoch() + 24h * day
-  Frame { instrument: "ccd", kind, start, exposure_seconds: 0, filter: "R", temperature: -100 }
 }
 
 test "a manifest may be just as large as its limit" (world: World, picks: [u8; 3]) {
@@ -146,9 +138,7 @@ test "the limit is on what's delivered, and with the rest a manifest may be twic
   drawn: World,
   picks: [u8; 3],
 ) {
-  var world = drawn
-  for edit taken in world.frames { taken.camera = :ccd }
-
+  world = drawn.on_one_camera()
   (archive, selected) = (world.archive(), selection(world, picks))
   steering = world.steering()
   plain = assemble(archive, Steering { ..steering, have: Set() }, selected, roomy)
@@ -166,7 +156,7 @@ test "having a reference makes room, but what's left out has a limit too" {
   archive.kinds.put(("ccd", "dark"), Kind { needs: [] })
   archive.kinds.put(("ccd", "flat"), Kind { needs: ["dark"] })
   archive.kinds.put(("ccd", "science"), Kind { needs: ["flat"] })
-  for kind in ["science", "flat", "dark"] { archive.frames.put(kind, frame_of(kind, 0)) }
+  for kind in ["science", "flat", "dark"] { archive.frames.put(kind, plain_frame(kind, on_day(0))) }
 
   // Two files, one need, its reference and the id in `have`. The flat would add 3.
   steering = Steering { have: Set.of(["flat"]) }
@@ -195,9 +185,11 @@ test "a frame that's passed over adds 1 to the size, and those only considered a
   archive.kinds.put(("ccd", "dark"), Kind { needs: [], matching: Matching { days_apart: 0 } })
   archive.kinds.put(("ccd", "flat"), Kind { needs: ["dark"] })
   archive.kinds.put(("ccd", "science"), Kind { needs: ["flat"] })
-  archive.frames.put("science", frame_of("science", 0))
-  archive.frames.put("dark", frame_of("dark", 50))
-  for day in 1..=99 { archive.frames.put("flat {day}", frame_of("flat", day)) }
+  archive.frames.put("science", plain_frame("science", on_day(0)))
+  archive.frames.put("dark", plain_frame("dark", on_day(50)))
+  for day in 1..=99 {
+    archive.frames.put("flat {day}", plain_frame("flat", on_day(day)))
+  }
 
   // Three files, two needs and two references, and then one excluded and one passed over.
   steering = Steering { prefer: :complete, exclude: Set.of(["flat 1"]) }

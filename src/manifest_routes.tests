@@ -1,14 +1,13 @@
 import tasks
 import server/scenarios { TestClient, anonymous, becomes_true, power_loss, start, stored_rows }
 import server/two_worlds
-import ./frame { Frame }
 import ./january { files_in, is_complete, with_one_of_each }
 import ./kind { Kind }
 import ./manifest { BrokenMatch }
 import ./observatory {
   Shot, define, expect_bad_field, hire, log_in, pull, select, sign_up, with_server,
 }
-import ./world
+import ./samples { plain_frame, withdraw }
 
 // A science frame needs two flats and a dark, a flat needs a dark, and a dark needs a bias.
 fn with_night(scene: fn(TestClient, TestClient)) {
@@ -240,19 +239,10 @@ test "a manifest that races a withdrawal and a change never starts out spoiled" 
 
 test "a search that a withdrawal has overtaken isn't kept" {
   var state = State {}, tx = saved_state.fake_tx("ann", Moment.epoch())
-  frame = Frame {
-    instrument: "ccd",
-    kind: "bias",
-    start: Moment.epoch(),
-    exposure_seconds: 0,
-    filter: "R",
-    temperature: 0,
-  }
-
   state.archive.kinds.put(("ccd", "bias"), Kind { needs: [] })
-  state.archive.frames.put("f1", frame)
+  state.archive.frames.put("f1", plain_frame("bias", Moment.epoch()))
   found = search(state, Selection { exposures: ["f1"] })
-  world.withdraw(edit state.archive, "f1")
+  withdraw(edit state.archive, "f1")
   expect keep(edit state, edit tx, found) fails e and e.client_code() == "archive_changed"
   expect state.manifests.size() == 0
 }

@@ -2,9 +2,10 @@
 // would notice if a rule were weakened or removed.
 import server/attachments
 import ./change { Change }
-import ./frame { Frame, Withdrawal }
+import ./frame { Frame }
 import ./manifest { Manifest }
 import ./kind { Kind, Name, Needs }
+import ./samples { plain_frame, withdraw }
 import ./world { Sort }
 
 const year_10000 = Moment.from_seconds(253_402_300_800)
@@ -14,16 +15,7 @@ fn put_change(edit state: State, id: Str, invalidates: List<Name>?, at: Moment =
   state.archive.changes.put(("ccd", at, id), change)
 }
 
-fn bias(hour: Int = 0) -> Frame {
-  Frame {
-    instrument: "ccd",
-    kind: "bias",
-    start: Moment.epoch() + 1h * hour,
-    exposure_seconds: 0,
-    filter: "R",
-    temperature: -100,
-  }
-}
+fn bias(hour: Int = 0) -> Frame { plain_frame("bias", Moment.epoch() + 1h * hour) }
 
 fn put_file(edit state: State, id: Str, pixels: Str) {
   file = attachments.fake_file(pixels)
@@ -33,14 +25,6 @@ fn put_file(edit state: State, id: Str, pixels: Str) {
 fn put_frame(edit state: State, id: Str, frame: Frame) {
   state.archive.frames.put(id, frame)
   put_file(edit state, id, id)
-}
-
-fn withdraw(edit state: State, id: Str) {
-  state.archive.withdrawals.put(id, Withdrawal {
-    reason: "Light leak",
-    by: "ann",
-    at: Moment.epoch(),
-  })
 }
 
 fn put_manifest(edit state: State, owner: Str, id: Str, size: Size = 1) {
@@ -58,7 +42,7 @@ fn sample_state() -> State {
   put_change(edit state, "old", none, at: year_10000)
   put_frame(edit state, "f1", bias(hour: 1))
   put_frame(edit state, "leaky", bias(hour: 2))
-  withdraw(edit state, "leaky")
+  withdraw(edit state.archive, "leaky")
   for owner in ["ann", "bo"] { put_manifest(edit state, owner, "m1") }
   state
 }
@@ -161,9 +145,9 @@ test "a new frame or change is in the years 0000 to 9999, and an old change can 
 }
 
 test "only an operator withdraws a frame, and that's final" {
-  expect is_allowed(access.operator, state => withdraw(edit state, "f1"))
-  expect not is_allowed(access.astronomer, state => withdraw(edit state, "f1"))
-  expect not is_allowed(access.admin, state => withdraw(edit state, "nothing"))
+  expect is_allowed(access.operator, state => withdraw(edit state.archive, "f1"))
+  expect not is_allowed(access.astronomer, state => withdraw(edit state.archive, "f1"))
+  expect not is_allowed(access.admin, state => withdraw(edit state.archive, "nothing"))
   expect not is_allowed(access.admin, state => state.archive.withdrawals.remove("leaky"))
 }
 

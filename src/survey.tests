@@ -3,9 +3,8 @@
 import tasks
 import ./manifest { Manifest, assemble }
 import ./kind { DaysApart, ExposureLength, Matching }
+import ./samples { on_day, plain_frame, roomy }
 import ./world { World }
-
-const roomy = 100_000
 
 // These limits are far too low for a look at each frame of the archives below.
 fn cheaply(archive: Archive, steering: Steering, selected: [Text]) -> Manifest {
@@ -14,10 +13,9 @@ fn cheaply(archive: Archive, steering: Steering, selected: [Text]) -> Manifest {
   })
 }
 
-fn add(edit archive: Archive, kind: Str, day: Int, minute: Int, exposure_seconds: ExposureLength) {
-  start = Moment.epoch() + 24h * day + 1m * minute
-  frame = Frame { instrument: "ccd", kind, start, exposure_seconds, filter: "R", temperature: -100 }
-  archive.frames.put("{kind} {day} {minute}", frame)
+// The frame's id is its kind, its day and its minute.
+fn add(edit archive: Archive, kind: Str, day: Int, minute: Int, seconds: ExposureLength) {
+  archive.frames.put("{kind} {day} {minute}", plain_frame(kind, on_day(day) + 1m * minute, seconds))
 }
 
 // Each of 100 days has 100 biases, 100 darks, 100 flats and a science frame.
@@ -57,7 +55,7 @@ test "the first and last exposures of a busy archive get their nearest set, whic
   expect made.frames == assemble(archive, Steering {}, first_and_last, roomy).frames
 }
 
-test "they get the same files when a flat that has no dark is passed over" {
+test "passing over a flat that has no dark is cheap in a busy archive, and changes no file" {
   var archive = busy_archive(days_apart: 7)
   before = assemble(archive, Steering {}, first_and_last, roomy)
   add(edit archive, "flat", 0, 399, 9)
@@ -76,18 +74,12 @@ fn repeat_night(edit archive: Archive, world: World, days: Int) {
   }
 }
 
-fn on_one_camera(drawn: World) -> World {
-  var world = drawn
-  for edit taken in world.frames { taken.camera = :ccd }
-  world
-}
-
 fn usable(world: World) -> List<Text> {
   List.filled_by(world.frames.size, at => "{at}").filter(id => world.taken(id).is_usable())
 }
 
 test "with a days_apart on each kind, the years between exposures cost nothing" (drawn: World) {
-  var world = World { ..on_one_camera(drawn), prefer: :complete }
+  var world = World { ..drawn.on_one_camera(), prefer: :complete }
   for edit rule in world.rules { rule.age = rule.age else 12 }
 
   var archive = world.archive()
@@ -99,7 +91,7 @@ test "with a days_apart on each kind, the years between exposures cost nothing" 
 }
 
 test "a nearest set that's complete costs as little when that's preferred" (drawn: World) {
-  world = World { ..on_one_camera(drawn), prefer: :nearest }
+  world = World { ..drawn.on_one_camera(), prefer: :nearest }
   var archive = world.archive()
   steering = world.steering()
   selected = usable(world).filter(id => {

@@ -1,8 +1,9 @@
 // Small generated archives, and a slow model of matching that calls none of the real code.
 import ./archive { Archive }
 import ./change { Change }
-import ./frame { Celsius, Frame, Withdrawal }
+import ./frame { Celsius, Frame }
 import ./kind { DaysApart, DegreesApart, ExposureLength, Kind, Matching, Name }
+import ./samples { withdraw }
 import ./steering { Preference, Steering }
 
 // Time goes in steps of three hours. There are few values of everything, so that ties are common.
@@ -50,6 +51,13 @@ pub fn Taken.is_excluded(self) -> Bool { @trust % 6 == 5 }
 pub fn Taken.is_held(self) -> Bool { @copies == 2 }
 
 pub fn Taken.is_usable(self) -> Bool { not (@is_withdrawn() or @is_excluded()) }
+
+// On one camera, frames have more to choose from.
+pub fn World.on_one_camera(self) -> World {
+  var world = self
+  for edit taken in world.frames { taken.camera = :ccd }
+  world
+}
 
 pub fn World.steering(self) -> Steering {
   var exclude = Set<Text>(), have = Set<Text>()
@@ -162,10 +170,6 @@ fn World.kind(self, sort: Sort) -> Kind {
   }
 
   Kind { needs: @needs(sort).map(need => Name(need.name)), frames: @required(sort), matching }
-}
-
-pub fn withdraw(edit archive: Archive, id: Str) {
-  archive.withdrawals.put(id, Withdrawal { reason: "Light leak", by: "olu", at: Moment.epoch() })
 }
 
 pub fn log(edit archive: Archive, id: Str, event: Event) {
