@@ -3,20 +3,21 @@ import server/scenarios {
   TestClient, anonymous, becomes_true, checkpoint, day, run_command, start, stored_rows, wait,
 }
 import ./main
-import ./observatory as site { Shot, define, hire, sign_up, with_server }
+import ./observatory as site {
+  Shot, column, define, hire, listed_field, path_of, sign_up, with_server,
+}
 
 test "an admin gives a role, and can take it away" with scenarios {
   with_server(() => {
     (cy, root) = (hire("cy", "curator"), site.log_in("root"))
     expect define(cy, "bias", `{"needs":[]}`).status() == 201
 
+    expect listed_field(root, "cy", "role") == "curator"
     listed = root.get("/members")
-    at = if listed.text_at("items.0.name") == "cy" { 0 } else { 1 }
-    expect listed.text_at("items.{at}.role") == "curator"
     second = root.get("/members?cursor={root.get("/members?limit=1").text_at("next")}")
     expect second.json_at("items") == "[{listed.json_at("items.1")}]"
 
-    path = "/members/{listed.text_at("items.{at}.id")}/role"
+    path = "{path_of(root, "cy")}/role"
     expect cy.put(path, `{"role":"admin"}`).status() == 403
     expect root.put(path, `{"role":"operator"}`).status() == 204
     expect define(cy, "bias", `{"needs":[]}`).status() == 403
@@ -49,8 +50,7 @@ test "the last admin may leave, and a new one takes over the archive" with scena
 
     start(["ADMIN_NAME=second", "ADMIN_PASSWORD=second password"])
     second = site.log_in("second")
-    listed = second.get("/members")
-    expect listed.int_at("items.size") == 1 and listed.text_at("items.0.name") == "second"
+    expect column(second.get("/members"), "items", "name") == ["second"]
     expect second.get(url).body == shot.pixels()
   })
 }
@@ -110,14 +110,6 @@ test "a join code that nobody could send stops the server from starting" with sc
     expect ended.stderr.contains("it's empty") == code.is_empty()
     expect not ended.stderr.contains("clear-skies")
   })
-}
-
-fn path_of(admin: TestClient, name: Str) -> Text {
-  listed = admin.get("/members")
-  positions = List.filled_by(Size(listed.int_at("items.size")), i => i)
-  at = positions.first_where(i => listed.text_at("items.{i}.name") == name)
-    else panic("they joined")
-  "/members/{listed.text_at("items.{at}.id")}"
 }
 
 fn demote(by: TestClient, path: Str) -> scenarios.Reply {

@@ -5,7 +5,7 @@ import tasks
 import server/scenarios { TestClient, power_loss, start }
 import ./january { files_in, is_complete, with_one_of_each }
 import ./observatory {
-  Shot, define, expect_bad_field, extreme_times, hire, pull, select, sign_up, with_server,
+  Shot, column, define, expect_bad_field, extreme_times, hire, pull, select, sign_up, with_server,
 }
 import ./world { Few }
 
@@ -185,18 +185,14 @@ test "an astronomer finds frames by filter and time, a page at a time" with scen
     }
 
     (ann, path) = (sign_up("ann"), "/frames?instrument=ccd&kind=bias")
-    expect names_in(ann.get(path)) == ["day1", "day2", "day3", "day4"]
-    expect names_in(ann.get("{path}&filter=R")) == ["day1", "day2", "day4"]
+    expect column(ann.get(path), "items", "name") == ["day1", "day2", "day3", "day4"]
+    expect column(ann.get("{path}&filter=R"), "items", "name") == ["day1", "day2", "day4"]
     between = "from=2027-02-02T20:00:00Z&until=2027-02-04T20:00:00Z"
-    expect names_in(ann.get("{path}&{between}")) == ["day2", "day3"]
+    expect column(ann.get("{path}&{between}"), "items", "name") == ["day2", "day3"]
     cursor = ann.get("{path}&limit=3").text_at("next")
-    expect names_in(ann.get("{path}&limit=3&cursor={cursor}")) == ["day4"]
+    expect column(ann.get("{path}&limit=3&cursor={cursor}"), "items", "name") == ["day4"]
     expect ann.get("/frames?instrument=ccd&kind=bais").status() == 404
   })
-}
-
-fn names_in(page: scenarios.Reply) -> List<Text> {
-  List.filled_by(Size(page.int_at("items.size")), i => page.text_at("items.{i}.name"))
 }
 
 fn bias_at(time: Str, name: Str = "bias.fits") -> Shot {
@@ -233,7 +229,7 @@ test "an exposure that comes again with other bytes isn't counted twice" with sc
     expect_conflict(Shot { ..edited, seconds: "1" }.send(olu), "duplicate", bias)
     expect_conflict(bias_at("17:00:00.0000009Z").send(olu), "duplicate", bias)
     expect_conflict(correct(olu, bias, bias_at("17:00:00Z", "edited.fits")), "duplicate", bias)
-    expect names_in(olu.get("/frames?instrument=ccd&kind=bias")) == ["bias.fits"]
+    expect column(olu.get("/frames?instrument=ccd&kind=bias"), "items", "name") == ["bias.fits"]
 
     made = select(olu, [science])
     expect made.int_at("files.size") == 2 and made.text_at("files.1.id") == bias

@@ -1,7 +1,7 @@
 // An archive of January 2027 whose frames go by short names, for scenes about which are chosen.
 import json
 import server/scenarios { Reply, TestClient }
-import ./observatory { Shot, define, log_in, pull, with_server }
+import ./observatory { Shot, column, define, log_in, pull, with_server }
 
 // `ids` has the frames' ids by name. A name that it lacks stands for itself.
 pub data January { root: TestClient, ids: Map<Text, Text> = Map() }
@@ -69,9 +69,7 @@ pub fn January.part(self, reply: Reply, path: Str) -> Text {
 
 pub fn is_complete(reply: Reply) -> Bool { reply.json_at("complete") == "true" }
 
-pub fn files_in(reply: Reply) -> Text {
-  List.filled_by(Size(reply.int_at("files.size")), i => reply.text_at("files.{i}.name")).join(" ")
-}
+pub fn files_in(reply: Reply) -> Text { column(reply, "files", "name").join(" ") }
 
 pub fn January.flats(self, reply: Reply) -> Text { @part(reply, "files.0.references.flat") }
 

@@ -5,7 +5,7 @@ import ./january { files_in, is_complete, with_one_of_each }
 import ./kind { Kind }
 import ./manifest { BrokenMatch }
 import ./observatory {
-  Shot, define, expect_bad_field, hire, log_in, pull, select, sign_up, with_server,
+  Shot, column, define, expect_bad_field, hire, log_in, path_of, pull, select, sign_up, with_server,
 }
 import ./samples { plain_frame, withdraw }
 
@@ -36,10 +36,6 @@ fn full_night(olu: TestClient) -> Night {
   }
 }
 
-fn ids_in(manifest: scenarios.Reply) -> List<Text> {
-  List.filled_by(Size(manifest.int_at("files.size")), i => manifest.text_at("files.{i}.id"))
-}
-
 test "a manifest has every level, lists a shared reference once, and is kept" with scenarios {
   with_night((ann, olu) => {
     Night { science, flats, long_dark, short_dark, bias } = full_night(olu)
@@ -48,7 +44,7 @@ test "a manifest has every level, lists a shared reference once, and is kept" wi
 
     made = select(ann, [science, science])
     expect made.status() == 201 and made.json_at("complete") == "true"
-    expect ids_in(made) == [science, flats[0], flats[1], long_dark, short_dark, bias]
+    expect column(made, "files", "id") == [science, flats[0], flats[1], long_dark, short_dark, bias]
     expect made.json_at("files.0.references.flat") == json.encode(flats)
     expect made.text_at("files.2.references.dark.0") == short_dark
     expect made.text_at("files.5.path") == "ccd/bias/{bias}-frame.fits"
@@ -106,7 +102,8 @@ test "a withdrawn frame stays in an old manifest, which says so, and is in no ne
     _ = pull(olu, night.flats[0])
 
     kept = ann.get("/manifests/{made.text_at("id")}")
-    expect ids_in(kept) == ids_in(made) and kept.json_at("complete") == "false"
+    expect column(kept, "files", "id") == column(made, "files", "id")
+      and kept.json_at("complete") == "false"
     expect kept.json_at("withdrawn") == json.encode([night.flats[0]])
 
     fresh = select(ann, [night.science])
@@ -194,10 +191,7 @@ test "nobody else can tell that an astronomer has a manifest, whatever their rol
     // These touch the frames that she chose.
     _ = select(bo, [dark])
     _ = pull(root, bias)
-    members = root.get("/members")
-    at = [0, 1, 2].first_where(i => members.text_at("items.{i}.name") == "ann")
-      else panic("she joined")
-    anns_path = "/members/{members.text_at("items.{at}.id")}"
+    anns_path = path_of(root, "ann")
     expect root.put("{anns_path}/role", `{"role":"operator"}`).status() == 204
     expect bo.delete(anns_path).status() == 403
     worlds.also_get(["/manifests?limit=1", "/frames?instrument=ccd&kind=dark"])

@@ -24,6 +24,22 @@ pub fn hire(name: Str, role: Str) -> TestClient {
   as_user(name).with_login(joined)
 }
 
+// One field of each item in a list of the reply.
+pub fn column(reply: Reply, list: Str, field: Str) -> List<Text> {
+  List.filled_by(Size(reply.int_at("{list}.size")), i => reply.text_at("{list}.{i}.{field}"))
+}
+
+// A field of this member's entry in the list of members.
+pub fn listed_field(admin: TestClient, name: Str, field: Str) -> Text {
+  listed = admin.get("/members")
+  at = column(listed, "items", "name").find(name) else panic("they joined")
+  listed.text_at("items.{at}.{field}")
+}
+
+pub fn path_of(admin: TestClient, name: Str) -> Text {
+  "/members/{listed_field(admin, name, "id")}"
+}
+
 // Defines a kind for the instrument that the scenes call "ccd".
 pub fn define(curator: TestClient, name: Str, body: Str) -> Reply {
   curator.put("/instruments/ccd/kinds/{name}", body)
