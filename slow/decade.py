@@ -3,14 +3,13 @@
 
 Start it in an empty folder, with PROGRAM and a free PORT. It needs 5 GB of disk.
 """
-import http.client
 import os
 import sys
 import time
 from concurrent.futures import ThreadPoolExecutor
 
 sys.path.insert(0, os.path.join(os.path.dirname(__file__), "..", "test"))
-from run import Server, answer_in, moment
+from client import Server
 
 NIGHTS, DAY = 3650, 24 * 60
 SCHEDULE = [("bias", range(100), 0), ("dark", range(100, 200), 5), ("flat", range(200, 300), 5)]
@@ -26,17 +25,12 @@ def define_kinds(server, status, days):
 
 
 def upload_night(server, night):
-    """Returns the science frame's id. It keeps one connection, or it would run out of ports."""
-    connection = http.client.HTTPConnection("127.0.0.1", int(os.environ["PORT"]), timeout=120)
-    headers = {"Authorization": f"Bearer {server.token}"}
+    """Returns the science frame's id."""
+    operator = server.on_one_connection()
     for kind, minutes, seconds in SCHEDULE:
         for minute in minutes:
-            start = moment(night * DAY + minute)
-            path = f"/frames?instrument=ccd&kind={kind}&name={kind}.fits&start={start}"
-            path += f"&exposure_seconds={seconds}&filter=R&temperature=-100"
-            connection.request("POST", path, start.encode(), headers)
-            answer_in(connection.getresponse(), 201)
-    return server.upload("science", night * DAY + 400, seconds=5)["id"]
+            operator.upload(kind, night * DAY + minute, seconds)
+    return operator.upload("science", night * DAY + 400, seconds=5)["id"]
 
 
 def complete_set(server, title, exposures, seconds):

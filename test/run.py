@@ -4,106 +4,20 @@
 It needs PROGRAM, and a free PORT. DARKS and FILE_MIB make the archive and its largest file larger,
 and YEAR_FRAMES does that for the archive in which complete sets are sought.
 """
-import copy
 import hashlib
-import http.client
 import itertools
 import json
 import os
-import subprocess
 import tarfile
 import time
 from concurrent.futures import ThreadPoolExecutor
 from datetime import datetime, timedelta
-from urllib.parse import urlencode
+
+from client import FIRST_MINUTE, PASSWORD, Server, StoreIsFull, answer_in, moment, upload_path
 
 DARKS = int(os.environ.get("DARKS", 3000))
 FILE_MIB = int(os.environ.get("FILE_MIB", 64))
 YEAR_FRAMES = int(os.environ.get("YEAR_FRAMES", 6000))
-FIRST_MINUTE = datetime(2026, 1, 1)
-
-
-def moment(minute):
-    return (FIRST_MINUTE + timedelta(minutes=minute)).isoformat() + "Z"
-
-
-class StoreIsFull(Exception):
-    pass
-
-
-def answer_in(reply, status):
-    text = reply.read()
-    if reply.status == 507:
-        raise StoreIsFull(text)
-    assert reply.status == status, (reply.status, text[:300])
-    return json.loads(text) if text else None
-
-
-class Server:
-    def __init__(self, **settings):
-        self.settings = {"ADMIN_NAME": "root", "ADMIN_PASSWORD": "a long password"} | settings
-
-    def __enter__(self):
-        self.log = open("server.log", "w")
-        self.start()
-        login = {"name": "root", "password": "a long password"}
-        self.token = ""
-        self.token = self.json("POST", "/login", login)["token"]
-        return self
-
-    def __exit__(self, *_):
-        self.kill()
-
-    def start(self):
-        env = os.environ | self.settings
-        self.process = subprocess.Popen(
-            os.environ["PROGRAM"], env=env, stdout=subprocess.PIPE, stderr=self.log
-        )
-        assert self.process.stdout.readline(), "the server didn't start"
-
-    def kill(self):
-        self.process.kill()
-        self.process.wait()
-
-    def send(self, method, path, body=None, headers={}):
-        connection = http.client.HTTPConnection("127.0.0.1", int(os.environ["PORT"]), timeout=120)
-        if self.token:
-            headers = headers | {"Authorization": f"Bearer {self.token}"}
-        connection.request(method, path, body, headers)
-        return connection.getresponse()
-
-    def json(self, method, path, body=None, status=200):
-        body = None if body is None else json.dumps(body)
-        reply = self.send(method, path, body, {"Content-Type": "application/json"})
-        return answer_in(reply, status)
-
-    def as_new_member(self, name, role=None):
-        member = copy.copy(self)
-        member.token = ""
-        joined = member.json("POST", "/join", {"name": name, "password": "a long password"})
-        member.token = joined["token"]
-        if role:
-            self.json("PUT", f"/members/{joined['id']}/role", {"role": role}, 204)
-        return member
-
-    def define(self, kind, status=201, **definition):
-        self.json("PUT", f"/instruments/ccd/kinds/{kind}", definition, status)
-
-    def upload(self, kind, minute, seconds=0, pixels=None):
-        query = dict(instrument="ccd", kind=kind, name=f"{kind}.fits", start=moment(minute))
-        query |= dict(exposure_seconds=seconds, filter="R", temperature=-100)
-        reply = self.send("POST", "/frames?" + urlencode(query), pixels or f"{kind} {minute}")
-        return answer_in(reply, 201)
-
-    def upload_many(self, kind, minutes, seconds=0):
-        with ThreadPoolExecutor(16) as pool:
-            return list(pool.map(lambda minute: self.upload(kind, minute, seconds)["id"], minutes))
-
-    def manifest(self, title, exposures, status=201, **steering):
-        began = time.monotonic()
-        made = self.json("POST", "/manifests", {"exposures": exposures} | steering, status)
-        print(f"{title}: {len(made.get('files', []))} files in {time.monotonic() - began:.2f} s")
-        return made
 
 
 def check_large_file(server):
@@ -116,8 +30,7 @@ def check_large_file(server):
             yield chunk
 
     frame = server.upload("science", 0, pixels=pixels())
-    server.kill()
-    server.start()
+    server.restart()
     reply = server.send("GET", frame["url"])
     while chunk := reply.read(1 << 20):
         received.update(chunk)
@@ -129,15 +42,14 @@ def check_having_the_most(server, plain):
     have = [file["id"] for file in plain["files"][-500:]]
     body = json.dumps({"exposures": plain["exposures"], "have": have}, indent=4)
     for size, status in [(len(body), 201), (262_144, 201), (262_145, 413)]:
-        reply = server.send("POST", "/manifests", body.ljust(size), {"Content-Type": "application/json"})
+        reply = server.send_json("POST", "/manifests", body.ljust(size))
         answer_in(reply, status)
 
     made = server.manifest("the most that one can have", plain["exposures"], have=have)
     assert made["complete"] and made["have"] == have and made["files"] == plain["files"][:-500]
     assert sorted(entry["frame"] for entry in made["left_out"]) == sorted(have)
     assert made["total_bytes"] == sum(file["bytes"] for file in made["files"])
-    server.kill()
-    server.start()
+    server.restart()
     assert server.json("GET", f"/manifests/{made['id']}") == made
     assert server.json("GET", "/manifests")["items"][0]["file_count"] == len(made["files"])
 
@@ -151,8 +63,7 @@ def check_large_sets(server):
     made = server.manifest("the most exposures", exposures)
     ids = [file["id"] for file in made["files"]]
     assert made["complete"] and len(ids) == len(set(ids)) and ids[:1000] == exposures
-    server.kill()
-    server.start()
+    server.restart()
     assert server.json("GET", f"/manifests/{made['id']}") == made
 
     # Each exposure counts 100, so these just fill a manifest, less the biases themselves.
@@ -229,8 +140,7 @@ def check_steering_at_size(server):
 
     made = preferring_complete("a month apart", darks[:: each // 500][:500])
     assert made["complete"] and [entry["frame"] for entry in made["passed_over"]] == exposures
-    server.kill()
-    server.start()
+    server.restart()
     assert server.json("GET", f"/manifests/{made['id']}") == made
 
     # Each flat that has no dark is now compared with every dark.
@@ -328,8 +238,8 @@ def check_full_store(server):
 
 def check_join_code(server):
     def status_of_join(name, headers):
-        body = json.dumps({"name": name, "password": "a long password"})
-        return server.send("POST", "/join", body, {"Content-Type": "application/json"} | headers).status
+        body = json.dumps({"name": name, "password": PASSWORD})
+        return server.send_json("POST", "/join", body, headers).status
 
     server.token, code = "", server.settings["JOIN_CODE"].encode()
     assert status_of_join("ann", {}) == 403
@@ -338,9 +248,8 @@ def check_join_code(server):
     assert status_of_join("ann", {"Join-Code": code}) == 200
 
     # A scene can't unset a setting.
-    server.kill()
     del server.settings["JOIN_CODE"]
-    server.start()
+    server.restart()
     assert status_of_join("bo", {}) == status_of_join("cy", {"Join-Code": "a guess"}) == 200
 
 
@@ -403,9 +312,8 @@ def check_old_store(server, old_replies):
     assert list(listed("kind=science&filter=R%00")) == ["odd-filter"]
     assert server.manifest("an old store", [ids["S"]])["complete"]
 
-    def refusal_of_third(more=""):
-        path = "/frames?instrument=ccd&kind=bias&name=A3&start=2027-01-03T17:00:00Z"
-        path += "&exposure_seconds=0&filter=R&temperature=-100" + more
+    def refusal_of_third(**more):
+        path = upload_path(kind="bias", name="A3", start="2027-01-03T17:00:00Z", **more)
         refusal = answer_in(server.send("POST", path, "pixels of A3"), 409)
         return refusal["error"], refusal["frame"]
 
@@ -413,7 +321,7 @@ def check_old_store(server, old_replies):
     for name in ["A2", "odd-filter", "odd-start"]:
         server.json("POST", f"/frames/{ids[name]}/withdrawal", {"reason": "A mistake"})
     assert refusal_of_third() == ("duplicate", ids["A"])
-    assert refusal_of_third(f"&corrects={ids['A2']}") == ("duplicate", ids["A"])
+    assert refusal_of_third(corrects=ids["A2"]) == ("duplicate", ids["A"])
     server.upload("bias", (datetime(2027, 1, 3, 17, 10) - FIRST_MINUTE) // timedelta(minutes=1))
 
 
