@@ -71,6 +71,10 @@ class Server:
         self.process.kill()
         self.process.wait()
 
+    def stop(self):
+        self.process.terminate()
+        assert self.process.wait(10) == 0, "the server didn't stop cleanly"
+
     def restart(self):
         self.kill()
         self.start()

@@ -21,6 +21,7 @@ YEAR_FRAMES = int(os.environ.get("YEAR_FRAMES", 6000))
 
 
 def check_large_file(server):
+    server.define("science", needs=[])
     sent, received = hashlib.sha256(), hashlib.sha256()
 
     def pixels():
@@ -37,14 +38,20 @@ def check_large_file(server):
     assert sent.hexdigest() == received.hexdigest() == frame["sha256"]
 
 
+def check_longest_body(server):
+    """The most ids that a request may list, indented, and then padded to the limit and past it."""
+    server.define("dark", needs=[])
+    server.define("science", needs=["dark"])
+    have = server.upload_many("dark", range(500))
+    exposures = server.upload_many("science", range(1000))
+    body = json.dumps({"exposures": exposures, "have": have}, indent=4)
+    for size, status in [(len(body), 201), (262_144, 201), (262_145, 413)]:
+        answer_in(server.send_json("POST", "/manifests", body.ljust(size)), status)
+
+
 def check_having_the_most(server, plain):
     """Asks again for a manifest whose exposures each need darks alone, having 500 of those."""
     have = [file["id"] for file in plain["files"][-500:]]
-    body = json.dumps({"exposures": plain["exposures"], "have": have}, indent=4)
-    for size, status in [(len(body), 201), (262_144, 201), (262_145, 413)]:
-        reply = server.send_json("POST", "/manifests", body.ljust(size))
-        answer_in(reply, status)
-
     made = server.manifest("the most that one can have", plain["exposures"], have=have)
     assert made["complete"] and made["have"] == have and made["files"] == plain["files"][:-500]
     assert sorted(entry["frame"] for entry in made["left_out"]) == sorted(have)
@@ -55,6 +62,9 @@ def check_having_the_most(server, plain):
 
 
 def check_large_sets(server):
+    server.define("bias", needs=[], frames=10)
+    server.define("dark", needs=["bias"], frames=5, matching={"exposure_seconds_apart": 0})
+    server.define("science", needs=["bias", "dark"])
     span = DARKS * 10
     server.upload_many("bias", range(0, span, span // 1000))
     server.upload_many("dark", range(0, span, 10), seconds=300)
@@ -83,12 +93,14 @@ def check_large_sets(server):
     server.define("dark", 200, needs=[], matching={"exposure_seconds_apart": 0})
     odd = server.upload_many("science", range(7, span, span // 1000), seconds=7)
     assert len(server.manifest("the longest search", odd)["lacking"]) == 1000
+    server.stop()
 
 
 def check_long_log(server):
     """Years of entries that don't concern a manifest's references mustn't hold it up."""
+    server.define("dark", needs=[])
     server.define("flat", needs=[], frames=30)
-    server.define("science", 200, needs=["flat"])
+    server.define("science", needs=["flat"])
     server.upload_many("flat", range(30))
     exposures = server.upload_many("science", range(1_000_000, 1_001_000))
 
@@ -107,6 +119,7 @@ def check_long_log(server):
     with ThreadPoolExecutor(16) as pool:
         list(pool.map(log, range(3000)))
     assert seconds_for("a long log") < 5 * usual + 2
+    server.stop()
 
 
 def check_steering_at_size(server):
@@ -326,31 +339,20 @@ def check_old_store(server, old_replies):
 
 
 def main():
-    with Server() as server:
-        server.define("bias", needs=[], frames=10)
-        server.define("dark", needs=["bias"], frames=5, matching={"exposure_seconds_apart": 0})
-        server.define("science", needs=["bias", "dark"])
-        check_large_file(server)
-        check_large_sets(server)
-        check_long_log(server)
-
-        server.process.terminate()
-        assert server.process.wait(10) == 0, "the server didn't stop cleanly"
-
-    with Server(DATA="year") as server:
-        check_steering_at_size(server)
-
-    with Server(DATA="chain") as server:
-        check_long_chain(server)
-
-    with Server(DATA="held") as server:
-        check_most_left_out(server)
-
-    with Server(DATA="small", STET_MEMORY="200M") as server:
-        check_full_store(server)
-
-    with Server(DATA="guarded", JOIN_CODE="ciel étoilé") as server:
-        check_join_code(server)
+    # Each check has an empty store of its own.
+    for check, settings in [
+        (check_large_file, {}),
+        (check_longest_body, {}),
+        (check_large_sets, {}),
+        (check_long_log, {}),
+        (check_steering_at_size, {}),
+        (check_long_chain, {}),
+        (check_most_left_out, {}),
+        (check_full_store, {"STET_MEMORY": "200M"}),
+        (check_join_code, {"JOIN_CODE": "ciel étoilé"}),
+    ]:
+        with Server(DATA=check.__name__, **settings) as server:
+            check(server)
 
     old_replies = unpack_store("old")
     with Server(DATA="old") as server:
