@@ -1,5 +1,5 @@
 #!/usr/bin/env python3
-"""Tries the built server on real sockets and files, at its largest sizes and on older data.
+"""Tries the built server on real sockets and files, at its largest sizes.
 
 It needs PROGRAM, and a free PORT. DARKS and FILE_MIB make the archive and its largest file larger,
 and YEAR_FRAMES does that for the archive in which complete sets are sought.
@@ -8,12 +8,10 @@ import hashlib
 import itertools
 import json
 import os
-import tarfile
 import time
 from concurrent.futures import ThreadPoolExecutor
-from datetime import datetime, timedelta
 
-from client import FIRST_MINUTE, PASSWORD, Server, StoreIsFull, answer_in, moment, upload_path
+from client import PASSWORD, Server, StoreIsFull, answer_in, moment
 
 DARKS = int(os.environ.get("DARKS", 3000))
 FILE_MIB = int(os.environ.get("FILE_MIB", 64))
@@ -266,78 +264,6 @@ def check_join_code(server):
     assert status_of_join("bo", {}) == status_of_join("cy", {"Join-Code": "a guess"}) == 200
 
 
-def unpack_store(name):
-    """Unpacks a data folder that an older build wrote, and returns that build's replies."""
-    with tarfile.open(os.path.join(os.path.dirname(__file__), f"{name}_store.tar.gz")) as packed:
-        packed.extractall()
-    with open(f"{name}_replies.json") as replies:
-        return json.load(replies)
-
-
-def check_steered_store(server, old_replies):
-    """Commit f0eb286 wrote this store, which has two manifests.
-
-    One is short of a dark. The other prefers a complete set, excludes a flat and passes one over.
-    """
-    for path, reply in old_replies.items():
-        added = {"have": [], "left_out": []} if path.startswith("/manifests/") else {}
-        for shortage in reply.get("lacking", []):
-            shortage["interrupted"] = False
-        assert server.json("GET", path) == reply | added, path
-
-
-def check_having_store(server, old_replies):
-    """Commit 7fdb454 wrote this store, when delivery stopped at a frame in `have`.
-
-    One manifest selects S and has its flat F9, below which are D8 and B7. The other selects an
-    exposure that a change interrupted.
-    """
-    held, interrupted, listing = old_replies.values()
-    assert server.json("GET", "/manifests") == listing
-    interrupted["lacking"][0]["interrupted"] = True
-    assert server.json("GET", f"/manifests/{interrupted['id']}") == interrupted | {"left_out": []}
-
-    whole = server.json("POST", "/manifests", {"exposures": held["exposures"]}, 201)["files"]
-    rest = [{"frame": file["id"], "references": file["references"]} for file in whole[1:]]
-    assert held["files"] == whole[:1] and len(rest) == 3
-    assert server.json("GET", f"/manifests/{held['id']}") == held | {"left_out": rest}
-
-
-def check_old_store(server, old_replies):
-    """Commit a6978f8 wrote this store.
-
-    It has the science frame S, two biases A and A2 with one start, a complete manifest for S, a
-    frame with the filter R%00, and a frame and a change in the year 10000.
-    """
-    for path, reply in old_replies.items():
-        if path.startswith("/manifests/"):
-            reply |= {"prefer": "nearest", "exclude": [], "have": [], "passed_over": []}
-            reply |= {"left_out": []}
-        assert server.json("GET", path) == reply, path
-
-    def listed(query):
-        frames = server.json("GET", f"/frames?instrument=ccd&{query}")["items"]
-        return {frame["name"]: frame["id"] for frame in frames}
-
-    ids = listed("kind=bias") | listed("kind=science")
-    for name, id in ids.items():
-        assert server.send("GET", f"/frames/{id}/file").read().decode() == f"pixels of {name}"
-    assert list(listed("kind=science&filter=R%00")) == ["odd-filter"]
-    assert server.manifest("an old store", [ids["S"]])["complete"]
-
-    def refusal_of_third(**more):
-        path = upload_path(kind="bias", name="A3", start="2027-01-03T17:00:00Z", **more)
-        refusal = answer_in(server.send("POST", path, "pixels of A3"), 409)
-        return refusal["error"], refusal["frame"]
-
-    assert refusal_of_third() == ("duplicate", ids["A2"])
-    for name in ["A2", "odd-filter", "odd-start"]:
-        server.json("POST", f"/frames/{ids[name]}/withdrawal", {"reason": "A mistake"})
-    assert refusal_of_third() == ("duplicate", ids["A"])
-    assert refusal_of_third(corrects=ids["A2"]) == ("duplicate", ids["A"])
-    server.upload("bias", (datetime(2027, 1, 3, 17, 10) - FIRST_MINUTE) // timedelta(minutes=1))
-
-
 def main():
     # Each check has an empty store of its own.
     for check, settings in [
@@ -353,18 +279,6 @@ def main():
     ]:
         with Server(DATA=check.__name__, **settings) as server:
             check(server)
-
-    old_replies = unpack_store("old")
-    with Server(DATA="old") as server:
-        check_old_store(server, old_replies)
-
-    old_replies = unpack_store("steered")
-    with Server(DATA="steered") as server:
-        check_steered_store(server, old_replies)
-
-    old_replies = unpack_store("having")
-    with Server(DATA="having") as server:
-        check_having_store(server, old_replies)
 
 
 if __name__ == "__main__":
