@@ -85,11 +85,20 @@ def check_before_left_out(server, replies):
     expect_as_before(server, held_path, held, left_out=rest)
 
 
+def check_before_frames(server, replies):
+    """Commit 25dd166 wrote this store, when the code called `Manifest.frames` by its stored name.
+
+    One manifest is short of a dark. The other passes over one flat, and leaves out another.
+    """
+    expect_all_as_before(server, replies)
+
+
 def main():
     for name, check in [
         ("before_prefer", check_before_prefer),
         ("before_have", check_before_have),
         ("before_left_out", check_before_left_out),
+        ("before_frames", check_before_frames),
     ]:
         with tarfile.open(f"{STORES}/{name}.tar.gz") as packed:
             packed.extractall(name)
