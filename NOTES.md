@@ -28,8 +28,6 @@ None.
 
 - Nearness is the time between two frames' starts. Of two frames with the same start, either may be chosen,
   and neither is passed over for the other.
-- A reference is matched to the frame that it calibrates, so a flat's dark suits the flat, and not the
-  science frame above it.
 - A frame that I both have and exclude is excluded.
 - A limit in `matching` includes its end.
 - A frame that starts at the moment of a change comes after it.
