@@ -10,8 +10,8 @@
 //   frame that was excluded is sent. The claims on `manifest.assemble` rule both out.
 // - Preferring a complete set costs as much as the archive is long. A `Survey` only rates the
 //   frames that a search reaches, and survey.tests bounds its time and memory.
-// - A set is called complete when some level is short. The claims on `Manifest.account` and in
-//   manifest_view.stet rule that out.
+// - A set is called complete when some level is short. The claims on `Manifest.account` and
+//   `manifest_view.view` rule that out, and trust.stet proves what such a reply is worth.
 // - A frame that an astronomer has is sent again, or one that they don't have is left out, at any
 //   level. The claims on `manifest.assemble` rule both out.
 // - A frame that they have hides a shortage or a withdrawal below it. A manifest keeps every level,
